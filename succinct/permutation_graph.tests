@@ -1,0 +1,72 @@
+import random
+
+type Shape = unchanged | reversed | shuffled | jostled | few_far_swaps | last_to_first
+
+fn permutation(shape: Shape, size: Size) -> List<u32> {
+  var rng = random.new(size), finishes = List.filled_by(size, start => u32(start))
+  if size == 0 { return finishes }
+  match shape {
+    :unchanged => {}
+    :reversed => finishes.reverse()
+    :shuffled => rng.shuffle(edit finishes)
+    :jostled => for at in 0..size { finishes.swap(at, min(at + rng.below(20), size - 1)) }
+    :few_far_swaps => for _ in 0..8 { finishes.swap(rng.below(size), rng.below(size)) }
+    :last_to_first => finishes.rotate_left(1)
+  }
+
+  finishes
+}
+
+fn plain_neighbors(finishes: [u32], start: Size, side: Side) -> List<Int> {
+  var found = List<Int>()
+  for other, finish in finishes {
+    is_neighbor = match side {
+      :passed => other < start and finish > finishes[start]
+      :passed_by => other > start and finish < finishes[start]
+    }
+
+    if is_neighbor { found.push(other) }
+  }
+
+  found
+}
+
+fn expect_plain_answers(graph: PermutationGraph, finishes: [u32], start: Size) {
+  expect graph.finish(start) == finishes[start]
+  for side in Side.all {
+    var listed = List<Int>()
+    graph.each_neighbor(start, side, other => listed.push(other))
+    expect listed == plain_neighbors(finishes, start, side)
+    expect graph.neighbor_count(start, side) == listed.size
+  }
+}
+
+test "every runner's neighbors are those that a plain search finds" {
+  finishes = permutation(each(Shape.all), each(0, 1, 2, 3, 63, 64, 65, 127, 128, 129, 256, 257))
+  graph = PermutationGraph.new(finishes)
+  for start in 0..finishes.size { expect_plain_answers(graph, finishes, start) }
+}
+
+test "they are in a field that needs the indexes' sparse tables too" {
+  finishes = permutation(each(Shape.all), 25_000)
+  graph = PermutationGraph.new(finishes)
+  for start in [0, 63, 4095, 4096, 12_345, 20_480, 24_960, 24_999] {
+    expect_plain_answers(graph, finishes, start)
+  }
+}
+
+test "a search opens no block in vain, apart from the runner's own" {
+  finishes = permutation(each(Shape.all), 5000)
+  graph = PermutationGraph.new(finishes)
+  side = each(Side.all)
+  for start in 0..finishes.size by 13 {
+    graph.each_block(start, side, (block, matches) => {
+      expect matches != 0 or block == start / 64
+    })
+  }
+}
+
+test "65,536 runners take 16 bits each, and about 3 more for the indexes, in any order" {
+  graph = PermutationGraph.new(permutation(each(Shape.all), 65_536))
+  expect graph.byte_count() == 65_536 * (16 + 3) / 8 + 432
+}
