@@ -5,8 +5,10 @@
 
 pub module
 
+import bitset { BitSet }
 import ./leg { Leg }
 import ./succinct/permutation_graph { Side }
+import ./succinct/ranks { Ranks }
 
 // The number that identifies a runner. The numbers in use needn't be consecutive.
 pub type Bib = u32
@@ -82,6 +84,64 @@ pub fn Runner.splits(self) -> List<Split> {
   }
 
   splits
+}
+
+// Everyone whom she passed on any leg, once each, in the order of their bibs.
+pub fn Runner.passed(self) -> List<Bib> { @neighbors(:passed) }
+
+// Everyone who passed her on any leg, once each, in the order of their bibs.
+pub fn Runner.passed_by(self) -> List<Bib> { @neighbors(:passed_by) }
+
+// The sum over her splits, so the legs beside a mat that she missed add nothing.
+pub fn Runner.places_gained(self) -> Int { @splits().sum(split => split.places_gained()) }
+
+// Someone who traded places with a runner on more than one leg. The counts are of the legs on which
+// that runner passed the rival, and of those on which the rival passed her.
+pub data Rival { bib: Bib, times_passed: Int, times_passed_by: Int }
+
+// Returns her rivals in the order of their bibs.
+pub fn Runner.rivals(self) -> List<Rival> {
+  passed = @trades(:passed)
+  passed_by = @trades(:passed_by)
+  var met = BitSet(), met_again = BitSet()
+  for id in passed {
+    if not met.add(id) { met_again.add(id) }
+  }
+
+  for id in passed_by {
+    if not met.add(id) { met_again.add(id) }
+  }
+
+  var rivals = met_again.iter().map(id => {
+    Rival { bib: @race.bibs[id], times_passed: 0, times_passed_by: 0 }
+  })
+
+  ranks = Ranks.new(met_again.key())
+  for id in passed {
+    if ranks.of(id) is some(rank) { rivals[rank].times_passed += 1 }
+  }
+
+  for id in passed_by {
+    if ranks.of(id) is some(rank) { rivals[rank].times_passed_by += 1 }
+  }
+
+  rivals
+}
+
+fn Runner.neighbors(self, side: Side) -> List<Bib> {
+  var met = BitSet()
+  for split in @splits() {
+    split.each_neighbor(side, id => { met.add(id) })
+  }
+
+  met.iter().map(id => @race.bibs[id])
+}
+
+// Returns the other runner's id for each of her overtakes on one side, so an id may come up again.
+fn Runner.trades(self, side: Side) -> List<u32> {
+  var ids = List<u32>()
+  for split in @splits() { split.each_neighbor(side, id => ids.push(id)) }
+  ids
 }
 
 // One runner's run over one leg. It only knows of the runners who were recorded at both mats.

@@ -11,6 +11,15 @@ pub fn has_passed(mats: [List<u32>], leg: Int, a: u32, b: u32) -> Bool {
   a_before > b_before and a_after < b_after
 }
 
+pub fn times_passed(mats: [List<u32>], a: u32, b: u32) -> Int {
+  var count = 0
+  for leg in 0..mats.size - 1 {
+    if has_passed(mats, leg, a, b) { count += 1 }
+  }
+
+  count
+}
+
 // Returns none if she missed either mat.
 pub fn places_gained(mats: [List<u32>], leg: Int, bib: u32) -> Int? {
   before = mats[leg].filter(other => mats[leg + 1].has(other))
