@@ -1,0 +1,36 @@
+test "the report has a row for each leg, and says where a mat missed her" {
+  mats: List<List<Bib>> = [
+    [3, 2, 1],
+    [1, 3, 2],
+    [2, 1, 3],
+    [2, 3],
+    [1, 2, 3],
+    [1, 2, 3],
+    [1, 2, 3],
+    [1, 2, 3],
+    [1, 2, 3],
+    [1, 2, 3],
+  ]
+
+  race = Race.new(mats)
+  expect report(try race.runner(1)) == """
+    Leg               Passed  Passed by  Gained
+    start to 5 km          2          0       2
+    5 km to 10 km          0          1      -1
+    10 km to 15 km    (a mat missed her)
+    15 km to 20 km    (a mat missed her)
+    20 km to 25 km         0          0       0
+    25 km to 30 km         0          0       0
+    30 km to 35 km         0          0       0
+    35 km to 40 km         0          0       0
+    40 km to finish        0          0       0
+
+    People she passed: 2, such as [2, 3]
+    Rivals: 1
+      Bib 2: she passed them 1 time, and they passed her 1 time
+    """
+}
+
+test "the made-up marathon has a mat for each name, and is accepted" {
+  expect Race.new(marathon.simulate_mats(100)).leg_count() == mat_names.size - 1
+}
