@@ -15,10 +15,7 @@ pub type Leg {
 
 // Takes the order of ids at each mat. All are below id_count, and neither order has one twice.
 pub fn Leg.new(earlier: [u32], later: [u32], id_count: Size) -> Leg {
-  var is_in_later = List.filled(id_count, false)
-  for id in later { is_in_later[id] = true }
-  ids = earlier.filter(id => is_in_later[id])
-
+  ids = recorded_at_both(earlier, later, id_count)
   var starts = List.filled(id_count, u32(0))
   for start, id in ids { starts[id] = u32(start + 1) }
 
@@ -30,6 +27,22 @@ pub fn Leg.new(earlier: [u32], later: [u32], id_count: Size) -> Leg {
   }
 
   Leg { graph: PermutationGraph.new(finishes), ids: Packed.new(ids), starts: Packed.new(starts) }
+}
+
+// Returns the ids that both orders have, in the earlier order.
+fn recorded_at_both(earlier: [u32], later: [u32], id_count: Size) -> List<u32> {
+  claim result == earlier.filter(id => later.has(id))
+
+  var is_in_later = List.filled(id_count, false)
+  for at, id in later {
+    invariant every other in 0..id_count {
+      is_in_later[other] == any j in 0..at { later[j] == other }
+    }
+
+    is_in_later[id] = true
+  }
+
+  earlier.filter(id => is_in_later[id])
 }
 
 // Returns none if the runner missed either mat.

@@ -44,8 +44,20 @@ pub fn Race.new(mats: [List<Bib>]) -> Race fails RepeatedBib {
 }
 
 fn first_repeat(ids: [u32], id_count: Size) -> u32? {
+  claim if result is some(id) {
+    any i in 0..ids.size { ids[i] == id and ids[..i].has(id) }
+  } else {
+    every i in 0..ids.size {
+      every j in 0..i { ids[i] != ids[j] }
+    }
+  }
+
   var is_seen = List.filled(id_count, false)
-  for id in ids {
+  for at, id in ids {
+    invariant every other in 0..id_count {
+      is_seen[other] == any j in 0..at { ids[j] == other }
+    }
+
     if replace(edit is_seen[id], true) { return id }
   }
 
