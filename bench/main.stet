@@ -1,7 +1,7 @@
-// Times each call on a made-up marathon. Give it a number of runners, or nothing for 50,000.
+// Times each call on the made-up city marathon. Give it a number of runners, or nothing for 50,000.
 
 import overtakes { Race, Runner }
-import /demo/marathon
+import ./city
 
 // A larger field is sampled, since its runners each have more overtakes.
 const full_size = 50_000
@@ -18,27 +18,32 @@ fn time(name: Str, runners: [Runner], ask: fn(Runner) -> Int) {
 fn main() -> u8 {
   runner_count = match Env.args() {
     [] => 50_000
-    [word] if word.to_int() is some(count) and 1 <= count <= u32.max_value() => count
+    [word] if word.to_int() is some(count) and 1 <= count <= 500_000_000 => count
     else => {
       Log.line("give a number of runners, or nothing")
       return 2
     }
   }
 
-  mats = marathon.simulate_mats(runner_count)
+  mats = city.simulate_mats(runner_count, :by_entry)
   start = Clock.monotonic()
   race = Race.new(mats)
   Console.print("built {race.byte_count()} bytes in {Clock.monotonic() - start}")
 
   stride = runner_count.ceil_div(full_size).pow(2)
-  runners = race.bibs().filter(bib => (bib - 1) % stride == 0).filter_map(bib => race.runner(bib))
+  runners = race.bibs().chunks(stride).filter_map(bibs => race.runner(bibs[0]))
   time("places_gained", runners, runner => runner.places_gained())
   time("each split's passed_count", runners, runner => {
     runner.splits().sum(split => split.passed_count())
   })
 
   time("each split's passed", runners, runner => runner.splits().sum(split => split.passed().size))
+  time("each split's passed_by", runners, runner => {
+    runner.splits().sum(split => split.passed_by().size)
+  })
+
   time("passed", runners, runner => runner.passed().size)
+  time("passed_by", runners, runner => runner.passed_by().size)
   time("rivals", runners, runner => runner.rivals().size)
   0
 }
