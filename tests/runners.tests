@@ -1,4 +1,5 @@
 import overtakes { Bib, Race, Rival }
+import /test/plain { PlainRace }
 import ./model
 
 test "a rival traded places more than once, and one pass makes no rival" {
@@ -53,6 +54,15 @@ test "races of several blocks agree with the model" {
   mats = model.random_mats(each(0..8), 200, 6)
   race = Race.new(mats)
   for at in 0..race.bibs().size by 41 { expect_model_runner(race, mats, race.bibs()[at]) }
+}
+
+test "larger races give every answer that the plain version does" (seed: u32) {
+  mats = model.random_mats(seed, 1 + seed % 211, seed % 23)
+  race = Race.new(mats)
+  expected = PlainRace.new(mats)
+  for part in expected.bibs.chunks(40) {
+    expect plain.real_answers(race, part[0]) == expected.answers(part[0])
+  }
 }
 
 test "if no mat is missed, the places gained are her place at the start less that at the finish" {

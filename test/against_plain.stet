@@ -1,0 +1,61 @@
+// Compares every kind of answer with the plain version's. The tests run vector code a lane at a
+// time, so only a script tries the instructions that a real build uses.
+
+import overtakes { Bib, Race }
+import random
+import /bench/city
+import ./plain { PlainRace }
+
+data Mismatch { race: Text, bib: Bib }
+
+// Checks about sample_size runners, who are spread from the first bib to the last.
+fn compare(name: Str, mats: [List<Bib>], sample_size: Size) {
+  race = Race.new(mats)
+  expected = PlainRace.new(mats)
+  if race.bibs() != expected.bibs { fail Mismatch { race: name, bib: 0 } }
+  if expected.bibs.is_empty() { return }
+  for part in expected.bibs.chunks(expected.bibs.size.ceil_div(sample_size)) {
+    bib = part[part.size - 1]
+    if plain.real_answers(race, bib) != expected.answers(bib) { fail Mismatch { race: name, bib } }
+  }
+}
+
+// The seed decides how far apart the bibs are, how many runners move on a leg and how far, and how
+// often each mat misses one.
+fn generated_mats(seed: Int, runner_count: Size, mat_count: Size) -> List<List<Bib>> {
+  var rng = random.new(seed)
+  step = [1, 3, Int(u32.max_value()) / max(runner_count, 1)][rng.below(3)]
+  move_rate = [0.01, 0.2, 1.0][rng.below(3)]
+  reach = [3, 100, 1_000_000][rng.below(3)]
+  var order = List.filled_by(runner_count, n => u32.max_value() - u32(n * step))
+  rng.shuffle(edit order)
+  List.filled_by(mat_count, _ => {
+    for at in 0..order.size {
+      if rng.chance(move_rate) { order.swap(at, at + rng.below(min(reach, order.size - at))) }
+    }
+
+    miss_rate = [0.0, 0.0, 0.0, 0.01, 0.01, 0.01, 0.5, 1.0][rng.below(8)]
+    order.filter(_ => not rng.chance(miss_rate))
+  })
+}
+
+fn main() {
+  for numbering in city.Numbering.all {
+    compare("city, {numbering}", city.simulate_mats(50_000, numbering), 100)
+  }
+
+  compare("large city", city.simulate_mats(300_000, :by_entry), 8)
+  var rng = random.new(1)
+  for seed in 0..300 {
+    compare("small {seed}", generated_mats(seed, rng.below(700), rng.below(40)), 20)
+  }
+
+  // These are the sizes at which a block, a row of an index or a 16-bit number fills up.
+  for full_size in [64, 512, 4096, 65_536] {
+    for size in full_size - 2..=full_size + 1 {
+      for seed in size..size + 4 { compare("{size} {seed}", generated_mats(seed, size, 4), 6) }
+      order = List.filled_by(size, n => u32(n))
+      compare("{size} reversed", [order, order.reversed(), order], 6)
+    }
+  }
+}

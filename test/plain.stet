@@ -1,0 +1,87 @@
+// A plain version of the package, which compares a runner with everyone else in turn. It's quick
+// enough for fields that tests/model.tests can't manage, and calls nothing of the package's.
+
+import overtakes { Bib, Race, Rival }
+
+pub type PlainRace { mats: [List<Bib>], pub readonly bibs: List<Bib>, places: List<Map<Bib, Int>> }
+
+pub fn PlainRace.new(mats: [List<Bib>]) -> PlainRace {
+  places = mats.map(order => Map.of_pairs(List.filled_by(order.size, at => (order[at], at))))
+  PlainRace { mats, bibs: Set.of(mats.flatten()).keys().sorted(), places }
+}
+
+pub data SplitAnswers {
+  leg: Int,
+  passed: List<Bib>,
+  passed_by: List<Bib>,
+  counts: (Int, Int),
+  places_gained: Int,
+}
+
+// All that can be asked about one runner.
+pub data Answers {
+  splits: List<SplitAnswers>,
+  passed: List<Bib>,
+  passed_by: List<Bib>,
+  places_gained: Int,
+  rivals: List<Rival>,
+}
+
+pub fn PlainRace.answers(self, bib: Bib) -> Answers {
+  var splits = List<SplitAnswers>(), trades = Map<Bib, Rival>()
+  for leg in 0..@mats.size - 1 {
+    split = @split(bib, leg) else continue
+    for other in split.passed {
+      trades.get_or_insert(other, no_trades(other)).times_passed += 1
+    }
+
+    for other in split.passed_by {
+      trades.get_or_insert(other, no_trades(other)).times_passed_by += 1
+    }
+
+    splits.push(split)
+  }
+
+  met = trades.values().sorted_by(other => other.bib)
+  Answers {
+    splits,
+    passed: met.filter(other => other.times_passed > 0).map(other => other.bib),
+    passed_by: met.filter(other => other.times_passed_by > 0).map(other => other.bib),
+    places_gained: met.sum(other => other.times_passed - other.times_passed_by),
+    rivals: met.filter(other => other.times_passed + other.times_passed_by > 1),
+  }
+}
+
+fn no_trades(bib: Bib) -> Rival { Rival { bib, times_passed: 0, times_passed_by: 0 } }
+
+fn PlainRace.split(self, bib: Bib, leg: Int) -> SplitAnswers? {
+  start = try @places[leg].get(bib)
+  finish = try @places[leg + 1].get(bib)
+  var passed = List<Bib>(), passed_by = List<Bib>()
+  for other_start, other in @mats[leg] {
+    other_finish = @places[leg + 1].get(other) else continue
+    if other_start < start and other_finish > finish { passed.push(other) }
+    if other_start > start and other_finish < finish { passed_by.push(other) }
+  }
+
+  counts = (passed.size, passed_by.size)
+  SplitAnswers { leg, passed, passed_by, counts, places_gained: counts.0 - counts.1 }
+}
+
+// Asks the real package the same questions.
+pub fn real_answers(race: Race, bib: Bib) -> Answers? {
+  runner = try race.runner(bib)
+  Answers {
+    splits: runner.splits().map(split => SplitAnswers {
+      leg: split.leg,
+      passed: split.passed(),
+      passed_by: split.passed_by(),
+      counts: (split.passed_count(), split.passed_by_count()),
+      places_gained: split.places_gained(),
+    }),
+    passed: runner.passed(),
+    passed_by: runner.passed_by(),
+    places_gained: runner.places_gained(),
+    rivals: runner.rivals(),
+  }
+}
