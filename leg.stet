@@ -2,15 +2,15 @@
 // which is why a missed mat can't create an overtake. Here a runner is known by her id, which is
 // her position among all of the race's bibs.
 
-import ./succinct/packed { Packed }
+import ./succinct/column { Column }
 import ./succinct/permutation_graph { PermutationGraph, Side }
 
 pub type Leg {
   pub readonly graph: PermutationGraph,
   // The id of the runner at each start.
-  ids: Packed,
+  ids: Column,
   // For each id, 1 more than its start, or 0 if that runner missed either mat.
-  starts: Packed,
+  starts: Column,
 }
 
 // Takes the order of ids at each mat. All are below id_count, and neither order has one twice.
@@ -26,7 +26,11 @@ pub fn Leg.new(earlier: [u32], later: [u32], id_count: Size) -> Leg {
     finish += 1
   }
 
-  Leg { graph: PermutationGraph.new(finishes), ids: Packed.new(ids), starts: Packed.new(starts) }
+  Leg {
+    graph: PermutationGraph.new(finishes),
+    ids: Column.new(ids, id_count - 1),
+    starts: Column.new(starts, ids.size),
+  }
 }
 
 // Returns the ids that both orders have, in the earlier order.
@@ -50,7 +54,7 @@ pub fn Leg.start_of(self, id: u32) -> Size? { Size.of(Int(@starts.get(id)) - 1) 
 
 // Calls visit with the id of each neighbor on one side, in their order at the earlier mat.
 pub fn Leg.each_neighbor<E>(self, start: Size, side: Side, visit: fn(u32) fails E) fails E {
-  @graph.each_neighbor(start, side, other => visit(@ids.get(u32(other))))
+  @graph.each_neighbor(start, side, other => visit(@ids.get(other)))
 }
 
 pub fn Leg.byte_count(self) -> Int {

@@ -6,15 +6,18 @@
 // just the blocks that have a match, and a block's matches come out together, as the bits of a
 // word.
 
-import ./bit_planes { BitPlanes, block_size }
+import ./column { Column, row_size }
 import ./range_minimum { RangeMinimum }
+
+// A block is a row of the finishes.
+const block_size = row_size
 
 // Which of a runner's neighbors to look for: those whom she passed, or those who passed her.
 pub type Side = passed | passed_by
 
 pub type PermutationGraph {
   pub readonly size: Size,
-  finishes: BitPlanes,
+  finishes: Column,
   // For each block, how many runners finish ahead of the first of its runners to finish.
   fewest_ahead: RangeMinimum,
   // For each block, how many runners finish behind the last of its runners to finish.
@@ -30,13 +33,11 @@ pub fn PermutationGraph.new(finishes: [u32]) -> PermutationGraph {
     fewest_behind.push(u32(size - 1 - (block.max() else panic("a chunk isn't empty"))))
   }
 
-  fewest_ahead.shrink_to_fit()
-  fewest_behind.shrink_to_fit()
   PermutationGraph {
     size,
-    finishes: BitPlanes.new(finishes, max(size - 1, 0).bit_width()),
-    fewest_ahead: RangeMinimum.new(fewest_ahead),
-    fewest_behind: RangeMinimum.new(fewest_behind),
+    finishes: Column.new(finishes, size - 1),
+    fewest_ahead: RangeMinimum.new(fewest_ahead, size - 1),
+    fewest_behind: RangeMinimum.new(fewest_behind, size - 1),
   }
 }
 
@@ -70,7 +71,7 @@ pub fn PermutationGraph.byte_count(self) -> Int {
 
 // Calls visit, in order, with each block that has neighbors on one side, and a word that marks
 // them. The runner's own block is always visited, and is the only one whose word can be 0.
-fn PermutationGraph.each_block<E>(self, start: Size, side: Side, visit: fn(Size, u64) fails E)
+simd fn PermutationGraph.each_block<E>(self, start: Size, side: Side, visit: fn(Size, u64) fails E)
     fails E {
   finish = @finish(start)
   own_block = start / block_size
@@ -78,7 +79,7 @@ fn PermutationGraph.each_block<E>(self, start: Size, side: Side, visit: fn(Size,
   match side {
     // These started ahead of her. No two finishes are equal, so "not ahead of her" means "behind".
     :passed => {
-      @fewest_behind.each_below(0, own_block, u32(@size - 1 - finish), block => {
+      each_below(@fewest_behind, 0, own_block, u32(@size - 1 - finish), block => {
         visit(block, ~@finishes.below(block, finish))
       })
 
@@ -86,9 +87,30 @@ fn PermutationGraph.each_block<E>(self, start: Size, side: Side, visit: fn(Size,
     }
     :passed_by => {
       visit(own_block, @finishes.below(own_block, finish) & ~earlier_lanes)
-      @fewest_ahead.each_below(own_block + 1, @size.ceil_div(block_size), finish, block => {
+      each_below(@fewest_ahead, own_block + 1, @size.ceil_div(block_size), finish, block => {
         visit(block, @finishes.below(block, finish))
       })
     }
+  }
+}
+
+inline fn each_below<E>(
+  index: RangeMinimum,
+  from: Size,
+  to: Size,
+  limit: u32,
+  visit: fn(Size) fails E,
+) fails E {
+  var at = from
+  while at < to and index.next_below(at, limit) is some(found) {
+    var marks = found.marks
+    while marks != 0 {
+      block = found.row * row_size + marks.trailing_zeros()
+      if block >= to { return }
+      visit(block)
+      marks &= marks - 1
+    }
+
+    at = (found.row + 1) * row_size
   }
 }

@@ -47,7 +47,7 @@ test "every runner's neighbors are those that a plain search finds" {
   for start in 0..finishes.size { expect_plain_answers(graph, finishes, start) }
 }
 
-test "they are in a field that needs the indexes' sparse tables too" {
+test "they are in a field that needs a second level in each index too" {
   finishes = permutation(each(Shape.all), 25_000)
   graph = PermutationGraph.new(finishes)
   for start in [0, 63, 4095, 4096, 12_345, 20_480, 24_960, 24_999] {
@@ -66,7 +66,7 @@ test "a search opens no block in vain, apart from the runner's own" {
   }
 }
 
-test "65,536 runners take 16 bits each, and about 3 more for the indexes, in any order" {
+test "65,536 runners take 16 bits each, and about half a bit more for the indexes, in any order" {
   graph = PermutationGraph.new(permutation(each(Shape.all), 65_536))
-  expect graph.byte_count() == 65_536 * (16 + 3) / 8 + 432
+  expect graph.byte_count() == 65_536 * (16 * 2 + 1) / 16 + 256
 }

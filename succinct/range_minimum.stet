@@ -1,121 +1,53 @@
-// An index that finds the smallest key in any range in constant time, and with that lists the keys
-// below a limit in time proportional to their number.
+// A range-minimum tree, which finds the keys that are below a limit without looking at the others.
 //
-// The keys are cut into groups of 64. One word for each key answers the ranges inside a group, and
-// a sparse table answers runs of whole groups.
+// Each node is a row of 64 keys, and the level above has the smallest key of each row. So 4,096
+// keys need two levels, and five are enough for a billion.
 
-const group_size = 64
+import ./column { Column, row_size }
 
-pub type RangeMinimum {
-  keys: List<u32>,
-  // Word i marks the keys of i's group, up to i, that have no smaller key between them and i.
-  candidates: List<u64>,
-  // Item g of level n is the position of the smallest key in the 2^n groups from group g on.
-  levels: List<List<u32>>,
-}
+// The first level has the keys, and the last has at most one row.
+pub type RangeMinimum { levels: List<Column> }
 
-pub fn RangeMinimum.new(take keys: List<u32>) -> RangeMinimum {
-  require keys.size <= 1 << 32
+// No key or limit may be above `largest`.
+pub fn RangeMinimum.new(take keys: List<u32>, largest: Int) -> RangeMinimum {
+  var levels: List<Column> = [Column.new(keys, largest)], level = keys
+  while level.size > row_size {
+    decreases level.size
 
-  candidates = mark_candidates(keys)
-  var index = RangeMinimum { keys, candidates, levels: [] }
-  group_count = index.keys.size / group_size
-  var level = List.filled_by(group_count, group => {
-    u32(index.smallest_in_group(group * group_size, (group + 1) * group_size - 1))
-  })
-
-  var span = 1
-  while not level.is_empty() {
-    next = List.filled_by(max(level.size - span, 0), group => {
-      u32(index.smaller_of(level[group], level[group + span]))
+    level = List.filled_by(level.size.ceil_div(row_size), row => {
+      level.chunk_up_to(row, row_size).min() else panic("a row isn't empty")
     })
 
-    index.levels.push(replace(edit level, next))
-    span *= 2
+    levels.push(Column.new(level, largest))
   }
 
-  index
+  RangeMinimum { levels }
 }
 
-fn mark_candidates(keys: [u32]) -> List<u64> {
-  var candidates = List<u64>()
-  candidates.reserve_exact(keys.size)
-  for group in keys.chunks(group_size) {
-    var marks: u64 = 0
-    for lane, key in group {
-      while marks != 0 and group[marks.bit_width() - 1] > key {
-        marks ^= u64(1) << (marks.bit_width() - 1)
+// Bit i of the marks stands for the key at row * 64 + i.
+pub data MarkedRow { row: Size, marks: u64 }
+
+// Finds the first key from a position on that's below the limit, and any others in its row.
+pub inline fn RangeMinimum.next_below(self, from: Size, limit: u32) -> MarkedRow? {
+  // This climbs until a row has a match, and then follows the first match down.
+  var at = from
+  for height, level in @levels {
+    var row: Size = at / row_size
+    if row >= level.row_count() { return none }
+    var marks = level.below(row, limit) & (u64.max_value() <<% (at % row_size))
+    if marks != 0 {
+      for lower in reverse @levels[..height] {
+        row = row * row_size + marks.trailing_zeros()
+        marks = lower.below(row, limit)
       }
 
-      marks |= u64(1) << lane
-      candidates.push(marks)
+      return MarkedRow { row, marks }
     }
+
+    at = row + 1
   }
 
-  candidates
+  none
 }
 
-// Returns the position of a smallest key in from..to.
-pub fn RangeMinimum.smallest(self, from: Size, to: Size) -> Size {
-  require from < to <= @keys.size
-
-  last = to - 1
-  first_group = from / group_size
-  last_group = last / group_size
-  if first_group == last_group { return @smallest_in_group(from, last) }
-
-  at_ends = @smaller_of(
-    @smallest_in_group(from, (first_group + 1) * group_size - 1),
-    @smallest_in_group(last_group * group_size, last),
-  )
-
-  groups_between = last_group - first_group - 1
-  if groups_between == 0 { return at_ends }
-
-  // Two runs of 2^depth groups cover those in between, and may overlap.
-  depth = groups_between.bit_width() - 1
-  level = @levels[depth]
-  @smaller_of(at_ends, @smaller_of(level[first_group + 1], level[last_group - (1 << depth)]))
-}
-
-// Calls visit with the position of each key in from..to that's less than the limit, in order.
-pub fn RangeMinimum.each_below<E>(self, from: Size, to: Size, limit: u32, visit: fn(Size) fails E)
-    fails E {
-  require from <= to <= @keys.size
-
-  // The range at..end is being searched, and later_ends has the ends of the ranges that follow it.
-  // Each of those starts with a key that's below the limit, which pays for searching it.
-  var at = from, end = to, later_ends = List<Size>()
-  loop {
-    // Matches tend to come in runs, which need no search.
-    while at < end and @keys[at] < limit {
-      visit(at)
-      at += 1
-    }
-
-    if at < end {
-      found = @smallest(at, end)
-      if @keys[found] < limit {
-        later_ends.push(end)
-        end = found
-        continue
-      }
-    }
-
-    at = end
-    end = later_ends.pop() else return
-  }
-}
-
-pub fn RangeMinimum.byte_count(self) -> Int {
-  @keys.size * 4 + @candidates.size * 8 + @levels.sum(level => level.size * 4)
-}
-
-// Both positions are included, and they're in the same group.
-fn RangeMinimum.smallest_in_group(self, first: Size, last: Size) -> Size {
-  first + (@candidates[last] >> (first % group_size)).trailing_zeros()
-}
-
-fn RangeMinimum.smaller_of(self, a: Size, b: Size) -> Size {
-  if @keys[b] < @keys[a] { b } else { a }
-}
+pub fn RangeMinimum.byte_count(self) -> Int { @levels.sum(level => level.byte_count()) }
