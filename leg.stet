@@ -3,18 +3,22 @@
 // her position among all of the race's bibs.
 
 import ./succinct/column { Column }
+import ./succinct/marked { in_whole_rows }
 import ./succinct/permutation_graph { PermutationGraph, Side }
 
 pub type Leg {
   pub readonly graph: PermutationGraph,
-  // The id of the runner at each start.
-  ids: Column,
+  // The bib of the runner at each start, in whole rows, so that lists are copied straight from it.
+  bibs: List<u32>,
+  // Her id, likewise.
+  ids: List<u32>,
   // For each id, 1 more than its start, or 0 if that runner missed either mat.
   starts: Column,
 }
 
-// Takes the order of ids at each mat. All are below id_count, and neither order has one twice.
-pub fn Leg.new(earlier: [u32], later: [u32], id_count: Size) -> Leg {
+// Takes the order of ids at each mat. All index all_bibs, and neither order has one twice.
+pub fn Leg.new(earlier: [u32], later: [u32], all_bibs: [u32]) -> Leg {
+  id_count = all_bibs.size
   ids = recorded_at_both(earlier, later, id_count)
   var starts = List.filled(id_count, u32(0))
   for start, id in ids { starts[id] = u32(start + 1) }
@@ -28,7 +32,8 @@ pub fn Leg.new(earlier: [u32], later: [u32], id_count: Size) -> Leg {
 
   Leg {
     graph: PermutationGraph.new(finishes),
-    ids: Column.new(ids, id_count - 1),
+    bibs: in_whole_rows(ids.map(id => all_bibs[id])),
+    ids: in_whole_rows(ids),
     starts: Column.new(starts, ids.size),
   }
 }
@@ -52,11 +57,15 @@ fn recorded_at_both(earlier: [u32], later: [u32], id_count: Size) -> List<u32> {
 // Returns none if the runner missed either mat.
 pub fn Leg.start_of(self, id: u32) -> Size? { Size.of(Int(@starts.get(id)) - 1) }
 
-// Calls visit with the id of each neighbor on one side, in their order at the earlier mat.
-pub fn Leg.each_neighbor<E>(self, start: Size, side: Side, visit: fn(u32) fails E) fails E {
-  @graph.each_neighbor(start, side, other => visit(@ids.get(other)))
+// Returns the neighbors on one side, in their order at the earlier mat.
+pub fn Leg.neighbor_bibs(self, start: Size, side: Side) -> List<u32> {
+  @graph.neighbors(start, side, @bibs)
+}
+
+pub fn Leg.neighbor_ids(self, start: Size, side: Side) -> List<u32> {
+  @graph.neighbors(start, side, @ids)
 }
 
 pub fn Leg.byte_count(self) -> Int {
-  @graph.byte_count() + @ids.byte_count() + @starts.byte_count()
+  @graph.byte_count() + (@bibs.size + @ids.size) * 4 + @starts.byte_count()
 }

@@ -36,7 +36,7 @@ pub fn Race.new(mats: [List<Bib>]) -> Race fails RepeatedBib {
   for mat, order in mats {
     later = order.map(bib => ids[bib])
     if first_repeat(later, bibs.size) is some(id) { fail RepeatedBib { mat, bib: bibs[id] } }
-    if mat > 0 { legs.push(Leg.new(earlier, later, bibs.size)) }
+    if mat > 0 { legs.push(Leg.new(earlier, later, bibs)) }
     earlier = later
   }
 
@@ -142,9 +142,7 @@ pub fn Runner.rivals(self) -> List<Rival> {
 
 fn Runner.neighbors(self, side: Side) -> List<Bib> {
   var met = BitSet()
-  for split in @splits() {
-    split.each_neighbor(side, id => { met.add(id) })
-  }
+  for id in @trades(side) { met.add(id) }
 
   met.iter().map(id => @race.bibs[id])
 }
@@ -152,7 +150,10 @@ fn Runner.neighbors(self, side: Side) -> List<Bib> {
 // Returns the other runner's id for each of her overtakes on one side, so an id may come up again.
 fn Runner.trades(self, side: Side) -> List<u32> {
   var ids = List<u32>()
-  for split in @splits() { split.each_neighbor(side, id => ids.push(id)) }
+  for split in @splits() {
+    ids.append(@race.legs[split.leg].neighbor_ids(split.start, side))
+  }
+
   ids
 }
 
@@ -165,10 +166,10 @@ pub fn Split.passed(self) -> List<Bib> { @neighbors(:passed) }
 // The runners who passed her, in their order at the leg's first mat.
 pub fn Split.passed_by(self) -> List<Bib> { @neighbors(:passed_by) }
 
-// The size of `passed()`, counted up to 64 runners at a time.
+// The size of `passed()`, in constant time.
 pub fn Split.passed_count(self) -> Size { @race.legs[@leg].graph.neighbor_count(@start, :passed) }
 
-// The size of `passed_by()`, counted up to 64 runners at a time.
+// The size of `passed_by()`, in constant time.
 pub fn Split.passed_by_count(self) -> Size {
   @race.legs[@leg].graph.neighbor_count(@start, :passed_by)
 }
@@ -176,12 +177,4 @@ pub fn Split.passed_by_count(self) -> Size {
 // This is negative if she lost places. It takes constant time.
 pub fn Split.places_gained(self) -> Int { @start - @race.legs[@leg].graph.finish(@start) }
 
-fn Split.neighbors(self, side: Side) -> List<Bib> {
-  var bibs = List<Bib>()
-  @each_neighbor(side, id => bibs.push(@race.bibs[id]))
-  bibs
-}
-
-fn Split.each_neighbor(self, side: Side, visit: fn(u32)) {
-  @race.legs[@leg].each_neighbor(@start, side, visit)
-}
+fn Split.neighbors(self, side: Side) -> List<Bib> { @race.legs[@leg].neighbor_bibs(@start, side) }

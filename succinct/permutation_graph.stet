@@ -7,6 +7,7 @@
 // word.
 
 import ./column { Column, row_size }
+import ./marked { copy_marked }
 import ./range_minimum { RangeMinimum }
 
 // A block is a row of the finishes.
@@ -18,6 +19,8 @@ pub type Side = passed | passed_by
 pub type PermutationGraph {
   pub readonly size: Size,
   finishes: Column,
+  // For each start, how many runners she passed. The number who passed her follows from it.
+  passed_counts: Column,
   // For each block, how many runners finish ahead of the first of its runners to finish.
   fewest_ahead: RangeMinimum,
   // For each block, how many runners finish behind the last of its runners to finish.
@@ -36,9 +39,32 @@ pub fn PermutationGraph.new(finishes: [u32]) -> PermutationGraph {
   PermutationGraph {
     size,
     finishes: Column.new(finishes, size - 1),
+    passed_counts: Column.new(count_passed(finishes), size - 1),
     fewest_ahead: RangeMinimum.new(fewest_ahead, size - 1),
     fewest_behind: RangeMinimum.new(fewest_behind, size - 1),
   }
+}
+
+// For each runner, counts the earlier starters with a later finish.
+simd fn count_passed(finishes: [u32]) -> List<u32> {
+  // The finishes so far are a bit set. Its words are the leaves of a binary tree, whose root is
+  // node 1, and each node counts the finishes under it.
+  var seen = List.filled(finishes.size.ceil_div(64), u64(0))
+  height = seen.size.bit_width()
+  var totals = List.filled(2 << height, u32(0))
+  finishes.map(finish => {
+    edit word = seen[finish / 64]
+    var count = u32((word >> (finish % 64)).count_ones()), node = (1 << height) + Int(finish / 64)
+    word |= u64(1) << (finish % 64)
+    for _ in 0..height {
+      // A left child's sibling has later finishes. Multiplying saves a branch that's a toss-up.
+      count += totals[node ^ 1] * u32(~node & 1)
+      totals[node] += 1
+      node /= 2
+    }
+
+    count
+  })
 }
 
 pub fn PermutationGraph.finish(self, start: Size) -> u32 {
@@ -47,70 +73,72 @@ pub fn PermutationGraph.finish(self, start: Size) -> u32 {
   @finishes.get(start)
 }
 
-// Calls visit with the start of each neighbor on one side, in order.
-pub fn PermutationGraph.each_neighbor<E>(self, start: Size, side: Side, visit: fn(Size) fails E)
-    fails E {
-  @each_block(start, side, (block, matches) => {
-    var rest = matches
-    while rest != 0 {
-      visit(block * block_size + rest.trailing_zeros())
-      rest &= rest - 1
-    }
+// Returns the labels of the neighbors on one side, in the order of their starts. There's a label
+// for each start, in whole rows.
+pub simd fn PermutationGraph.neighbors(self, start: Size, side: Side, labels: [u32]) -> List<u32> {
+  count = @neighbor_count(start, side)
+  if count == 0 { return [] }
+
+  // A block's matches are copied with a block's worth of room after them.
+  var found = List.filled(count + block_size, u32(0))
+  @each_block(start, side, count, (block, matches, count_before) => {
+    copy_marked(labels.chunk(block, block_size), matches, edit found[count_before..][..block_size])
   })
+
+  found.truncate(count)
+  found
 }
 
-pub fn PermutationGraph.neighbor_count(self, start: Size, side: Side) -> Size {
-  var count = 0
-  @each_block(start, side, (_, matches) => { count += matches.count_ones() })
-  count
-}
+pub inline fn PermutationGraph.neighbor_count(self, start: Size, side: Side) -> Size {
+  require start < @size
 
-pub fn PermutationGraph.byte_count(self) -> Int {
-  @finishes.byte_count() + @fewest_ahead.byte_count() + @fewest_behind.byte_count()
-}
-
-// Calls visit, in order, with each block that has neighbors on one side, and a word that marks
-// them. The runner's own block is always visited, and is the only one whose word can be 0.
-simd fn PermutationGraph.each_block<E>(self, start: Size, side: Side, visit: fn(Size, u64) fails E)
-    fails E {
-  finish = @finish(start)
-  own_block = start / block_size
-  earlier_lanes = (u64(1) << (start % block_size)) - 1
+  passed = Int(@passed_counts.get(start))
   match side {
-    // These started ahead of her. No two finishes are equal, so "not ahead of her" means "behind".
-    :passed => {
-      each_below(@fewest_behind, 0, own_block, u32(@size - 1 - finish), block => {
-        visit(block, ~@finishes.below(block, finish))
-      })
-
-      visit(own_block, ~@finishes.below(own_block, finish) & earlier_lanes)
-    }
-    :passed_by => {
-      visit(own_block, @finishes.below(own_block, finish) & ~earlier_lanes)
-      each_below(@fewest_ahead, own_block + 1, @size.ceil_div(block_size), finish, block => {
-        visit(block, @finishes.below(block, finish))
-      })
-    }
+    :passed => passed
+    // Those whom she passed, less those who passed her, are the places that she gained.
+    :passed_by => passed - (start - @finishes.get(start))
   }
 }
 
-inline fn each_below<E>(
-  index: RangeMinimum,
-  from: Size,
-  to: Size,
-  limit: u32,
-  visit: fn(Size) fails E,
+pub fn PermutationGraph.byte_count(self) -> Int {
+  @finishes.byte_count()
+    + @passed_counts.byte_count()
+    + @fewest_ahead.byte_count()
+    + @fewest_behind.byte_count()
+}
+
+// Calls visit, in order, with each block that has some of a runner's `count` neighbors on one side,
+// a word that marks them, and how many came before. Only her own block's word can be 0. The last
+// word may also mark others after them.
+inline fn PermutationGraph.each_block<E>(
+  self,
+  start: Size,
+  side: Side,
+  count: Size,
+  visit: fn(Size, u64, Size) fails E,
 ) fails E {
-  var at = from
-  while at < to and index.next_below(at, limit) is some(found) {
-    var marks = found.marks
-    while marks != 0 {
-      block = found.row * row_size + marks.trailing_zeros()
-      if block >= to { return }
-      visit(block)
-      marks &= marks - 1
+  // Those whom she passed are the first `count` starters to finish behind her. Those who passed her
+  // are the starters after her who finish ahead.
+  finish = @finishes.get(start)
+  index = if side is :passed { @fewest_behind } else { @fewest_ahead }
+  (limit, from, flip) = match side {
+    :passed => (u32(@size - 1 - finish), 0, u64.max_value())
+    :passed_by => (finish, start, u64(0))
+  }
+
+  var next_block: Size = from / block_size, found: Size = 0
+  while found < count {
+    blocks = index.next_below(next_block, limit) else panic("the index leads to every neighbor")
+    var rest = blocks.marks
+    while rest != 0 and found < count {
+      block = blocks.row * row_size + rest.trailing_zeros()
+      skipped = max(from - block * block_size, 0)
+      matches = (@finishes.below(block, finish) ^ flip) & (u64.max_value() <<% skipped)
+      visit(block, matches, found)
+      found += matches.count_ones()
+      rest &= rest - 1
     }
 
-    at = (found.row + 1) * row_size
+    next_block = (blocks.row + 1) * row_size
   }
 }

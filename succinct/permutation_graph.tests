@@ -1,4 +1,5 @@
 import random
+import ./marked { in_whole_rows }
 
 type Shape = unchanged | reversed | shuffled | jostled | few_far_swaps | last_to_first
 
@@ -32,10 +33,10 @@ fn plain_neighbors(finishes: [u32], start: Size, side: Side) -> List<Int> {
 }
 
 fn expect_plain_answers(graph: PermutationGraph, finishes: [u32], start: Size) {
+  starts = in_whole_rows(List.filled_by(finishes.size, at => u32(at)))
   expect graph.finish(start) == finishes[start]
   for side in Side.all {
-    var listed = List<Int>()
-    graph.each_neighbor(start, side, other => listed.push(other))
+    listed = graph.neighbors(start, side, starts).map(other => Int(other))
     expect listed == plain_neighbors(finishes, start, side)
     expect graph.neighbor_count(start, side) == listed.size
   }
@@ -60,13 +61,13 @@ test "a search opens no block in vain, apart from the runner's own" {
   graph = PermutationGraph.new(finishes)
   side = each(Side.all)
   for start in 0..finishes.size by 13 {
-    graph.each_block(start, side, (block, matches) => {
+    graph.each_block(start, side, graph.neighbor_count(start, side), (block, matches, _) => {
       expect matches != 0 or block == start / 64
     })
   }
 }
 
-test "65,536 runners take 16 bits each, and about half a bit more for the indexes, in any order" {
+test "65,536 runners take 32 bits each, and about half a bit more for the indexes, in any order" {
   graph = PermutationGraph.new(permutation(each(Shape.all), 65_536))
-  expect graph.byte_count() == 65_536 * (16 * 2 + 1) / 16 + 256
+  expect graph.byte_count() == 65_536 * (32 * 2 + 1) / 16 + 256
 }
