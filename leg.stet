@@ -2,24 +2,28 @@
 // which is why a missed mat can't create an overtake. Here a runner is known by her id, which is
 // her position among all of the race's bibs.
 
-import ./succinct/column { Column }
 import ./succinct/marked { in_whole_rows }
 import ./succinct/permutation_graph { PermutationGraph, Side }
+import ./succinct/ranks { Ranks }
 
 pub type Leg {
   pub readonly graph: PermutationGraph,
+  // The ids of the leg's runners, as a bit set.
+  pub readonly runners: List<u64>,
+  // Their places at the earlier mat. A place's rank among these is that runner's start.
+  places: Ranks,
   // The bib of the runner at each start, in whole rows, so that lists are copied straight from it.
   bibs: List<u32>,
   // Her id, likewise.
   ids: List<u32>,
-  // For each id, 1 more than its start, or 0 if that runner missed either mat.
-  starts: Column,
 }
 
 // Takes the order of ids at each mat. All index all_bibs, and neither order has one twice.
 pub fn Leg.new(earlier: [u32], later: [u32], all_bibs: [u32]) -> Leg {
   id_count = all_bibs.size
   ids = recorded_at_both(earlier, later, id_count)
+
+  // For each id, 1 more than its start, or 0 if that runner missed either mat.
   var starts = List.filled(id_count, u32(0))
   for start, id in ids { starts[id] = u32(start + 1) }
 
@@ -32,10 +36,19 @@ pub fn Leg.new(earlier: [u32], later: [u32], all_bibs: [u32]) -> Leg {
 
   Leg {
     graph: PermutationGraph.new(finishes),
+    runners: bit_set(id_count, id => starts[id] != 0),
+    places: Ranks.new(bit_set(earlier.size, place => starts[earlier[place]] != 0)),
     bibs: in_whole_rows(ids.map(id => all_bibs[id])),
     ids: in_whole_rows(ids),
-    starts: Column.new(starts, ids.size),
   }
+}
+
+fn bit_set(size: Size, has: fn(Size) -> Bool) -> List<u64> {
+  List.filled_by(size.ceil_div(64), at => {
+    var word: u64 = 0
+    for bit in 0..min(size - at * 64, 64) { word |= u64(Int(has(at * 64 + bit))) << bit }
+    word
+  })
 }
 
 // Returns the ids that both orders have, in the earlier order.
@@ -54,8 +67,8 @@ fn recorded_at_both(earlier: [u32], later: [u32], id_count: Size) -> List<u32> {
   earlier.filter(id => is_in_later[id])
 }
 
-// Returns none if the runner missed either mat.
-pub fn Leg.start_of(self, id: u32) -> Size? { Size.of(Int(@starts.get(id)) - 1) }
+// Takes a place at the earlier mat. Returns none if that runner missed the later one.
+pub inline fn Leg.start_of(self, place: u32) -> Size? { @places.of(place) }
 
 // Returns the neighbors on one side, in their order at the earlier mat.
 pub fn Leg.neighbor_bibs(self, start: Size, side: Side) -> List<u32> {
@@ -67,5 +80,5 @@ pub fn Leg.neighbor_ids(self, start: Size, side: Side) -> List<u32> {
 }
 
 pub fn Leg.byte_count(self) -> Int {
-  @graph.byte_count() + (@bibs.size + @ids.size) * 4 + @starts.byte_count()
+  @graph.byte_count() + (@bibs.size + @ids.size) * 4 + @runners.size * 8 + @places.byte_count()
 }

@@ -5,9 +5,17 @@
 
 pub module
 
+part whole_race
+
 import bitset { BitSet }
+import cpu/simd512
+import sorted/numbers
 import ./leg { Leg }
+import ./places { Places }
+import ./succinct/column { row_size }
+import ./succinct/marked { copy_marked, in_whole_rows }
 import ./succinct/permutation_graph { Side }
+import ./succinct/prefix_sets { PrefixSets }
 import ./succinct/ranks { Ranks }
 
 // The number that identifies a runner. The numbers in use needn't be consecutive.
@@ -20,8 +28,15 @@ RepeatedBib is Shown {
   fn text(self) -> Text { "mat {@mat} recorded bib {@bib} more than once" }
 }
 
-// The bibs are in rising order, and a runner's id is her position among them.
-pub type Race { bibs: List<Bib>, legs: List<Leg> }
+pub type Race {
+  // The bibs are in rising order, in whole rows. A runner's id is her position among them.
+  bibs: List<Bib>,
+  runner_count: Size,
+  places: Places,
+  // The order of ids at each mat.
+  mats: List<PrefixSets>,
+  legs: List<Leg>,
+}
 
 // Takes a list for each mat along the course, with the bibs in the order that they crossed it.
 pub fn Race.new(mats: [List<Bib>]) -> Race fails RepeatedBib {
@@ -32,15 +47,18 @@ pub fn Race.new(mats: [List<Bib>]) -> Race fails RepeatedBib {
   var ids = Map<Bib, u32>()
   for id, bib in bibs { ids[bib] = u32(id) }
 
+  var places = Places.new(bibs.size, mats.size), orders = List<PrefixSets>()
   var legs = List<Leg>(), earlier = List<u32>()
   for mat, order in mats {
     later = order.map(bib => ids[bib])
     if first_repeat(later, bibs.size) is some(id) { fail RepeatedBib { mat, bib: bibs[id] } }
+    places.record(mat, later)
+    orders.push(PrefixSets.new(later, bibs.size))
     if mat > 0 { legs.push(Leg.new(earlier, later, bibs)) }
     earlier = later
   }
 
-  Race { bibs, legs }
+  Race { bibs: in_whole_rows(bibs), runner_count: bibs.size, places, mats: orders, legs }
 }
 
 fn first_repeat(ids: [u32], id_count: Size) -> u32? {
@@ -65,17 +83,25 @@ fn first_repeat(ids: [u32], id_count: Size) -> u32? {
 }
 
 // Everyone who was recorded at any mat, in rising order.
-pub fn Race.bibs(self) -> [Bib] { @bibs }
+pub fn Race.bibs(self) -> [Bib] { @bibs[..@runner_count] }
 
 pub fn Race.leg_count(self) -> Size { @legs.size }
 
 // The memory that the race's data takes, apart from a few hundred bytes for each leg.
-pub fn Race.byte_count(self) -> Int { @bibs.size * 4 + @legs.sum(leg => leg.byte_count()) }
+pub fn Race.byte_count(self) -> Int {
+  @bibs.size * 4
+    + @places.byte_count()
+    + @mats.sum(mat => mat.byte_count())
+    + @legs.sum(leg => leg.byte_count())
+}
+
+// The size of a bit set of ids.
+fn Race.word_count(self) -> Size { @bibs.size / row_size }
 
 // Finds a runner by binary search. Returns none if no mat recorded her.
 pub fn Race.runner(self, bib: Bib) -> Runner? {
-  id = @bibs.partition_point(other => other < bib)
-  if @bibs.get(id) == bib { Runner { race: self, id: u32(id) } } else { none }
+  id = @bibs().partition_point(other => other < bib)
+  if @bibs().get(id) == bib { Runner { race: self, id: u32(id) } } else { none }
 }
 
 // One runner's view of the race, which it borrows.
@@ -85,7 +111,8 @@ pub type Runner { race: read Race, id: u32 }
 pub fn Runner.split(self, leg: Int) -> Split? {
   require 0 <= leg < @race.leg_count()
 
-  Split { race: @race, leg, start: try @race.legs[leg].start_of(@id) }
+  place = try @race.places.get(@id, leg)
+  Split { race: @race, leg, start: try @race.legs[leg].start_of(place) }
 }
 
 // Returns her run over each leg whose mats both recorded her, in the order of the course.
@@ -140,13 +167,6 @@ pub fn Runner.rivals(self) -> List<Rival> {
   rivals
 }
 
-fn Runner.neighbors(self, side: Side) -> List<Bib> {
-  var met = BitSet()
-  for id in @trades(side) { met.add(id) }
-
-  met.iter().map(id => @race.bibs[id])
-}
-
 // Returns the other runner's id for each of her overtakes on one side, so an id may come up again.
 fn Runner.trades(self, side: Side) -> List<u32> {
   var ids = List<u32>()
@@ -167,14 +187,16 @@ pub fn Split.passed(self) -> List<Bib> { @neighbors(:passed) }
 pub fn Split.passed_by(self) -> List<Bib> { @neighbors(:passed_by) }
 
 // The size of `passed()`, in constant time.
-pub fn Split.passed_count(self) -> Size { @race.legs[@leg].graph.neighbor_count(@start, :passed) }
+pub fn Split.passed_count(self) -> Size { @neighbor_count(:passed) }
 
 // The size of `passed_by()`, in constant time.
-pub fn Split.passed_by_count(self) -> Size {
-  @race.legs[@leg].graph.neighbor_count(@start, :passed_by)
-}
+pub fn Split.passed_by_count(self) -> Size { @neighbor_count(:passed_by) }
 
 // This is negative if she lost places. It takes constant time.
 pub fn Split.places_gained(self) -> Int { @start - @race.legs[@leg].graph.finish(@start) }
 
 fn Split.neighbors(self, side: Side) -> List<Bib> { @race.legs[@leg].neighbor_bibs(@start, side) }
+
+fn Split.neighbor_count(self, side: Side) -> Size {
+  @race.legs[@leg].graph.neighbor_count(@start, side)
+}

@@ -5,40 +5,54 @@ import masks
 
 pub const row_size = 64
 
-// The last row is filled up with the largest number that fits, which is below no limit.
-pub type Column = narrow(List<[u16; row_size]>) | wide(List<[u32; row_size]>)
+// Both kinds hold whole rows. The last is filled up with the largest number that the column may
+// hold, which is below no limit.
+pub type Column = narrow(List<u16>) | wide(List<u32>)
 
-// No number may be above `largest`, which alone decides the width.
-pub fn Column.new(numbers: [u32], largest: Int) -> Column {
-  row_count = numbers.size.ceil_div(row_size)
-  if largest <= u16.max_value() {
-    var rows = List.filled(row_count, [u16.max_value(); row_size])
-    for at, edit row in rows {
-      for lane, number in numbers.chunk_up_to(at, row_size) { row[lane] = u16(number) }
-    }
-
-    :narrow(rows)
+// Every number starts as `largest`, which alone decides the width. None may ever be above it.
+pub fn Column.filled(size: Size, largest: u32) -> Column {
+  if u16.of(largest) is some(narrow_largest) {
+    :narrow(List.filled(size.round_up(row_size), narrow_largest))
   } else {
-    var rows = List.filled(row_count, [u32.max_value(); row_size])
-    for at, edit row in rows {
-      for lane, number in numbers.chunk_up_to(at, row_size) { row[lane] = number }
-    }
-
-    :wide(rows)
+    :wide(List.filled(size.round_up(row_size), largest))
   }
+}
+
+pub simd fn Column.new(numbers: [u32], largest: Int) -> Column {
+  var column = Column.filled(numbers.size, u32(max(largest, 0)))
+  match edit column {
+    :narrow(items) => for at, number in numbers { items[at] = u16(number) }
+    :wide(items) => items[..numbers.size].copy_from(numbers)
+  }
+
+  column
 }
 
 pub inline fn Column.row_count(self) -> Size {
   match self {
-    :narrow(rows) => rows.size
-    :wide(rows) => rows.size
+    :narrow(items) => items.size / row_size
+    :wide(items) => items.size / row_size
   }
 }
 
 pub inline fn Column.get(self, at: Size) -> u32 {
   match self {
-    :narrow(rows) => rows[at / row_size][at % row_size]
-    :wide(rows) => rows[at / row_size][at % row_size]
+    :narrow(items) => items[at]
+    :wide(items) => items[at]
+  }
+}
+
+pub inline fn Column.set(edit self, at: Size, number: u32) {
+  match edit self {
+    :narrow(items) => items[at] = u16(number)
+    :wide(items) => items[at] = number
+  }
+}
+
+pub inline fn Column.each_in(self, from: Size, to: Size, visit: fn(u32)) {
+  match self {
+    :narrow(items) => for number in items[from..to] { visit(number) }
+    :wide(items) => for number in items[from..to] { visit(number) }
   }
 }
 
@@ -46,13 +60,13 @@ pub inline fn Column.get(self, at: Size) -> u32 {
 // The limit can't be above the largest number that the column was made for.
 pub inline fn Column.below(self, row: Size, limit: u32) -> u64 {
   match self {
-    :narrow(rows) => {
-      numbers = rows[row]
+    :narrow(items) => {
+      numbers = items.chunk(row, row_size)
       narrow_limit = u16(limit)
       masks.bitmask_x64(lane => numbers[lane] < narrow_limit)
     }
-    :wide(rows) => {
-      numbers = rows[row]
+    :wide(items) => {
+      numbers = items.chunk(row, row_size)
       masks.bitmask_x64(lane => numbers[lane] < limit)
     }
   }

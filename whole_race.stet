@@ -1,0 +1,74 @@
+// What a runner did over all of her legs.
+//
+// If she has few overtakes, her legs' lists are sorted together. If she has many, it's quicker to
+// get everyone who was ahead of her at each mat as a bit set, and compare those. Either way, the
+// time is at most in proportion to her overtakes.
+
+part of overtakes
+
+fn Runner.neighbors(self, side: Side) -> List<Bib> {
+  splits = @splits()
+  count = splits.sum(split => split.neighbor_count(side))
+  if @prefers_sets(splits, count) { return @neighbors_by_sets(splits, side, count) }
+
+  var bibs = sorted_neighbors(splits, side)
+  bibs.dedup()
+  bibs
+}
+
+// Whether the sets are quicker than sorting this many overtakes. The weights were measured.
+fn Runner.prefers_sets(self, splits: [Split], overtake_count: Int) -> Bool {
+  overtake_count * 16 > @race.word_count() * (16 + splits.size)
+}
+
+// A bib comes once for each leg on which it's her neighbor.
+fn sorted_neighbors(splits: [Split], side: Side) -> List<Bib> {
+  var bibs = List<Bib>()
+  for split in splits { bibs.append(split.neighbors(side)) }
+  numbers.sort_u32s(edit bibs)
+  bibs
+}
+
+simd fn Runner.neighbors_by_sets(self, splits: [Split], side: Side, max_count: Size) -> List<Bib> {
+  simd512.enable()
+  var met = List.filled(@race.word_count(), u64(0))
+  @each_leg(splits, (runners, ahead_before, ahead_after) => {
+    match side {
+      :passed => add_difference(edit met, runners, ahead_before, ahead_after)
+      :passed_by => add_difference(edit met, runners, ahead_after, ahead_before)
+    }
+  })
+
+  var bibs = List.filled(min(max_count, @race.bibs.size) + row_size, Bib(0)), count = 0
+  for at, word in met {
+    copy_marked(@race.bibs.chunk(at, row_size), word, edit bibs[count..][..row_size])
+    count += word.count_ones()
+  }
+
+  bibs.truncate(count)
+  bibs
+}
+
+// Adds to `met` the runners who are in one set and not in another.
+inline fn add_difference(edit met: [u64], runners: [u64], within: [u64], without: [u64]) {
+  require runners.size == met.size, within.size == met.size, without.size == met.size
+
+  for at in 0..met.size { met[at] |= runners[at] & within[at] & ~without[at] }
+}
+
+// For each of her legs, calls visit with three bit sets of ids: the leg's runners, and everyone who
+// was ahead of her at its first mat and at its second.
+inline fn Runner.each_leg(self, splits: [Split], visit: fn([u64], [u64], [u64])) {
+  var before = List.filled(@race.word_count(), u64(0)), after = List.filled(before.size, u64(0))
+  for at, split in splits {
+    if at == 0 or splits[at - 1].leg + 1 != split.leg { @write_ahead(split.leg, edit before) }
+    @write_ahead(split.leg + 1, edit after)
+    visit(@race.legs[split.leg].runners, before, after)
+    swap(edit before, edit after)
+  }
+}
+
+inline fn Runner.write_ahead(self, mat: Size, edit set: [u64]) {
+  place = @race.places.get(@id, mat) else panic("both mats of a split recorded her")
+  @race.mats[mat].write_prefix(place, edit set)
+}
