@@ -14,8 +14,6 @@ pub type Leg {
   places: Ranks,
   // The bib of the runner at each start, in whole rows, so that lists are copied straight from it.
   bibs: List<u32>,
-  // Her id, likewise.
-  ids: List<u32>,
 }
 
 // Takes the order of ids at each mat. All index all_bibs, and neither order has one twice.
@@ -39,7 +37,6 @@ pub fn Leg.new(earlier: [u32], later: [u32], all_bibs: [u32]) -> Leg {
     runners: bit_set(id_count, id => starts[id] != 0),
     places: Ranks.new(bit_set(earlier.size, place => starts[earlier[place]] != 0)),
     bibs: in_whole_rows(ids.map(id => all_bibs[id])),
-    ids: in_whole_rows(ids),
   }
 }
 
@@ -70,15 +67,11 @@ fn recorded_at_both(earlier: [u32], later: [u32], id_count: Size) -> List<u32> {
 // Takes a place at the earlier mat. Returns none if that runner missed the later one.
 pub inline fn Leg.start_of(self, place: u32) -> Size? { @places.of(place) }
 
-// Returns the neighbors on one side, in their order at the earlier mat.
-pub fn Leg.neighbor_bibs(self, start: Size, side: Side) -> List<u32> {
+// Returns the bibs of the neighbors on one side, in their order at the earlier mat.
+pub fn Leg.neighbors(self, start: Size, side: Side) -> List<u32> {
   @graph.neighbors(start, side, @bibs)
 }
 
-pub fn Leg.neighbor_ids(self, start: Size, side: Side) -> List<u32> {
-  @graph.neighbors(start, side, @ids)
-}
-
 pub fn Leg.byte_count(self) -> Int {
-  @graph.byte_count() + (@bibs.size + @ids.size) * 4 + @runners.size * 8 + @places.byte_count()
+  @graph.byte_count() + @bibs.size * 4 + @runners.size * 8 + @places.byte_count()
 }

@@ -7,16 +7,14 @@ pub module
 
 part whole_race
 
-import bitset { BitSet }
 import cpu/simd512
 import sorted/numbers
 import ./leg { Leg }
 import ./places { Places }
 import ./succinct/column { row_size }
-import ./succinct/marked { copy_marked, in_whole_rows }
+import ./succinct/marked { copy_marked, in_whole_rows, set_members }
 import ./succinct/permutation_graph { Side }
 import ./succinct/prefix_sets { PrefixSets }
-import ./succinct/ranks { Ranks }
 
 // The number that identifies a runner. The numbers in use needn't be consecutive.
 pub type Bib = u32
@@ -140,41 +138,9 @@ pub data Rival { bib: Bib, times_passed: Int, times_passed_by: Int }
 
 // Returns her rivals in the order of their bibs.
 pub fn Runner.rivals(self) -> List<Rival> {
-  passed = @trades(:passed)
-  passed_by = @trades(:passed_by)
-  var met = BitSet(), met_again = BitSet()
-  for id in passed {
-    if not met.add(id) { met_again.add(id) }
-  }
-
-  for id in passed_by {
-    if not met.add(id) { met_again.add(id) }
-  }
-
-  var rivals = met_again.iter().map(id => {
-    Rival { bib: @race.bibs[id], times_passed: 0, times_passed_by: 0 }
-  })
-
-  ranks = Ranks.new(met_again.key())
-  for id in passed {
-    if ranks.of(id) is some(rank) { rivals[rank].times_passed += 1 }
-  }
-
-  for id in passed_by {
-    if ranks.of(id) is some(rank) { rivals[rank].times_passed_by += 1 }
-  }
-
-  rivals
-}
-
-// Returns the other runner's id for each of her overtakes on one side, so an id may come up again.
-fn Runner.trades(self, side: Side) -> List<u32> {
-  var ids = List<u32>()
-  for split in @splits() {
-    ids.append(@race.legs[split.leg].neighbor_ids(split.start, side))
-  }
-
-  ids
+  splits = @splits()
+  count = splits.sum(split => split.passed_count() + split.passed_by_count())
+  if @prefers_sets(splits, count) { @rivals_by_sets(splits) } else { rivals_by_sorting(splits) }
 }
 
 // One runner's run over one leg. It only knows of the runners who were recorded at both mats.
@@ -195,7 +161,7 @@ pub fn Split.passed_by_count(self) -> Size { @neighbor_count(:passed_by) }
 // This is negative if she lost places. It takes constant time.
 pub fn Split.places_gained(self) -> Int { @start - @race.legs[@leg].graph.finish(@start) }
 
-fn Split.neighbors(self, side: Side) -> List<Bib> { @race.legs[@leg].neighbor_bibs(@start, side) }
+fn Split.neighbors(self, side: Side) -> List<Bib> { @race.legs[@leg].neighbors(@start, side) }
 
 fn Split.neighbor_count(self, side: Side) -> Size {
   @race.legs[@leg].graph.neighbor_count(@start, side)

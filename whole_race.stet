@@ -56,6 +56,49 @@ inline fn add_difference(edit met: [u64], runners: [u64], within: [u64], without
   for at in 0..met.size { met[at] |= runners[at] & within[at] & ~without[at] }
 }
 
+fn rivals_by_sorting(splits: [Split]) -> List<Rival> {
+  var rivals = List<Rival>()
+  if splits.size < 2 { return rivals }
+
+  passed = sorted_neighbors(splits, :passed)
+  passed_by = sorted_neighbors(splits, :passed_by)
+  var passed_rest = passed[..], passed_by_rest = passed_by[..]
+  while not (passed_rest.is_empty() and passed_by_rest.is_empty()) {
+    bib = min(passed_rest.first() else Bib.max_value(), passed_by_rest.first() else Bib.max_value())
+    times_passed = passed_rest.find_where(other => other != bib) else passed_rest.size
+    times_passed_by = passed_by_rest.find_where(other => other != bib) else passed_by_rest.size
+    if times_passed + times_passed_by > 1 {
+      rivals.push(Rival { bib, times_passed, times_passed_by })
+    }
+
+    passed_rest = passed_rest[times_passed..]
+    passed_by_rest = passed_by_rest[times_passed_by..]
+  }
+
+  rivals
+}
+
+simd fn Runner.rivals_by_sets(self, splits: [Split]) -> List<Rival> {
+  simd512.enable()
+  var met = List.filled(@race.word_count(), u64(0)), met_again = List.filled(met.size, u64(0))
+  @each_leg(splits, (runners, ahead_before, ahead_after) => {
+    for at in 0..met.size {
+      traded = runners[at] & (ahead_before[at] ^ ahead_after[at])
+      met_again[at] |= met[at] & traded
+      met[at] |= traded
+    }
+  })
+
+  ids = set_members(met_again)
+  var rivals = ids.map(id => Rival { bib: @race.bibs[id], times_passed: 0, times_passed_by: 0 })
+  @race.places.each_trade_count(@id, ids, (at, passed, passed_by) => {
+    rivals[at].times_passed += passed
+    rivals[at].times_passed_by += passed_by
+  })
+
+  rivals
+}
+
 // For each of her legs, calls visit with three bit sets of ids: the leg's runners, and everyone who
 // was ahead of her at its first mat and at its second.
 inline fn Runner.each_leg(self, splits: [Split], visit: fn([u64], [u64], [u64])) {

@@ -4,6 +4,7 @@
 import masks
 
 pub const row_size = 64
+pub const run_size = 16
 
 // Both kinds hold whole rows. The last is filled up with the largest number that the column may
 // hold, which is below no limit.
@@ -70,6 +71,23 @@ pub inline fn Column.below(self, row: Size, limit: u32) -> u64 {
       masks.bitmask_x64(lane => numbers[lane] < limit)
     }
   }
+}
+
+// Compares the 16 numbers at one position with those at another, pair by pair. Returns a mask of
+// those that are less, and one of those that are greater but still below the limit.
+pub inline fn Column.compare_runs(self, at: Size, other_at: Size, limit: u32) -> (u32, u32) {
+  match self {
+    :narrow(items) => compare(items[at..][..run_size], items[other_at..][..run_size], u16(limit))
+    :wide(items) => compare(items[at..][..run_size], items[other_at..][..run_size], limit)
+  }
+}
+
+inline fn compare<T: Ordered + Plain>(run: [T], other: [T], limit: T) -> (u32, u32) {
+  require run.size == run_size, other.size == run_size
+
+  less = masks.bitmask_x16(lane => run[lane] < other[lane])
+  greater = masks.bitmask_x16(lane => (run[lane] > other[lane]) & (run[lane] < limit))
+  (less, greater)
 }
 
 pub fn Column.byte_count(self) -> Int {

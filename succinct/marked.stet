@@ -3,6 +3,7 @@
 import ./column { row_size }
 
 const group_size = 8
+const batch_size = 4
 
 // For each byte, the positions of its set bits. The compiler reads a group by it in one shuffle.
 const set_bits: [[u32; group_size]; 256] = list_set_bits()
@@ -33,6 +34,31 @@ pub inline fn copy_marked(row: [u32], marks: u64, edit to: [u32]) {
     for lane in 0..group_size { to[count + lane] = picked[lane] }
     count += byte.count_ones()
   }
+}
+
+// Returns the members of a bit set, in order. It's made for sets with a few in each word.
+pub inline fn set_members(words: [u64]) -> List<u32> {
+  size = words.sum(word => word.count_ones())
+  var members = List.filled(size + batch_size, u32(0)), count = 0
+  for at, word in words {
+    // A whole batch is written even if the word runs out, since a branch on that is a toss-up.
+    var rest = word, next = count
+    loop {
+      edit batch = members[next..][..batch_size]
+      for lane in 0..batch_size {
+        batch[lane] = u32.wrap(at * 64 + rest.trailing_zeros())
+        rest &= rest -% 1
+      }
+
+      if rest == 0 { break }
+      next += batch_size
+    }
+
+    count += word.count_ones()
+  }
+
+  members.truncate(size)
+  members
 }
 
 // Returns a copy of the items, with zeros after them to make up whole rows.

@@ -16,3 +16,10 @@ test "whole rows have the items first, and less than a row after them" {
   rows = in_whole_rows(items)
   expect rows.starts_with(items) and rows.size % 64 == 0 and rows.size < items.size + 64
 }
+
+test "a set's members come out in order" (words: List<u64>) {
+  expected =
+    List.filled_by(words.size * 64, n => u32(n)).filter(n => (words[n / 64] >> (n % 64)) & 1 == 1)
+
+  expect set_members(words) == expected
+}

@@ -70,3 +70,16 @@ test "if no mat is missed, the places gained are her place at the start less tha
   race = Race.new(mats)
   expect race.bibs().map(bib => race.runner(bib)?.places_gained()) == [-3, 1, 0, 2]
 }
+
+test "a runner with few overtakes in a large field gets the plain version's answers" (seed: u32) {
+  // These few change places among themselves, with the largest and smallest bibs among them.
+  few = model.random_mats(seed, 5, 6)
+    .map(order => order.map(bib => if bib % 2 == 0 { bib } else { ~bib }))
+  others = List.filled_by(2000, n => u32(1000 + n))
+  mats = few.map(order => order + others)
+  race = Race.new(mats)
+  expected = PlainRace.new(mats)
+  for bib in model.everyone(few) {
+    expect plain.real_answers(race, bib) == expected.answers(bib)
+  }
+}
