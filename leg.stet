@@ -3,11 +3,11 @@
 // her position among all of the race's bibs.
 
 import ./succinct/marked { in_whole_rows }
-import ./succinct/permutation_graph { PermutationGraph, Side }
+import ./succinct/permutation_graph { PermutationGraph, Side, Vertex }
 import ./succinct/ranks { Ranks }
 
 pub type Leg {
-  pub readonly graph: PermutationGraph,
+  graph: PermutationGraph,
   // The ids of the leg's runners, as a bit set.
   pub readonly runners: List<u64>,
   // Their places at the earlier mat. A place's rank among these is that runner's start.
@@ -65,11 +65,11 @@ fn recorded_at_both(earlier: [u32], later: [u32], id_count: Size) -> List<u32> {
 }
 
 // Takes a place at the earlier mat. Returns none if that runner missed the later one.
-pub inline fn Leg.start_of(self, place: u32) -> Size? { @places.of(place) }
+pub inline fn Leg.vertex(self, place: u32) -> Vertex? { @graph.vertex(try @places.of(place)) }
 
 // Returns the bibs of the neighbors on one side, in their order at the earlier mat.
-pub fn Leg.neighbors(self, start: Size, side: Side) -> List<u32> {
-  @graph.neighbors(start, side, @bibs)
+pub fn Leg.neighbors(self, vertex: Vertex, side: Side) -> List<u32> {
+  @graph.neighbors(vertex, side, @bibs)
 }
 
 pub fn Leg.byte_count(self) -> Int {

@@ -10,10 +10,10 @@ part whole_race
 import cpu/simd512
 import sorted/numbers
 import ./leg { Leg }
-import ./places { Places }
+import ./places { Places, legs_per_run }
 import ./succinct/column { row_size }
 import ./succinct/marked { copy_marked, in_whole_rows, set_members }
-import ./succinct/permutation_graph { Side }
+import ./succinct/permutation_graph { Side, Vertex }
 import ./succinct/prefix_sets { PrefixSets }
 
 // The number that identifies a runner. The numbers in use needn't be consecutive.
@@ -110,12 +110,13 @@ pub fn Runner.split(self, leg: Int) -> Split? {
   require 0 <= leg < @race.leg_count()
 
   place = try @race.places.get(@id, leg)
-  Split { race: @race, leg, start: try @race.legs[leg].start_of(place) }
+  Split { race: @race, leg, vertex: try @race.legs[leg].vertex(place) }
 }
 
 // Returns her run over each leg whose mats both recorded her, in the order of the course.
 pub fn Runner.splits(self) -> List<Split> {
   var splits = List<Split>()
+  splits.reserve_exact(@race.leg_count())
   for leg in 0..@race.leg_count() {
     if @split(leg) is some(split) { splits.push(split) }
   }
@@ -144,7 +145,7 @@ pub fn Runner.rivals(self) -> List<Rival> {
 }
 
 // One runner's run over one leg. It only knows of the runners who were recorded at both mats.
-pub type Split { race: read Race, pub readonly leg: Size, start: Size }
+pub type Split { race: read Race, pub readonly leg: Size, vertex: Vertex }
 
 // The runners whom she passed, in their order at the leg's first mat.
 pub fn Split.passed(self) -> List<Bib> { @neighbors(:passed) }
@@ -153,16 +154,12 @@ pub fn Split.passed(self) -> List<Bib> { @neighbors(:passed) }
 pub fn Split.passed_by(self) -> List<Bib> { @neighbors(:passed_by) }
 
 // The size of `passed()`, in constant time.
-pub fn Split.passed_count(self) -> Size { @neighbor_count(:passed) }
+pub fn Split.passed_count(self) -> Size { @vertex.neighbor_count(:passed) }
 
 // The size of `passed_by()`, in constant time.
-pub fn Split.passed_by_count(self) -> Size { @neighbor_count(:passed_by) }
+pub fn Split.passed_by_count(self) -> Size { @vertex.neighbor_count(:passed_by) }
 
 // This is negative if she lost places. It takes constant time.
-pub fn Split.places_gained(self) -> Int { @start - @race.legs[@leg].graph.finish(@start) }
+pub fn Split.places_gained(self) -> Int { @vertex.places_gained() }
 
-fn Split.neighbors(self, side: Side) -> List<Bib> { @race.legs[@leg].neighbors(@start, side) }
-
-fn Split.neighbor_count(self, side: Side) -> Size {
-  @race.legs[@leg].graph.neighbor_count(@start, side)
-}
+fn Split.neighbors(self, side: Side) -> List<Bib> { @race.legs[@leg].neighbors(@vertex, side) }

@@ -20,23 +20,36 @@ pub inline fn Places.get(self, id: u32, mat: Size) -> u32? {
   if place == @missed { none } else { place }
 }
 
-// Counts the legs on which a runner passed each of some others, and on which they passed her. The
-// counts for others[at] come in parts, as visit(at, passed, passed_by), for the caller to add up.
-pub inline fn Places.each_trade_count(self, id: u32, others: [u32], visit: fn(Size, Int, Int)) {
-  // A run of 16 mats has 15 legs, and the next run starts at its last mat.
-  for first_mat in 0..@mat_count - 1 by run_size - 1 {
-    her_run = Int(id) * @mat_count + first_mat
-    var her_mats: u32 = 0
-    for lane in 0..min(run_size, @mat_count - first_mat) {
-      her_mats |= u32(Int(@table.get(her_run + lane) != @missed)) << lane
-    }
+// A run of 16 mats has 15 legs, and the next run starts at its last mat.
+pub const legs_per_run = run_size - 1
 
-    for at, other in others {
-      (less, greater) = @table.compare_runs(Int(other) * @mat_count + first_mat, her_run, @missed)
-      (ahead, behind) = (less & her_mats, greater & her_mats)
-      visit(at, (ahead & (behind >> 1)).count_ones(), (behind & (ahead >> 1)).count_ones())
-    }
+// Counts how often a runner passed each of some others, and how often they passed her, over the 15
+// legs from first_leg on. It maps each other runner's id and those two counts.
+pub inline fn Places.count_trades<R>(
+  self,
+  id: u32,
+  others: [u32],
+  first_leg: Size,
+  f: fn(u32, Int, Int) -> R,
+) -> List<R> {
+  var her_mats: u32 = 0
+  for lane in 0..min(run_size, @mat_count - first_leg) {
+    her_mats |= u32(Int(@get(id, first_leg + lane) is not none)) << lane
   }
+
+  her_legs = her_mats & (her_mats >> 1)
+  @table.compare_runs(
+    u32(@mat_count),
+    u32(first_leg),
+    id,
+    others,
+    @missed,
+    (other, ahead, behind) => {
+      passed = ahead & (behind >> 1) & her_legs
+      passed_by = behind & (ahead >> 1) & her_legs
+      f(other, passed.count_ones(), passed_by.count_ones())
+    },
+  )
 }
 
 pub fn Places.byte_count(self) -> Int { @table.byte_count() }

@@ -8,7 +8,7 @@ part of overtakes
 
 fn Runner.neighbors(self, side: Side) -> List<Bib> {
   splits = @splits()
-  count = splits.sum(split => split.neighbor_count(side))
+  count = splits.sum(split => split.vertex.neighbor_count(side))
   if @prefers_sets(splits, count) { return @neighbors_by_sets(splits, side, count) }
 
   var bibs = sorted_neighbors(splits, side)
@@ -90,11 +90,19 @@ simd fn Runner.rivals_by_sets(self, splits: [Split]) -> List<Rival> {
   })
 
   ids = set_members(met_again)
-  var rivals = ids.map(id => Rival { bib: @race.bibs[id], times_passed: 0, times_passed_by: 0 })
-  @race.places.each_trade_count(@id, ids, (at, passed, passed_by) => {
-    rivals[at].times_passed += passed
-    rivals[at].times_passed_by += passed_by
+  bibs = @race.bibs[..]
+  var rivals = @race.places.count_trades(@id, ids, 0, (id, times_passed, times_passed_by) => {
+    Rival { bib: bibs[id], times_passed, times_passed_by }
   })
+
+  for first_leg in legs_per_run..@race.leg_count() by legs_per_run {
+    counts =
+      @race.places.count_trades(@id, ids, first_leg, (_, passed, passed_by) => (passed, passed_by))
+    for at, (passed, passed_by) in counts {
+      rivals[at].times_passed += passed
+      rivals[at].times_passed_by += passed_by
+    }
+  }
 
   rivals
 }

@@ -6,6 +6,8 @@ import masks
 pub const row_size = 64
 pub const run_size = 16
 
+const prefetch_distance = 16
+
 // Both kinds hold whole rows. The last is filled up with the largest number that the column may
 // hold, which is below no limit.
 pub type Column = narrow(List<u16>) | wide(List<u32>)
@@ -73,23 +75,58 @@ pub inline fn Column.below(self, row: Size, limit: u32) -> u64 {
   }
 }
 
-// Compares the 16 numbers at one position with those at another, pair by pair. Returns a mask of
-// those that are less, and one of those that are greater but still below the limit.
-pub inline fn Column.compare_runs(self, at: Size, other_at: Size, limit: u32) -> (u32, u32) {
+// Sees the column as a table with `stride` numbers to a line, and compares a run of 16 from one
+// line with the same run from each of some others, pair by pair. It maps each other line, a mask of
+// its numbers that are less, and a mask of those that are greater but still below the limit.
+pub inline fn Column.compare_runs<R>(
+  self,
+  stride: u32,
+  offset: u32,
+  line: u32,
+  others: [u32],
+  limit: u32,
+  f: fn(u32, u32, u32) -> R,
+) -> List<R> {
   match self {
-    :narrow(items) => compare(items[at..][..run_size], items[other_at..][..run_size], u16(limit))
-    :wide(items) => compare(items[at..][..run_size], items[other_at..][..run_size], limit)
+    :narrow(items) => compare(items[offset..], stride, line, others, u16(limit), f)
+    :wide(items) => compare(items[offset..], stride, line, others, limit, f)
   }
 }
 
-inline fn compare<T: Ordered + Plain>(run: [T], other: [T], limit: T) -> (u32, u32) {
-  require run.size == run_size, other.size == run_size
+inline fn compare<T: Ordered + Plain, R>(
+  items: [T],
+  stride: u32,
+  line: u32,
+  others: [u32],
+  limit: T,
+  f: fn(u32, u32, u32) -> R,
+) -> List<R> {
+  var own = [limit; run_size]
+  own.copy_from(items[Int(line) * stride..][..run_size])
+  List.filled_by(others.size, n => {
+    // The lines are scattered over a table that's too large for the nearer caches.
+    if others.get(n + prefetch_distance) is some(upcoming) {
+      items.prefetch(Int(upcoming) * stride)
+      items.prefetch(Int(upcoming) * stride + run_size - 1)
+    }
 
-  less = masks.bitmask_x16(lane => run[lane] < other[lane])
-  greater = masks.bitmask_x16(lane => (run[lane] > other[lane]) & (run[lane] < limit))
-  (less, greater)
+    other = others[n]
+    at = Int(other) * stride
+    run = items[at..at + run_size]
+    less = masks.bitmask_x16(lane => run[lane] < own[lane])
+    greater = masks.bitmask_x16(lane => (run[lane] > own[lane]) & (run[lane] < limit))
+    f(other, less, greater)
+  })
 }
 
 pub fn Column.byte_count(self) -> Int {
   @row_count() * row_size * if self is :narrow(_) { 2 } else { 4 }
+}
+
+// A hint that a number will be read soon. The position may be out of range.
+pub inline fn Column.prefetch(self, at: Int) {
+  match self {
+    :narrow(items) => items.prefetch(at)
+    :wide(items) => items.prefetch(at)
+  }
 }

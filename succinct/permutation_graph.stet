@@ -6,12 +6,16 @@
 // just the blocks that have a match, and a block's matches come out together, as the bits of a
 // word.
 
+import masks
 import ./column { Column, row_size }
 import ./marked { copy_marked }
 import ./range_minimum { RangeMinimum }
 
 // A block is a row of the finishes.
 const block_size = row_size
+
+// How many blocks ahead a search asks for memory. It skips too many for the processor to guess.
+const prefetch_distance = 3
 
 // Which of a runner's neighbors to look for: those whom she passed, or those who passed her.
 pub type Side = passed | passed_by
@@ -67,37 +71,48 @@ simd fn count_passed(finishes: [u32]) -> List<u32> {
   })
 }
 
-pub fn PermutationGraph.finish(self, start: Size) -> u32 {
+// A runner of the graph, with all that's stored about her.
+pub type Vertex { start: u32, finish: u32, passed_count: u32 }
+
+pub inline fn PermutationGraph.vertex(self, start: Size) -> Vertex {
   require start < @size
 
-  @finishes.get(start)
+  Vertex {
+    start: u32(start),
+    finish: @finishes.get(start),
+    passed_count: @passed_counts.get(start),
+  }
+}
+
+pub fn Vertex.places_gained(self) -> Int { Int(@start) - @finish }
+
+pub fn Vertex.neighbor_count(self, side: Side) -> Size {
+  match side {
+    :passed => @passed_count
+    // Those whom she passed, less those who passed her, are the places that she gained.
+    :passed_by => @passed_count - @places_gained()
+  }
 }
 
 // Returns the labels of the neighbors on one side, in the order of their starts. There's a label
 // for each start, in whole rows.
-pub simd fn PermutationGraph.neighbors(self, start: Size, side: Side, labels: [u32]) -> List<u32> {
-  count = @neighbor_count(start, side)
+pub simd fn PermutationGraph.neighbors(
+  self,
+  vertex: Vertex,
+  side: Side,
+  labels: [u32],
+) -> List<u32> {
+  count = vertex.neighbor_count(side)
   if count == 0 { return [] }
 
   // A block's matches are copied with a block's worth of room after them.
   var found = List.filled(count + block_size, u32(0))
-  @each_block(start, side, count, (block, matches, count_before) => {
+  @each_block(vertex, side, labels, (block, matches, count_before) => {
     copy_marked(labels.chunk(block, block_size), matches, edit found[count_before..][..block_size])
   })
 
   found.truncate(count)
   found
-}
-
-pub inline fn PermutationGraph.neighbor_count(self, start: Size, side: Side) -> Size {
-  require start < @size
-
-  passed = Int(@passed_counts.get(start))
-  match side {
-    :passed => passed
-    // Those whom she passed, less those who passed her, are the places that she gained.
-    :passed_by => passed - (start - @finishes.get(start))
-  }
 }
 
 pub fn PermutationGraph.byte_count(self) -> Int {
@@ -107,38 +122,50 @@ pub fn PermutationGraph.byte_count(self) -> Int {
     + @fewest_behind.byte_count()
 }
 
-// Calls visit, in order, with each block that has some of a runner's `count` neighbors on one side,
-// a word that marks them, and how many came before. Only her own block's word can be 0. The last
-// word may also mark others after them.
+// Calls visit, in order, with each block that has some of a runner's neighbors on one side, a word
+// that marks them, and how many came before. Only her own block's word can be 0. The last word may
+// also mark others after them. The labels are only prefetched.
 inline fn PermutationGraph.each_block<E>(
   self,
-  start: Size,
+  vertex: Vertex,
   side: Side,
-  count: Size,
+  labels: [u32],
   visit: fn(Size, u64, Size) fails E,
 ) fails E {
   // Those whom she passed are the first `count` starters to finish behind her. Those who passed her
   // are the starters after her who finish ahead.
-  finish = @finishes.get(start)
+  count = vertex.neighbor_count(side)
   index = if side is :passed { @fewest_behind } else { @fewest_ahead }
   (limit, from, flip) = match side {
-    :passed => (u32(@size - 1 - finish), 0, u64.max_value())
-    :passed_by => (finish, start, u64(0))
+    :passed => (u32(@size - 1 - vertex.finish), 0, u64.max_value())
+    :passed_by => (vertex.finish, Int(vertex.start), u64(0))
   }
 
   var next_block: Size = from / block_size, found: Size = 0
   while found < count {
     blocks = index.next_below(next_block, limit) else panic("the index leads to every neighbor")
-    var rest = blocks.marks
+    first = blocks.row * row_size
+    var lanes =
+      u64.max_value() <<% max(from - (first + blocks.marks.trailing_zeros()) * block_size, 0)
+    var rest = blocks.marks, upcoming = rest
+    for _ in 0..prefetch_distance { upcoming = masks.clear_first_set_bit(upcoming) }
     while rest != 0 and found < count {
-      block = blocks.row * row_size + rest.trailing_zeros()
-      skipped = max(from - block * block_size, 0)
-      matches = (@finishes.below(block, finish) ^ flip) & (u64.max_value() <<% skipped)
+      @prefetch(first + upcoming.trailing_zeros(), labels)
+      block = first + rest.trailing_zeros()
+      matches = (@finishes.below(block, vertex.finish) ^ flip) & lanes
       visit(block, matches, found)
       found += matches.count_ones()
-      rest &= rest - 1
+      lanes = u64.max_value()
+      rest = masks.clear_first_set_bit(rest)
+      upcoming = masks.clear_first_set_bit(upcoming)
     }
 
-    next_block = (blocks.row + 1) * row_size
+    next_block = first + row_size
   }
+}
+
+// A block's labels fill four cache lines, and its finishes at least two.
+inline fn PermutationGraph.prefetch(self, block: Size, labels: [u32]) {
+  for at in 0..block_size by 32 { @finishes.prefetch(block * block_size + at) }
+  for at in 0..block_size by 16 { labels.prefetch(block * block_size + at) }
 }

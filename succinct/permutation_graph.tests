@@ -34,11 +34,12 @@ fn plain_neighbors(finishes: [u32], start: Size, side: Side) -> List<Int> {
 
 fn expect_plain_answers(graph: PermutationGraph, finishes: [u32], start: Size) {
   starts = in_whole_rows(List.filled_by(finishes.size, at => u32(at)))
-  expect graph.finish(start) == finishes[start]
+  vertex = graph.vertex(start)
+  expect vertex.finish == finishes[start]
   for side in Side.all {
-    listed = graph.neighbors(start, side, starts).map(other => Int(other))
+    listed = graph.neighbors(vertex, side, starts).map(other => Int(other))
     expect listed == plain_neighbors(finishes, start, side)
-    expect graph.neighbor_count(start, side) == listed.size
+    expect vertex.neighbor_count(side) == listed.size
   }
 }
 
@@ -61,7 +62,7 @@ test "a search opens no block in vain, apart from the runner's own" {
   graph = PermutationGraph.new(finishes)
   side = each(Side.all)
   for start in 0..finishes.size by 13 {
-    graph.each_block(start, side, graph.neighbor_count(start, side), (block, matches, _) => {
+    graph.each_block(graph.vertex(start), side, [], (block, matches, _) => {
       expect matches != 0 or block == start / 64
     })
   }
