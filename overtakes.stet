@@ -10,6 +10,7 @@ part whole_race
 import cpu/simd512
 import sorted/numbers
 import ./leg { Leg }
+import ./numbering { Numbering }
 import ./places { Places, legs_per_run }
 import ./succinct/column { row_size }
 import ./succinct/marked { copy_marked, in_whole_rows, set_members }
@@ -38,17 +39,12 @@ pub type Race {
 
 // Takes a list for each mat along the course, with the bibs in the order that they crossed it.
 pub fn Race.new(mats: [List<Bib>]) -> Race fails RepeatedBib {
-  var recorded = Set<Bib>()
-  for order in mats { recorded.extend(order) }
-  var bibs = recorded.keys()
-  bibs.sort_by_int(bib => bib)
-  var ids = Map<Bib, u32>()
-  for id, bib in bibs { ids[bib] = u32(id) }
-
+  numbering = Numbering.new(mats)
+  bibs = numbering.bibs
   var places = Places.new(bibs.size, mats.size), orders = List<PrefixSets>()
   var legs = List<Leg>(), earlier = List<u32>()
   for mat, order in mats {
-    later = order.map(bib => ids[bib])
+    later = numbering.ids(order)
     if first_repeat(later, bibs.size) is some(id) { fail RepeatedBib { mat, bib: bibs[id] } }
     places.record(mat, later)
     orders.push(PrefixSets.new(later, bibs.size))
