@@ -41,6 +41,7 @@ simd fn Runner.neighbors_by_sets(self, splits: [Split], side: Side, max_count: S
 
   var bibs = List.filled(min(max_count, @race.bibs.size) + row_size, Bib(0)), count = 0
   for at, word in met {
+    if word == 0 { continue }
     copy_marked(@race.bibs.chunk(at, row_size), word, edit bibs[count..][..row_size])
     count += word.count_ones()
   }
@@ -91,11 +92,20 @@ simd fn Runner.rivals_by_sets(self, splits: [Split]) -> List<Rival> {
 
   ids = set_members(met_again)
   bibs = @race.bibs[..]
-  var rivals = @race.places.count_trades(@id, ids, 0, (id, times_passed, times_passed_by) => {
-    Rival { bib: bibs[id], times_passed, times_passed_by }
-  })
+  var first_leg = splits[0].leg
+  var rivals = @race.places.count_trades(
+    @id,
+    ids,
+    first_leg,
+    (id, times_passed, times_passed_by) => {
+      Rival { bib: bibs[id], times_passed, times_passed_by }
+    },
+  )
 
-  for first_leg in legs_per_run..@race.leg_count() by legs_per_run {
+  // A long race needs more runs of legs, each from the first of hers that isn't counted yet.
+  for split in splits {
+    if split.leg < first_leg + legs_per_run { continue }
+    first_leg = split.leg
     counts =
       @race.places.count_trades(@id, ids, first_leg, (_, passed, passed_by) => (passed, passed_by))
     for at, (passed, passed_by) in counts {
