@@ -1,8 +1,8 @@
 // What a runner did over all of her legs.
 //
 // If she has few overtakes, her legs' lists are sorted together. If she has many, it's quicker to
-// get everyone who was ahead of her at each mat as a bit set, and compare those. Either way, the
-// time is at most in proportion to her overtakes.
+// get everyone who was ahead of her at each mat as a bit set, and compare those. That passes over
+// the whole field, but only when she has enough overtakes to pay for it.
 
 part of overtakes
 
@@ -16,7 +16,8 @@ fn Runner.neighbors(self, side: Side) -> List<Bib> {
   bibs
 }
 
-// Whether the sets are quicker than sorting this many overtakes. The weights were measured.
+// Whether the sets are quicker than sorting this many overtakes. The weights are rough, and halving
+// or doubling them barely shows in bench/job.stet.
 fn Runner.prefers_sets(self, splits: [Split], overtake_count: Int) -> Bool {
   overtake_count * 16 > @race.word_count() * (16 + splits.size)
 }
@@ -29,7 +30,13 @@ fn sorted_neighbors(splits: [Split], side: Side) -> List<Bib> {
   bibs
 }
 
-simd fn Runner.neighbors_by_sets(self, splits: [Split], side: Side, max_count: Size) -> List<Bib> {
+// An overtake count is never less than the size of her list, so it says how much room to make.
+simd fn Runner.neighbors_by_sets(
+  self,
+  splits: [Split],
+  side: Side,
+  overtake_count: Size,
+) -> List<Bib> {
   simd512.enable()
   var met = List.filled(@race.word_count(), u64(0))
   @each_leg(splits, (runners, ahead_before, ahead_after) => {
@@ -39,7 +46,7 @@ simd fn Runner.neighbors_by_sets(self, splits: [Split], side: Side, max_count: S
     }
   })
 
-  var bibs = List.filled(min(max_count, @race.bibs.size) + row_size, Bib(0)), count = 0
+  var bibs = List.filled(min(overtake_count, @race.bibs.size) + row_size, Bib(0)), count = 0
   for at, word in met {
     if word == 0 { continue }
     copy_marked(@race.bibs.chunk(at, row_size), word, edit bibs[count..][..row_size])
@@ -79,6 +86,7 @@ fn rivals_by_sorting(splits: [Split]) -> List<Rival> {
   rivals
 }
 
+// The sets only say who the rivals are. Their counts come from comparing their places with hers.
 simd fn Runner.rivals_by_sets(self, splits: [Split]) -> List<Rival> {
   simd512.enable()
   var met = List.filled(@race.word_count(), u64(0)), met_again = List.filled(met.size, u64(0))

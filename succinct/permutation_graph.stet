@@ -2,9 +2,8 @@
 // start, which is her place in the first order, and her finish is her place in the second. Both
 // count from 0. Two runners are joined if their starts and their finishes are in opposite orders.
 //
-// Only the finishes are stored, in blocks of 64 starts. Two range-minimum indexes lead a search to
-// just the blocks that have a match, and a block's matches come out together, as the bits of a
-// word.
+// The finishes are stored in blocks of 64 starts. Two range-minimum indexes lead a search to just
+// the blocks that have a match, and a block's matches come out together, as the bits of a word.
 
 import masks
 import ./column { Column, row_size }

@@ -1,5 +1,5 @@
-// An order of ids that can give any of its prefixes as a bit set, with about one step for every 256
-// ids. It stores up to 64 evenly spaced prefixes, and corrects the nearest an id at a time.
+// An order of ids that can give any of its prefixes as a bit set. It stores up to 64 evenly spaced
+// prefixes, and corrects a copy of the nearest, an id at a time.
 
 import ./column { Column }
 
