@@ -1,6 +1,6 @@
 # Who Passed Whom
 
-A Stet package that lists and counts the runners who changed places between a race's timing mats. Give it the order in which the bibs crossed each mat. It says whom a runner passed, who passed her, how many places she gained and who her rivals were. It never stores the pairs, so a marathon with 50,000 runners, 10 mats and 235 million overtakes fits in 3 MB.
+A Stet package that lists and counts the runners who changed places between a race's timing mats. Give it the order in which the bibs crossed each mat. It says whom a runner passed, who passed her, how many places she gained and who her rivals were. It never stores the pairs, so a marathon with 50,000 runners, 10 mats and 219 million overtakes fits in 10 MB.
 
 Add it to your program with `stet add PATH_TO_THIS_FOLDER race/overtakes`.
 
@@ -37,40 +37,47 @@ In the costs, n is the number of runners, and k is the number of her overtakes t
 
 | Call | What it gives | Cost |
 |-|-|-|
-| `Race.new(mats)` | The race. It fails with `RepeatedBib` if a mat has a bib twice | n for each mat |
+| `Race.new(mats)` | The race. It fails with `RepeatedBib` if a mat has a bib twice | n log n for each mat |
 | `race.bibs()`, `leg_count()`, `byte_count()` | All bibs in rising order, the number of legs, and the memory in use | |
 | `race.runner(bib)` | A `Runner`, or none if no mat recorded her | log n |
 | `runner.split(leg)` | A `Split`, or none if she missed either mat | constant |
 | `runner.splits()` | All the splits that she has | legs |
 | `split.passed()`, `passed_by()` | Bibs, in their order at the leg's first mat | k |
-| `split.passed_count()`, `passed_by_count()` | The sizes of those lists | at most k, and at most n / 64 |
+| `split.passed_count()`, `passed_by_count()` | The sizes of those lists | constant |
 | `split.places_gained()` | Her gain among the leg's runners, which is negative for a loss | constant |
-| `runner.passed()`, `passed_by()` | Bibs from all legs, once each, in rising order | legs + k + n / 64 |
+| `runner.passed()`, `passed_by()` | Bibs from all legs, once each, in rising order | legs + k if k is large for the field, and else legs + k log k |
 | `runner.places_gained()` | The sum over her splits | legs |
-| `runner.rivals()` | Everyone who traded places with her on more than one leg, by bib, with `times_passed` and `times_passed_by` | legs + k + n / 64 |
+| `runner.rivals()` | Everyone who traded places with her on more than one leg, by bib, with `times_passed` and `times_passed_by` | legs + k if k is large for the field, and else legs + k log k |
 
 ## How it works
-A leg stores one permutation: each runner's place at the second mat, in the order of the first. It's kept in blocks of 64 runners, as bit planes, so a few word operations for each bit of a place compare a whole block with her. Two range-minimum indexes, over each block's best and worst place, lead straight to the blocks that have an overtake.
+**On one leg.** A leg stores one permutation: each runner's place at the second mat, in the order of the first. It's kept in blocks of 64 runners, which a few vector instructions compare with her. Two range-minimum trees, over each block's best and worst place, lead straight to the blocks that have an overtake. They have 64 keys to a node, so no field needs more than five levels. The leg also keeps its bibs in the same order, to copy lists from, and how many people each runner passed.
 
-With 50,000 runners, a leg takes 16 bits a runner for the permutation, 3 for the indexes, and 32 to get from a runner to her place and back. bench/main.stet measured these on one core, for 10 mats:
+**Over the whole race.** Each mat keeps up to 64 bit sets of everyone who had crossed it so far. Correcting the nearest gives everyone who was ahead of her, and comparing two mats' sets gives a leg's overtakes, already in the order of bibs. A runner with few overtakes has her legs' lists sorted together instead.
+
+It's tuned for time first. With up to 65,535 runners, each takes about 20 bytes a mat: 2 for the permutation, 2 for her count, 4 for her bib, 4 to get from her to her place and back, and 8 for the bit sets. The trees add half a bit. In a larger field, each takes about 28 bytes.
+
+## Speed
+bench/job.stet times a photo crew's whole job on one core: it builds a city marathon of 50,000 runners and 10 mats, and reads every answer for every runner. That takes about 1.5 s on a recent AMD server, and a tenth longer without AVX-512. Run it with `stet build bench/job.stet && tmp/job`. bench/main.stet times each call:
 
 | | 50,000 runners | 1,000,000 runners |
 |-|-:|-:|
-| Memory | 3.1 MB | 75 MB |
-| Building the race | 12 ms | 1.1 s |
-| People whom a runner passes, over all 9 legs | 4,700 | 95,000 |
-| Counting them | 5 µs | 160 µs |
-| Listing them, leg by leg | 17 µs | 740 µs |
-| Finding her rivals | 66 µs | 1.9 ms |
+| Memory | 9.8 MB | 271 MB |
+| Building the race | 10 ms | 0.4 s |
+| A runner's passes, over all 9 legs | 4,400 | 88,000 |
+| Counting them | 0.05 µs | 0.2 µs |
+| Listing them, leg by leg | 3.7 µs | 180 µs |
+| Listing them for the whole race | 6.7 µs | 180 µs |
+| Finding her rivals | 8.4 µs | 350 µs |
 
 ## What's proved and what's tested
 Two steps of building a race are **proved**, for calls that return:
 - The search of a mat for a repeated runner finds one exactly when there is one.
 - The runners who are picked for a leg are exactly those in both of its mats' lists, in the first mat's order.
 
-Everything else is **only tested**, including the numbering of bibs that feeds those two steps, the permutation and its indexes:
+Everything else is **only tested**, including the numbering of bibs that feeds those two steps, the permutation, its indexes and the bit sets:
 - Lists, counts, places gained and rivals agree with a slow model (tests/model.tests) on generated races with missed mats.
-- Runners passed minus runners passing equals places gained, there and for every runner of a full marathon.
+- The built code gives every answer that a plain version does (test/against_plain.stet), for a sample of the runners in city marathons of up to 300,000 and in generated races.
+- Runners passed minus runners passing equals places gained, in the model's races and for every runner of a full marathon.
 - Wiping a reading removes that runner's overtakes at that mat, and changes no others.
 - A search opens no block in vain, apart from the runner's own, and listing two overtakes among 2,000,000 runners takes less than 20 times as long as among 4,000.
 - A field in which everyone passes everyone takes the same memory as one in which nobody does.
