@@ -77,7 +77,7 @@ Two steps of building a race are **proved**, for calls that return:
 Everything else is **only tested**, including the numbering of bibs that feeds those two steps, the permutation, its indexes and the bit sets:
 - Lists, counts, places gained and rivals agree with a slow model (tests/model.tests) on generated races with missed mats.
 - The built code gives every answer that a plain version does (test/against_plain.stet), for a sample of the runners in city marathons of up to 300,000 and in generated races.
-- Runners passed minus runners passing equals places gained, in the model's races and for every runner of a full marathon.
+- Runners passed minus runners passing equals places gained, in the model's races and for every runner of a full marathon, whose counts are also checked by a plain scan.
 - Wiping a reading removes that runner's overtakes at that mat, and changes no others.
 - A search opens no block in vain, apart from the runner's own, and listing two overtakes among 2,000,000 runners takes less than 20 times as long as among 4,000.
 - A field in which everyone passes everyone takes the same memory as one in which nobody does.

@@ -13,7 +13,13 @@ fn first_split(race: Race, bib: Bib) -> Split {
   race.runner(bib)?.split(0) else panic("bib {bib} was recorded at both mats")
 }
 
-// Compares some runners' lists with a plain scan, and balances every runner's counts.
+simd fn plain_counts(finishes: [u32], at: Size) -> (Int, Int) {
+  own = finishes[at]
+  (finishes[..at].count(finish => finish > own), finishes[at..].count(finish => finish < own))
+}
+
+// Compares some runners' lists with a plain scan, and every runner's counts. The package works out
+// one count from the other and the places gained, so their balance alone would show little.
 fn check_marathon() {
   mats = marathon.simulate_mats(50_000)
   race = Race.new(mats)
@@ -21,8 +27,11 @@ fn check_marathon() {
     var place_after = Map<Bib, Int>()
     for place, bib in mats[leg + 1] { place_after[bib] = place }
     order = mats[leg].filter(bib => place_after.has(bib))
+    finishes = order.map(bib => u32(place_after[bib]))
     for at, bib in order {
+      counts = plain_counts(finishes, at)
       split = race.runner(bib)?.split(leg) else fail Mismatch { what: "bib {bib} has no split" }
+      check((split.passed_count(), split.passed_by_count()) == counts, "bib {bib}'s counts")
       balance = split.passed_count() - split.passed_by_count()
       check(balance == split.places_gained(), "the places that bib {bib} gained")
       if at % 2500 != 0 { continue }
