@@ -54,20 +54,36 @@ fn check_reversed_field() {
   check(first_split(race, u32(size - 1)).passed() == order[..size - 1], "the last runner's list")
 }
 
-// The first and last runners change places, so everyone else has two overtakes, and they're as far
-// from her as they can be. Returns the best of several times to list those of 2,000 runners.
-fn time_far_overtakes(size: Size) -> Duration {
+// The first and last runners change places and then change back, so everyone else has two overtakes
+// on each leg, and they're as far from her as they can be.
+fn far_swaps(size: Size) -> Race {
   order = List.filled_by(size, n => u32(n))
   var swapped = copy order
   swapped.swap(0, size - 1)
-  race = Race.new([order, swapped])
+  Race.new([order, swapped, order])
+}
 
+type Question = one_leg | passed | passed_by | rivals
+
+fn ask(question: Question, race: Race, bib: Bib) -> List<Bib> {
+  runner = race.runner(bib) else panic("bib {bib} was recorded")
+  match question {
+    :one_leg => first_split(race, bib).passed() + first_split(race, bib).passed_by()
+    :passed => runner.passed()
+    :passed_by => runner.passed_by()
+    :rivals => runner.rivals().map(rival => rival.bib)
+  }
+}
+
+// Returns the best of many times to ask 2,000 runners of a race that far_swaps made.
+fn time_far_overtakes(question: Question, race: Race) -> Duration {
+  size = race.bibs().size
   var best = 1h
-  for _ in 0..9 {
+  for _ in 0..100 {
     start = Clock.monotonic()
     for n in 0..2000 {
-      split = first_split(race, u32(1 + n * (size - 2) / 2000))
-      check(split.passed() == [0] and split.passed_by() == [u32(size - 1)], "two far overtakes")
+      bibs = ask(question, race, u32(1 + n * (size - 2) / 2000))
+      check(bibs == [0, u32(size - 1)], "two far overtakes")
     }
 
     best = min(best, Clock.monotonic() - start)
@@ -76,13 +92,20 @@ fn time_far_overtakes(size: Size) -> Duration {
   best
 }
 
+// A scan of the field would take 500 times as long. The margin is for cache misses and noise.
+fn check_listing_time() {
+  small_race = far_swaps(4000)
+  large_race = far_swaps(2_000_000)
+  for question in Question.all {
+    small = time_far_overtakes(question, small_race)
+    large = time_far_overtakes(question, large_race)
+    Console.print("{question}: {small} among 4,000 runners, and {large} among 2,000,000")
+    check(large < small * 20, "{question} slows down with the size of the field")
+  }
+}
+
 fn main() {
   check_marathon()
   check_reversed_field()
-
-  // A scan of the field would take 500 times as long. The margin is for cache misses and noise.
-  small = time_far_overtakes(4000)
-  large = time_far_overtakes(2_000_000)
-  Console.print("{small} among 4,000 runners, and {large} among 2,000,000")
-  check(large < small * 20, "listing slows down with the size of the field")
+  check_listing_time()
 }
