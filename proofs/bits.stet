@@ -1,6 +1,6 @@
 // Words and lemmas for bit sets, in which number n is bit n % 64 of word n / 64.
 
-import ./counting { rank }
+import ./counting { rank, rank_rises }
 
 pub spec fn has_member(words: [u64], n: Int) -> Bool {
   0 <= n < words.size * 64 and has_bit(words[n / 64], n % 64)
@@ -55,4 +55,47 @@ pub proof fn members_in_word(words: [u64], at: Int, end: Int) {
     == members_below(words, at * 64) + ones_below(words[at], end)
 
   word_counts(words[at], n => has_member(words, n), at * 64, end)
+}
+
+pub proof fn members_rise(words: [u64], low: Int, high: Int) {
+  require 0 <= low <= high
+  claim members_below(words, low) <= members_below(words, high)
+  claim if low < high and has_member(words, low) {
+    members_below(words, low) < members_below(words, high)
+  }
+
+  rank_rises(n => has_member(words, n), low, high)
+}
+
+pub proof fn ones_rise(word: u64, low: Int, high: Int) {
+  require 0 <= low <= high <= 64
+  decreases high
+  claim ones_below(word, low) <= ones_below(word, high)
+  claim if low < high and has_bit(word, low) { ones_below(word, low) < ones_below(word, high) }
+
+  if low < high {
+    ones_rise(word, low, high - 1)
+    ones_step(word, high - 1)
+  }
+}
+
+pub proof fn ones_stay(word: u64, low: Int, high: Int) {
+  require 0 <= low <= high <= 64, every bit in low..high { not has_bit(word, bit) }
+  decreases high
+  claim ones_below(word, low) == ones_below(word, high)
+
+  if low < high {
+    ones_stay(word, low, high - 1)
+    ones_step(word, high - 1)
+  }
+}
+
+pub proof fn lowest_bit(word: u64) {
+  spec lowest = word.trailing_zeros()
+  claim (lowest == 64) == (word == 0)
+  claim word == 0 or has_bit(word, lowest)
+  claim every bit in 0..lowest { not has_bit(word, bit) }
+  claim every bit in 0..64 {
+    has_bit(word & (word -% 1), bit) == (has_bit(word, bit) and bit != lowest)
+  }
 }
