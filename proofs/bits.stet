@@ -99,3 +99,10 @@ pub proof fn lowest_bit(word: u64) {
     has_bit(word & (word -% 1), bit) == (has_bit(word, bit) and bit != lowest)
   }
 }
+
+pub proof fn bits_from(word: u64, start: Int) {
+  require 0 <= start < 64
+  claim every bit in 0..64 {
+    has_bit(word & (u64.max_value() <<% start), bit) == (has_bit(word, bit) and bit >= start)
+  }
+}

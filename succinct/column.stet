@@ -1,6 +1,8 @@
 // A list of numbers that are stored in 16 bits each if they all fit, and otherwise in 32. It's cut
 // into rows of 64, which a few vector instructions compare with a limit.
 
+must only panic explicitly
+
 import masks
 
 pub const row_size = 64
@@ -12,8 +14,43 @@ const prefetch_distance = 16
 // hold, which is below no limit.
 pub type Column = narrow(List<u16>) | wide(List<u32>)
 
-// Every number starts as `largest`, which alone decides the width. None may ever be above it.
+pub spec fn row_count_for(size: Int) -> Int { (size + row_size - 1) / row_size }
+
+// How many numbers it holds, with those that fill up the last row.
+pub spec fn Column.size(self) -> Int {
+  match self {
+    :narrow(items) => items.size
+    :wide(items) => items.size
+  }
+}
+
+// The number at a position, or 0 outside the column.
+pub spec fn Column.at(self, at: Int) -> Int {
+  claim 0 <= result <= u32.max_value()
+
+  match self {
+    :narrow(items) => items.get(at) else 0
+    :wide(items) => items.get(at) else 0
+  }
+}
+
+// Whether a number is small enough to be stored, or to be a limit.
+pub spec fn Column.fits(self, number: Int) -> Bool { self is :wide(_) or number <= u16.max_value() }
+
+// It has these numbers, and then `filling` up to the end of the row.
+pub spec fn Column.holds(self, numbers: [u32], filling: Int) -> Bool {
+  @size() == row_count_for(numbers.size) * row_size
+    and @fits(filling)
+    and (every at in 0..numbers.size { @at(at) == numbers[at] })
+    and every at in numbers.size..@size() { @at(at) == filling }
+}
+
+// Every number starts as `largest`, which alone decides the width.
 pub fn Column.filled(size: Size, largest: u32) -> Column {
+  proved require size <= 1 << 48
+  claim result.size() == size.round_up(row_size) and result.fits(largest)
+  claim every at in 0..result.size() { result.at(at) == largest }
+
   if u16.of(largest) is some(narrow_largest) {
     :narrow(List.filled(size.round_up(row_size), narrow_largest))
   } else {
@@ -22,6 +59,9 @@ pub fn Column.filled(size: Size, largest: u32) -> Column {
 }
 
 pub simd fn Column.new(numbers: [u32], largest: Int) -> Column {
+  proved require largest <= u32.max_value(), every number in numbers { number <= largest }
+  claim result.holds(numbers, max(largest, 0))
+
   var column = Column.filled(numbers.size, u32(max(largest, 0)))
   match edit column {
     :narrow(items) => for at, number in numbers { items[at] = u16(number) }
@@ -32,6 +72,8 @@ pub simd fn Column.new(numbers: [u32], largest: Int) -> Column {
 }
 
 pub inline fn Column.row_count(self) -> Size {
+  claim result == @size() / row_size
+
   match self {
     :narrow(items) => items.size / row_size
     :wide(items) => items.size / row_size
@@ -39,6 +81,9 @@ pub inline fn Column.row_count(self) -> Size {
 }
 
 pub inline fn Column.get(self, at: Size) -> u32 {
+  proved require at < @size()
+  claim result == @at(at)
+
   match self {
     :narrow(items) => items[at]
     :wide(items) => items[at]
@@ -46,6 +91,12 @@ pub inline fn Column.get(self, at: Size) -> u32 {
 }
 
 pub inline fn Column.set(edit self, at: Size, number: u32) {
+  proved require at < @size(), @fits(number)
+  claim @size() == (old self).size() and (self is :wide(_)) == (old self is :wide(_))
+  claim every other in 0..@size() {
+    @at(other) == if other == at { number } else { (old self).at(other) }
+  }
+
   match edit self {
     :narrow(items) => items[at] = u16(number)
     :wide(items) => items[at] = number
@@ -53,6 +104,8 @@ pub inline fn Column.set(edit self, at: Size, number: u32) {
 }
 
 pub inline fn Column.each_in(self, from: Size, to: Size, visit: fn(u32)) {
+  proved require from <= to <= @size()
+
   match self {
     :narrow(items) => for number in items[from..to] { visit(number) }
     :wide(items) => for number in items[from..to] { visit(number) }
@@ -60,8 +113,12 @@ pub inline fn Column.each_in(self, from: Size, to: Size, visit: fn(u32)) {
 }
 
 // Returns a word with a bit for each number of the row, which is set if it's less than the limit.
-// The limit can't be above the largest number that the column was made for.
 pub inline fn Column.below(self, row: Size, limit: u32) -> u64 {
+  proved require row < @size() / row_size, @fits(limit)
+  claim every lane in 0..row_size {
+    has_bit(result, lane) == (@at(row * row_size + lane) < limit)
+  }
+
   match self {
     :narrow(items) => {
       numbers = items.chunk(row, row_size)

@@ -3,25 +3,93 @@
 // Each node is a row of 64 keys, and the level above has the smallest key of each row. So 4,096
 // keys need two levels, and five are enough for a billion.
 
-import ./column { Column, row_size }
+must only panic explicitly
+
+part proofs/range_minimum
+
+import /proofs/bits { bits_from, lowest_bit }
+import ./column { Column, row_count_for, row_size }
 
 // The first level has the keys, and the last has at most one row.
-pub type RangeMinimum { levels: List<Column> }
-
-// No key or limit may be above `largest`.
-pub fn RangeMinimum.new(take keys: List<u32>, largest: Int) -> RangeMinimum {
-  var levels: List<Column> = [Column.new(keys, largest)], level = keys
-  while level.size > row_size {
-    decreases level.size
-
-    level = List.filled_by(level.size.ceil_div(row_size), row => {
-      level.chunk_up_to(row, row_size).min() else panic("a row isn't empty")
-    })
-
-    levels.push(Column.new(level, largest))
+pub type RangeMinimum {
+  levels: List<Column>,
+  pub readonly keys: ProofOnly<List<u32>>,
+  // No key or limit is above this, and it fills up each level's last row.
+  pub readonly largest: ProofOnly<Int>,
+}
+  claim @levels.size > 0 and @levels[0].holds(@keys, @largest)
+  claim @levels[@levels.size - 1].size() <= row_size
+  claim every level in @levels { level.size() % row_size == 0 and level.fits(@largest) }
+  claim every height in 1..@levels.size {
+    has_minimums(@levels[height], @levels[height - 1], @largest)
   }
 
-  RangeMinimum { levels }
+pub fn RangeMinimum.new(take keys: List<u32>, largest: Int) -> RangeMinimum {
+  proved require largest <= u32.max_value(), every key in keys { key <= largest }
+  claim result.keys == keys and result.largest == max(largest, 0)
+
+  spec all_keys = keys
+  spec filling = max(largest, 0)
+  var levels: List<Column> = [Column.new(keys, largest)], level = keys
+  while level.size > row_size {
+    invariant levels.size > 0 and levels[0].holds(all_keys, filling)
+    invariant levels[levels.size - 1].holds(level, filling)
+      and every key in level { key <= largest }
+    invariant every column in levels { column.size() % row_size == 0 and column.fits(filling) }
+    invariant every height in 1..levels.size {
+      has_minimums(levels[height], levels[height - 1], filling)
+    }
+
+    decreases level.size
+
+    spec lower = level
+    level = row_minimums(level)
+    levels.push(Column.new(level, largest))
+    proof columns_have_minimums(
+      levels[levels.size - 1],
+      level,
+      levels[levels.size - 2],
+      lower,
+      filling,
+    )
+  }
+
+  RangeMinimum { levels, keys: proof_only(all_keys), largest: proof_only(filling) }
+}
+
+// Returns the smallest key of each row. The last row may be short.
+pub fn row_minimums(keys: [u32]) -> List<u32> {
+  claim are_minimums(result, keys)
+
+  var minimums = List.filled(keys.size.ceil_div(row_size), u32(0))
+  for row in 0..minimums.size {
+    invariant minimums.size == keys.size.ceil_div(row_size)
+    invariant every at in 0..min(row * row_size, keys.size) { minimums[at / row_size] <= keys[at] }
+    invariant every done in 0..row { is_in_row(keys, done, minimums[done]) }
+
+    minimums[row] = keys.chunk_up_to(row, row_size).min() else never
+    prove is_in_row(keys, row, minimums[row])
+  }
+
+  minimums
+}
+
+pub spec fn is_in_row(keys: [u32], row: Int, key: Int) -> Bool {
+  any at in max(row, 0) * row_size..min(row * row_size + row_size, keys.size) { keys[at] == key }
+}
+
+pub spec fn are_minimums(minimums: [u32], keys: [u32]) -> Bool {
+  minimums.size == row_count_for(keys.size)
+    and (every at in 0..keys.size { minimums[at / row_size] <= keys[at] })
+    and every row in 0..minimums.size { is_in_row(keys, row, minimums[row]) }
+}
+
+// The word marks just those of a row's keys that are below the limit, from a position on.
+pub spec fn RangeMinimum.marks_row(self, marks: u64, row: Int, from: Int, limit: Int) -> Bool {
+  every lane in 0..row_size {
+    at = row * row_size + lane
+    has_bit(marks, lane) == (max(from, 0) <= at < @keys.size and @keys[at] < limit)
+  }
 }
 
 // Bit i of the marks stands for the key at row * 64 + i.
@@ -29,22 +97,67 @@ pub data MarkedRow { row: Size, marks: u64 }
 
 // Finds the first key from a position on that's below the limit, and any others in its row.
 pub inline fn RangeMinimum.next_below(self, from: Size, limit: u32) -> MarkedRow? {
+  proved require limit <= @largest
+  claim if result is some(found) {
+    found.marks != 0 and @marks_row(found.marks, found.row, from, limit)
+  }
+
+  // It skips no key that's below the limit.
+  claim every at in from..@keys.size {
+    @keys[at] >= limit or (result is some(found) and at >= found.row * row_size)
+  }
+
   // This climbs until a row has a match, and then follows the first match down.
   var at = from
   for height, level in @levels {
+    invariant @is_clear(from, limit, height, at)
+    invariant if height == 0 { at == from } else { at > above(from, height) }
+    invariant height < @levels.size or at > 0
+
     var row: Size = at / row_size
-    if row >= level.row_count() { return none }
-    var marks = level.below(row, limit) & (u64.max_value() <<% (at % row_size))
-    if marks != 0 {
-      for lower in reverse @levels[..height] {
-        row = row * row_size + marks.trailing_zeros()
-        marks = lower.below(row, limit)
+    if row >= level.row_count() {
+      prove every key_at in from..@keys.size { @keys[key_at] >= limit } by {
+        key_is_covered(self, key_at, height)
       }
 
+      return none
+    }
+
+    spec below = level.below(row, limit)
+    var marks = level.below(row, limit) & (u64.max_value() <<% (at % row_size))
+    proof bits_from(below, at % row_size)
+    proof first_mark(self, from, limit, height, at, row, marks)
+    if marks != 0 {
+      spec var start = at
+      for lower_height, lower in reverse @levels[..height] {
+        invariant marks != 0 and 0 <= row < @levels[lower_height].size() / row_size
+        invariant @marks_level(marks, lower_height, row, start, limit)
+        invariant @is_clear(from, limit, lower_height, start) and start / row_size == row
+        invariant (height == 0 and start == from)
+          or (start > above(from, lower_height)
+            and (lower_height == height or start == row * row_size))
+
+        proof first_mark(self, from, limit, lower_height + 1, start, row, marks)
+        row = row * row_size + marks.trailing_zeros()
+        proof clear_between_levels(self, from, limit, lower_height, row)
+        prove row_has(lower, row, @levels[lower_height + 1].at(row))
+        marks = lower.below(row, limit)
+        spec start = row * row_size
+        proof lowest_bit(marks)
+        prove @marks_level(marks, lower_height, row, start, limit)
+        proof first_mark(self, from, limit, lower_height, start, row, marks)
+      }
+
+      prove @marks_row(marks, row, from, limit)
       return MarkedRow { row, marks }
     }
 
+    proof clear_between_levels(self, from, limit, height, row + 1)
     at = row + 1
+  }
+
+  prove every key_at in from..@keys.size { @keys[key_at] >= limit } by {
+    key_is_covered(self, key_at, @levels.size - 1)
   }
 
   none

@@ -1,0 +1,120 @@
+// The lemmas behind the claims of range_minimum.stet.
+
+part of range_minimum
+
+spec fn row_has(level: Column, row: Int, key: Int) -> Bool {
+  row < level.size() / row_size
+    and any at in row * row_size..row * row_size + row_size { level.at(at) == key }
+}
+
+// The upper level has the smallest key of each of the lower one's rows, and then its filling.
+spec fn has_minimums(upper: Column, lower: Column, filling: Int) -> Bool {
+  lower.size() <= upper.size() * row_size
+    and (every at in 0..lower.size() { upper.at(at / row_size) <= lower.at(at) })
+    and every row in 0..upper.size() {
+      upper.at(row) == filling or row_has(lower, row, upper.at(row))
+    }
+}
+
+proof fn columns_have_minimums(
+  upper: Column,
+  minimums: [u32],
+  lower: Column,
+  keys: [u32],
+  filling: Int,
+) {
+  require upper.holds(minimums, filling), lower.holds(keys, filling), are_minimums(minimums, keys)
+  require every key in keys { key <= filling }
+  claim has_minimums(upper, lower, filling)
+
+  prove every row in 0..minimums.size {
+    minimums[row] <= filling and row_has(lower, row, upper.at(row))
+  }
+}
+
+// The position, at some height, of the key that stands for the one at `at`.
+spec fn above(at: Int, height: Int) -> Int {
+  decreases height
+  claim if at >= 0 { 0 <= result <= at }
+
+  if height <= 0 { at } else { above(at, height - 1) / row_size }
+}
+
+proof fn key_is_covered(tree: RangeMinimum, at: Int, height: Int) {
+  require 0 <= at < tree.keys.size, 0 <= height < tree.levels.size
+  decreases height
+  claim above(at, height) < tree.levels[height].size()
+  claim tree.levels[height].at(above(at, height)) <= tree.keys[at]
+
+  if height > 0 { key_is_covered(tree, at, height - 1) }
+}
+
+// At this height, no position before `end` stands for a key that's below the limit, from `from` on.
+spec fn RangeMinimum.is_clear(self, from: Int, limit: Int, height: Int, end: Int) -> Bool {
+  every at in max(from, 0)..@keys.size { @keys[at] >= limit or above(at, height) >= end }
+}
+
+proof fn stays_clear(tree: RangeMinimum, from: Int, limit: Int, height: Int, start: Int, end: Int) {
+  require 0 <= height < tree.levels.size, tree.is_clear(from, limit, height, start)
+  require every at in start..min(end, tree.levels[height].size()) {
+    tree.levels[height].at(at) >= limit
+  }
+
+  claim tree.is_clear(from, limit, height, end)
+
+  prove every at in max(from, 0)..tree.keys.size {
+    tree.keys[at] >= limit or above(at, height) >= end
+  } by {
+    key_is_covered(tree, at, height)
+  }
+}
+
+proof fn clear_between_levels(tree: RangeMinimum, from: Int, limit: Int, height: Int, row: Int) {
+  require 0 <= height
+  claim tree.is_clear(from, limit, height, row * row_size)
+    == tree.is_clear(from, limit, height + 1, row)
+
+  prove every at in 0..tree.keys.size { above(at, height + 1) == above(at, height) / row_size }
+}
+
+spec fn RangeMinimum.marks_level(
+  self,
+  marks: u64,
+  height: Int,
+  row: Int,
+  start: Int,
+  limit: Int,
+) -> Bool {
+  0 <= height < @levels.size and every lane in 0..row_size {
+    has_bit(marks, lane)
+      == (row * row_size + lane >= start and @levels[height].at(row * row_size + lane) < limit)
+  }
+}
+
+proof fn first_mark(
+  tree: RangeMinimum,
+  from: Int,
+  limit: Int,
+  height: Int,
+  start: Int,
+  row: Int,
+  marks: u64,
+) {
+  require 0 <= start, start / row_size == row, tree.marks_level(marks, height, row, start, limit)
+  require tree.is_clear(from, limit, height, start)
+
+  spec first = row * row_size + marks.trailing_zeros()
+  claim tree.is_clear(from, limit, height, first)
+  claim if marks != 0 {
+    start <= first < row * row_size + row_size and tree.levels[height].at(first) < limit
+  } else {
+    first == row * row_size + row_size
+  }
+
+  lowest_bit(marks)
+  prove every at in start..first { tree.levels[height].at(at) >= limit } by {
+    prove not has_bit(marks, at - row * row_size)
+  }
+
+  stays_clear(tree, from, limit, height, start, first)
+}
