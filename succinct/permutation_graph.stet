@@ -5,7 +5,15 @@
 // The finishes are stored in blocks of 64 starts. Two range-minimum indexes lead a search to just
 // the blocks that have a match, and a block's matches come out together, as the bits of a word.
 
+must only panic explicitly
+
+part proofs/count_passed
+
 import masks
+import /proofs/bits {
+  has_member, member_is_added, lowest_bit, ones_below, ones_from, ones_step, ones_rise, word_counts,
+}
+import /proofs/counting { rank, rank_rises, rank_stays }
 import ./column { Column, row_size }
 import ./marked { copy_marked }
 import ./range_minimum { RangeMinimum }
@@ -50,24 +58,76 @@ pub fn PermutationGraph.new(finishes: [u32]) -> PermutationGraph {
 
 // For each runner, counts the earlier starters with a later finish.
 simd fn count_passed(finishes: [u32]) -> List<u32> {
+  proved require finishes.size <= u32.max_value(), is_ranking(finishes)
+  claim result.size == finishes.size
+  claim every start, count in result {
+    count == finishes[..start].count(other => other > finishes[start])
+  }
+
   // The finishes so far are a bit set. Its words are the leaves of a binary tree, whose root is
   // node 1, and each node counts the finishes under it.
   var seen = List.filled(finishes.size.ceil_div(64), u64(0))
   height = seen.size.bit_width()
-  var totals = List.filled(2 << height, u32(0))
-  finishes.map(finish => {
-    edit word = seen[finish / 64]
-    var count = u32((word >> (finish % 64)).count_ones()), node = (1 << height) + Int(finish / 64)
-    word |= u64(1) << (finish % 64)
-    for _ in 0..height {
+  first_leaf = 1 << height
+  prove 0 <= height <= 27 and seen.size < first_leaf
+  var totals = List.filled(2 * first_leaf, u32(0)), counts = List.filled(finishes.size, u32(0))
+  for start, finish in finishes {
+    spec earlier = finishes[..start]
+
+    invariant seen.size == finishes.size.ceil_div(64) and totals.size == 2 * first_leaf
+    invariant counts.size == finishes.size
+    invariant every other in 0..seen.size * 64 {
+      has_member(seen, other) == any at in 0..start { finishes[at] == other }
+    }
+
+    invariant every node in 2..totals.size {
+      totals[node] == count_under(earlier, first_leaf, node)
+    }
+
+    invariant every done in 0..start {
+      counts[done] == finishes[..done].count(other => other > finishes[done])
+    }
+
+    spec leaf = first_leaf + finish / 64
+    spec seen_before = seen
+    word = seen[finish / 64]
+    proof word_has_later(earlier, seen, first_leaf, finish)
+    var count = u32((word >> (finish % 64)).count_ones()), node = first_leaf + Int(finish / 64)
+    seen[finish / 64] = word | (u64(1) << (finish % 64))
+    proof member_is_added(seen_before, seen, finish)
+    for climbed in 0..height {
+      invariant node == parent(leaf, climbed) and totals.size == 2 * first_leaf
+      invariant count == count_later(earlier, first_leaf, finish, climbed)
+      invariant every other in 2..totals.size {
+        totals[other] + Int(is_under(node, other))
+          == count_under(earlier, first_leaf, other) + Int(is_under(leaf, other))
+      }
+
+      proof climb(earlier, height, finish, climbed)
+
       // A left child's sibling has later finishes. Multiplying saves a branch that's a toss-up.
       count += totals[node ^ 1] * u32(~node & 1)
       totals[node] += 1
       node /= 2
     }
 
-    count
-  })
+    proof reach_root(earlier, height, finish)
+    prove finishes[..start + 1] == earlier + [finish]
+    prove every other in 2..totals.size {
+      totals[other] == count_under(finishes[..start + 1], first_leaf, other)
+    } by {
+      one_more_under(earlier, finish, first_leaf, other)
+    }
+
+    counts[start] = count
+  }
+
+  counts
+}
+
+// Each of the numbers from 0 up to its size comes once.
+pub spec fn is_ranking(finishes: [u32]) -> Bool {
+  (every finish in finishes { finish < finishes.size }) and finishes.all_distinct(finish => finish)
 }
 
 // A runner of the graph, with all that's stored about her.
