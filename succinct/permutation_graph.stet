@@ -7,16 +7,16 @@
 
 must only panic explicitly
 
-part proofs/count_passed
+part proofs/count_passed, proofs/search
 
 import masks
 import /proofs/bits {
   has_member, member_is_added, lowest_bit, ones_below, ones_from, ones_step, ones_rise, word_counts,
 }
 import /proofs/counting { rank, rank_rises, rank_stays }
-import ./column { Column, row_size }
+import ./column { Column, row_count_for, row_size }
 import ./marked { copy_marked }
-import ./range_minimum { RangeMinimum }
+import ./range_minimum { RangeMinimum, are_minimums, is_in_row, row_minimums }
 
 // A block is a row of the finishes.
 const block_size = row_size
@@ -36,23 +36,63 @@ pub type PermutationGraph {
   fewest_ahead: RangeMinimum,
   // For each block, how many runners finish behind the last of its runners to finish.
   fewest_behind: RangeMinimum,
+  // The finishes that it was made from.
+  pub readonly order: ProofOnly<List<u32>>,
+}
+  claim @size == @order.size and @size <= u32.max_value() and is_ranking(@order)
+  claim @finishes.holds(@order, max(@size - 1, 0))
+  claim @passed_counts.size() >= @size
+  claim every start in 0..@size {
+    @passed_counts.at(start) == neighbors_before(@order, start, :passed, @size)
+  }
+  claim are_minimums(@fewest_ahead.keys, @order) and @fewest_ahead.largest == max(@size - 1, 0)
+  claim are_minimums(@fewest_behind.keys, from_the_back(@order))
+    and @fewest_behind.largest == max(@size - 1, 0)
+
+// Whether the runner at `start` passed the one at `other`, or was passed by her.
+pub spec fn is_neighbor(finishes: [u32], start: Int, side: Side, other: Int) -> Bool {
+  0 <= start < finishes.size and 0 <= other < finishes.size and match side {
+    :passed => other < start and finishes[other] > finishes[start]
+    :passed_by => other > start and finishes[other] < finishes[start]
+  }
 }
 
-// Takes the finish of each runner, in the order of their starts. They have to be a permutation.
+// How many of a runner's neighbors on one side start before `end`.
+pub spec fn neighbors_before(finishes: [u32], start: Int, side: Side, end: Int) -> Int {
+  claim 0 <= result <= max(end, 0)
+
+  rank(other => is_neighbor(finishes, start, side, other), end)
+}
+
+// Takes the finish of each runner, in the order of their starts.
 pub fn PermutationGraph.new(finishes: [u32]) -> PermutationGraph {
+  proved require finishes.size <= u32.max_value(), is_ranking(finishes)
+  claim result.order == finishes
+
   size = finishes.size
-  var fewest_ahead = List<u32>(), fewest_behind = List<u32>()
-  for block in finishes.chunks(block_size) {
-    fewest_ahead.push(block.min() else panic("a chunk isn't empty"))
-    fewest_behind.push(u32(size - 1 - (block.max() else panic("a chunk isn't empty"))))
+  passed_counts = count_passed(finishes)
+  prove every start, count in passed_counts {
+    count == neighbors_before(finishes, start, :passed, size) and count <= start
+  } by {
+    passed_is_counted(finishes, start)
+  }
+
+  behind_counts = finishes.map(finish => u32(size - 1 - finish))
+  prove behind_counts == from_the_back(finishes)
+  fewest_ahead = row_minimums(finishes)
+  fewest_behind = row_minimums(behind_counts)
+  prove every row, key in fewest_ahead { key < size } by { prove is_in_row(finishes, row, key) }
+  prove every row, key in fewest_behind { key < size } by {
+    prove is_in_row(behind_counts, row, key)
   }
 
   PermutationGraph {
     size,
     finishes: Column.new(finishes, size - 1),
-    passed_counts: Column.new(count_passed(finishes), size - 1),
+    passed_counts: Column.new(passed_counts, size - 1),
     fewest_ahead: RangeMinimum.new(fewest_ahead, size - 1),
     fewest_behind: RangeMinimum.new(fewest_behind, size - 1),
+    order: proof_only(finishes),
   }
 }
 
@@ -131,11 +171,23 @@ pub spec fn is_ranking(finishes: [u32]) -> Bool {
 }
 
 // A runner of the graph, with all that's stored about her.
-pub type Vertex { start: u32, finish: u32, passed_count: u32 }
+pub type Vertex { pub readonly start: u32, pub readonly finish: u32, passed_count: u32 }
+  claim @passed_count >= Int(@start) - @finish
+
+// Whether the vertex is one of this graph's.
+pub spec fn PermutationGraph.has(self, vertex: Vertex) -> Bool {
+  vertex.start < @order.size
+    and vertex.finish == @order[vertex.start]
+    and vertex.neighbor_count(:passed) == neighbors_before(@order, vertex.start, :passed, @size)
+    and vertex.neighbor_count(:passed_by)
+      == neighbors_before(@order, vertex.start, :passed_by, @size)
+}
 
 pub inline fn PermutationGraph.vertex(self, start: Size) -> Vertex {
-  require start < @size
+  proved require start < @size
+  claim result.start == start and @has(result)
 
+  proof gain_is_balance(@order, start)
   Vertex {
     start: u32(start),
     finish: @finishes.get(start),
@@ -161,17 +213,53 @@ pub simd fn PermutationGraph.neighbors(
   side: Side,
   labels: [u32],
 ) -> List<u32> {
+  proved require @has(vertex), labels.size == row_count_for(@size) * row_size
+  claim result.size == neighbors_before(@order, vertex.start, side, @size)
+  claim lists_neighbors(result, @order, vertex.start, side, labels, result.size)
+
   count = vertex.neighbor_count(side)
   if count == 0 { return [] }
 
   // A block's matches are copied with a block's worth of room after them.
   var found = List.filled(count + block_size, u32(0))
   @each_block(vertex, side, labels, (block, matches, count_before) => {
+    invariant found.size == count + block_size
+    invariant lists_neighbors(found, @order, vertex.start, side, labels, min(count_before, count))
+
+    spec before = found
     copy_marked(labels.chunk(block, block_size), matches, edit found[count_before..][..block_size])
+    prove every at in 0..count_before { found[at] == before[at] }
+    proof block_is_listed(
+      before,
+      found,
+      @order,
+      vertex.start,
+      side,
+      labels,
+      block,
+      matches,
+      count_before,
+      min(count_before + matches.count_ones(), count),
+    )
   })
 
   found.truncate(count)
   found
+}
+
+// The first `count` of her neighbors have their labels in the list, in the order of their starts.
+pub spec fn lists_neighbors(
+  list: [u32],
+  finishes: [u32],
+  start: Int,
+  side: Side,
+  labels: [u32],
+  count: Int,
+) -> Bool {
+  count <= list.size and finishes.size <= labels.size and every other in 0..finishes.size {
+    at = neighbors_before(finishes, start, side, other)
+    if is_neighbor(finishes, start, side, other) and at < count { list[at] == labels[other] }
+  }
 }
 
 pub fn PermutationGraph.byte_count(self) -> Int {
@@ -189,8 +277,10 @@ inline fn PermutationGraph.each_block<E>(
   vertex: Vertex,
   side: Side,
   labels: [u32],
-  visit: fn(Size, u64, Size) fails E,
+  visit: fn(Size, u64, Int) fails E,
 ) fails E {
+  proved require @has(vertex)
+
   // Those whom she passed are the first `count` starters to finish behind her. Those who passed her
   // are the starters after her who finish ahead.
   count = vertex.neighbor_count(side)
@@ -200,25 +290,68 @@ inline fn PermutationGraph.each_block<E>(
     :passed_by => (vertex.finish, Int(vertex.start), u64(0))
   }
 
+  proof search_starts(self, vertex, side, index, limit, from)
   var next_block: Size = from / block_size, found: Size = 0
   while found < count {
-    blocks = index.next_below(next_block, limit) else panic("the index leads to every neighbor")
+    invariant from / block_size <= next_block <= index.keys.size + row_size
+      and found <= count + block_size
+    invariant min(found, count)
+      == neighbors_before(@order, vertex.start, side, next_block * block_size)
+    decreases @size + row_size - next_block
+
+    blocks = index.next_below(next_block, limit) else {
+      proof blocks_are_skipped(
+        @order,
+        vertex.start,
+        side,
+        index.keys,
+        limit,
+        next_block,
+        max(next_block, index.keys.size),
+      )
+      proof none_after_last(
+        @order,
+        vertex.start,
+        side,
+        max(next_block, index.keys.size) * block_size,
+      )
+      never
+    }
+
     first = blocks.row * row_size
+    proof next_marked(index, blocks.marks, blocks.row, next_block, limit)
+    spec var searched = max(next_block, first)
+    proof blocks_are_skipped(@order, vertex.start, side, index.keys, limit, next_block, searched)
     var lanes =
       u64.max_value() <<% max(from - (first + blocks.marks.trailing_zeros()) * block_size, 0)
     var rest = blocks.marks, upcoming = rest
     for _ in 0..prefetch_distance { upcoming = masks.clear_first_set_bit(upcoming) }
     while rest != 0 and found < count {
+      invariant max(from / block_size, first) <= searched <= first + row_size
+        and found <= count + block_size
+      invariant index.marks_row(rest, blocks.row, searched, limit)
+      invariant min(found, count)
+        == neighbors_before(@order, vertex.start, side, searched * block_size)
+      invariant rest == 0 or are_lanes_from(lanes, first + rest.trailing_zeros(), from)
+
       @prefetch(first + upcoming.trailing_zeros(), labels)
       block = first + rest.trailing_zeros()
-      matches = (@finishes.below(block, vertex.finish) ^ flip) & lanes
+      proof next_marked(index, rest, blocks.row, searched, limit)
+      proof blocks_are_skipped(@order, vertex.start, side, index.keys, limit, searched, block)
+      ahead = @finishes.below(block, vertex.finish)
+      matches = (ahead ^ flip) & lanes
+      proof block_is_marked(self, vertex, side, block, ahead, flip, lanes, from)
+      proof block_is_counted(@order, vertex.start, side, block, matches)
       visit(block, matches, found)
       found += matches.count_ones()
       lanes = u64.max_value()
       rest = masks.clear_first_set_bit(rest)
       upcoming = masks.clear_first_set_bit(upcoming)
+      spec searched = block + 1
+      proof next_marked(index, rest, blocks.row, searched, limit)
     }
 
+    proof row_is_finished(@order, vertex.start, side, index, limit, rest, blocks.row, searched)
     next_block = first + row_size
   }
 }
