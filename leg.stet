@@ -2,8 +2,21 @@
 // which is why a missed mat can't create an overtake. Here a runner is known by her id, which is
 // her position among all of the race's bibs.
 
+must only panic explicitly
+
+part proofs/leg
+
+import ./proofs/bits { has_member, members_below }
+import ./proofs/counting { rank_same }
+import ./proofs/orders {
+  are_ids, both_share_as_many, filter_has_ranks, filter_of_shared, id_has_her_place,
+  ids_repeat_as_bibs_do, is_shared, ranks_make_filter, shared_before, shared_ids, shared_members,
+  shared_place, sharing_keeps_order,
+}
+import ./rules { also_in, gain, has_no_repeats, overtakes, place_in }
+import ./succinct/column { row_count_for, row_size }
 import ./succinct/marked { in_whole_rows }
-import ./succinct/permutation_graph { PermutationGraph, Side, Vertex }
+import ./succinct/permutation_graph { PermutationGraph, Side, Vertex, is_neighbor, is_ranking }
 import ./succinct/ranks { Ranks }
 
 pub type Leg {
@@ -14,42 +27,160 @@ pub type Leg {
   places: Ranks,
   // The bib of the runner at each start, in whole rows, so that lists are copied straight from it.
   bibs: List<u32>,
+  // The order of bibs at each of its mats.
+  pub readonly first: ProofOnly<List<u32>>,
+  pub readonly second: ProofOnly<List<u32>>,
+}
+  claim has_no_repeats(@first) and has_no_repeats(@second)
+  claim are_finishes(@graph.order, also_in(@first, @second), also_in(@second, @first))
+  claim @bibs.size == row_count_for(@graph.size) * row_size
+    and @bibs[..@graph.size] == also_in(@first, @second)
+  claim every place in 0..@first.size {
+    has_member(@places.words, place) == @second.has(@first[place])
+  }
+
+// The bit set has the ids of just those runners whom both mats recorded.
+pub spec fn has_shared_ids(set: [u64], first: [u32], second: [u32], all_bibs: [u32]) -> Bool {
+  set.size == row_count_for(all_bibs.size) and every id in 0..set.size * 64 {
+    has_member(set, id)
+      == (id < all_bibs.size and first.has(all_bibs[id]) and second.has(all_bibs[id]))
+  }
 }
 
-// Takes the order of ids at each mat. All index all_bibs, and neither order has one twice.
-pub fn Leg.new(earlier: [u32], later: [u32], all_bibs: [u32]) -> Leg {
+// Takes the order of ids at each mat, and for proofs, the same orders by bib.
+pub fn Leg.new(
+  earlier: [u32],
+  later: [u32],
+  all_bibs: [u32],
+  take first: ProofOnly<List<u32>>,
+  take second: ProofOnly<List<u32>>,
+) -> Leg {
+  proved require all_bibs.size <= u32.max_value(), has_no_repeats(all_bibs)
+  proved require are_ids(earlier, first, all_bibs), has_no_repeats(earlier)
+  proved require are_ids(later, second, all_bibs), has_no_repeats(later)
+  claim result.first == first and result.second == second
+  claim has_shared_ids(result.runners, first, second, all_bibs)
+
   id_count = all_bibs.size
+  proof ids_repeat_as_bibs_do(earlier, first, all_bibs)
+  proof ids_repeat_as_bibs_do(later, second, all_bibs)
   ids = recorded_at_both(earlier, later, id_count)
+  proof shared_members(earlier, later)
+  proof shared_ids(earlier, first, later, second, all_bibs)
 
-  // For each id, 1 more than its start, or 0 if that runner missed either mat.
-  var starts = List.filled(id_count, u32(0))
-  for start, id in ids { starts[id] = u32(start + 1) }
+  starts = number_from_one(ids, id_count)
+  finishes = list_finishes(proof_only(earlier), later, starts, ids.size)
+  proof finishes_are_ranking(finishes, earlier, later)
+  proof finishes_by_bib(finishes, earlier, first, later, second, all_bibs)
 
-  var finishes = List.filled(ids.size, u32(0)), finish = 0
-  for id in later {
+  prove every id in 0..id_count {
+    (starts[id] != 0) == (first.has(all_bibs[id]) and second.has(all_bibs[id]))
+  } by {
+    id_has_her_place(earlier, first, all_bibs, u32(id))
+    id_has_her_place(later, second, all_bibs, u32(id))
+    prove ids.has(u32(id)) == (earlier.has(u32(id)) and later.has(u32(id)))
+  }
+
+  runners = bit_set(id_count, id => starts[id] != 0)
+  places = bit_set(earlier.size, place => starts[earlier[place]] != 0)
+  bibs = ids.map(id => all_bibs[id])
+  prove bibs == also_in(first, second)
+  Leg {
+    graph: PermutationGraph.new(finishes),
+    runners,
+    places: Ranks.new(places),
+    bibs: in_whole_rows(bibs),
+    first,
+    second,
+  }
+}
+
+// For each id, gives 1 more than its place in the list, or 0 if it isn't there.
+fn number_from_one(ids: [u32], id_count: Size) -> List<u32> {
+  proved require ids.size <= id_count <= u32.max_value(),
+    has_no_repeats(ids),
+    every id in ids { id < id_count }
+  claim result.size == id_count
+  claim every id, number in result { number == place_in(ids, u32(id)) + 1 }
+
+  var numbers = List.filled(id_count, u32(0))
+  for at, id in ids {
+    invariant numbers.size == id_count
+    invariant every other, number in numbers {
+      number == if place_in(ids, u32(other)) < at { place_in(ids, u32(other)) + 1 } else { 0 }
+    }
+
+    numbers[id] = u32(at + 1)
+  }
+
+  numbers
+}
+
+// Takes 1 more than each id's start, or 0 if she missed either mat. Returns the finish at each
+// start.
+fn list_finishes(
+  earlier: ProofOnly<List<u32>>,
+  later: [u32],
+  starts: [u32],
+  size: Size,
+) -> List<u32> {
+  spec ids = also_in(earlier, later)
+  proved require has_no_repeats(earlier), has_no_repeats(later), size == ids.size
+  proved require later.size <= starts.size <= u32.max_value(),
+    every id in later { id < starts.size }
+  proved require every id, start in starts { start == place_in(ids, u32(id)) + 1 }
+  claim are_finishes(result, ids, also_in(later, earlier))
+
+  proof shared_members(earlier, later)
+  var finishes = List.filled(size, u32(0)), finish = 0
+  for place, id in later {
+    invariant finishes.size == size and finish == shared_before(later, earlier, place)
+    invariant every start in 0..size {
+      place_in(later, ids[start]) >= place
+        or finishes[start] == place_in(also_in(later, earlier), ids[start])
+    }
+
+    proof shared_place(later, earlier, id)
+    prove place_in(later, id) == place and ids.has(id) == earlier.has(id)
     if starts[id] == 0 { continue }
     finishes[starts[id] - 1] = u32(finish)
     finish += 1
   }
 
-  Leg {
-    graph: PermutationGraph.new(finishes),
-    runners: bit_set(id_count, id => starts[id] != 0),
-    places: Ranks.new(bit_set(earlier.size, place => starts[earlier[place]] != 0)),
-    bibs: in_whole_rows(ids.map(id => all_bibs[id])),
+  prove every start in 0..size {
+    ids.has(ids[start]) and place_in(later, ids[start]) < later.size
   }
+
+  finishes
 }
 
-fn bit_set(size: Size, has: fn(Size) -> Bool) -> List<u64> {
-  List.filled_by(size.ceil_div(64), at => {
+inline fn bit_set(size: Size, has: fn(Size) -> Bool) -> List<u64> {
+  claim result.size == row_count_for(size)
+  claim every n in 0..result.size * 64 { has_member(result, n) == (n < size and has(n)) }
+
+  var words = List.filled(size.ceil_div(64), u64(0))
+  for at in 0..words.size {
+    invariant words.size == row_count_for(size)
+    invariant every n in 0..at * 64 { has_member(words, n) == (n < size and has(n)) }
+
     var word: u64 = 0
-    for bit in 0..min(size - at * 64, 64) { word |= u64(Int(has(at * 64 + bit))) << bit }
-    word
-  })
+    for bit in 0..min(size - at * 64, 64) {
+      invariant every lane in 0..64 { has_bit(word, lane) == (lane < bit and has(at * 64 + lane)) }
+
+      is_member = has(at * 64 + bit)
+      proof set_bit_if(word, bit, is_member)
+      word |= u64(Int(is_member)) << bit
+    }
+
+    words[at] = word
+  }
+
+  words
 }
 
 // Returns the ids that both orders have, in the earlier order.
 fn recorded_at_both(earlier: [u32], later: [u32], id_count: Size) -> List<u32> {
+  proved require earlier.all(id => id < id_count), later.all(id => id < id_count)
   claim result == earlier.filter(id => later.has(id))
 
   var is_in_later = List.filled(id_count, false)
@@ -64,12 +195,48 @@ fn recorded_at_both(earlier: [u32], later: [u32], id_count: Size) -> List<u32> {
   earlier.filter(id => is_in_later[id])
 }
 
+// Whether this is the vertex of the runner who has this bib.
+pub spec fn Leg.is_hers(self, vertex: Vertex, bib: u32) -> Bool {
+  @graph.has(vertex) and vertex.start == place_in(also_in(@first, @second), bib)
+}
+
 // Takes a place at the earlier mat. Returns none if that runner missed the later one.
-pub inline fn Leg.vertex(self, place: u32) -> Vertex? { @graph.vertex(try @places.of(place)) }
+pub inline fn Leg.vertex(self, place: u32) -> Vertex? {
+  proved require place < @first.size
+  claim (result is not none) == @second.has(@first[place])
+  claim if result is some(vertex) { @is_hers(vertex, @first[place]) }
+
+  proof start_is_rank(self, place)
+  @graph.vertex(try @places.of(place))
+}
+
+// Whether she passed the other runner between two mats, or was passed by her.
+pub spec fn is_met(first: [u32], second: [u32], bib: u32, side: Side, other: u32) -> Bool {
+  match side {
+    :passed => overtakes(first, second, bib, other)
+    :passed_by => overtakes(first, second, other, bib)
+  }
+}
+
+// Everyone whom she passed between two mats, or who passed her, in their order at the first.
+pub spec fn all_met(first: [u32], second: [u32], bib: u32, side: Side) -> List<u32> {
+  first.filter(other => is_met(first, second, bib, side, other))
+}
 
 // Returns the bibs of the neighbors on one side, in their order at the earlier mat.
-pub fn Leg.neighbors(self, vertex: Vertex, side: Side) -> List<u32> {
-  @graph.neighbors(vertex, side, @bibs)
+pub fn Leg.neighbors(self, vertex: Vertex, side: Side, bib: ProofOnly<u32>) -> List<u32> {
+  proved require @is_hers(vertex, bib)
+  claim result == all_met(@first, @second, bib, side)
+
+  bibs = @graph.neighbors(vertex, side, @bibs)
+  proof neighbors_are_met(self, vertex, bib, side)
+  proof ranks_make_filter(
+    bibs,
+    also_in(@first, @second),
+    other => is_met(@first, @second, bib, side, other),
+    other => is_neighbor(@graph.order, vertex.start, side, other),
+  )
+  bibs
 }
 
 pub fn Leg.byte_count(self) -> Int {

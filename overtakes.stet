@@ -48,7 +48,10 @@ pub fn Race.new(mats: [List<Bib>]) -> Race fails RepeatedBib {
     if first_repeat(later, bibs.size) is some(id) { fail RepeatedBib { mat, bib: bibs[id] } }
     places.record(mat, later)
     orders.push(PrefixSets.new(later, bibs.size))
-    if mat > 0 { legs.push(Leg.new(earlier, later, bibs)) }
+    if mat > 0 {
+      legs.push(Leg.new(earlier, later, bibs, proof_only(mats[mat - 1]), proof_only(order)))
+    }
+
     earlier = later
   }
 
@@ -106,7 +109,12 @@ pub fn Runner.split(self, leg: Int) -> Split? {
   require 0 <= leg < @race.leg_count()
 
   place = try @race.places.get(@id, leg)
-  Split { race: @race, leg, vertex: try @race.legs[leg].vertex(place) }
+  Split {
+    race: @race,
+    leg,
+    vertex: try @race.legs[leg].vertex(place),
+    bib: proof_only(@race.bibs[@id]),
+  }
 }
 
 // Returns her run over each leg whose mats both recorded her, in the order of the course.
@@ -141,7 +149,7 @@ pub fn Runner.rivals(self) -> List<Rival> {
 }
 
 // One runner's run over one leg. It only knows of the runners who were recorded at both mats.
-pub type Split { race: read Race, pub readonly leg: Size, vertex: Vertex }
+pub type Split { race: read Race, pub readonly leg: Size, vertex: Vertex, bib: ProofOnly<Bib> }
 
 // The runners whom she passed, in their order at the leg's first mat.
 pub fn Split.passed(self) -> List<Bib> { @neighbors(:passed) }
@@ -158,4 +166,6 @@ pub fn Split.passed_by_count(self) -> Size { @vertex.neighbor_count(:passed_by) 
 // This is negative if she lost places. It takes constant time.
 pub fn Split.places_gained(self) -> Int { @vertex.places_gained() }
 
-fn Split.neighbors(self, side: Side) -> List<Bib> { @race.legs[@leg].neighbors(@vertex, side) }
+fn Split.neighbors(self, side: Side) -> List<Bib> {
+  @race.legs[@leg].neighbors(@vertex, side, @bib)
+}

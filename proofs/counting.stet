@@ -34,3 +34,11 @@ pub spec fn select(passes: fn(Int) -> Bool, end: Int, position: Int) -> Int {
 
   if position < rank(passes, end - 1) { select(passes, end - 1, position) } else { end - 1 }
 }
+
+pub proof fn rank_same(passes: fn(Int) -> Bool, also_passes: fn(Int) -> Bool, end: Int) {
+  require every n in 0..end { passes(n) == also_passes(n) }
+  decreases end
+  claim rank(passes, end) == rank(also_passes, end)
+
+  if end > 0 { rank_same(passes, also_passes, end - 1) }
+}

@@ -1,0 +1,45 @@
+// What SPEC.md and NOTES.md mean, in words for claims. Nothing here is built, and none of it calls
+// the package's code. An order is a mat's list of runners, and `mats` has one for each mat.
+
+// A runner's place in an order, counted from 0, or -1 if she isn't in it.
+pub spec fn place_in(order: [u32], runner: u32) -> Int {
+  opaque
+
+  claim -1 <= result < order.size and (result >= 0) == order.has(runner)
+  claim result < 0 or order[result] == runner
+  claim every at in 0..order.size { order[at] != runner or 0 <= result <= at }
+
+  order.find(runner) else -1
+}
+
+pub spec fn has_no_repeats(order: [u32]) -> Bool {
+  every at in 0..order.size {
+    every before in 0..at { order[at] != order[before] }
+  }
+}
+
+pub spec fn is_rising(bibs: [u32]) -> Bool {
+  every at in 0..bibs.size {
+    every before in 0..at { bibs[before] < bibs[at] }
+  }
+}
+
+// Whether a mat recorded both runners, and a before b.
+pub spec fn is_ahead(order: [u32], a: u32, b: u32) -> Bool {
+  0 <= place_in(order, a) < place_in(order, b)
+}
+
+// Whether a went from behind b at one mat to ahead of her at another.
+pub spec fn overtakes(first: [u32], second: [u32], a: u32, b: u32) -> Bool {
+  is_ahead(first, b, a) and is_ahead(second, a, b)
+}
+
+// The runners of an order whom another mat also recorded.
+pub spec fn also_in(order: [u32], other: [u32]) -> List<u32> {
+  order.filter(runner => other.has(runner))
+}
+
+// Her gain from one mat to another, among those who were recorded at both.
+pub spec fn gain(first: [u32], second: [u32], runner: u32) -> Int {
+  place_in(also_in(first, second), runner) - place_in(also_in(second, first), runner)
+}
