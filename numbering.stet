@@ -1,55 +1,144 @@
 // Gives each bib an id, which is its position among all of the race's bibs in rising order.
 
+must only panic explicitly
+
 import sorted/numbers
-import ./succinct/marked { set_members }
+import ./proofs/bits { has_member, member_is_added, members_below }
+import ./proofs/orders { are_ids }
+import ./rules { is_recorded, is_rising }
+import ./succinct/marked { members_are_listed, set_members }
 import ./succinct/ranks { Ranks }
 
 // A bit set over the bibs' range is used if it has at most this many bits for each reading.
 const max_bits_per_reading = 64
 
 pub type Numbering { pub readonly bibs: List<u32>, lookup: Lookup }
+  claim is_rising(@bibs)
+  claim every id, bib in @bibs { @lookup.gives(bib, id) }
 
 // Real bibs are close together, and then an id is the rank of a bib's offset from the lowest.
 type Lookup = close(u32, Ranks) | scattered(Map<u32, u32>)
 
+spec fn Lookup.gives(self, bib: u32, id: Int) -> Bool {
+  match self {
+    :close(lowest, ranks) => has_member(ranks.words, bib - lowest)
+      and members_below(ranks.words, bib - lowest) == id
+      and id <= u32.max_value()
+    :scattered(ids) => ids.get(bib) is some(found) and found == id
+  }
+}
+
 pub simd fn Numbering.new(mats: [List<u32>]) -> Numbering {
-  var lowest = u32.max_value(), highest: u32 = 0
-  for order in mats {
-    for bib in order { (lowest, highest) = (min(lowest, bib), max(highest, bib)) }
+  claim every bib: u32 { result.bibs.has(bib) == is_recorded(mats, bib) }
+
+  var lowest = u32.max_value(), highest: u32 = 0, reading_count: i128 = 0
+  for mat, order in mats {
+    invariant every done in 0..mat {
+      every bib in mats[done] { lowest <= bib <= highest }
+    }
+
+    for at, bib in order {
+      invariant every done in 0..mat {
+        every other in mats[done] { lowest <= other <= highest }
+      }
+
+      invariant every before in 0..at { lowest <= order[before] <= highest }
+
+      (lowest, highest) = (min(lowest, bib), max(highest, bib))
+    }
+
+    reading_count += order.size
   }
 
   range = max(Int(highest) - lowest + 1, 0)
-  if range > mats.sum(order => order.size) * max_bits_per_reading { return number_scattered(mats) }
+  if range.ceil_div(max_bits_per_reading) > reading_count { return number_scattered(mats) }
 
-  var offsets = List.filled(range.ceil_div(64), u64(0))
-  for order in mats {
-    for bib in order {
-      offsets[(bib - lowest) / 64] |= u64(1) << ((bib - lowest) % 64)
+  offsets = mark_offsets(mats, lowest, range)
+  members = set_members(offsets)
+  proof members_are_listed(members, offsets)
+  bibs = members.map(offset => offset + lowest)
+  prove every bib: u32 { bibs.has(bib) == is_recorded(mats, bib) } by {
+    if is_recorded(mats, bib) {
+      prove has_member(offsets, bib - lowest)
+      prove bibs[members_below(offsets, bib - lowest)] == bib
     }
   }
 
-  var bibs = set_members(offsets)
-  for edit bib in bibs { bib += lowest }
   Numbering { bibs, lookup: :close(lowest, Ranks.new(offsets)) }
 }
 
+// Returns a bit set of each bib's offset from the lowest.
+inline fn mark_offsets(mats: [List<u32>], lowest: u32, range: Size) -> List<u64> {
+  proved require range <= 1 << 32,
+    every order in mats {
+      every bib in order { lowest <= bib < lowest + range }
+    }
+
+  claim result.size == (range + 63) / 64
+  claim every offset in 0..result.size * 64 {
+    has_member(result, offset) == is_recorded(mats, lowest + offset)
+  }
+
+  var offsets = List.filled(range.ceil_div(64), u64(0))
+  for mat, order in mats {
+    invariant offsets.size == (range + 63) / 64
+    invariant every offset in 0..offsets.size * 64 {
+      has_member(offsets, offset) == is_recorded(mats[..mat], lowest + offset)
+    }
+
+    for at, bib in order {
+      invariant offsets.size == (range + 63) / 64
+      invariant every offset in 0..offsets.size * 64 {
+        has_member(offsets, offset)
+          == (is_recorded(mats[..mat], lowest + offset)
+            or any before in 0..at { order[before] == lowest + offset })
+      }
+
+      spec earlier = offsets
+      offsets[(bib - lowest) / 64] |= u64(1) << ((bib - lowest) % 64)
+      proof member_is_added(earlier, offsets, bib - lowest)
+    }
+  }
+
+  offsets
+}
+
 fn number_scattered(mats: [List<u32>]) -> Numbering {
+  claim every bib: u32 { result.bibs.has(bib) == is_recorded(mats, bib) }
+
   var ids = Map<u32, u32>()
-  for order in mats {
-    for bib in order { ids[bib] = 0 }
+  for mat, order in mats {
+    invariant every bib: u32 { ids.has(bib) == is_recorded(mats[..mat], bib) }
+
+    for at, bib in order {
+      invariant every other: u32 {
+        ids.has(other)
+          == (is_recorded(mats[..mat], other) or any before in 0..at { order[before] == other })
+      }
+
+      ids[bib] = 0
+    }
   }
 
   var bibs = ids.keys()
   numbers.sort_u32s(edit bibs)
-  for id, bib in bibs { ids[bib] = u32(id) }
+  prove is_rising(bibs)
+  prove every bib: u32 { bibs.has(bib) == is_recorded(mats, bib) }
+  for id, bib in bibs {
+    invariant every done in 0..id { ids.get(bibs[done]) == u32(done) }
+
+    ids[bib] = u32(id)
+  }
+
   Numbering { bibs, lookup: :scattered(ids) }
 }
 
-// Takes one of the orders that the numbering was made from.
 pub simd fn Numbering.ids(self, order: [u32]) -> List<u32> {
+  proved require every bib in order { @bibs.has(bib) }
+  claim are_ids(result, order, @bibs)
+
   match @lookup {
-    :close(lowest, ranks) =>
-      order.map(bib => u32(ranks.of(bib - lowest) else panic("it's a member")))
+    :close(lowest, ranks) => order.map(bib => u32(ranks.of(bib - lowest) else never))
     :scattered(ids) => order.map(bib => ids[bib])
   }
 }

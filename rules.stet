@@ -43,3 +43,10 @@ pub spec fn also_in(order: [u32], other: [u32]) -> List<u32> {
 pub spec fn gain(first: [u32], second: [u32], runner: u32) -> Int {
   place_in(also_in(first, second), runner) - place_in(also_in(second, first), runner)
 }
+
+// Whether any mat recorded this bib.
+pub spec fn is_recorded(mats: [List<u32>], bib: Int) -> Bool {
+  any order in mats {
+    any runner in order { runner == bib }
+  }
+}

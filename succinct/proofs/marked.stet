@@ -98,3 +98,23 @@ proof fn members_add_up(words: [u64], end: Int) {
     members_in_word(words, end - 1, 64)
   }
 }
+
+// What set_members claims of its result means that it has every member, in rising order.
+pub proof fn members_are_listed(list: [u32], words: [u64]) {
+  require list.size == members_below(words, words.size * 64), lists_members(list, words, list.size)
+  claim every at in 0..list.size {
+    every before in 0..at { list[before] < list[at] }
+  } by {
+    if list[at] <= list[before] { members_rise(words, list[at], list[before]) }
+  }
+
+  claim every n in 0..words.size * 64 {
+    if has_member(words, n) {
+      members_below(words, n) < list.size and list[members_below(words, n)] == n
+    }
+  } by {
+    members_rise(words, n, words.size * 64)
+    spec listed = list[members_below(words, n)]
+    members_rise(words, min(n, listed), max(n, listed))
+  }
+}
