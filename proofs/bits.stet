@@ -124,3 +124,15 @@ pub proof fn ones_from(word: u64, start: Int) {
     cases start
   }
 }
+
+pub proof fn member_is_toggled(before: [u64], after: [u64], member: u32) {
+  require member / 64 < before.size
+  require after == before.with_item_at(member / 64, before[member / 64] ^ (u64(1) << (member % 64)))
+  claim every n in 0..after.size * 64 {
+    has_member(after, n) == (has_member(before, n) != (n == member))
+  }
+
+  prove every bit in 0..64 {
+    has_bit(after[member / 64], bit) == (has_bit(before[member / 64], bit) != (bit == member % 64))
+  }
+}

@@ -103,12 +103,12 @@ pub inline fn Column.set(edit self, at: Size, number: u32) {
   }
 }
 
-pub inline fn Column.each_in(self, from: Size, to: Size, visit: fn(u32)) {
+pub inline fn Column.each_in(self, from: Size, to: Size, visit: fn(Int, u32)) {
   proved require from <= to <= @size()
 
   match self {
-    :narrow(items) => for number in items[from..to] { visit(number) }
-    :wide(items) => for number in items[from..to] { visit(number) }
+    :narrow(items) => for at, number in items[from..to] { visit(from + at, number) }
+    :wide(items) => for at, number in items[from..to] { visit(from + at, number) }
   }
 }
 
