@@ -1,23 +1,113 @@
 // Each runner's place at each mat, counted from 0 among all whom that mat recorded.
 
+must only panic explicitly
+
+part proofs/places
+
+import ./proofs/bits { ones_below, ones_stay, word_counts }
+import ./proofs/counting { rank }
+import ./rules { has_no_repeats, place_in }
 import ./succinct/column { Column, run_size }
 
 // A runner's places are side by side in the table. At a mat that missed her, it has `missed`.
-pub type Places { table: Column, mat_count: Size, missed: u32 }
+pub type Places { table: Column, pub readonly mat_count: Size, missed: u32 }
+  claim @mat_count <= u32.max_value() and @table.size() >= @missed * @mat_count + run_size
+  claim @table.fits(@missed) and every at in 0..@table.size() { @table.at(at) <= @missed }
+
+pub spec fn Places.id_count(self) -> Int { @missed }
+
+// A runner's place at a mat, or -1 if she has none.
+pub spec fn Places.at(self, id: Int, mat: Int) -> Int {
+  place = @table.at(id * @mat_count + mat)
+  if 0 <= mat < @mat_count and place != @missed { place } else { -1 }
+}
+
+// Whether a table for this many runners and mats could be made at all.
+pub fn is_small_enough(id_count: Size, mat_count: Size) -> Bool {
+  id_count <= u32.max_value()
+    and mat_count <= u32.max_value()
+    and i128(id_count) * mat_count <= 1 << 47
+}
 
 // Starts with every mat having missed everyone.
 pub fn Places.new(id_count: Size, mat_count: Size) -> Places {
+  proved require is_small_enough(id_count, mat_count)
+  claim result.id_count() == id_count and result.mat_count == mat_count
+  claim every id in 0..id_count {
+    every mat in 0..mat_count { result.at(id, mat) == -1 }
+  } by {
+    cell_is_inside(id, mat, id_count, mat_count)
+  }
+
   missed = u32(id_count)
   Places { table: Column.filled(id_count * mat_count + run_size, missed), mat_count, missed }
 }
 
 pub fn Places.record(edit self, mat: Size, order: [u32]) {
-  for place, id in order { @table.set(Int(id) * @mat_count + mat, u32(place)) }
+  proved require mat < @mat_count, has_no_repeats(order), order.size <= @id_count()
+  proved require every id in order { id < @id_count() }
+  claim @id_count() == (old self).id_count() and @mat_count == old @mat_count
+  claim every id in 0..@id_count() {
+    every other_mat in 0..@mat_count {
+      @at(id, other_mat)
+        == if other_mat == mat and order.has(u32(id)) {
+          place_in(order, u32(id))
+        } else {
+          (old self).at(id, other_mat)
+        }
+    }
+  }
+
+  for place, id in order {
+    invariant @table.size() == (old @table).size()
+      and @table.fits(@missed)
+      and every at in 0..@table.size() { @table.at(at) <= @missed }
+    invariant every other in 0..Int(@missed) {
+      every other_mat in 0..@mat_count {
+        cell = other * @mat_count + other_mat
+        @table.at(cell)
+          == if other_mat == mat and 0 <= place_in(order, u32(other)) < place {
+            place_in(order, u32(other))
+          } else {
+            (old @table).at(cell)
+          }
+      }
+    }
+
+    proof cell_is_inside(id, mat, @missed, @mat_count)
+    spec before = @table
+    @table.set(Int(id) * @mat_count + mat, u32(place))
+    prove every other in 0..Int(@missed) {
+      every other_mat in 0..@mat_count {
+        cell = other * @mat_count + other_mat
+        @table.at(cell) == if other_mat == mat and other == id { place } else { before.at(cell) }
+      }
+    } by {
+      cell_is_inside(other, other_mat, @missed, @mat_count)
+      if other_mat != mat or other != id { cells_differ(id, mat, other, other_mat, @mat_count) }
+    }
+  }
 }
 
 pub inline fn Places.get(self, id: u32, mat: Size) -> u32? {
+  proved require id < @id_count(), mat < @mat_count
+  claim if result is some(place) { place == @at(id, mat) } else { @at(id, mat) == -1 }
+
+  proof cell_is_inside(id, mat, @missed, @mat_count)
   place = @table.get(Int(id) * @mat_count + mat)
   if place == @missed { none } else { place }
+}
+
+// Whether the table has a behind b at a leg's first mat, and ahead of her at its second.
+pub spec fn Places.has_pass(self, a: Int, b: Int, leg: Int) -> Bool {
+  0 <= @at(b, leg) < @at(a, leg) and 0 <= @at(a, leg + 1) < @at(b, leg + 1)
+}
+
+// How often a passed b on the run of legs from first_leg on.
+pub spec fn Places.passes_in_run(self, a: Int, b: Int, first_leg: Int) -> Int {
+  claim 0 <= result <= legs_per_run
+
+  rank(lane => @has_pass(a, b, first_leg + lane), legs_per_run)
 }
 
 // A run of 16 mats has 15 legs, and the next run starts at its last mat.
@@ -32,12 +122,51 @@ pub inline fn Places.count_trades<R>(
   first_leg: Size,
   f: fn(u32, Int, Int) -> R,
 ) -> List<R> {
+  proved require id < @id_count(),
+    first_leg < @mat_count,
+    every other in others { other < @id_count() }
+  claim result.size == others.size
+  claim every n, other in others {
+    identical(
+      result[n],
+      f(other, @passes_in_run(id, other, first_leg), @passes_in_run(other, id, first_leg)),
+    )
+  }
+
   var her_mats: u32 = 0
   for lane in 0..min(run_size, @mat_count - first_leg) {
-    her_mats |= u32(Int(@get(id, first_leg + lane) is not none)) << lane
+    invariant every bit in 0..32 {
+      has_bit(her_mats, bit) == (bit < lane and @at(id, first_leg + bit) >= 0)
+    }
+
+    is_recorded = @get(id, first_leg + lane) is not none
+    proof set_bit_if32(her_mats, lane, is_recorded)
+    her_mats |= u32(Int(is_recorded)) << lane
   }
 
   her_legs = her_mats & (her_mats >> 1)
+  proof cell_is_inside(id, first_leg, @missed, @mat_count)
+  prove every other in others { @table.has_run(@mat_count, first_leg, other) } by {
+    cell_is_inside(other, first_leg, @missed, @mat_count)
+  }
+
+  prove every other in others {
+    ahead = @table.less_mask(@mat_count, first_leg, id, other)
+    behind = @table.greater_mask(@mat_count, first_leg, id, other, @missed)
+    (ahead & (behind >> 1) & her_legs).count_ones() == @passes_in_run(id, other, first_leg)
+      and (behind & (ahead >> 1) & her_legs).count_ones() == @passes_in_run(other, id, first_leg)
+  } by {
+    masks_count_passes(
+      self,
+      id,
+      other,
+      first_leg,
+      her_mats,
+      @table.less_mask(@mat_count, first_leg, id, other),
+      @table.greater_mask(@mat_count, first_leg, id, other, @missed),
+    )
+  }
+
   @table.compare_runs(
     u32(@mat_count),
     u32(first_leg),

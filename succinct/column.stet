@@ -144,10 +144,60 @@ pub inline fn Column.compare_runs<R>(
   limit: u32,
   f: fn(u32, u32, u32) -> R,
 ) -> List<R> {
+  proved require @has_run(stride, offset, line),
+    every other in others { @has_run(stride, offset, other) }
+  proved require @fits(limit)
+  claim result.size == others.size
+  claim every n, other in others {
+    identical(
+      result[n],
+      f(
+        other,
+        @less_mask(stride, offset, line, other),
+        @greater_mask(stride, offset, line, other, limit),
+      ),
+    )
+  }
+
   match self {
     :narrow(items) => compare(items[offset..], stride, line, others, u16(limit), f)
     :wide(items) => compare(items[offset..], stride, line, others, limit, f)
   }
+}
+
+pub spec fn Column.has_run(self, stride: Int, offset: Int, line: Int) -> Bool {
+  line * stride + offset + run_size <= @size()
+}
+
+pub spec fn Column.less_mask(self, stride: Int, offset: Int, line: Int, other: Int) -> u32 {
+  claim every lane in 0..32 {
+    has_bit(result, lane)
+      == (lane < run_size
+        and @at(other * stride + offset + lane) < @at(line * stride + offset + lane))
+  }
+
+  masks.bitmask_x16(
+    lane => @at(other * stride + offset + lane) < @at(line * stride + offset + lane)
+  )
+}
+
+pub spec fn Column.greater_mask(
+  self,
+  stride: Int,
+  offset: Int,
+  line: Int,
+  other: Int,
+  limit: Int,
+) -> u32 {
+  claim every lane in 0..32 {
+    has_bit(result, lane)
+      == (lane < run_size
+        and @at(line * stride + offset + lane) < @at(other * stride + offset + lane) < limit)
+  }
+
+  masks.bitmask_x16(
+    lane => @at(line * stride + offset + lane) < @at(other * stride + offset + lane) < limit
+  )
 }
 
 inline fn compare<T: Ordered + Plain, R>(
