@@ -5,14 +5,19 @@
 
 pub module
 
-part whole_race
+part whole_race, proofs/race
 
 import cpu/simd512
 import sorted/numbers
-import ./leg { Leg }
+import ./leg { Leg, all_met, has_shared_ids, is_met, vertex_is_right }
 import ./numbering { Numbering }
-import ./places { Places, legs_per_run }
-import ./succinct/column { row_size }
+import ./places { Places, is_small_enough, legs_per_run }
+import ./proofs/orders { are_ids, id_has_her_place, ids_repeat_as_bibs_do }
+import ./rules {
+  has_no_repeats, has_passed, has_split, is_recorded, is_repeated, is_rising, leg_gain,
+  passed_by_on, passed_on, place_in,
+}
+import ./succinct/column { row_count_for, row_size }
 import ./succinct/marked { copy_marked, in_whole_rows, set_members }
 import ./succinct/permutation_graph { Side, Vertex }
 import ./succinct/prefix_sets { PrefixSets }
@@ -35,17 +40,46 @@ pub type Race {
   // The order of ids at each mat.
   mats: List<PrefixSets>,
   legs: List<Leg>,
+  // The lists that it was made from, which every claim about an answer refers to.
+  pub readonly crossings: ProofOnly<List<List<Bib>>>,
 }
+  claim @bibs.size == row_count_for(@runner_count) * row_size and is_rising(@bibs[..@runner_count])
+  claim every bib: Bib {
+    @bibs[..@runner_count].has(bib) == is_recorded(@crossings, bib)
+  }
+  claim is_small_enough(@runner_count, @mats.size) and @mats.size == @crossings.size
+  claim has_places(@places, @crossings, @bibs[..@runner_count], @crossings.size)
+  claim are_orders(@mats, @crossings, @bibs[..@runner_count])
+  claim @legs.size == max(@crossings.size - 1, 0)
+    and are_legs(@legs, @crossings, @bibs[..@runner_count])
 
 // Takes a list for each mat along the course, with the bibs in the order that they crossed it.
 pub fn Race.new(mats: [List<Bib>]) -> Race fails RepeatedBib {
+  // It's refused exactly when a mat has a bib twice, and the failure names such a mat and bib.
+  claim succeeds == every order in mats { has_no_repeats(order) }
+  claim if fails RepeatedBib { mat, bib } { 0 <= mat < mats.size and is_repeated(mats[mat], bib) }
+  claim if succeeds { result.crossings == mats }
+
   numbering = Numbering.new(mats)
   bibs = numbering.bibs
+  if not is_small_enough(bibs.size, mats.size) { panic("the race has too many runners or mats") }
+
   var places = Places.new(bibs.size, mats.size), orders = List<PrefixSets>()
   var legs = List<Leg>(), earlier = List<u32>()
   for mat, order in mats {
+    invariant has_places(places, mats, bibs, mat)
+    invariant orders.size == mat and are_orders(orders, mats, bibs)
+    invariant legs.size == max(mat - 1, 0) and are_legs(legs, mats, bibs)
+    invariant mat == 0 or (are_ids(earlier, mats[mat - 1], bibs) and has_no_repeats(earlier))
+
+    prove every bib in order { bibs.has(bib) } by { prove is_recorded(mats, bib) }
     later = numbering.ids(order)
+    proof ids_repeat_as_bibs_do(later, order, bibs)
     if first_repeat(later, bibs.size) is some(id) { fail RepeatedBib { mat, bib: bibs[id] } }
+    prove every id in 0..bibs.size { place_in(later, u32(id)) == place_in(order, bibs[id]) } by {
+      id_has_her_place(later, order, bibs, u32(id))
+    }
+
     places.record(mat, later)
     orders.push(PrefixSets.new(later, bibs.size))
     if mat > 0 {
@@ -55,10 +89,18 @@ pub fn Race.new(mats: [List<Bib>]) -> Race fails RepeatedBib {
     earlier = later
   }
 
-  Race { bibs: in_whole_rows(bibs), runner_count: bibs.size, places, mats: orders, legs }
+  Race {
+    bibs: in_whole_rows(bibs),
+    runner_count: bibs.size,
+    places,
+    mats: orders,
+    legs,
+    crossings: proof_only(mats),
+  }
 }
 
 fn first_repeat(ids: [u32], id_count: Size) -> u32? {
+  proved require every id in ids { id < id_count }
   claim if result is some(id) {
     any i in 0..ids.size { ids[i] == id and ids[..i].has(id) }
   } else {
@@ -80,9 +122,18 @@ fn first_repeat(ids: [u32], id_count: Size) -> u32? {
 }
 
 // Everyone who was recorded at any mat, in rising order.
-pub fn Race.bibs(self) -> [Bib] { @bibs[..@runner_count] }
+pub fn Race.bibs(self) -> [Bib] {
+  claim is_rising(result)
+  claim every bib: Bib { result.has(bib) == is_recorded(@crossings, bib) }
 
-pub fn Race.leg_count(self) -> Size { @legs.size }
+  @bibs[..@runner_count]
+}
+
+pub fn Race.leg_count(self) -> Size {
+  claim result == max(@crossings.size - 1, 0)
+
+  @legs.size
+}
 
 // The memory that the race's data takes, apart from a few hundred bytes for each leg.
 pub fn Race.byte_count(self) -> Int {
@@ -97,35 +148,59 @@ fn Race.word_count(self) -> Size { @bibs.size / row_size }
 
 // Finds a runner by binary search. Returns none if no mat recorded her.
 pub fn Race.runner(self, bib: Bib) -> Runner? {
+  claim (result is not none) == is_recorded(@crossings, bib)
+  claim if result is some(runner) { runner.bib() == bib and runner.mats() == @crossings }
+
   id = @bibs().partition_point(other => other < bib)
   if @bibs().get(id) == bib { Runner { race: self, id: u32(id) } } else { none }
 }
 
 // One runner's view of the race, which it borrows.
 pub type Runner { race: read Race, id: u32 }
+  claim @id < @race.runner_count
+
+pub spec fn Runner.bib(self) -> Bib { @race.bibs[@id] }
+
+// The lists that her race was made from.
+pub spec fn Runner.mats(self) -> [List<Bib>] { @race.crossings }
+
+// Whether a split is one of hers.
+pub spec fn Runner.owns(self, split: Split) -> Bool {
+  split.bib == @bib() and split.mats() == @mats()
+}
 
 // Returns her run over one leg, or none if she missed either of its mats.
 pub fn Runner.split(self, leg: Int) -> Split? {
   require 0 <= leg < @race.leg_count()
+  claim (result is not none) == has_split(@mats(), leg, @bib())
+  claim if result is some(split) { @owns(split) and split.leg == leg }
 
   place = try @race.places.get(@id, leg)
-  Split {
-    race: @race,
-    leg,
-    vertex: try @race.legs[leg].vertex(place),
-    bib: proof_only(@race.bibs[@id]),
-  }
+  prove place == place_in(@mats()[leg], @bib())
+  vertex = try @race.legs[leg].vertex(place)
+  Split { race: @race, leg, vertex, bib: proof_only(@bib()) }
 }
 
 // Returns her run over each leg whose mats both recorded her, in the order of the course.
 pub fn Runner.splits(self) -> List<Split> {
+  claim @are_splits(result, @race.legs.size)
+
   var splits = List<Split>()
   splits.reserve_exact(@race.leg_count())
   for leg in 0..@race.leg_count() {
+    invariant @are_splits(splits, leg)
+
     if @split(leg) is some(split) { splits.push(split) }
   }
 
   splits
+}
+
+// The list has her split for each leg before `end` on which she has one, in order.
+pub spec fn Runner.are_splits(self, splits: [Split], end: Int) -> Bool {
+  (every split in splits { @owns(split) })
+    and splits.map(split => Int(split.leg))
+      == range_list(0, end).filter(leg => has_split(@mats(), leg, @bib()))
 }
 
 // Everyone whom she passed on any leg, once each, in the order of their bibs.
@@ -149,23 +224,64 @@ pub fn Runner.rivals(self) -> List<Rival> {
 }
 
 // One runner's run over one leg. It only knows of the runners who were recorded at both mats.
-pub type Split { race: read Race, pub readonly leg: Size, vertex: Vertex, bib: ProofOnly<Bib> }
+pub type Split {
+  race: read Race,
+  pub readonly leg: Size,
+  vertex: Vertex,
+  pub readonly bib: ProofOnly<Bib>,
+}
+  claim has_split(@race.crossings, @leg, @bib) and @race.legs[@leg].is_hers(@vertex, @bib)
+
+// The lists that its race was made from.
+pub spec fn Split.mats(self) -> [List<Bib>] {
+  claim has_split(result, @leg, @bib)
+
+  @race.crossings
+}
 
 // The runners whom she passed, in their order at the leg's first mat.
-pub fn Split.passed(self) -> List<Bib> { @neighbors(:passed) }
+pub fn Split.passed(self) -> List<Bib> {
+  claim result == passed_on(@mats(), @leg, @bib)
+
+  proof split_is_right(self)
+  @neighbors(:passed)
+}
 
 // The runners who passed her, in their order at the leg's first mat.
-pub fn Split.passed_by(self) -> List<Bib> { @neighbors(:passed_by) }
+pub fn Split.passed_by(self) -> List<Bib> {
+  claim result == passed_by_on(@mats(), @leg, @bib)
+
+  proof split_is_right(self)
+  @neighbors(:passed_by)
+}
 
 // The size of `passed()`, in constant time.
-pub fn Split.passed_count(self) -> Size { @vertex.neighbor_count(:passed) }
+pub fn Split.passed_count(self) -> Size {
+  claim result == passed_on(@mats(), @leg, @bib).size
+
+  proof split_is_right(self)
+  @vertex.neighbor_count(:passed)
+}
 
 // The size of `passed_by()`, in constant time.
-pub fn Split.passed_by_count(self) -> Size { @vertex.neighbor_count(:passed_by) }
+pub fn Split.passed_by_count(self) -> Size {
+  claim result == passed_by_on(@mats(), @leg, @bib).size
+
+  proof split_is_right(self)
+  @vertex.neighbor_count(:passed_by)
+}
 
 // This is negative if she lost places. It takes constant time.
-pub fn Split.places_gained(self) -> Int { @vertex.places_gained() }
+pub fn Split.places_gained(self) -> Int {
+  claim result == leg_gain(@mats(), @leg, @bib)
+  claim result == passed_on(@mats(), @leg, @bib).size - passed_by_on(@mats(), @leg, @bib).size
+
+  proof split_is_right(self)
+  @vertex.places_gained()
+}
 
 fn Split.neighbors(self, side: Side) -> List<Bib> {
+  claim result == @met(side)
+
   @race.legs[@leg].neighbors(@vertex, side, @bib)
 }

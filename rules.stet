@@ -18,6 +18,10 @@ pub spec fn has_no_repeats(order: [u32]) -> Bool {
   }
 }
 
+pub spec fn is_repeated(order: [u32], runner: u32) -> Bool {
+  any at in 0..order.size { order[at] == runner and order[..at].has(runner) }
+}
+
 pub spec fn is_rising(bibs: [u32]) -> Bool {
   every at in 0..bibs.size {
     every before in 0..at { bibs[before] < bibs[at] }
@@ -49,4 +53,33 @@ pub spec fn is_recorded(mats: [List<u32>], bib: Int) -> Bool {
   any order in mats {
     any runner in order { runner == bib }
   }
+}
+
+// Whether both of a leg's mats recorded her.
+pub spec fn has_split(mats: [List<u32>], leg: Int, bib: u32) -> Bool {
+  0 <= leg < mats.size - 1 and mats[leg].has(bib) and mats[leg + 1].has(bib)
+}
+
+// Whether a passed b on a leg.
+pub spec fn has_passed(mats: [List<u32>], leg: Int, a: u32, b: u32) -> Bool {
+  0 <= leg < mats.size - 1 and overtakes(mats[leg], mats[leg + 1], a, b)
+}
+
+// The places that she gained on a leg, or 0 if either mat missed her.
+pub spec fn leg_gain(mats: [List<u32>], leg: Int, bib: u32) -> Int {
+  if has_split(mats, leg, bib) { gain(mats[leg], mats[leg + 1], bib) } else { 0 }
+}
+
+// Everyone whom she passed on a leg, in their order at its first mat.
+pub spec fn passed_on(mats: [List<u32>], leg: Int, bib: u32) -> List<u32> {
+  require 0 <= leg < mats.size
+
+  mats[leg].filter(other => has_passed(mats, leg, bib, other))
+}
+
+// Everyone who passed her on a leg, in their order at its first mat.
+pub spec fn passed_by_on(mats: [List<u32>], leg: Int, bib: u32) -> List<u32> {
+  require 0 <= leg < mats.size
+
+  mats[leg].filter(other => has_passed(mats, leg, other, bib))
 }

@@ -1,0 +1,54 @@
+// What each part of a Race holds, in terms of the lists that it was made from.
+
+part of overtakes
+
+// The table has each runner's place at the mats before `end`, and none at the others.
+spec fn has_places(places: Places, mats: [List<Bib>], bibs: [Bib], end: Int) -> Bool {
+  places.id_count() == bibs.size and places.mat_count == mats.size and every id in 0..bibs.size {
+    every mat in 0..mats.size {
+      places.at(id, mat) == if mat < end { place_in(mats[mat], bibs[id]) } else { -1 }
+    }
+  }
+}
+
+spec fn are_orders(orders: [PrefixSets], mats: [List<Bib>], bibs: [Bib]) -> Bool {
+  orders.size <= mats.size and every mat in 0..orders.size {
+    has_no_repeats(mats[mat])
+      and are_ids(orders[mat].ids, mats[mat], bibs)
+      and orders[mat].word_count == row_count_for(bibs.size)
+  }
+}
+
+spec fn are_legs(legs: [Leg], mats: [List<Bib>], bibs: [Bib]) -> Bool {
+  every leg in 0..legs.size {
+    leg + 1 < mats.size
+      and legs[leg].first == mats[leg]
+      and legs[leg].second == mats[leg + 1]
+      and has_shared_ids(legs[leg].runners, mats[leg], mats[leg + 1], bibs)
+  }
+}
+
+spec fn Split.met(self, side: Side) -> List<Bib> {
+  all_met(@mats()[@leg], @mats()[@leg + 1], @bib, side)
+}
+
+proof fn split_is_right(split: Split) {
+  spec (mats, leg, bib) = (split.mats(), split.leg, split.bib)
+  claim split.met(:passed) == passed_on(mats, leg, bib)
+  claim split.met(:passed_by) == passed_by_on(mats, leg, bib)
+  claim every side: Side { split.vertex.neighbor_count(side) == split.met(side).size }
+  claim split.vertex.places_gained() == leg_gain(mats, leg, bib)
+
+  vertex_is_right(split.race.legs[leg], split.vertex, bib, :passed)
+  vertex_is_right(split.race.legs[leg], split.vertex, bib, :passed_by)
+  filter_same(
+    mats[leg],
+    other => is_met(mats[leg], mats[leg + 1], bib, :passed, other),
+    other => has_passed(mats, leg, bib, other),
+  )
+  filter_same(
+    mats[leg],
+    other => is_met(mats[leg], mats[leg + 1], bib, :passed_by, other),
+    other => has_passed(mats, leg, other, bib),
+  )
+}
