@@ -5,22 +5,29 @@
 
 pub module
 
-part whole_race, proofs/race
+part whole_race, proofs/race, proofs/whole_lists
 
 import cpu/simd512
 import sorted/numbers
 import ./leg { Leg, all_met, has_shared_ids, is_met, vertex_is_right }
 import ./numbering { Numbering }
 import ./places { Places, is_small_enough, legs_per_run }
-import ./proofs/orders { are_ids, id_has_her_place, ids_repeat_as_bibs_do }
+import ./proofs/bits {
+  has_member, members_below, members_in_word, members_rise, ones_below, ones_rise,
+}
+import ./proofs/counting { rank_stays }
+import ./proofs/orders {
+  filter_has_ranks, ranks_make_filter, filter_keeps_rising, are_ids, id_has_her_place,
+  ids_repeat_as_bibs_do,
+}
 import ./rules {
-  has_no_repeats, has_passed, has_split, is_recorded, is_repeated, is_rising, leg_gain,
-  passed_by_on, passed_on, place_in,
+  has_no_repeats, is_ahead, has_passed, has_split, is_recorded, is_repeated, is_rising, leg_gain,
+  passed_by_on, passed_on, place_in, times_passed,
 }
 import ./succinct/column { row_count_for, row_size }
 import ./succinct/marked { copy_marked, in_whole_rows, set_members }
 import ./succinct/permutation_graph { Side, Vertex }
-import ./succinct/prefix_sets { PrefixSets }
+import ./succinct/prefix_sets { PrefixSets, is_prefix }
 
 // The number that identifies a runner. The numbers in use needn't be consecutive.
 pub type Bib = u32
@@ -204,13 +211,42 @@ pub spec fn Runner.are_splits(self, splits: [Split], end: Int) -> Bool {
 }
 
 // Everyone whom she passed on any leg, once each, in the order of their bibs.
-pub fn Runner.passed(self) -> List<Bib> { @neighbors(:passed) }
+pub fn Runner.passed(self) -> List<Bib> {
+  claim is_rising(result)
+  claim every other: Bib {
+    result.has(other) == (times_passed(@mats(), @bib(), other) > 0)
+  }
+
+  @neighbors(:passed)
+}
 
 // Everyone who passed her on any leg, once each, in the order of their bibs.
-pub fn Runner.passed_by(self) -> List<Bib> { @neighbors(:passed_by) }
+pub fn Runner.passed_by(self) -> List<Bib> {
+  claim is_rising(result)
+  claim every other: Bib {
+    result.has(other) == (times_passed(@mats(), other, @bib()) > 0)
+  }
+
+  @neighbors(:passed_by)
+}
 
 // The sum over her splits, so the legs beside a mat that she missed add nothing.
-pub fn Runner.places_gained(self) -> Int { @splits().sum(split => split.places_gained()) }
+pub fn Runner.places_gained(self) -> Int {
+  claim result == range_list(0, @mats().size - 1).sum(leg => leg_gain(@mats(), leg, @bib()))
+
+  splits = @splits()
+  proof gains_add_up(self, splits)
+  var total = 0
+  for at, split in splits {
+    invariant total == splits[..at].sum(done => leg_gain(done.mats(), done.leg, done.bib))
+    invariant -at * @race.runner_count <= total <= at * @race.runner_count
+
+    proof split_is_small(self, split)
+    total += split.places_gained()
+  }
+
+  total
+}
 
 // Someone who traded places with a runner on more than one leg. The counts are of the legs on which
 // that runner passed the rival, and of those on which the rival passed her.
@@ -219,7 +255,7 @@ pub data Rival { bib: Bib, times_passed: Int, times_passed_by: Int }
 // Returns her rivals in the order of their bibs.
 pub fn Runner.rivals(self) -> List<Rival> {
   splits = @splits()
-  count = splits.sum(split => split.passed_count() + split.passed_by_count())
+  count = @count_overtakes(splits, :passed) + @count_overtakes(splits, :passed_by)
   if @prefers_sets(splits, count) { @rivals_by_sets(splits) } else { rivals_by_sorting(splits) }
 }
 

@@ -83,3 +83,10 @@ pub spec fn passed_by_on(mats: [List<u32>], leg: Int, bib: u32) -> List<u32> {
 
   mats[leg].filter(other => has_passed(mats, leg, other, bib))
 }
+
+// On how many legs a passed b.
+pub spec fn times_passed(mats: [List<u32>], a: u32, b: u32) -> Int {
+  claim result >= 0
+
+  range_list(0, mats.size - 1).count(leg => has_passed(mats, leg, a, b))
+}

@@ -7,26 +7,85 @@
 part of overtakes
 
 fn Runner.neighbors(self, side: Side) -> List<Bib> {
+  claim is_rising(result)
+  claim every other: Bib { result.has(other) == (@times_met(side, other) > 0) }
+
   splits = @splits()
-  count = splits.sum(split => split.vertex.neighbor_count(side))
+  prove every other: Bib { times_in(splits, side, other) == @times_met(side, other) } by {
+    splits_have_every_pass(self, splits, side, other)
+  }
+
+  count = @count_overtakes(splits, side)
   if @prefers_sets(splits, count) { return @neighbors_by_sets(splits, side, count) }
 
   var bibs = sorted_neighbors(splits, side)
+  prove every other: Bib { bibs.has(other) == (times_in(splits, side, other) > 0) } by {
+    count_of_positive(bibs, other)
+  }
+
   bibs.dedup()
   bibs
 }
 
+// Adds up the sizes of her legs' lists on one side.
+inline fn Runner.count_overtakes(self, splits: [Split], side: Side) -> Size {
+  proved require @are_splits(splits, @race.legs.size)
+  claim result == splits.sum(split => split.met(side).size)
+  claim result <= splits.size * @race.runner_count <= 1 << 47
+
+  proof splits_are_few(self, splits)
+  var count = 0
+  for at, split in splits {
+    invariant count == splits[..at].sum(done => done.met(side).size)
+    invariant 0 <= count <= at * @race.runner_count
+
+    proof split_is_small(self, split)
+    proof split_is_right(split)
+    count += split.vertex.neighbor_count(side)
+  }
+
+  count
+}
+
 // Whether the sets are quicker than sorting this many overtakes. The weights are rough, and halving
 // or doubling them barely shows in bench/job.stet.
-fn Runner.prefers_sets(self, splits: [Split], overtake_count: Int) -> Bool {
+fn Runner.prefers_sets(self, splits: [Split], overtake_count: Size) -> Bool {
+  proved require splits.size <= u32.max_value()
+
+  // It passes over the field on each leg only if she has an overtake for every 16 words of that.
+  claim if result {
+    overtake_count > 0 and @race.runner_count * splits.size < 1024 * overtake_count
+  }
+
   overtake_count * 16 > @race.word_count() * (16 + splits.size)
 }
 
 // A bib comes once for each leg on which it's her neighbor.
 fn sorted_neighbors(splits: [Split], side: Side) -> List<Bib> {
+  claim is_in_order(result)
+  claim every other: Bib { result.count_of(other) == times_in(splits, side, other) }
+
   var bibs = List<Bib>()
-  for split in splits { bibs.append(split.neighbors(side)) }
+  for at, split in splits {
+    invariant every other: Bib { bibs.count_of(other) == times_in(splits[..at], side, other) }
+
+    spec before = bibs
+    bibs.append(split.neighbors(side))
+    prove every other: Bib {
+      bibs.count_of(other) == times_in(splits[..at + 1], side, other)
+    } by {
+      one_more_split(splits, at, side, other)
+      met_once(split, side, other)
+      count_of_concat(before, split.met(side), other)
+    }
+  }
+
+  spec unsorted = bibs
   numbers.sort_u32s(edit bibs)
+  prove every other: Bib { bibs.count_of(other) == unsorted.count_of(other) } by {
+    permutation_count_of(bibs, unsorted, other)
+  }
+
   bibs
 }
 
@@ -37,31 +96,87 @@ simd fn Runner.neighbors_by_sets(
   side: Side,
   overtake_count: Size,
 ) -> List<Bib> {
+  proved require every split in splits { @owns(split) }
+  proved require overtake_count == splits.sum(split => split.met(side).size)
+  claim is_rising(result)
+  claim every other: Bib { result.has(other) == (times_in(splits, side, other) > 0) }
+
   simd512.enable()
   var met = List.filled(@race.word_count(), u64(0))
-  @each_leg(splits, (runners, ahead_before, ahead_after) => {
+  @each_leg(splits, (at, runners, ahead_before, ahead_after) => {
+    invariant met.size == @race.word_count()
+    invariant every id in 0..met.size * 64 {
+      has_member(met, id) == (@times_by_id(splits[..at], side, id) > 0)
+    }
+
     match side {
       :passed => add_difference(edit met, runners, ahead_before, ahead_after)
       :passed_by => add_difference(edit met, runners, ahead_after, ahead_before)
     }
+
+    prove every id in 0..met.size * 64 {
+      has_member(met, id) == (@times_by_id(splits[..at + 1], side, id) > 0)
+    } by {
+      sets_show_passes(self, splits, at, runners, ahead_before, ahead_after, id)
+    }
   })
 
-  var bibs = List.filled(min(overtake_count, @race.bibs.size) + row_size, Bib(0)), count = 0
-  for at, word in met {
+  proof met_is_listed(self, splits, side, met)
+  bibs = @race.bibs_of(met, min(overtake_count, @race.bibs.size))
+  proof listed_bibs_are_met(self, splits, side, met, bibs)
+  bibs
+}
+
+// Returns the bibs of a set of ids, in order. It needs a bound on their number.
+inline fn Race.bibs_of(self, ids: [u64], max_count: Size) -> List<Bib> {
+  proved require ids.size == @word_count(),
+    members_below(ids, ids.size * 64) <= max_count <= @bibs.size
+  claim are_members_bibs(result, ids, @bibs, ids.size * 64)
+    and result.size == members_below(ids, ids.size * 64)
+
+  var bibs = List.filled(max_count + row_size, Bib(0)), count = 0
+  for at, word in ids {
+    invariant bibs.size == max_count + row_size and count == members_below(ids, at * 64)
+    invariant are_members_bibs(bibs, ids, @bibs, at * 64)
+
+    proof members_in_word(ids, at, 64)
+    proof members_rise(ids, at * 64, ids.size * 64)
     if word == 0 { continue }
-    copy_marked(@race.bibs.chunk(at, row_size), word, edit bibs[count..][..row_size])
+    spec before = bibs
+    copy_marked(@bibs.chunk(at, row_size), word, edit bibs[count..][..row_size])
+    prove every done in 0..count { bibs[done] == before[done] }
+    proof word_is_copied(before, bibs, ids, @bibs, at)
     count += word.count_ones()
   }
 
   bibs.truncate(count)
+  prove every id in 0..ids.size * 64 {
+    if has_member(ids, id) { members_below(ids, id) < count }
+  } by {
+    members_rise(ids, id, ids.size * 64)
+  }
+
   bibs
 }
 
 // Adds to `met` the runners who are in one set and not in another.
 inline fn add_difference(edit met: [u64], runners: [u64], within: [u64], without: [u64]) {
   require runners.size == met.size, within.size == met.size, without.size == met.size
+  claim every id in 0..met.size * 64 {
+    has_member(met, id)
+      == (has_member(old met, id)
+        or (has_member(runners, id) and has_member(within, id) and not has_member(without, id)))
+  }
 
-  for at in 0..met.size { met[at] |= runners[at] & within[at] & ~without[at] }
+  for at in 0..met.size {
+    invariant every done in 0..at {
+      met[done] == (old met)[done] | (runners[done] & within[done] & ~without[done])
+    }
+
+    invariant every rest in at..met.size { met[rest] == (old met)[rest] }
+
+    met[at] |= runners[at] & within[at] & ~without[at]
+  }
 }
 
 fn rivals_by_sorting(splits: [Split]) -> List<Rival> {
@@ -88,9 +203,11 @@ fn rivals_by_sorting(splits: [Split]) -> List<Rival> {
 
 // The sets only say who the rivals are. Their counts come from comparing their places with hers.
 simd fn Runner.rivals_by_sets(self, splits: [Split]) -> List<Rival> {
+  proved require @are_splits(splits, @race.legs.size), splits.size > 0
+
   simd512.enable()
   var met = List.filled(@race.word_count(), u64(0)), met_again = List.filled(met.size, u64(0))
-  @each_leg(splits, (runners, ahead_before, ahead_after) => {
+  @each_leg(splits, (_, runners, ahead_before, ahead_after) => {
     for at in 0..met.size {
       traded = runners[at] & (ahead_before[at] ^ ahead_after[at])
       met_again[at] |= met[at] & traded
@@ -125,19 +242,31 @@ simd fn Runner.rivals_by_sets(self, splits: [Split]) -> List<Rival> {
   rivals
 }
 
-// For each of her legs, calls visit with three bit sets of ids: the leg's runners, and everyone who
-// was ahead of her at its first mat and at its second.
-inline fn Runner.each_leg(self, splits: [Split], visit: fn([u64], [u64], [u64])) {
+// For each of her splits, calls visit with its position and three bit sets of ids: the leg's
+// runners, and everyone who was ahead of her at its first mat and at its second.
+inline fn Runner.each_leg(self, splits: [Split], visit: fn(Int, [u64], [u64], [u64])) {
+  proved require every split in splits { @owns(split) }
+
   var before = List.filled(@race.word_count(), u64(0)), after = List.filled(before.size, u64(0))
   for at, split in splits {
+    invariant before.size == @race.word_count() and after.size == before.size
+    invariant at == 0 or @are_ahead(before, splits[at - 1].leg + 1)
+
+    prove @owns(split) and has_split(@mats(), split.leg, @bib())
     if at == 0 or splits[at - 1].leg + 1 != split.leg { @write_ahead(split.leg, edit before) }
     @write_ahead(split.leg + 1, edit after)
-    visit(@race.legs[split.leg].runners, before, after)
+    runners = @race.legs[split.leg].runners
+    prove @are_sets_of(split, runners, before, after)
+    visit(at, runners, before, after)
     swap(edit before, edit after)
   }
 }
 
 inline fn Runner.write_ahead(self, mat: Size, edit set: [u64]) {
-  place = @race.places.get(@id, mat) else panic("both mats of a split recorded her")
+  proved require mat < @mats().size, @mats()[mat].has(@bib()), set.size == @race.word_count()
+  claim @are_ahead(set, mat)
+
+  place = @race.places.get(@id, mat) else never
   @race.mats[mat].write_prefix(place, edit set)
+  proof prefix_is_ahead(self, mat, set)
 }

@@ -1,6 +1,6 @@
 // Lemmas about the order of runners at a mat.
 
-import /rules { also_in, has_no_repeats, is_ahead, place_in }
+import /rules { also_in, has_no_repeats, is_ahead, is_rising, place_in }
 import ./counting { rank, rank_rises, select }
 
 // The two lists are one order, by id and by bib.
@@ -153,4 +153,9 @@ pub proof fn filter_of_shared(order: [u32], other: [u32], keeps: fn(u32) -> Bool
     filter_of_shared(front, other, keeps)
     prove order == front + [last]
   }
+}
+
+pub proof fn filter_keeps_rising(bibs: [u32], keeps: fn(u32) -> Bool) {
+  require is_rising(bibs)
+  claim is_rising(bibs.filter(keeps))
 }
