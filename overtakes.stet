@@ -5,7 +5,7 @@
 
 pub module
 
-part whole_race, proofs/race, proofs/whole_lists
+part whole_race, proofs/race, proofs/whole_lists, proofs/rivals
 
 import cpu/simd512
 import sorted/numbers
@@ -15,7 +15,7 @@ import ./places { Places, is_small_enough, legs_per_run }
 import ./proofs/bits {
   has_member, members_below, members_in_word, members_rise, ones_below, ones_rise,
 }
-import ./proofs/counting { rank_stays }
+import ./proofs/counting { rank, rank_stays }
 import ./proofs/orders {
   filter_has_ranks, ranks_make_filter, filter_keeps_rising, are_ids, id_has_her_place,
   ids_repeat_as_bibs_do,
@@ -25,7 +25,7 @@ import ./rules {
   passed_by_on, passed_on, place_in, times_passed,
 }
 import ./succinct/column { row_count_for, row_size }
-import ./succinct/marked { copy_marked, in_whole_rows, set_members }
+import ./succinct/marked { copy_marked, in_whole_rows, members_are_listed, set_members }
 import ./succinct/permutation_graph { Side, Vertex }
 import ./succinct/prefix_sets { PrefixSets, is_prefix }
 
@@ -254,7 +254,25 @@ pub data Rival { bib: Bib, times_passed: Int, times_passed_by: Int }
 
 // Returns her rivals in the order of their bibs.
 pub fn Runner.rivals(self) -> List<Rival> {
+  spec bibs = result.map(rival => rival.bib)
+  claim is_rising(bibs)
+  claim every other: Bib {
+    bibs.has(other)
+      == (times_passed(@mats(), @bib(), other) + times_passed(@mats(), other, @bib()) > 1)
+  }
+
+  claim every rival in result {
+    rival.times_passed == times_passed(@mats(), @bib(), rival.bib)
+      and rival.times_passed_by == times_passed(@mats(), rival.bib, @bib())
+  }
+
   splits = @splits()
+  prove every other: Bib {
+    every side: Side { times_in(splits, side, other) == @times_met(side, other) }
+  } by {
+    splits_have_every_pass(self, splits, side, other)
+  }
+
   count = @count_overtakes(splits, :passed) + @count_overtakes(splits, :passed_by)
   if @prefers_sets(splits, count) { @rivals_by_sets(splits) } else { rivals_by_sorting(splits) }
 }

@@ -180,44 +180,128 @@ inline fn add_difference(edit met: [u64], runners: [u64], within: [u64], without
 }
 
 fn rivals_by_sorting(splits: [Split]) -> List<Rival> {
+  claim lists_rivals(result, splits, 1 << 32)
+
   var rivals = List<Rival>()
-  if splits.size < 2 { return rivals }
+  if splits.size < 2 {
+    prove every other: Bib { trades_in(splits, other) <= 1 } by {
+      one_leg_has_one_trade(splits, other)
+    }
+
+    return rivals
+  }
 
   passed = sorted_neighbors(splits, :passed)
   passed_by = sorted_neighbors(splits, :passed_by)
   var passed_rest = passed[..], passed_by_rest = passed_by[..]
+  spec var next = 0
   while not (passed_rest.is_empty() and passed_by_rest.is_empty()) {
+    invariant is_rest_of(passed_rest, splits, :passed, next)
+    invariant is_rest_of(passed_by_rest, splits, :passed_by, next)
+    invariant lists_rivals(rivals, splits, next)
+    decreases passed_rest.size + passed_by_rest.size
+
     bib = min(passed_rest.first() else Bib.max_value(), passed_by_rest.first() else Bib.max_value())
     times_passed = passed_rest.find_where(other => other != bib) else passed_rest.size
     times_passed_by = passed_by_rest.find_where(other => other != bib) else passed_by_rest.size
+    prove next <= bib
+    proof run_is_counted(passed_rest, splits, :passed, next, bib, times_passed)
+    proof run_is_counted(passed_by_rest, splits, :passed_by, next, bib, times_passed_by)
+    proof rival_is_added(rivals, splits, next, Rival { bib, times_passed, times_passed_by })
     if times_passed + times_passed_by > 1 {
       rivals.push(Rival { bib, times_passed, times_passed_by })
     }
 
     passed_rest = passed_rest[times_passed..]
     passed_by_rest = passed_by_rest[times_passed_by..]
+    spec next = bib + 1
   }
 
+  prove every other: Bib { other < next or trades_in(splits, other) == 0 }
   rivals
 }
 
 // The sets only say who the rivals are. Their counts come from comparing their places with hers.
 simd fn Runner.rivals_by_sets(self, splits: [Split]) -> List<Rival> {
   proved require @are_splits(splits, @race.legs.size), splits.size > 0
+  claim lists_rivals(result, splits, 1 << 32)
 
   simd512.enable()
+  met_again = @met_again(splits)
+  ids = set_members(met_again)
+  prove every id in ids { id < @race.runner_count }
+  rivals = @count_rivals(splits, ids)
+  proof rivals_are_listed(self, splits, met_again, ids, rivals)
+  rivals
+}
+
+// Returns a bit set of the ids with whom she traded places on more than one leg.
+inline fn Runner.met_again(self, splits: [Split]) -> List<u64> {
+  proved require every split in splits { @owns(split) }
+  claim @has_trades(result, splits, 2)
+
   var met = List.filled(@race.word_count(), u64(0)), met_again = List.filled(met.size, u64(0))
-  @each_leg(splits, (_, runners, ahead_before, ahead_after) => {
-    for at in 0..met.size {
-      traded = runners[at] & (ahead_before[at] ^ ahead_after[at])
-      met_again[at] |= met[at] & traded
-      met[at] |= traded
+  @each_leg(splits, (at, runners, ahead_before, ahead_after) => {
+    invariant @has_trades(met, splits[..at], 1) and @has_trades(met_again, splits[..at], 2)
+
+    add_trades(edit met, edit met_again, runners, ahead_before, ahead_after)
+    prove every id in 0..met.size * 64 {
+      @trades_by_id(splits[..at + 1], id)
+        == @trades_by_id(splits[..at], id) + Int(is_traded(runners, ahead_before, ahead_after, id))
+    } by {
+      sets_show_passes(self, splits, at, runners, ahead_before, ahead_after, id)
     }
   })
 
-  ids = set_members(met_again)
+  met_again
+}
+
+// Adds to `met` the runners who are in just one of two sets, or to `met_again` if it has them.
+inline fn add_trades(
+  edit met: [u64],
+  edit met_again: [u64],
+  runners: [u64],
+  before: [u64],
+  after: [u64],
+) {
+  require met_again.size == met.size, runners.size == met.size
+  require before.size == met.size, after.size == met.size
+  claim every id in 0..met.size * 64 {
+    has_member(met, id) == (has_member(old met, id) or is_traded(runners, before, after, id))
+  }
+
+  claim every id in 0..met.size * 64 {
+    has_member(met_again, id)
+      == (has_member(old met_again, id)
+        or (has_member(old met, id) and is_traded(runners, before, after, id)))
+  }
+
+  for at in 0..met.size {
+    invariant every done in 0..at {
+      traded = runners[done] & (before[done] ^ after[done])
+      met[done] == (old met)[done] | traded
+        and met_again[done] == (old met_again)[done] | ((old met)[done] & traded)
+    }
+
+    invariant every rest in at..met.size {
+      met[rest] == (old met)[rest] and met_again[rest] == (old met_again)[rest]
+    }
+
+    traded = runners[at] & (before[at] ^ after[at])
+    met_again[at] |= met[at] & traded
+    met[at] |= traded
+  }
+}
+
+// Gives each of these runners her bib, and her counts for the whole race.
+inline fn Runner.count_rivals(self, splits: [Split], ids: [u32]) -> List<Rival> {
+  proved require @are_splits(splits, @race.legs.size), splits.size > 0
+  proved require every id in ids { id < @race.runner_count }
+  claim @are_counted(result, ids, @race.legs.size)
+
   bibs = @race.bibs[..]
   var first_leg = splits[0].leg
+  proof gap_has_no_passes(self, splits, 0, 0, first_leg)
   var rivals = @race.places.count_trades(
     @id,
     ids,
@@ -226,19 +310,38 @@ simd fn Runner.rivals_by_sets(self, splits: [Split]) -> List<Rival> {
       Rival { bib: bibs[id], times_passed, times_passed_by }
     },
   )
+  proof run_is_added(self, first_leg)
 
   // A long race needs more runs of legs, each from the first of hers that isn't counted yet.
-  for split in splits {
+  for split_at, split in splits {
+    invariant first_leg < @race.legs.size and @are_counted(rivals, ids, first_leg + legs_per_run)
+    invariant split_at == 0 or splits[split_at - 1].leg < first_leg + legs_per_run
+
+    prove @owns(split) and split.leg < @race.legs.size
     if split.leg < first_leg + legs_per_run { continue }
+    proof gap_has_no_passes(self, splits, split_at, first_leg + legs_per_run, split.leg)
     first_leg = split.leg
+    proof run_is_added(self, first_leg)
     counts =
       @race.places.count_trades(@id, ids, first_leg, (_, passed, passed_by) => (passed, passed_by))
     for at, (passed, passed_by) in counts {
+      invariant rivals.size == ids.size
+      invariant every n in 0..ids.size {
+        @is_counted(rivals[n], ids[n], if n < at { first_leg + legs_per_run } else { first_leg })
+      }
+
       rivals[at].times_passed += passed
       rivals[at].times_passed_by += passed_by
     }
   }
 
+  proof gap_has_no_passes(
+    self,
+    splits,
+    splits.size,
+    min(first_leg + legs_per_run, @race.legs.size),
+    max(first_leg + legs_per_run, @race.legs.size),
+  )
   rivals
 }
 
