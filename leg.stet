@@ -2,8 +2,6 @@
 // which is why a missed mat can't create an overtake. Here a runner is known by her id, which is
 // her position among all of the race's bibs.
 
-must only panic explicitly
-
 part proofs/leg
 
 import ./proofs/bits { has_member, members_below }
@@ -32,6 +30,8 @@ pub type Leg {
   pub readonly second: ProofOnly<List<u32>>,
 }
   claim has_no_repeats(@first) and has_no_repeats(@second)
+  claim @places.words.size == row_count_for(@first.size)
+    and @places.words.size <= @runners.size <= 1 << 26
   claim are_finishes(@graph.order, also_in(@first, @second), also_in(@second, @first))
   claim @bibs.size == row_count_for(@graph.size) * row_size
     and @bibs[..@graph.size] == also_in(@first, @second)
@@ -81,8 +81,8 @@ pub fn Leg.new(
     prove ids.has(u32(id)) == (earlier.has(u32(id)) and later.has(u32(id)))
   }
 
-  runners = bit_set(id_count, id => starts[id] != 0)
-  places = bit_set(earlier.size, place => starts[earlier[place]] != 0)
+  runners = mark_nonzero(starts)
+  places = mark_nonzero(earlier.map(id => starts[id]))
   bibs = ids.map(id => all_bibs[id])
   prove bibs == also_in(first, second)
   Leg {
@@ -154,20 +154,27 @@ fn list_finishes(
   finishes
 }
 
-inline fn bit_set(size: Size, has: fn(Size) -> Bool) -> List<u64> {
-  claim result.size == row_count_for(size)
-  claim every n in 0..result.size * 64 { has_member(result, n) == (n < size and has(n)) }
+// Returns a bit set of the positions whose numbers aren't 0.
+fn mark_nonzero(numbers: [u32]) -> List<u64> {
+  claim result.size == row_count_for(numbers.size)
+  claim every n in 0..result.size * 64 {
+    has_member(result, n) == (n < numbers.size and numbers[n] != 0)
+  }
 
-  var words = List.filled(size.ceil_div(64), u64(0))
+  var words = List.filled(numbers.size.ceil_div(64), u64(0))
   for at in 0..words.size {
-    invariant words.size == row_count_for(size)
-    invariant every n in 0..at * 64 { has_member(words, n) == (n < size and has(n)) }
+    invariant words.size == row_count_for(numbers.size)
+    invariant every n in 0..at * 64 {
+      has_member(words, n) == (n < numbers.size and numbers[n] != 0)
+    }
 
     var word: u64 = 0
-    for bit in 0..min(size - at * 64, 64) {
-      invariant every lane in 0..64 { has_bit(word, lane) == (lane < bit and has(at * 64 + lane)) }
+    for bit in 0..min(numbers.size - at * 64, 64) {
+      invariant every lane in 0..64 {
+        has_bit(word, lane) == (lane < bit and numbers[at * 64 + lane] != 0)
+      }
 
-      is_member = has(at * 64 + bit)
+      is_member = numbers[at * 64 + bit] != 0
       proof set_bit_if(word, bit, is_member)
       word |= u64(Int(is_member)) << bit
     }
@@ -240,5 +247,7 @@ pub fn Leg.neighbors(self, vertex: Vertex, side: Side, bib: ProofOnly<u32>) -> L
 }
 
 pub fn Leg.byte_count(self) -> Int {
+  claim 0 <= result <= 812 * @runners.size + 512
+
   @graph.byte_count() + @bibs.size * 4 + @runners.size * 8 + @places.byte_count()
 }

@@ -1,7 +1,5 @@
 // Gives each bib an id, which is its position among all of the race's bibs in rising order.
 
-must only panic explicitly
-
 import sorted/numbers
 import ./proofs/bits { has_member, member_is_added, members_below }
 import ./proofs/orders { are_ids }

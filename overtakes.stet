@@ -5,6 +5,8 @@
 
 pub module
 
+must only panic explicitly
+
 part whole_race, proofs/race, proofs/whole_lists, proofs/rivals
 
 import cpu/simd512
@@ -144,10 +146,29 @@ pub fn Race.leg_count(self) -> Size {
 
 // The memory that the race's data takes, apart from a few hundred bytes for each leg.
 pub fn Race.byte_count(self) -> Int {
-  @bibs.size * 4
-    + @places.byte_count()
-    + @mats.sum(mat => mat.byte_count())
-    + @legs.sum(leg => leg.byte_count())
+  // The limit depends on the numbers of runners and mats, and not on who passed whom.
+  claim result <= 29 * (@bibs().size + 100) * max(@crossings.size, 1)
+
+  proof rows_are_few(self)
+  var total = @bibs.size * 4 + @places.byte_count()
+  spec start = total
+  for at, mat in @mats {
+    invariant 0 <= total <= start + 768 * at * @word_count()
+
+    prove at * @word_count() <= @mats.size * @word_count()
+    total += mat.byte_count()
+  }
+
+  for at, leg in @legs {
+    invariant 0
+      <= total
+      <= start + 768 * @mats.size * @word_count() + 812 * at * @word_count() + 512 * at
+
+    prove at * @word_count() <= @mats.size * @word_count()
+    total += leg.byte_count()
+  }
+
+  total
 }
 
 // The size of a bit set of ids.

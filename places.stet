@@ -1,17 +1,16 @@
 // Each runner's place at each mat, counted from 0 among all whom that mat recorded.
 
-must only panic explicitly
-
 part proofs/places
 
 import ./proofs/bits { ones_below, ones_stay, word_counts }
 import ./proofs/counting { rank }
 import ./rules { has_no_repeats, place_in }
-import ./succinct/column { Column, run_size }
+import ./succinct/column { Column, row_size, run_size }
 
 // A runner's places are side by side in the table. At a mat that missed her, it has `missed`.
 pub type Places { table: Column, pub readonly mat_count: Size, missed: u32 }
-  claim @mat_count <= u32.max_value() and @table.size() >= @missed * @mat_count + run_size
+  claim @mat_count <= u32.max_value()
+    and 0 <= @table.size() - (@missed * @mat_count + run_size) < row_size
   claim @table.fits(@missed) and every at in 0..@table.size() { @table.at(at) <= @missed }
 
 pub spec fn Places.id_count(self) -> Int { @missed }
@@ -114,22 +113,24 @@ pub spec fn Places.passes_in_run(self, a: Int, b: Int, first_leg: Int) -> Int {
 pub const legs_per_run = run_size - 1
 
 // Counts how often a runner passed each of some others, and how often they passed her, over the 15
-// legs from first_leg on. It maps each other runner's id and those two counts.
+// legs from first_leg on. It maps each other runner's bib and those two counts.
 pub inline fn Places.count_trades<R>(
   self,
   id: u32,
   others: [u32],
+  bibs: [u32],
   first_leg: Size,
   f: fn(u32, Int, Int) -> R,
 ) -> List<R> {
   proved require id < @id_count(),
     first_leg < @mat_count,
-    every other in others { other < @id_count() }
+    every other in others { other < @id_count() },
+    @id_count() <= bibs.size
   claim result.size == others.size
   claim every n, other in others {
     identical(
       result[n],
-      f(other, @passes_in_run(id, other, first_leg), @passes_in_run(other, id, first_leg)),
+      f(bibs[other], @passes_in_run(id, other, first_leg), @passes_in_run(other, id, first_leg)),
     )
   }
 
@@ -172,13 +173,18 @@ pub inline fn Places.count_trades<R>(
     u32(first_leg),
     id,
     others,
+    bibs,
     @missed,
-    (other, ahead, behind) => {
+    (bib, ahead, behind) => {
       passed = ahead & (behind >> 1) & her_legs
       passed_by = behind & (ahead >> 1) & her_legs
-      f(other, passed.count_ones(), passed_by.count_ones())
+      f(bib, passed.count_ones(), passed_by.count_ones())
     },
   )
 }
 
-pub fn Places.byte_count(self) -> Int { @table.byte_count() }
+pub fn Places.byte_count(self) -> Int {
+  claim 0 <= result <= 4 * @id_count() * @mat_count + 320
+
+  @table.byte_count()
+}

@@ -299,16 +299,14 @@ inline fn Runner.count_rivals(self, splits: [Split], ids: [u32]) -> List<Rival> 
   proved require every id in ids { id < @race.runner_count }
   claim @are_counted(result, ids, @race.legs.size)
 
-  bibs = @race.bibs[..]
   var first_leg = splits[0].leg
   proof gap_has_no_passes(self, splits, 0, 0, first_leg)
   var rivals = @race.places.count_trades(
     @id,
     ids,
+    @race.bibs,
     first_leg,
-    (id, times_passed, times_passed_by) => {
-      Rival { bib: bibs[id], times_passed, times_passed_by }
-    },
+    (bib, times_passed, times_passed_by) => Rival { bib, times_passed, times_passed_by },
   )
   proof run_is_added(self, first_leg)
 
@@ -322,8 +320,13 @@ inline fn Runner.count_rivals(self, splits: [Split], ids: [u32]) -> List<Rival> 
     proof gap_has_no_passes(self, splits, split_at, first_leg + legs_per_run, split.leg)
     first_leg = split.leg
     proof run_is_added(self, first_leg)
-    counts =
-      @race.places.count_trades(@id, ids, first_leg, (_, passed, passed_by) => (passed, passed_by))
+    counts = @race.places.count_trades(
+      @id,
+      ids,
+      @race.bibs,
+      first_leg,
+      (_, passed, passed_by) => (passed, passed_by),
+    )
     for at, (passed, passed_by) in counts {
       invariant rivals.size == ids.size
       invariant every n in 0..ids.size {

@@ -52,3 +52,10 @@ proof fn split_is_right(split: Split) {
     other => has_passed(mats, leg, other, bib),
   )
 }
+
+proof fn rows_are_few(race: Race) {
+  claim 64 * race.mats.size * race.word_count()
+    <= race.mats.size * race.runner_count + 63 * race.mats.size
+
+  prove 64 * race.word_count() <= race.runner_count + 63
+}

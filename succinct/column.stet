@@ -1,8 +1,6 @@
 // A list of numbers that are stored in 16 bits each if they all fit, and otherwise in 32. It's cut
 // into rows of 64, which a few vector instructions compare with a limit.
 
-must only panic explicitly
-
 import masks
 
 pub const row_size = 64
@@ -133,26 +131,27 @@ pub inline fn Column.below(self, row: Size, limit: u32) -> u64 {
 }
 
 // Sees the column as a table with `stride` numbers to a line, and compares a run of 16 from one
-// line with the same run from each of some others, pair by pair. It maps each other line, a mask of
-// its numbers that are less, and a mask of those that are greater but still below the limit.
+// line with the same run from each of some others, pair by pair. It maps each other line's label, a
+// mask of its numbers that are less, and a mask of those that are greater but below the limit.
 pub inline fn Column.compare_runs<R>(
   self,
   stride: u32,
   offset: u32,
   line: u32,
   others: [u32],
+  labels: [u32],
   limit: u32,
   f: fn(u32, u32, u32) -> R,
 ) -> List<R> {
   proved require @has_run(stride, offset, line),
-    every other in others { @has_run(stride, offset, other) }
+    every other in others { @has_run(stride, offset, other) and other < labels.size }
   proved require @fits(limit)
   claim result.size == others.size
   claim every n, other in others {
     identical(
       result[n],
       f(
-        other,
+        labels[other],
         @less_mask(stride, offset, line, other),
         @greater_mask(stride, offset, line, other, limit),
       ),
@@ -160,8 +159,8 @@ pub inline fn Column.compare_runs<R>(
   }
 
   match self {
-    :narrow(items) => compare(items[offset..], stride, line, others, u16(limit), f)
-    :wide(items) => compare(items[offset..], stride, line, others, limit, f)
+    :narrow(items) => compare(items[offset..], stride, line, others, labels, u16(limit), f)
+    :wide(items) => compare(items[offset..], stride, line, others, labels, limit, f)
   }
 }
 
@@ -205,6 +204,7 @@ inline fn compare<T: Ordered + Plain, R>(
   stride: u32,
   line: u32,
   others: [u32],
+  labels: [u32],
   limit: T,
   f: fn(u32, u32, u32) -> R,
 ) -> List<R> {
@@ -222,11 +222,13 @@ inline fn compare<T: Ordered + Plain, R>(
     run = items[at..at + run_size]
     less = masks.bitmask_x16(lane => run[lane] < own[lane])
     greater = masks.bitmask_x16(lane => (run[lane] > own[lane]) & (run[lane] < limit))
-    f(other, less, greater)
+    f(labels[other], less, greater)
   })
 }
 
 pub fn Column.byte_count(self) -> Int {
+  claim 0 <= result <= 4 * @size()
+
   @row_count() * row_size * if self is :narrow(_) { 2 } else { 4 }
 }
 

@@ -40,9 +40,9 @@ test "a number takes 16 bits if the largest fits in them" {
 test "runs are compared pair by pair, and a number at the limit isn't greater" {
   limit = each(u32(9), u32.max_value())
   column = Column.new([0, 5, 5, 5, 5, 0, 4, 5, 6, limit] + List.filled(22, u32(0)), limit)
-  compared = column.compare_runs(5, 1, 0, [1, 0], limit, (line, less, greater) => {
-    (line, less & 0b1111, greater & 0b1111)
+  compared = column.compare_runs(5, 1, 0, [1, 0], [70, 71], limit, (label, less, greater) => {
+    (label, less & 0b1111, greater & 0b1111)
   })
 
-  expect compared == [(1, 0b0001, 0b0100), (0, 0, 0)]
+  expect compared == [(71, 0b0001, 0b0100), (70, 0, 0)]
 }

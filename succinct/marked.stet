@@ -1,7 +1,5 @@
 // Copies the items of a row that a word's bits mark, eight at a time and with no branch.
 
-must only panic explicitly
-
 part proofs/marked
 
 import /proofs/bits {

@@ -5,8 +5,6 @@
 // The finishes are stored in blocks of 64 starts. Two range-minimum indexes lead a search to just
 // the blocks that have a match, and a block's matches come out together, as the bits of a word.
 
-must only panic explicitly
-
 part proofs/count_passed, proofs/search
 
 import masks
@@ -41,7 +39,7 @@ pub type PermutationGraph {
 }
   claim @size == @order.size and @size <= u32.max_value() and is_ranking(@order)
   claim @finishes.holds(@order, max(@size - 1, 0))
-  claim @passed_counts.size() >= @size
+  claim @passed_counts.size() == @finishes.size()
   claim every start in 0..@size {
     @passed_counts.at(start) == neighbors_before(@order, start, :passed, @size)
   }
@@ -263,6 +261,8 @@ pub spec fn lists_neighbors(
 }
 
 pub fn PermutationGraph.byte_count(self) -> Int {
+  claim 0 <= result <= 536 * row_count_for(@size) + 512
+
   @finishes.byte_count()
     + @passed_counts.byte_count()
     + @fewest_ahead.byte_count()

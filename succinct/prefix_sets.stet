@@ -1,8 +1,6 @@
 // An order of ids that can give any of its prefixes as a bit set. It stores up to 64 evenly spaced
 // prefixes, and corrects a copy of the nearest, an id at a time.
 
-must only panic explicitly
-
 import /proofs/bits { has_member, member_is_toggled }
 import /rules { has_no_repeats, place_in }
 import ./column { Column, row_count_for }
@@ -27,8 +25,11 @@ pub type PrefixSets {
 }
   claim @size == @ids.size and @size <= u32.max_value() and @word_count <= 1 << 26
   claim has_no_repeats(@ids) and every id in @ids { id < @word_count * 64 }
-  claim @order.size() >= @size and every at in 0..@size { @order.at(at) == @ids[at] }
-  claim @spacing > 0 and @sets.size == (@size / @spacing + 1) * @word_count
+  claim @size <= @order.size() <= @word_count * 64
+    and every at in 0..@size { @order.at(at) == @ids[at] }
+  claim @spacing > 0
+    and @size / @spacing < max_set_count
+    and @sets.size == (@size / @spacing + 1) * @word_count
   claim every at in 0..@size / @spacing + 1 {
     stores_prefix(@sets, @word_count, at, @ids, at * @spacing)
   }
@@ -125,7 +126,11 @@ pub inline fn PrefixSets.write_prefix(self, end: Size, edit set: [u64]) {
   })
 }
 
-pub fn PrefixSets.byte_count(self) -> Int { @order.byte_count() + @sets.size * 8 }
+pub fn PrefixSets.byte_count(self) -> Int {
+  claim 0 <= result <= 768 * @word_count
+
+  @order.byte_count() + @sets.size * 8
+}
 
 inline fn toggle(edit set: [u64], id: u32) {
   proved require id < set.size * 64

@@ -3,8 +3,6 @@
 // Each node is a row of 64 keys, and the level above has the smallest key of each row. So 4,096
 // keys need two levels, and five are enough for a billion.
 
-must only panic explicitly
-
 part proofs/range_minimum
 
 import /proofs/bits { bits_from, lowest_bit }
@@ -19,13 +17,17 @@ pub type RangeMinimum {
 }
   claim @levels.size > 0 and @levels[0].holds(@keys, @largest)
   claim @levels[@levels.size - 1].size() <= row_size
+  claim @keys.size <= u32.max_value()
+    and @levels.sum(level => level.size()) <= 3 * @keys.size + row_size
   claim every level in @levels { level.size() % row_size == 0 and level.fits(@largest) }
   claim every height in 1..@levels.size {
     has_minimums(@levels[height], @levels[height - 1], @largest)
   }
 
 pub fn RangeMinimum.new(take keys: List<u32>, largest: Int) -> RangeMinimum {
-  proved require largest <= u32.max_value(), every key in keys { key <= largest }
+  proved require keys.size <= u32.max_value(),
+    largest <= u32.max_value(),
+    every key in keys { key <= largest }
   claim result.keys == keys and result.largest == max(largest, 0)
 
   spec all_keys = keys
@@ -40,6 +42,7 @@ pub fn RangeMinimum.new(take keys: List<u32>, largest: Int) -> RangeMinimum {
       has_minimums(levels[height], levels[height - 1], filling)
     }
 
+    invariant levels.sum(column => column.size()) + 2 * level.size <= 3 * all_keys.size + row_size
     decreases level.size
 
     spec lower = level
@@ -163,4 +166,16 @@ pub inline fn RangeMinimum.next_below(self, from: Size, limit: u32) -> MarkedRow
   none
 }
 
-pub fn RangeMinimum.byte_count(self) -> Int { @levels.sum(level => level.byte_count()) }
+pub fn RangeMinimum.byte_count(self) -> Int {
+  claim 0 <= result <= 12 * @keys.size + 256
+
+  var total = 0
+  for height, level in @levels {
+    invariant 0 <= total <= 4 * @levels[..height].sum(lower => lower.size())
+
+    prove @levels[..height + 1].sum(lower => lower.size()) <= @levels.sum(lower => lower.size())
+    total += level.byte_count()
+  }
+
+  total
+}

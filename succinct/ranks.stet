@@ -1,7 +1,5 @@
 // Numbers the members of a bit set from 0, and finds a member's number in constant time.
 
-must only panic explicitly
-
 import /proofs/bits { has_member, members_below, members_in_word, ones_below }
 
 pub type Ranks { pub readonly words: List<u64>, members_before: List<u32> }
