@@ -4,6 +4,7 @@
 
 part proofs/leg
 
+import cost
 import ./proofs/bits { has_member, members_below }
 import ./proofs/counting { rank_same }
 import ./proofs/orders {
@@ -14,7 +15,9 @@ import ./proofs/orders {
 import ./rules { also_in, gain, has_no_repeats, overtakes, place_in }
 import ./succinct/column { row_count_for, row_size }
 import ./succinct/marked { in_whole_rows }
-import ./succinct/permutation_graph { PermutationGraph, Side, Vertex, is_neighbor, is_ranking }
+import ./succinct/permutation_graph {
+  PermutationGraph, Side, Vertex, is_neighbor, is_ranking, max_steps,
+}
 import ./succinct/ranks { Ranks }
 
 pub type Leg {
@@ -234,6 +237,7 @@ pub spec fn all_met(first: [u32], second: [u32], bib: u32, side: Side) -> List<u
 pub fn Leg.neighbors(self, vertex: Vertex, side: Side, bib: ProofOnly<u32>) -> List<u32> {
   proved require @is_hers(vertex, bib)
   claim result == all_met(@first, @second, bib, side)
+  claim cost.steps() <= max_steps * (result.size + 2)
 
   bibs = @graph.neighbors(vertex, side, @bibs)
   proof neighbors_are_met(self, vertex, bib, side)

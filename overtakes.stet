@@ -9,6 +9,7 @@ must only panic explicitly
 
 part whole_race, proofs/race, proofs/whole_lists, proofs/rivals
 
+import cost
 import cpu/simd512
 import sorted/numbers
 import ./leg { Leg, all_met, has_shared_ids, is_met, vertex_is_right }
@@ -28,7 +29,7 @@ import ./rules {
 }
 import ./succinct/column { row_count_for, row_size }
 import ./succinct/marked { copy_marked, in_whole_rows, members_are_listed, set_members }
-import ./succinct/permutation_graph { Side, Vertex }
+import ./succinct/permutation_graph { Side, Vertex, max_steps }
 import ./succinct/prefix_sets { PrefixSets, is_prefix }
 
 // The number that identifies a runner. The numbers in use needn't be consecutive.
@@ -317,6 +318,7 @@ pub spec fn Split.mats(self) -> [List<Bib>] {
 // The runners whom she passed, in their order at the leg's first mat.
 pub fn Split.passed(self) -> List<Bib> {
   claim result == passed_on(@mats(), @leg, @bib)
+  claim cost.steps() <= max_steps * (result.size + 2)
 
   proof split_is_right(self)
   @neighbors(:passed)
@@ -325,6 +327,7 @@ pub fn Split.passed(self) -> List<Bib> {
 // The runners who passed her, in their order at the leg's first mat.
 pub fn Split.passed_by(self) -> List<Bib> {
   claim result == passed_by_on(@mats(), @leg, @bib)
+  claim cost.steps() <= max_steps * (result.size + 2)
 
   proof split_is_right(self)
   @neighbors(:passed_by)
@@ -333,6 +336,7 @@ pub fn Split.passed_by(self) -> List<Bib> {
 // The size of `passed()`, in constant time.
 pub fn Split.passed_count(self) -> Size {
   claim result == passed_on(@mats(), @leg, @bib).size
+  claim cost.steps() <= 10
 
   proof split_is_right(self)
   @vertex.neighbor_count(:passed)
@@ -341,6 +345,7 @@ pub fn Split.passed_count(self) -> Size {
 // The size of `passed_by()`, in constant time.
 pub fn Split.passed_by_count(self) -> Size {
   claim result == passed_by_on(@mats(), @leg, @bib).size
+  claim cost.steps() <= 10
 
   proof split_is_right(self)
   @vertex.neighbor_count(:passed_by)
@@ -350,6 +355,7 @@ pub fn Split.passed_by_count(self) -> Size {
 pub fn Split.places_gained(self) -> Int {
   claim result == leg_gain(@mats(), @leg, @bib)
   claim result == passed_on(@mats(), @leg, @bib).size - passed_by_on(@mats(), @leg, @bib).size
+  claim cost.steps() <= 10
 
   proof split_is_right(self)
   @vertex.places_gained()
@@ -357,6 +363,7 @@ pub fn Split.places_gained(self) -> Int {
 
 fn Split.neighbors(self, side: Side) -> List<Bib> {
   claim result == @met(side)
+  claim cost.steps() <= max_steps * (result.size + 2)
 
   @race.legs[@leg].neighbors(@vertex, side, @bib)
 }

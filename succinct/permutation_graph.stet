@@ -7,6 +7,7 @@
 
 part proofs/count_passed, proofs/search
 
+import cost
 import masks
 import /proofs/bits {
   has_member, member_is_added, lowest_bit, ones_below, ones_from, ones_step, ones_rise, word_counts,
@@ -21,6 +22,10 @@ const block_size = row_size
 
 // How many blocks ahead a search asks for memory. It skips too many for the processor to guess.
 const prefetch_distance = 3
+
+// A search takes no more steps than this for each neighbor. Most of them are for a climb of the
+// index, and it counts each lane of a vector as a step.
+pub const max_steps = 3100
 
 // Which of a runner's neighbors to look for: those whom she passed, or those who passed her.
 pub type Side = passed | passed_by
@@ -214,6 +219,7 @@ pub simd fn PermutationGraph.neighbors(
   proved require @has(vertex), labels.size == row_count_for(@size) * row_size
   claim result.size == neighbors_before(@order, vertex.start, side, @size)
   claim lists_neighbors(result, @order, vertex.start, side, labels, result.size)
+  claim cost.steps() <= max_steps * (result.size + 2)
 
   count = vertex.neighbor_count(side)
   if count == 0 { return [] }
@@ -292,7 +298,11 @@ inline fn PermutationGraph.each_block<E>(
 
   proof search_starts(self, vertex, side, index, limit, from)
   var next_block: Size = from / block_size, found: Size = 0
+  spec var opened = 0
   while found < count {
+    // It opens no block in vain, apart from the one that it starts in.
+    invariant 0 <= opened <= min(found, count) + Int(next_block > from / block_size)
+    invariant cost.steps() <= 10 + 3000 * opened
     invariant from / block_size <= next_block <= index.keys.size + row_size
       and found <= count + block_size
     invariant min(found, count)
@@ -326,7 +336,11 @@ inline fn PermutationGraph.each_block<E>(
       u64.max_value() <<% max(from - (first + blocks.marks.trailing_zeros()) * block_size, 0)
     var rest = blocks.marks, upcoming = rest
     for _ in 0..prefetch_distance { upcoming = masks.clear_first_set_bit(upcoming) }
+    spec opened_before = opened
     while rest != 0 and found < count {
+      invariant opened_before <= opened <= min(found, count) + Int(searched > from / block_size)
+      invariant opened > opened_before or (rest != 0 and found < count)
+      invariant cost.steps() <= 3000 * opened + if opened == opened_before { 2100 } else { 0 }
       invariant max(from / block_size, first) <= searched <= first + row_size
         and found <= count + block_size
       invariant index.marks_row(rest, blocks.row, searched, limit)
@@ -342,7 +356,9 @@ inline fn PermutationGraph.each_block<E>(
       matches = (ahead ^ flip) & lanes
       proof block_is_marked(self, vertex, side, block, ahead, flip, lanes, from)
       proof block_is_counted(@order, vertex.start, side, block, matches)
+      proof block_has_match(self, vertex, side, block, ahead, flip, lanes, from)
       visit(block, matches, found)
+      spec opened += 1
       found += matches.count_ones()
       lanes = u64.max_value()
       rest = masks.clear_first_set_bit(rest)

@@ -5,8 +5,12 @@
 
 part proofs/range_minimum
 
+import cost
 import /proofs/bits { bits_from, lowest_bit }
 import ./column { Column, row_count_for, row_size }
+
+// This many levels have room for 2^36 keys.
+const max_height = 6
 
 // The first level has the keys, and the last has at most one row.
 pub type RangeMinimum {
@@ -16,7 +20,7 @@ pub type RangeMinimum {
   pub readonly largest: ProofOnly<Int>,
 }
   claim @levels.size > 0 and @levels[0].holds(@keys, @largest)
-  claim @levels[@levels.size - 1].size() <= row_size
+  claim @levels.size <= max_height and @levels[@levels.size - 1].size() <= row_size
   claim @keys.size <= u32.max_value()
     and @levels.sum(level => level.size()) <= 3 * @keys.size + row_size
   claim every level in @levels { level.size() % row_size == 0 and level.fits(@largest) }
@@ -43,6 +47,7 @@ pub fn RangeMinimum.new(take keys: List<u32>, largest: Int) -> RangeMinimum {
     }
 
     invariant levels.sum(column => column.size()) + 2 * level.size <= 3 * all_keys.size + row_size
+    invariant levels.size <= max_height and level.size <= 1 << (6 * (max_height + 1 - levels.size))
     decreases level.size
 
     spec lower = level
@@ -105,6 +110,8 @@ pub inline fn RangeMinimum.next_below(self, from: Size, limit: u32) -> MarkedRow
     found.marks != 0 and @marks_row(found.marks, found.row, from, limit)
   }
 
+  claim cost.steps() <= 2000
+
   // It skips no key that's below the limit.
   claim every at in from..@keys.size {
     @keys[at] >= limit or (result is some(found) and at >= found.row * row_size)
@@ -116,6 +123,7 @@ pub inline fn RangeMinimum.next_below(self, from: Size, limit: u32) -> MarkedRow
     invariant @is_clear(from, limit, height, at)
     invariant if height == 0 { at == from } else { at > above(from, height) }
     invariant height < @levels.size or at > 0
+    invariant cost.steps() <= 10 + 150 * height
 
     var row: Size = at / row_size
     if row >= level.row_count() {
@@ -133,6 +141,7 @@ pub inline fn RangeMinimum.next_below(self, from: Size, limit: u32) -> MarkedRow
     if marks != 0 {
       spec var start = at
       for lower_height, lower in reverse @levels[..height] {
+        invariant cost.steps() <= 200 + 150 * height + 150 * (height - lower_height)
         invariant marks != 0 and 0 <= row < @levels[lower_height].size() / row_size
         invariant @marks_level(marks, lower_height, row, start, limit)
         invariant @is_clear(from, limit, lower_height, start) and start / row_size == row

@@ -346,3 +346,47 @@ proof fn block_is_listed(
 
   claim lists_neighbors(after, finishes, start, side, labels, new_count)
 }
+
+// A block to which the index leads has a match, unless the search starts partway through it.
+proof fn block_has_match(
+  graph: PermutationGraph,
+  vertex: Vertex,
+  side: Side,
+  block: Int,
+  ahead: u64,
+  flip: u64,
+  lanes: u64,
+  from: Int,
+) {
+  require graph.has(vertex),
+    0 <= block < row_count_for(graph.size),
+    are_lanes_from(lanes, block, from)
+  require every lane in 0..block_size {
+    has_bit(ahead, lane) == (graph.finishes.at(block * block_size + lane) < vertex.finish)
+  }
+
+  require match side {
+    :passed =>
+      flip == u64.max_value() and graph.fewest_behind.keys[block] < graph.size - 1 - vertex.finish
+    :passed_by => flip == 0 and graph.fewest_ahead.keys[block] < vertex.finish
+  }
+
+  claim if block * block_size >= from { ((ahead ^ flip) & lanes).count_ones() > 0 }
+
+  spec keys = if side is :passed { from_the_back(graph.order) } else { graph.order }
+  spec key = if side is :passed {
+    graph.fewest_behind.keys[block]
+  } else {
+    graph.fewest_ahead.keys[block]
+  }
+
+  prove is_in_row(keys, block, key)
+  prove every at in block * block_size..min(block * block_size + block_size, keys.size) {
+    if keys[at] == key and block * block_size >= from { ((ahead ^ flip) & lanes).count_ones() > 0 }
+  } by {
+    spec lane = at - block * block_size
+    prove has_bit(ahead, lane) == (side is :passed_by) and has_bit(lanes, lane)
+    prove has_bit((ahead ^ flip) & lanes, lane)
+    ones_rise((ahead ^ flip) & lanes, lane, block_size)
+  }
+}
