@@ -69,10 +69,12 @@ pub fn Race.new(mats: [List<Bib>]) -> Race fails RepeatedBib {
   claim succeeds == every order in mats { has_no_repeats(order) }
   claim if fails RepeatedBib { mat, bib } { 0 <= mat < mats.size and is_repeated(mats[mat], bib) }
   claim if succeeds { result.crossings == mats }
+  claim never panics except [race_is_too_large]
+  claim terminates
 
   numbering = Numbering.new(mats)
   bibs = numbering.bibs
-  if not is_small_enough(bibs.size, mats.size) { panic("the race has too many runners or mats") }
+  if not is_small_enough(bibs.size, mats.size) { race_is_too_large() }
 
   var places = Places.new(bibs.size, mats.size), orders = List<PrefixSets>()
   var legs = List<Leg>(), earlier = List<u32>()
@@ -108,6 +110,8 @@ pub fn Race.new(mats: [List<Bib>]) -> Race fails RepeatedBib {
     crossings: proof_only(mats),
   }
 }
+
+fn race_is_too_large() -> never { panic("the race has too many runners or mats") }
 
 fn first_repeat(ids: [u32], id_count: Size) -> u32? {
   proved require every id in ids { id < id_count }
@@ -311,6 +315,7 @@ pub type Split {
 // The lists that its race was made from.
 pub spec fn Split.mats(self) -> [List<Bib>] {
   claim has_split(result, @leg, @bib)
+  claim every order in result { has_no_repeats(order) }
 
   @race.crossings
 }

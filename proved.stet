@@ -1,0 +1,108 @@
+// The rules of NOTES.md that compare several calls, and the harms that must never happen. Each is
+// about the public calls, on any race. The claims in overtakes.stet say what one call returns.
+
+import ./overtakes { Bib, Race, Runner, Split }
+import ./proofs/orders { sharing_keeps_order }
+import ./rules { also_in, has_no_repeats, place_in }
+
+// Rule 1, by positions alone: her list has everyone who went from ahead of her to behind her.
+pub proof fn every_reversal_is_listed(
+  split: Split,
+  ahead: Size,
+  behind: Size,
+  leads: Size,
+  trails: Size,
+) {
+  spec (first, second) = (split.mats()[split.leg], split.mats()[split.leg + 1])
+
+  require ahead < behind < first.size, leads < trails < second.size
+  require first[ahead] == second[trails], first[behind] == second[leads]
+
+  claim if split.bib == first[behind] { split.passed().has(first[ahead]) }
+  claim if split.bib == first[ahead] { split.passed_by().has(first[behind]) }
+
+  prove has_no_repeats(first) and has_no_repeats(second)
+  prove place_in(first, first[ahead]) == ahead and place_in(first, first[behind]) == behind
+  prove place_in(second, second[leads]) == leads and place_in(second, second[trails]) == trails
+}
+
+// Rule 1: nobody is offered the same picture twice, or one of herself, or one from both sides.
+pub proof fn nobody_is_listed_twice(split: Split, other: Bib) {
+  claim has_no_repeats(split.passed()) and has_no_repeats(split.passed_by())
+  claim not (split.passed().has(other) and split.passed_by().has(other))
+  claim not split.passed().has(split.bib) and not split.passed_by().has(split.bib)
+
+  prove has_no_repeats(split.mats()[split.leg])
+}
+
+// Two runners never disagree about who passed whom on a leg.
+pub proof fn both_runners_agree(hers: Split, theirs: Split) {
+  require hers.mats() == theirs.mats(), hers.leg == theirs.leg
+  claim hers.passed().has(theirs.bib) == theirs.passed_by().has(hers.bib)
+}
+
+// Rule 2, of the lists as well as the counts.
+pub proof fn gain_is_the_balance(split: Split) {
+  claim split.passed().size - split.passed_by().size == split.places_gained()
+  claim split.passed_count() == split.passed().size
+    and split.passed_by_count() == split.passed_by().size
+}
+
+// Rule 3: both of a leg's mats recorded everyone in a list.
+pub proof fn missed_runners_are_not_listed(split: Split, other: Bib) {
+  require split.passed().has(other) or split.passed_by().has(other)
+  claim split.mats()[split.leg].has(other) and split.mats()[split.leg + 1].has(other)
+}
+
+// Rule 3: `missed` is her split in a race whose mats only read some of those who crossed them. It
+// has the overtakes of the full race, less those of the people who weren't read, and no others.
+pub proof fn missed_readings_add_no_overtake(full: Split, missed: Split, other: Bib) {
+  spec (first, second) = (missed.mats()[missed.leg], missed.mats()[missed.leg + 1])
+  spec (full_first, full_second) = (full.mats()[full.leg], full.mats()[full.leg + 1])
+
+  require missed.bib == full.bib
+  require first == also_in(full_first, first), second == also_in(full_second, second)
+
+  claim missed.passed().has(other)
+    == (full.passed().has(other) and first.has(other) and second.has(other))
+  claim missed.passed_by().has(other)
+    == (full.passed_by().has(other) and first.has(other) and second.has(other))
+
+  sharing_keeps_order(full_first, first, other, full.bib)
+  sharing_keeps_order(full_first, first, full.bib, other)
+  sharing_keeps_order(full_second, second, other, full.bib)
+  sharing_keeps_order(full_second, second, full.bib, other)
+}
+
+// Rule 4: a rivalry is mutual, and nobody is her own rival.
+pub proof fn rivalry_is_mutual(a: Runner, b: Runner) {
+  require a.mats() == b.mats()
+  claim a.rivals().map(rival => rival.bib).has(b.bib())
+    == b.rivals().map(rival => rival.bib).has(a.bib())
+  claim not a.rivals().map(rival => rival.bib).has(a.bib())
+}
+
+// Every question about a race ends without a panic, as long as it names a leg that the race has.
+pub fn ask_everything(race: Race, bib: Bib, leg: Int) {
+  claim never panics
+  claim terminates
+
+  _ = (race.bibs(), race.byte_count())
+  runner = race.runner(bib) else return
+  _ = (
+    runner.splits(),
+    runner.passed(),
+    runner.passed_by(),
+    runner.places_gained(),
+    runner.rivals(),
+  )
+  if leg < 0 or leg >= race.leg_count() { return }
+  split = runner.split(leg) else return
+  _ = (
+    split.passed(),
+    split.passed_by(),
+    split.passed_count(),
+    split.passed_by_count(),
+    split.places_gained(),
+  )
+}
