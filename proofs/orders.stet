@@ -1,6 +1,6 @@
 // Lemmas about the order of runners at a mat.
 
-import /rules { also_in, has_no_repeats, is_ahead, is_rising, place_in }
+import ../rules { also_in, has_no_repeats, is_ahead, is_rising, place_in }
 import ./counting { rank, rank_rises, select }
 
 // The two lists are one order, by id and by bib.

@@ -3,7 +3,7 @@
 part proofs/marked
 
 import cost
-import /proofs/bits {
+import ../proofs/bits {
   has_member, lowest_bit, members_below, members_in_word, members_rise, ones_below, ones_rise,
   ones_stay, ones_step,
 }

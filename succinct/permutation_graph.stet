@@ -9,10 +9,10 @@ part proofs/count_passed, proofs/search
 
 import cost
 import masks
-import /proofs/bits {
+import ../proofs/bits {
   has_member, member_is_added, lowest_bit, ones_below, ones_from, ones_step, ones_rise, word_counts,
 }
-import /proofs/counting { rank, rank_rises, rank_stays }
+import ../proofs/counting { rank, rank_rises, rank_stays }
 import ./column { Column, row_count_for, row_size }
 import ./marked { copy_marked }
 import ./range_minimum { RangeMinimum, are_minimums, is_in_row, row_minimums }

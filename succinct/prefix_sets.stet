@@ -1,8 +1,8 @@
 // An order of ids that can give any of its prefixes as a bit set. It stores up to 64 evenly spaced
 // prefixes, and corrects a copy of the nearest, an id at a time.
 
-import /proofs/bits { has_member, member_is_toggled }
-import /rules { has_no_repeats, place_in }
+import ../proofs/bits { has_member, member_is_toggled }
+import ../rules { has_no_repeats, place_in }
 import ./column { Column, row_count_for }
 
 // Each stored prefix takes a bit for every id. Half as many make a marathon's job 3% slower, and

@@ -6,7 +6,7 @@
 part proofs/range_minimum
 
 import cost
-import /proofs/bits { bits_from, lowest_bit }
+import ../proofs/bits { bits_from, lowest_bit }
 import ./column { Column, row_count_for, row_size }
 
 // This many levels have room for 2^36 keys.
