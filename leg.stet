@@ -8,9 +8,8 @@ import cost
 import ./proofs/bits { has_member, members_below }
 import ./proofs/counting { rank_same }
 import ./proofs/orders {
-  are_ids, both_share_as_many, filter_has_ranks, filter_of_shared, id_has_her_place,
-  ids_repeat_as_bibs_do, is_shared, ranks_make_filter, shared_before, shared_ids, shared_members,
-  shared_place, sharing_keeps_order,
+  are_ids, both_share_as_many, filter_has_ranks, filter_of_shared, ids_repeat_as_bibs_do, is_shared,
+  ranks_make_filter, shared_before, shared_ids, shared_place, sharing_keeps_order,
 }
 import ./rules { also_in, gain, has_no_repeats, overtakes, place_in }
 import ./succinct/column { row_count_for, row_size }
@@ -68,7 +67,6 @@ pub fn Leg.new(
   proof ids_repeat_as_bibs_do(earlier, first, all_bibs)
   proof ids_repeat_as_bibs_do(later, second, all_bibs)
   ids = recorded_at_both(earlier, later, id_count)
-  proof shared_members(earlier, later)
   proof shared_ids(earlier, first, later, second, all_bibs)
 
   starts = number_from_one(ids, id_count)
@@ -78,16 +76,11 @@ pub fn Leg.new(
 
   prove every id in 0..id_count {
     (starts[id] != 0) == (first.has(all_bibs[id]) and second.has(all_bibs[id]))
-  } by {
-    id_has_her_place(earlier, first, all_bibs, u32(id))
-    id_has_her_place(later, second, all_bibs, u32(id))
-    prove ids.has(u32(id)) == (earlier.has(u32(id)) and later.has(u32(id)))
   }
 
   runners = mark_nonzero(starts)
   places = mark_nonzero(earlier.map(id => starts[id]))
   bibs = ids.map(id => all_bibs[id])
-  prove bibs == also_in(first, second)
   Leg {
     graph: PermutationGraph.new(finishes),
     runners,
@@ -107,14 +100,7 @@ fn number_from_one(ids: [u32], id_count: Size) -> List<u32> {
   claim every id, number in result { number == place_in(ids, u32(id)) + 1 }
 
   var numbers = List.filled(id_count, u32(0))
-  for at, id in ids {
-    invariant numbers.size == id_count
-    invariant every other, number in numbers {
-      number == if place_in(ids, u32(other)) < at { place_in(ids, u32(other)) + 1 } else { 0 }
-    }
-
-    numbers[id] = u32(at + 1)
-  }
+  for at, id in ids { numbers[id] = u32(at + 1) }
 
   numbers
 }
@@ -134,7 +120,6 @@ fn list_finishes(
   proved require every id, start in starts { start == place_in(ids, u32(id)) + 1 }
   claim are_finishes(result, ids, also_in(later, earlier))
 
-  proof shared_members(earlier, later)
   var finishes = List.filled(size, u32(0)), finish = 0
   for place, id in later {
     invariant finishes.size == size and finish == shared_before(later, earlier, place)
@@ -144,14 +129,9 @@ fn list_finishes(
     }
 
     proof shared_place(later, earlier, id)
-    prove place_in(later, id) == place and ids.has(id) == earlier.has(id)
     if starts[id] == 0 { continue }
     finishes[starts[id] - 1] = u32(finish)
     finish += 1
-  }
-
-  prove every start in 0..size {
-    ids.has(ids[start]) and place_in(later, ids[start]) < later.size
   }
 
   finishes
@@ -166,11 +146,6 @@ fn mark_nonzero(numbers: [u32]) -> List<u64> {
 
   var words = List.filled(numbers.size.ceil_div(64), u64(0))
   for at in 0..words.size {
-    invariant words.size == row_count_for(numbers.size)
-    invariant every n in 0..at * 64 {
-      has_member(words, n) == (n < numbers.size and numbers[n] != 0)
-    }
-
     var word: u64 = 0
     for bit in 0..min(numbers.size - at * 64, 64) {
       invariant every lane in 0..64 {
@@ -178,7 +153,6 @@ fn mark_nonzero(numbers: [u32]) -> List<u64> {
       }
 
       is_member = numbers[at * 64 + bit] != 0
-      proof set_bit_if(word, bit, is_member)
       word |= u64(Int(is_member)) << bit
     }
 

@@ -55,12 +55,6 @@ pub simd fn Numbering.new(mats: [List<u32>]) -> Numbering {
   members = set_members(offsets)
   proof members_are_listed(members, offsets)
   bibs = members.map(offset => offset + lowest)
-  prove every bib: u32 { bibs.has(bib) == is_recorded(mats, bib) } by {
-    if is_recorded(mats, bib) {
-      prove has_member(offsets, bib - lowest)
-      prove bibs[members_below(offsets, bib - lowest)] == bib
-    }
-  }
 
   Numbering { bibs, lookup: :close(lowest, Ranks.new(offsets)) }
 }

@@ -15,16 +15,13 @@ import sorted/numbers
 import ./leg { Leg, all_met, has_shared_ids, is_met, vertex_is_right }
 import ./numbering { Numbering }
 import ./places { Places, is_small_enough, legs_per_run }
-import ./proofs/bits {
-  has_member, members_below, members_in_word, members_rise, ones_below, ones_rise,
-}
+import ./proofs/bits { has_member, members_below, members_in_word, ones_below }
 import ./proofs/counting { rank, rank_stays }
 import ./proofs/orders {
-  filter_has_ranks, ranks_make_filter, filter_keeps_rising, are_ids, id_has_her_place,
-  ids_repeat_as_bibs_do,
+  are_ids, filter_has_ranks, id_has_her_place, ids_repeat_as_bibs_do, ranks_make_filter,
 }
 import ./rules {
-  has_no_repeats, is_ahead, has_passed, has_split, is_recorded, is_repeated, is_rising, leg_gain,
+  has_no_repeats, has_passed, has_split, is_ahead, is_recorded, is_repeated, is_rising, leg_gain,
   passed_by_on, passed_on, place_in, times_passed,
 }
 import ./succinct/column { row_count_for, row_size }
@@ -80,17 +77,16 @@ pub fn Race.new(mats: [List<Bib>]) -> Race fails RepeatedBib {
   var legs = List<Leg>(), earlier = List<u32>()
   for mat, order in mats {
     invariant has_places(places, mats, bibs, mat)
+
+    // Each mat so far has its bit sets, and none of those mats has a repeat.
     invariant orders.size == mat and are_orders(orders, mats, bibs)
     invariant legs.size == max(mat - 1, 0) and are_legs(legs, mats, bibs)
     invariant mat == 0 or (are_ids(earlier, mats[mat - 1], bibs) and has_no_repeats(earlier))
 
-    prove every bib in order { bibs.has(bib) } by { prove is_recorded(mats, bib) }
     later = numbering.ids(order)
     proof ids_repeat_as_bibs_do(later, order, bibs)
     if first_repeat(later, bibs.size) is some(id) { fail RepeatedBib { mat, bib: bibs[id] } }
-    prove every id in 0..bibs.size { place_in(later, u32(id)) == place_in(order, bibs[id]) } by {
-      id_has_her_place(later, order, bibs, u32(id))
-    }
+    prove every id in 0..bibs.size { place_in(later, u32(id)) == place_in(order, bibs[id]) }
 
     places.record(mat, later)
     orders.push(PrefixSets.new(later, bibs.size))
@@ -160,7 +156,6 @@ pub fn Race.byte_count(self) -> Int {
   for at, mat in @mats {
     invariant 0 <= total <= start + 768 * at * @word_count()
 
-    prove at * @word_count() <= @mats.size * @word_count()
     total += mat.byte_count()
   }
 
@@ -169,7 +164,6 @@ pub fn Race.byte_count(self) -> Int {
       <= total
       <= start + 768 * @mats.size * @word_count() + 812 * at * @word_count() + 512 * at
 
-    prove at * @word_count() <= @mats.size * @word_count()
     total += leg.byte_count()
   }
 
@@ -221,8 +215,6 @@ pub fn Runner.splits(self) -> List<Split> {
   var splits = List<Split>()
   splits.reserve_exact(@race.leg_count())
   for leg in 0..@race.leg_count() {
-    invariant @are_splits(splits, leg)
-
     if @split(leg) is some(split) { splits.push(split) }
   }
 

@@ -2,7 +2,7 @@
 
 part proofs/places
 
-import ./proofs/bits { ones_below, ones_stay, word_counts }
+import ./proofs/bits { ones_stay, word_counts }
 import ./proofs/counting { rank }
 import ./rules { has_no_repeats, place_in }
 import ./succinct/column { Column, row_size, run_size }
@@ -34,8 +34,6 @@ pub fn Places.new(id_count: Size, mat_count: Size) -> Places {
   claim result.id_count() == id_count and result.mat_count == mat_count
   claim every id in 0..id_count {
     every mat in 0..mat_count { result.at(id, mat) == -1 }
-  } by {
-    cell_is_inside(id, mat, id_count, mat_count)
   }
 
   missed = u32(id_count)
@@ -58,9 +56,6 @@ pub fn Places.record(edit self, mat: Size, order: [u32]) {
   }
 
   for place, id in order {
-    invariant @table.size() == (old @table).size()
-      and @table.fits(@missed)
-      and every at in 0..@table.size() { @table.at(at) <= @missed }
     invariant every other in 0..Int(@missed) {
       every other_mat in 0..@mat_count {
         cell = other * @mat_count + other_mat
@@ -73,18 +68,7 @@ pub fn Places.record(edit self, mat: Size, order: [u32]) {
       }
     }
 
-    proof cell_is_inside(id, mat, @missed, @mat_count)
-    spec before = @table
     @table.set(Int(id) * @mat_count + mat, u32(place))
-    prove every other in 0..Int(@missed) {
-      every other_mat in 0..@mat_count {
-        cell = other * @mat_count + other_mat
-        @table.at(cell) == if other_mat == mat and other == id { place } else { before.at(cell) }
-      }
-    } by {
-      cell_is_inside(other, other_mat, @missed, @mat_count)
-      if other_mat != mat or other != id { cells_differ(id, mat, other, other_mat, @mat_count) }
-    }
   }
 }
 
@@ -92,7 +76,6 @@ pub inline fn Places.get(self, id: u32, mat: Size) -> u32? {
   proved require id < @id_count(), mat < @mat_count
   claim if result is some(place) { place == @at(id, mat) } else { @at(id, mat) == -1 }
 
-  proof cell_is_inside(id, mat, @missed, @mat_count)
   place = @table.get(Int(id) * @mat_count + mat)
   if place == @missed { none } else { place }
 }
@@ -136,20 +119,11 @@ pub inline fn Places.count_trades<R>(
 
   var her_mats: u32 = 0
   for lane in 0..min(run_size, @mat_count - first_leg) {
-    invariant every bit in 0..32 {
-      has_bit(her_mats, bit) == (bit < lane and @at(id, first_leg + bit) >= 0)
-    }
-
     is_recorded = @get(id, first_leg + lane) is not none
-    proof set_bit_if32(her_mats, lane, is_recorded)
     her_mats |= u32(Int(is_recorded)) << lane
   }
 
   her_legs = her_mats & (her_mats >> 1)
-  proof cell_is_inside(id, first_leg, @missed, @mat_count)
-  prove every other in others { @table.has_run(@mat_count, first_leg, other) } by {
-    cell_is_inside(other, first_leg, @missed, @mat_count)
-  }
 
   prove every other in others {
     ahead = @table.less_mask(@mat_count, first_leg, id, other)

@@ -21,7 +21,6 @@ pub proof fn every_reversal_is_listed(
   claim if split.bib == first[behind] { split.passed().has(first[ahead]) }
   claim if split.bib == first[ahead] { split.passed_by().has(first[behind]) }
 
-  prove has_no_repeats(first) and has_no_repeats(second)
   prove place_in(first, first[ahead]) == ahead and place_in(first, first[behind]) == behind
   prove place_in(second, second[leads]) == leads and place_in(second, second[trails]) == trails
 }

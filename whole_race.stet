@@ -19,10 +19,6 @@ fn Runner.neighbors(self, side: Side) -> List<Bib> {
   if @prefers_sets(splits, count) { return @neighbors_by_sets(splits, side, count) }
 
   var bibs = sorted_neighbors(splits, side)
-  prove every other: Bib { bibs.has(other) == (times_in(splits, side, other) > 0) } by {
-    count_of_positive(bibs, other)
-  }
-
   bibs.dedup()
   bibs
 }
@@ -69,23 +65,15 @@ fn sorted_neighbors(splits: [Split], side: Side) -> List<Bib> {
   for at, split in splits {
     invariant every other: Bib { bibs.count_of(other) == times_in(splits[..at], side, other) }
 
-    spec before = bibs
     bibs.append(split.neighbors(side))
     prove every other: Bib {
       bibs.count_of(other) == times_in(splits[..at + 1], side, other)
     } by {
-      one_more_split(splits, at, side, other)
       met_once(split, side, other)
-      count_of_concat(before, split.met(side), other)
     }
   }
 
-  spec unsorted = bibs
   numbers.sort_u32s(edit bibs)
-  prove every other: Bib { bibs.count_of(other) == unsorted.count_of(other) } by {
-    permutation_count_of(bibs, unsorted, other)
-  }
-
   bibs
 }
 
@@ -104,7 +92,6 @@ simd fn Runner.neighbors_by_sets(
   simd512.enable()
   var met = List.filled(@race.word_count(), u64(0))
   @each_leg(splits, (at, runners, ahead_before, ahead_after) => {
-    invariant met.size == @race.word_count()
     invariant every id in 0..met.size * 64 {
       has_member(met, id) == (@times_by_id(splits[..at], side, id) > 0)
     }
@@ -140,22 +127,14 @@ inline fn Race.bibs_of(self, ids: [u64], max_count: Size) -> List<Bib> {
     invariant are_members_bibs(bibs, ids, @bibs, at * 64)
 
     proof members_in_word(ids, at, 64)
-    proof members_rise(ids, at * 64, ids.size * 64)
     if word == 0 { continue }
     spec before = bibs
     copy_marked(@bibs.chunk(at, row_size), word, edit bibs[count..][..row_size])
-    prove every done in 0..count { bibs[done] == before[done] }
     proof word_is_copied(before, bibs, ids, @bibs, at)
     count += word.count_ones()
   }
 
   bibs.truncate(count)
-  prove every id in 0..ids.size * 64 {
-    if has_member(ids, id) { members_below(ids, id) < count }
-  } by {
-    members_rise(ids, id, ids.size * 64)
-  }
-
   bibs
 }
 
@@ -168,43 +147,29 @@ inline fn add_difference(edit met: [u64], runners: [u64], within: [u64], without
         or (has_member(runners, id) and has_member(within, id) and not has_member(without, id)))
   }
 
-  for at in 0..met.size {
-    invariant every done in 0..at {
-      met[done] == (old met)[done] | (runners[done] & within[done] & ~without[done])
-    }
-
-    invariant every rest in at..met.size { met[rest] == (old met)[rest] }
-
-    met[at] |= runners[at] & within[at] & ~without[at]
-  }
+  for at in 0..met.size { met[at] |= runners[at] & within[at] & ~without[at] }
 }
 
 fn rivals_by_sorting(splits: [Split]) -> List<Rival> {
   claim lists_rivals(result, splits, 1 << 32)
 
   var rivals = List<Rival>()
-  if splits.size < 2 {
-    prove every other: Bib { trades_in(splits, other) <= 1 } by {
-      one_leg_has_one_trade(splits, other)
-    }
-
-    return rivals
-  }
+  if splits.size < 2 { return rivals }
 
   passed = sorted_neighbors(splits, :passed)
   passed_by = sorted_neighbors(splits, :passed_by)
   var passed_rest = passed[..], passed_by_rest = passed_by[..]
   spec var next = 0
   while not (passed_rest.is_empty() and passed_by_rest.is_empty()) {
-    invariant is_rest_of(passed_rest, splits, :passed, next)
-    invariant is_rest_of(passed_by_rest, splits, :passed_by, next)
+    // The bibs below `next` have been counted, and are gone from both lists.
     invariant lists_rivals(rivals, splits, next)
+      and is_rest_of(passed_rest, splits, :passed, next)
+      and is_rest_of(passed_by_rest, splits, :passed_by, next)
     decreases passed_rest.size + passed_by_rest.size
 
     bib = min(passed_rest.first() else Bib.max_value(), passed_by_rest.first() else Bib.max_value())
     times_passed = passed_rest.find_where(other => other != bib) else passed_rest.size
     times_passed_by = passed_by_rest.find_where(other => other != bib) else passed_by_rest.size
-    prove next <= bib
     proof run_is_counted(passed_rest, splits, :passed, next, bib, times_passed)
     proof run_is_counted(passed_by_rest, splits, :passed_by, next, bib, times_passed_by)
     proof rival_is_added(rivals, splits, next, Rival { bib, times_passed, times_passed_by })
@@ -217,7 +182,6 @@ fn rivals_by_sorting(splits: [Split]) -> List<Rival> {
     spec next = bib + 1
   }
 
-  prove every other: Bib { other < next or trades_in(splits, other) == 0 }
   rivals
 }
 
@@ -229,7 +193,6 @@ simd fn Runner.rivals_by_sets(self, splits: [Split]) -> List<Rival> {
   simd512.enable()
   met_again = @met_again(splits)
   ids = set_members(met_again)
-  prove every id in ids { id < @race.runner_count }
   rivals = @count_rivals(splits, ids)
   proof rivals_are_listed(self, splits, met_again, ids, rivals)
   rivals
@@ -281,10 +244,6 @@ inline fn add_trades(
       traded = runners[done] & (before[done] ^ after[done])
       met[done] == (old met)[done] | traded
         and met_again[done] == (old met_again)[done] | ((old met)[done] & traded)
-    }
-
-    invariant every rest in at..met.size {
-      met[rest] == (old met)[rest] and met_again[rest] == (old met_again)[rest]
     }
 
     traded = runners[at] & (before[at] ^ after[at])
@@ -355,14 +314,12 @@ inline fn Runner.each_leg(self, splits: [Split], visit: fn(Int, [u64], [u64], [u
 
   var before = List.filled(@race.word_count(), u64(0)), after = List.filled(before.size, u64(0))
   for at, split in splits {
-    invariant before.size == @race.word_count() and after.size == before.size
     invariant at == 0 or @are_ahead(before, splits[at - 1].leg + 1)
 
     prove @owns(split) and has_split(@mats(), split.leg, @bib())
     if at == 0 or splits[at - 1].leg + 1 != split.leg { @write_ahead(split.leg, edit before) }
     @write_ahead(split.leg + 1, edit after)
     runners = @race.legs[split.leg].runners
-    prove @are_sets_of(split, runners, before, after)
     visit(at, runners, before, after)
     swap(edit before, edit after)
   }

@@ -1,6 +1,6 @@
 // Words and lemmas for bit sets, in which number n is bit n % 64 of word n / 64.
 
-import ./counting { rank, rank_rises }
+import ./counting { rank }
 
 pub spec fn has_member(words: [u64], n: Int) -> Bool {
   0 <= n < words.size * 64 and has_bit(words[n / 64], n % 64)
@@ -29,11 +29,7 @@ pub spec fn ones_below(word: u64, end: Int) -> Int {
 
 pub proof fn ones_step(word: u64, bit: Int) {
   require 0 <= bit < 64
-  claim ones_below(word, bit + 1) == ones_below(word, bit) + Int(has_bit(word, bit)) by {
-    unfold ones_below(word, bit + 1)
-    unfold ones_below(word, bit)
-    cases bit
-  }
+  claim ones_below(word, bit + 1) == ones_below(word, bit) + Int(has_bit(word, bit))
 }
 
 // A word that marks the numbers that pass, from `base` on, also counts them.
@@ -63,8 +59,6 @@ pub proof fn members_rise(words: [u64], low: Int, high: Int) {
   claim if low < high and has_member(words, low) {
     members_below(words, low) < members_below(words, high)
   }
-
-  rank_rises(n => has_member(words, n), low, high)
 }
 
 pub proof fn ones_rise(word: u64, low: Int, high: Int) {
@@ -100,39 +94,17 @@ pub proof fn lowest_bit(word: u64) {
   }
 }
 
-pub proof fn bits_from(word: u64, start: Int) {
-  require 0 <= start < 64
-  claim every bit in 0..64 {
-    has_bit(word & (u64.max_value() <<% start), bit) == (has_bit(word, bit) and bit >= start)
-  }
-}
-
 pub proof fn member_is_added(before: [u64], after: [u64], member: u32) {
   require member / 64 < before.size
   require after == before.with_item_at(member / 64, before[member / 64] | (u64(1) << (member % 64)))
   claim every n in 0..after.size * 64 {
     has_member(after, n) == (n == member or has_member(before, n))
   }
-
-  set_bit_if(before[member / 64], member % 64, true)
 }
 
 pub proof fn ones_from(word: u64, start: Int) {
   require 0 <= start < 64
   claim (word >> start).count_ones() == word.count_ones() - ones_below(word, start) by {
     unfold ones_below(word, start)
-    cases start
-  }
-}
-
-pub proof fn member_is_toggled(before: [u64], after: [u64], member: u32) {
-  require member / 64 < before.size
-  require after == before.with_item_at(member / 64, before[member / 64] ^ (u64(1) << (member % 64)))
-  claim every n in 0..after.size * 64 {
-    has_member(after, n) == (has_member(before, n) != (n == member))
-  }
-
-  prove every bit in 0..64 {
-    has_bit(after[member / 64], bit) == (has_bit(before[member / 64], bit) != (bit == member % 64))
   }
 }

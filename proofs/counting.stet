@@ -9,15 +9,6 @@ pub spec fn rank(passes: fn(Int) -> Bool, end: Int) -> Int {
   if end <= 0 { 0 } else { rank(passes, end - 1) + Int(passes(end - 1)) }
 }
 
-pub proof fn rank_rises(passes: fn(Int) -> Bool, low: Int, high: Int) {
-  require 0 <= low <= high
-  decreases high
-  claim rank(passes, low) <= rank(passes, high)
-  claim if low < high and passes(low) { rank(passes, low) < rank(passes, high) }
-
-  if low < high { rank_rises(passes, low, high - 1) }
-}
-
 pub proof fn rank_stays(passes: fn(Int) -> Bool, low: Int, high: Int) {
   require 0 <= low <= high, every n in low..high { not passes(n) }
   decreases high

@@ -14,10 +14,6 @@ proof fn finishes_are_ranking(finishes: [u32], first: [u32], second: [u32]) {
   claim is_ranking(finishes)
 
   both_share_as_many(first, second)
-  shared_members(first, second)
-  prove every start, finish in finishes {
-    finish < finishes.size and also_in(second, first)[finish] == also_in(first, second)[start]
-  }
 }
 
 proof fn finishes_by_bib(
@@ -32,18 +28,7 @@ proof fn finishes_by_bib(
   require are_finishes(finishes, also_in(earlier, later), also_in(later, earlier))
   claim are_finishes(finishes, also_in(first, second), also_in(second, first))
 
-  shared_ids(earlier, first, later, second, bibs)
   shared_ids(later, second, earlier, first, bibs)
-  prove every start in 0..finishes.size {
-    finishes[start] == place_in(also_in(second, first), also_in(first, second)[start])
-  } by {
-    id_has_her_place(
-      also_in(later, earlier),
-      also_in(second, first),
-      bibs,
-      also_in(earlier, later)[start],
-    )
-  }
 }
 
 proof fn start_is_rank(leg: Leg, place: Int) {
@@ -70,17 +55,13 @@ proof fn neighbors_are_met(leg: Leg, vertex: Vertex, bib: u32, side: Side) {
   claim starters.filter(other => is_met(leg.first, leg.second, bib, side, other))
     == all_met(leg.first, leg.second, bib, side)
 
-  shared_members(leg.first, leg.second)
   filter_of_shared(leg.first, leg.second, other => is_met(leg.first, leg.second, bib, side, other))
   prove every other in 0..starters.size {
     is_neighbor(leg.graph.order, vertex.start, side, other)
       == is_met(leg.first, leg.second, bib, side, starters[other])
   } by {
-    prove place_in(starters, starters[other]) == other
     sharing_keeps_order(leg.first, leg.second, bib, starters[other])
-    sharing_keeps_order(leg.first, leg.second, starters[other], bib)
     sharing_keeps_order(leg.second, leg.first, bib, starters[other])
-    sharing_keeps_order(leg.second, leg.first, starters[other], bib)
   }
 }
 

@@ -1,7 +1,7 @@
 // Lemmas about the order of runners at a mat.
 
-import ../rules { also_in, has_no_repeats, is_ahead, is_rising, place_in }
-import ./counting { rank, rank_rises, select }
+import ../rules { also_in, has_no_repeats, is_ahead, place_in }
+import ./counting { rank, select }
 
 // The two lists are one order, by id and by bib.
 pub spec fn are_ids(ids: [u32], order: [u32], bibs: [u32]) -> Bool {
@@ -37,8 +37,6 @@ pub proof fn filter_has_ranks(items: [u32], keeps: fn(u32) -> Bool, passes: fn(I
   if items.last() is some(last) {
     spec front = items[..items.size - 1]
     filter_has_ranks(front, keeps, passes)
-    prove items == front + [last]
-    filter_join(front, [last], keeps)
   }
 }
 
@@ -73,17 +71,6 @@ pub spec fn shared_before(order: [u32], other: [u32], end: Int) -> Int {
   rank(at => is_shared(order, other, at), end)
 }
 
-pub proof fn shared_members(order: [u32], other: [u32]) {
-  require has_no_repeats(order)
-  claim also_in(order, other).size == shared_before(order, other, order.size)
-  claim has_no_repeats(also_in(order, other))
-  claim every runner: u32 {
-    also_in(order, other).has(runner) == (order.has(runner) and other.has(runner))
-  }
-
-  filter_has_ranks(order, runner => other.has(runner), at => is_shared(order, other, at))
-}
-
 pub proof fn shared_place(order: [u32], other: [u32], runner: u32) {
   require has_no_repeats(order)
   claim place_in(also_in(order, other), runner)
@@ -93,12 +80,7 @@ pub proof fn shared_place(order: [u32], other: [u32], runner: u32) {
       -1
     }
 
-  shared_members(order, other)
   filter_has_ranks(order, each => other.has(each), at => is_shared(order, other, at))
-  if order.has(runner) and other.has(runner) {
-    prove is_shared(order, other, place_in(order, runner))
-    prove also_in(order, other)[shared_before(order, other, place_in(order, runner))] == runner
-  }
 }
 
 // Leaving out those whom another mat missed doesn't change who's ahead.
@@ -108,19 +90,12 @@ pub proof fn sharing_keeps_order(order: [u32], other: [u32], a: u32, b: u32) {
     == (is_ahead(order, a, b) and other.has(a) and other.has(b))
 
   shared_place(order, other, a)
-  shared_place(order, other, b)
-  if order.has(a) and order.has(b) {
-    spec (place_a, place_b) = (place_in(order, a), place_in(order, b))
-    rank_rises(at => is_shared(order, other, at), min(place_a, place_b), max(place_a, place_b))
-  }
 }
 
 pub proof fn both_share_as_many(first: [u32], second: [u32]) {
   require has_no_repeats(first), has_no_repeats(second)
   claim also_in(first, second).size == also_in(second, first).size
 
-  shared_members(first, second)
-  shared_members(second, first)
   pigeonhole(also_in(first, second), runner => runner, also_in(second, first))
   pigeonhole(also_in(second, first), runner => runner, also_in(first, second))
 }
@@ -133,10 +108,6 @@ pub proof fn shared_ids(ids: [u32], order: [u32], other_ids: [u32], other: [u32]
   if ids.last() is some(last) {
     spec end = ids.size - 1
     shared_ids(ids[..end], order[..end], other_ids, other, bibs)
-    id_has_her_place(other_ids, other, bibs, last)
-    prove ids == ids[..end] + [last] and order == order[..end] + [bibs[last]]
-    filter_join(ids[..end], [last], id => other_ids.has(id))
-    filter_join(order[..end], [bibs[last]], bib => other.has(bib))
   }
 }
 
@@ -151,11 +122,5 @@ pub proof fn filter_of_shared(order: [u32], other: [u32], keeps: fn(u32) -> Bool
   if order.last() is some(last) {
     spec front = order[..order.size - 1]
     filter_of_shared(front, other, keeps)
-    prove order == front + [last]
   }
-}
-
-pub proof fn filter_keeps_rising(bibs: [u32], keeps: fn(u32) -> Bool) {
-  require is_rising(bibs)
-  claim is_rising(bibs.filter(keeps))
 }

@@ -56,6 +56,4 @@ proof fn split_is_right(split: Split) {
 proof fn rows_are_few(race: Race) {
   claim 64 * race.mats.size * race.word_count()
     <= race.mats.size * race.runner_count + 63 * race.mats.size
-
-  prove 64 * race.word_count() <= race.runner_count + 63
 }

@@ -19,31 +19,10 @@ spec fn lists_rivals(rivals: [Rival], splits: [Split], end: Int) -> Bool {
     }
 }
 
-proof fn one_leg_has_one_trade(splits: [Split], other: Bib) {
-  require splits.size < 2
-  claim trades_in(splits, other) <= 1
-
-  if splits.size == 1 {
-    one_more_split(splits, 0, :passed, other)
-    one_more_split(splits, 0, :passed_by, other)
-  }
-}
-
 // It's what is left of a sorted list of her neighbors, once the bibs below `next` are gone.
 spec fn is_rest_of(rest: [Bib], splits: [Split], side: Side, next: Int) -> Bool {
   is_in_order(rest) and (every bib in rest { bib >= next }) and every other: Bib {
     other < next or rest.count_of(other) == times_in(splits, side, other)
-  }
-}
-
-proof fn count_of_run(run: [Bib], bib: Bib, other: Bib) {
-  require every item in run { item == bib }
-  decreases run.size
-  claim run.count_of(other) == if other == bib { run.size } else { 0 }
-
-  if run.size > 0 {
-    count_of_run(run[..run.size - 1], bib, other)
-    count_of_last(run, other)
   }
 }
 
@@ -61,14 +40,6 @@ proof fn run_is_counted(rest: [Bib], splits: [Split], side: Side, next: Int, bib
 
   prove every item in rest[size..] { item > bib }
   prove rest == rest[..size] + rest[size..]
-  prove every other: Bib {
-    rest.count_of(other)
-      == if other < bib { 0 } else if other == bib { size } else { rest[size..].count_of(other) }
-  } by {
-    count_of_concat(rest[..size], rest[size..], other)
-    count_of_run(rest[..size], bib, other)
-    count_of_positive(rest[size..], other)
-  }
 }
 
 proof fn rival_is_added(rivals: [Rival], splits: [Split], next: Int, rival: Rival) {
@@ -87,7 +58,6 @@ proof fn rival_is_added(rivals: [Rival], splits: [Split], next: Int, rival: Riva
 
   spec bibs = rivals.map(each => each.bib)
   prove (rivals + [rival]).map(each => each.bib) == bibs + [rival.bib]
-  prove every bib in bibs { bib < next } by { prove bibs.has(bib) }
 }
 
 spec fn is_traded(runners: [u64], before: [u64], after: [u64], id: Int) -> Bool {
@@ -148,14 +118,7 @@ proof fn run_is_added(runner: Runner, first_leg: Int) {
           + race.places.passes_in_run(id, runner.id, first_leg)
   } by {
     run_follows(race, runner.id, id, first_leg, legs_per_run)
-    run_follows(race, id, runner.id, first_leg, legs_per_run)
   }
-}
-
-proof fn table_has_passes(race: Race, a: Int, b: Int, leg: Int) {
-  require 0 <= a < race.runner_count, 0 <= b < race.runner_count
-  claim race.places.has_pass(a, b, leg)
-    == has_passed(race.crossings, leg, race.bibs[a], race.bibs[b])
 }
 
 // She has no split between two that are neighbors in her list, or before or after them all.
@@ -187,12 +150,7 @@ proof fn gap_has_no_passes(runner: Runner, splits: [Split], at: Int, low: Int, h
       not race.places.has_pass(runner.id, id, leg) and not race.places.has_pass(id, runner.id, leg)
     } by {
       gap_has_no_splits(runner, splits, at, leg)
-      table_has_passes(race, runner.id, id, leg)
-      table_has_passes(race, id, runner.id, leg)
     }
-
-    rank_stays(leg => race.places.has_pass(runner.id, id, leg), low, high)
-    rank_stays(leg => race.places.has_pass(id, runner.id, leg), low, high)
   }
 }
 
@@ -202,10 +160,7 @@ proof fn table_counts_passes(race: Race, a: Int, b: Int, end: Int) {
   claim race.passes_before(a, b, end)
     == range_list(0, end).count(leg => has_passed(race.crossings, leg, race.bibs[a], race.bibs[b]))
 
-  if end > 0 {
-    table_counts_passes(race, a, b, end - 1)
-    table_has_passes(race, a, b, end - 1)
-  }
+  if end > 0 { table_counts_passes(race, a, b, end - 1) }
 }
 
 spec fn has_counts(rival: Rival, splits: [Split]) -> Bool {
@@ -220,7 +175,6 @@ proof fn counts_are_right(runner: Runner, splits: [Split], rival: Rival, id: Int
 
   claim has_counts(rival, splits)
 
-  prove range_list(0, race.legs.size) == range_list(0, race.crossings.size - 1)
   table_counts_passes(race, runner.id, id, race.legs.size)
   table_counts_passes(race, id, runner.id, race.legs.size)
   prove rival.times_passed == times_passed(race.crossings, runner.bib(), rival.bib)

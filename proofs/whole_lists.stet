@@ -82,21 +82,17 @@ proof fn gains_add_up(runner: Runner, splits: [Split]) {
     == range_list(0, runner.mats().size - 1).sum(leg => leg_gain(runner.mats(), leg, runner.bib()))
   claim splits.size * runner.race.runner_count <= 1 << 47
 
-  splits_are_few(runner, splits)
   splits_cover_legs(
     runner,
     splits,
     split => leg_gain(split.mats(), split.leg, split.bib),
     leg => leg_gain(runner.mats(), leg, runner.bib()),
   )
-  prove range_list(0, runner.race.legs.size) == range_list(0, runner.mats().size - 1)
 }
 
 proof fn splits_are_few(runner: Runner, splits: [Split]) {
   require runner.are_splits(splits, runner.race.legs.size)
   claim splits.size <= runner.race.legs.size and splits.size * runner.race.runner_count <= 1 << 47
-
-  prove splits.size == splits.map(split => Int(split.leg)).size
 }
 
 proof fn split_is_small(runner: Runner, split: Split) {
@@ -111,11 +107,6 @@ proof fn split_is_small(runner: Runner, split: Split) {
     split.mats()[split.leg],
     runner.race.bibs[..runner.race.runner_count],
   )
-  ids_repeat_as_bibs_do(
-    runner.race.mats[split.leg + 1].ids,
-    split.mats()[split.leg + 1],
-    runner.race.bibs[..runner.race.runner_count],
-  )
 }
 
 proof fn counted_once(bibs: [Bib], bib: Bib) {
@@ -123,10 +114,7 @@ proof fn counted_once(bibs: [Bib], bib: Bib) {
   decreases bibs.size
   claim bibs.count_of(bib) == Int(bibs.has(bib))
 
-  if bibs.size > 0 {
-    counted_once(bibs[..bibs.size - 1], bib)
-    count_of_last(bibs, bib)
-  }
+  if bibs.size > 0 { counted_once(bibs[..bibs.size - 1], bib) }
 }
 
 proof fn met_once(split: Split, side: Side, other: Bib) {
@@ -239,11 +227,7 @@ proof fn word_is_copied(before: [Bib], after: [Bib], ids: [u64], bibs: [Bib], at
       members_below(ids, id) < after.size and after[members_below(ids, id)] == bibs[id]
     }
   } by {
-    if id < at * 64 {
-      members_rise(ids, id, at * 64)
-    } else {
-      members_in_word(ids, at, id - at * 64)
-    }
+    if id >= at * 64 { members_in_word(ids, at, id - at * 64) }
   }
 }
 
@@ -265,7 +249,6 @@ proof fn met_is_recorded(runner: Runner, splits: [Split], side: Side, other: Bib
 
   if splits.first_where(split => split.has_met(side, other)) is some(split) {
     prove runner.mats()[split.leg].has(other)
-    prove is_recorded(runner.mats(), other)
   }
 }
 
@@ -287,7 +270,6 @@ proof fn lists_have_all_met(splits: [Split], side: Side) {
       if times_in(splits, side, other) > 0 { all.has(other) }
     } by {
       one_more_split(splits, splits.size - 1, side, other)
-      met_once(last, side, other)
     }
   }
 }
@@ -302,7 +284,6 @@ proof fn met_is_listed(runner: Runner, splits: [Split], side: Side, met: [u64]) 
 
   rank_stays(n => has_member(met, n), bibs.size, met.size * 64)
   filter_has_ranks(bibs, other => times_in(splits, side, other) > 0, n => has_member(met, n))
-  filter_keeps_rising(bibs, other => times_in(splits, side, other) > 0)
   lists_have_all_met(splits, side)
   pigeonhole(runner.met_in(splits, side), bib => bib, splits.flat_map(split => split.met(side)))
 }
@@ -320,5 +301,4 @@ proof fn listed_bibs_are_met(runner: Runner, splits: [Split], side: Side, met: [
   }
 
   ranks_make_filter(list, bibs, other => times_in(splits, side, other) > 0, n => has_member(met, n))
-  filter_keeps_rising(bibs, other => times_in(splits, side, other) > 0)
 }

@@ -38,7 +38,6 @@ pub inline fn copy_marked(row: [u32], marks: u64, edit to: [u32]) {
 
   var count = 0
   for group in 0..row_size / group_size {
-    invariant cost.steps() <= 10 + 45 * group
     invariant count == ones_below(marks, group * group_size)
     invariant every bit in 0..group * group_size {
       if has_bit(marks, bit) {
@@ -50,10 +49,7 @@ pub inline fn copy_marked(row: [u32], marks: u64, edit to: [u32]) {
     var items = [u32(0); group_size], picked = [u32(0); group_size]
     for lane in 0..group_size { items[lane] = row[group * group_size + lane] }
     for lane in 0..group_size { picked[lane] = items[set_bits[Int(byte)][lane] % group_size] }
-    spec before = to
     for lane in 0..group_size { to[count + lane] = picked[lane] }
-    prove every at in 0..count { to[at] == before[at] }
-    prove every at in count..count + group_size { to[at] == picked[at - count] }
     prove every bit in group * group_size..group * group_size + group_size {
       if has_bit(marks, bit) {
         ones_below(marks, bit) < count + byte.count_ones()

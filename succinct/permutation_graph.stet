@@ -10,9 +10,9 @@ part proofs/count_passed, proofs/search
 import cost
 import masks
 import ../proofs/bits {
-  has_member, member_is_added, lowest_bit, ones_below, ones_from, ones_step, ones_rise, word_counts,
+  has_member, lowest_bit, member_is_added, ones_below, ones_from, ones_rise, ones_step, word_counts,
 }
-import ../proofs/counting { rank, rank_rises, rank_stays }
+import ../proofs/counting { rank }
 import ./column { Column, row_count_for, row_size }
 import ./marked { copy_marked }
 import ./range_minimum { RangeMinimum, are_minimums, is_in_row, row_minimums }
@@ -76,18 +76,12 @@ pub fn PermutationGraph.new(finishes: [u32]) -> PermutationGraph {
   passed_counts = count_passed(finishes)
   prove every start, count in passed_counts {
     count == neighbors_before(finishes, start, :passed, size) and count <= start
-  } by {
-    passed_is_counted(finishes, start)
   }
 
   behind_counts = finishes.map(finish => u32(size - 1 - finish))
   prove behind_counts == from_the_back(finishes)
   fewest_ahead = row_minimums(finishes)
   fewest_behind = row_minimums(behind_counts)
-  prove every row, key in fewest_ahead { key < size } by { prove is_in_row(finishes, row, key) }
-  prove every row, key in fewest_behind { key < size } by {
-    prove is_in_row(behind_counts, row, key)
-  }
 
   PermutationGraph {
     size,
@@ -230,21 +224,7 @@ pub simd fn PermutationGraph.neighbors(
     invariant found.size == count + block_size
     invariant lists_neighbors(found, @order, vertex.start, side, labels, min(count_before, count))
 
-    spec before = found
     copy_marked(labels.chunk(block, block_size), matches, edit found[count_before..][..block_size])
-    prove every at in 0..count_before { found[at] == before[at] }
-    proof block_is_listed(
-      before,
-      found,
-      @order,
-      vertex.start,
-      side,
-      labels,
-      block,
-      matches,
-      count_before,
-      min(count_before + matches.count_ones(), count),
-    )
   })
 
   found.truncate(count)
@@ -309,27 +289,10 @@ inline fn PermutationGraph.each_block<E>(
       == neighbors_before(@order, vertex.start, side, next_block * block_size)
     decreases @size + row_size - next_block
 
-    blocks = index.next_below(next_block, limit) else {
-      proof blocks_are_skipped(
-        @order,
-        vertex.start,
-        side,
-        index.keys,
-        limit,
-        next_block,
-        max(next_block, index.keys.size),
-      )
-      proof none_after_last(
-        @order,
-        vertex.start,
-        side,
-        max(next_block, index.keys.size) * block_size,
-      )
-      never
-    }
+    // Some neighbors are still to come, and the index leads to every one.
+    blocks = index.next_below(next_block, limit) else never
 
     first = blocks.row * row_size
-    proof next_marked(index, blocks.marks, blocks.row, next_block, limit)
     spec var searched = max(next_block, first)
     proof blocks_are_skipped(@order, vertex.start, side, index.keys, limit, next_block, searched)
     var lanes =
@@ -343,6 +306,8 @@ inline fn PermutationGraph.each_block<E>(
       invariant cost.steps() <= 3000 * opened + if opened == opened_before { 2100 } else { 0 }
       invariant max(from / block_size, first) <= searched <= first + row_size
         and found <= count + block_size
+
+      // What's left of the marks is just the blocks that still have to be opened.
       invariant index.marks_row(rest, blocks.row, searched, limit)
       invariant min(found, count)
         == neighbors_before(@order, vertex.start, side, searched * block_size)
@@ -364,7 +329,6 @@ inline fn PermutationGraph.each_block<E>(
       rest = masks.clear_first_set_bit(rest)
       upcoming = masks.clear_first_set_bit(upcoming)
       spec searched = block + 1
-      proof next_marked(index, rest, blocks.row, searched, limit)
     }
 
     proof row_is_finished(@order, vertex.start, side, index, limit, rest, blocks.row, searched)

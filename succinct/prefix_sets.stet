@@ -1,7 +1,7 @@
 // An order of ids that can give any of its prefixes as a bit set. It stores up to 64 evenly spaced
 // prefixes, and corrects a copy of the nearest, an id at a time.
 
-import ../proofs/bits { has_member, member_is_toggled }
+import ../proofs/bits { has_member }
 import ../rules { has_no_repeats, place_in }
 import ./column { Column, row_count_for }
 
@@ -58,31 +58,17 @@ pub fn PrefixSets.new(order: [u32], id_count: Size) -> PrefixSets {
   spacing = max(id_count / max_set_count + 1, min_spacing)
   set_count = order.size / spacing + 1
   var sets = List.filled(set_count * word_count, u64(0))
-  prove stores_prefix(sets, word_count, 0, order, 0)
   for at in 1..set_count {
-    invariant sets.size == set_count * word_count
     invariant every done in 0..at { stores_prefix(sets, word_count, done, order, done * spacing) }
 
     spec before = sets
-    prove stores_prefix(sets, word_count, at - 1, order, (at - 1) * spacing)
-    prove at * word_count + word_count <= sets.size and at * spacing <= order.size
     sets.copy_items((at - 1) * word_count, at * word_count, word_count)
     edit set = sets.chunk(at, word_count)
-    prove set == before[(at - 1) * word_count..at * word_count]
     for place in (at - 1) * spacing..at * spacing {
       invariant is_prefix(set, order, place)
       invariant sets.size == before.size and sets[..at * word_count] == before[..at * word_count]
 
-      proof unique_place(order, place)
       toggle(edit set, order[place])
-    }
-
-    prove stores_prefix(sets, word_count, at, order, at * spacing)
-    prove every done in 0..at { stores_prefix(sets, word_count, done, order, done * spacing) } by {
-      prove stores_prefix(before, word_count, done, order, done * spacing)
-      prove done * word_count + word_count <= at * word_count
-      prove sets[done * word_count..done * word_count + word_count]
-        == before[done * word_count..done * word_count + word_count]
     }
   }
 
@@ -94,11 +80,6 @@ pub fn PrefixSets.new(order: [u32], id_count: Size) -> PrefixSets {
     sets,
     ids: proof_only(order),
   }
-}
-
-proof fn unique_place(ids: [u32], place: Int) {
-  require has_no_repeats(ids), 0 <= place < ids.size
-  claim every id: u32 { (place_in(ids, id) == place) == (id == ids[place]) }
 }
 
 // Makes `set` hold just the ids that come before a position.
@@ -121,7 +102,6 @@ pub inline fn PrefixSets.write_prefix(self, end: Size, edit set: [u64]) {
       has_member(set, other) == ((0 <= place < stored_end) != (from <= place < at))
     }
 
-    proof unique_place(@ids, at)
     toggle(edit set, id)
   })
 }
@@ -137,5 +117,4 @@ inline fn toggle(edit set: [u64], id: u32) {
   claim every n in 0..set.size * 64 { has_member(set, n) == (has_member(old set, n) != (n == id)) }
 
   set[id / 64] ^= u64(1) << (id % 64)
-  proof member_is_toggled(old set, set, id)
 }

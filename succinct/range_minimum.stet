@@ -6,7 +6,6 @@
 part proofs/range_minimum
 
 import cost
-import ../proofs/bits { bits_from, lowest_bit }
 import ./column { Column, row_count_for, row_size }
 
 // This many levels have room for 2^36 keys.
@@ -38,13 +37,8 @@ pub fn RangeMinimum.new(take keys: List<u32>, largest: Int) -> RangeMinimum {
   spec filling = max(largest, 0)
   var levels: List<Column> = [Column.new(keys, largest)], level = keys
   while level.size > row_size {
-    invariant levels.size > 0 and levels[0].holds(all_keys, filling)
     invariant levels[levels.size - 1].holds(level, filling)
       and every key in level { key <= largest }
-    invariant every column in levels { column.size() % row_size == 0 and column.fits(filling) }
-    invariant every height in 1..levels.size {
-      has_minimums(levels[height], levels[height - 1], filling)
-    }
 
     invariant levels.sum(column => column.size()) + 2 * level.size <= 3 * all_keys.size + row_size
     invariant levels.size <= max_height and level.size <= 1 << (6 * (max_height + 1 - levels.size))
@@ -71,12 +65,7 @@ pub fn row_minimums(keys: [u32]) -> List<u32> {
 
   var minimums = List.filled(keys.size.ceil_div(row_size), u32(0))
   for row in 0..minimums.size {
-    invariant minimums.size == keys.size.ceil_div(row_size)
-    invariant every at in 0..min(row * row_size, keys.size) { minimums[at / row_size] <= keys[at] }
-    invariant every done in 0..row { is_in_row(keys, done, minimums[done]) }
-
     minimums[row] = keys.chunk_up_to(row, row_size).min() else never
-    prove is_in_row(keys, row, minimums[row])
   }
 
   minimums
@@ -122,8 +111,6 @@ pub inline fn RangeMinimum.next_below(self, from: Size, limit: u32) -> MarkedRow
   for height, level in @levels {
     invariant @is_clear(from, limit, height, at)
     invariant if height == 0 { at == from } else { at > above(from, height) }
-    invariant height < @levels.size or at > 0
-    invariant cost.steps() <= 10 + 150 * height
 
     var row: Size = at / row_size
     if row >= level.row_count() {
@@ -134,14 +121,11 @@ pub inline fn RangeMinimum.next_below(self, from: Size, limit: u32) -> MarkedRow
       return none
     }
 
-    spec below = level.below(row, limit)
     var marks = level.below(row, limit) & (u64.max_value() <<% (at % row_size))
-    proof bits_from(below, at % row_size)
     proof first_mark(self, from, limit, height, at, row, marks)
     if marks != 0 {
       spec var start = at
       for lower_height, lower in reverse @levels[..height] {
-        invariant cost.steps() <= 200 + 150 * height + 150 * (height - lower_height)
         invariant marks != 0 and 0 <= row < @levels[lower_height].size() / row_size
         invariant @marks_level(marks, lower_height, row, start, limit)
         invariant @is_clear(from, limit, lower_height, start) and start / row_size == row
@@ -155,16 +139,12 @@ pub inline fn RangeMinimum.next_below(self, from: Size, limit: u32) -> MarkedRow
         prove row_has(lower, row, @levels[lower_height + 1].at(row))
         marks = lower.below(row, limit)
         spec start = row * row_size
-        proof lowest_bit(marks)
-        prove @marks_level(marks, lower_height, row, start, limit)
-        proof first_mark(self, from, limit, lower_height, start, row, marks)
       }
 
       prove @marks_row(marks, row, from, limit)
       return MarkedRow { row, marks }
     }
 
-    proof clear_between_levels(self, from, limit, height, row + 1)
     at = row + 1
   }
 
@@ -182,7 +162,6 @@ pub fn RangeMinimum.byte_count(self) -> Int {
   for height, level in @levels {
     invariant 0 <= total <= 4 * @levels[..height].sum(lower => lower.size())
 
-    prove @levels[..height + 1].sum(lower => lower.size()) <= @levels.sum(lower => lower.size())
     total += level.byte_count()
   }
 

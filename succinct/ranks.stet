@@ -1,6 +1,6 @@
 // Numbers the members of a bit set from 0, and finds a member's number in constant time.
 
-import ../proofs/bits { has_member, members_below, members_in_word, ones_below }
+import ../proofs/bits { has_member, members_below, members_in_word }
 
 pub type Ranks { pub readonly words: List<u64>, members_before: List<u32> }
   claim @members_before.size == @words.size

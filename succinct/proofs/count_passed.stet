@@ -52,10 +52,7 @@ proof fn parent_level(leaf: Int, height: Int, steps: Int) {
   decreases steps
   claim 1 << (height - steps) <= parent(leaf, steps) < 2 * (1 << (height - steps))
 
-  if steps > 0 {
-    parent_level(leaf, height, steps - 1)
-    shift_of_sum(height - steps, 1)
-  }
+  if steps > 0 { parent_level(leaf, height, steps - 1) }
 }
 
 proof fn under_parent(leaf: Int, steps: Int, top: Int) {
@@ -93,7 +90,6 @@ proof fn sibling_adds(finishes: [u32], height: Int, own: u32, steps: Int) {
     parent_level(own_leaf, height, steps)
     parents_rise(min(leaf, own_leaf), max(leaf, own_leaf), steps)
     if node % 2 == 0 { under_level(leaf, height, steps, node + 1) }
-    prove finishes == finishes[..finishes.size - 1] + [last]
   }
 }
 
@@ -114,7 +110,6 @@ proof fn climb(finishes: [u32], height: Int, own: u32, steps: Int) {
       + if node % 2 == 0 { count_under(finishes, 1 << height, node + 1) } else { 0 }
 
   parent_level(leaf, height, steps)
-  shift_of_sum(height - steps - 1, 1)
   sibling_adds(finishes, height, own, steps)
   under_parent(leaf, steps, node)
   under_parent(leaf, steps, if node % 2 == 0 { node + 1 } else { node - 1 })
@@ -170,7 +165,6 @@ proof fn word_has_later(finishes: [u32], seen: [u64], first_leaf: Int, own: u32)
   claim (seen[own / 64] >> (own % 64)).count_ones() == count_later(finishes, first_leaf, own, 0)
 
   spec (word, base) = (seen[own / 64], Int(own / 64) * 64)
-  prove every lane in 0..64 { has_bit(word, lane) == has_member(seen, base + lane) }
   word_counts_from(finishes, word, base, own % 64)
   ones_from(word, own % 64)
   count_same(

@@ -17,7 +17,6 @@ fn lists_bit(positions: [u32; group_size], byte: u64, bit: Int) -> Bool {
     ones_below(byte, bit) < group_size and positions[ones_below(byte, bit)] == bit
   }
 
-  proof unfold ones_below(byte, bit)
   below = (byte & ((u64(1) << bit) - 1)).count_ones()
   (byte >> bit) & 1 == 0 or positions.get(below) == u32(bit)
 }
@@ -37,24 +36,11 @@ proof fn group_counts(marks: u64, group: Int, lane: Int) {
 
   spec byte = (marks >> (group * 8)) & 0xff
   claim has_bit(byte, lane) == has_bit(marks, group * 8 + lane)
-  claim ones_below(marks, group * 8 + lane)
-      == ones_below(marks, group * 8) + ones_below(byte, lane) by {
-    unfold ones_below(marks, group * 8 + lane)
-    unfold ones_below(marks, group * 8)
-    unfold ones_below(byte, lane)
-    cases group, lane
-  }
+  claim ones_below(marks, group * 8 + lane) == ones_below(marks, group * 8) + ones_below(byte, lane)
 
-  claim ones_below(marks, group * 8 + 8) == ones_below(marks, group * 8) + byte.count_ones() by {
-    unfold ones_below(marks, group * 8 + 8)
-    unfold ones_below(marks, group * 8)
-    cases group
-  }
+  claim ones_below(marks, group * 8 + 8) == ones_below(marks, group * 8) + byte.count_ones()
 
-  claim if has_bit(byte, lane) { ones_below(byte, lane) < byte.count_ones() } by {
-    unfold ones_below(byte, lane)
-    cases lane
-  }
+  claim if has_bit(byte, lane) { ones_below(byte, lane) < byte.count_ones() }
 }
 
 spec fn lists_members(members: [u32], words: [u64], count: Int) -> Bool {
@@ -104,8 +90,6 @@ pub proof fn members_are_listed(list: [u32], words: [u64]) {
   require list.size == members_below(words, words.size * 64), lists_members(list, words, list.size)
   claim every at in 0..list.size {
     every before in 0..at { list[before] < list[at] }
-  } by {
-    if list[at] <= list[before] { members_rise(words, list[at], list[before]) }
   }
 
   claim every n in 0..words.size * 64 {
@@ -113,7 +97,6 @@ pub proof fn members_are_listed(list: [u32], words: [u64]) {
       members_below(words, n) < list.size and list[members_below(words, n)] == n
     }
   } by {
-    members_rise(words, n, words.size * 64)
     spec listed = list[members_below(words, n)]
     members_rise(words, min(n, listed), max(n, listed))
   }

@@ -26,10 +26,6 @@ proof fn columns_have_minimums(
   require upper.holds(minimums, filling), lower.holds(keys, filling), are_minimums(minimums, keys)
   require every key in keys { key <= filling }
   claim has_minimums(upper, lower, filling)
-
-  prove every row in 0..minimums.size {
-    minimums[row] <= filling and row_has(lower, row, upper.at(row))
-  }
 }
 
 // The position, at some height, of the key that stands for the one at `at`.
@@ -73,8 +69,6 @@ proof fn clear_between_levels(tree: RangeMinimum, from: Int, limit: Int, height:
   require 0 <= height
   claim tree.is_clear(from, limit, height, row * row_size)
     == tree.is_clear(from, limit, height + 1, row)
-
-  prove every at in 0..tree.keys.size { above(at, height + 1) == above(at, height) / row_size }
 }
 
 spec fn RangeMinimum.marks_level(
@@ -109,11 +103,6 @@ proof fn first_mark(
     start <= first < row * row_size + row_size and tree.levels[height].at(first) < limit
   } else {
     first == row * row_size + row_size
-  }
-
-  lowest_bit(marks)
-  prove every at in start..first { tree.levels[height].at(at) >= limit } by {
-    prove not has_bit(marks, at - row * row_size)
   }
 
   stays_clear(tree, from, limit, height, start, first)

@@ -19,8 +19,6 @@ proof fn neighbors_rise(finishes: [u32], start: Int, side: Side, low: Int, high:
   claim if low < high and is_neighbor(finishes, start, side, low) {
     neighbors_before(finishes, start, side, low) < neighbors_before(finishes, start, side, high)
   }
-
-  rank_rises(other => is_neighbor(finishes, start, side, other), low, high)
 }
 
 proof fn neighbors_stay(finishes: [u32], start: Int, side: Side, low: Int, high: Int) {
@@ -28,8 +26,6 @@ proof fn neighbors_stay(finishes: [u32], start: Int, side: Side, low: Int, high:
     every other in low..high { not is_neighbor(finishes, start, side, other) }
   claim neighbors_before(finishes, start, side, low)
     == neighbors_before(finishes, start, side, high)
-
-  rank_stays(other => is_neighbor(finishes, start, side, other), low, high)
 }
 
 proof fn none_after_last(finishes: [u32], start: Int, side: Side, end: Int) {
@@ -40,30 +36,6 @@ proof fn none_after_last(finishes: [u32], start: Int, side: Side, end: Int) {
     neighbors_before(finishes, start, side, end)
       == neighbors_before(finishes, start, side, finishes.size)
   }
-
-  if end >= finishes.size {
-    neighbors_stay(finishes, start, side, finishes.size, end)
-  } else {
-    neighbors_rise(finishes, start, side, end, finishes.size)
-  }
-}
-
-proof fn passed_so_far(finishes: [u32], start: Int, end: Int) {
-  require 0 <= end <= start < finishes.size
-  decreases end
-  claim neighbors_before(finishes, start, :passed, end)
-    == finishes[..end].count(other => other > finishes[start])
-
-  if end > 0 { passed_so_far(finishes, start, end - 1) }
-}
-
-proof fn passed_is_counted(finishes: [u32], start: Int) {
-  require 0 <= start < finishes.size
-  claim neighbors_before(finishes, start, :passed, finishes.size)
-    == finishes[..start].count(other => other > finishes[start])
-
-  passed_so_far(finishes, start, start)
-  neighbors_stay(finishes, start, :passed, start, finishes.size)
 }
 
 // As many runners finish ahead of a place as its number says.
@@ -74,7 +46,6 @@ proof fn count_ahead(finishes: [u32], place: Int) {
 
   if place < finishes.size {
     count_ahead(finishes, place + 1)
-    count_from(finishes, place, finishes.size)
     pigeonhole_in_range(finishes, finish => Int(finish), 0, finishes.size)
   }
 }
@@ -132,13 +103,6 @@ proof fn search_starts(
 
   claim leads_to_neighbors(index.keys, limit, graph.order, vertex.start, side)
   claim neighbors_before(graph.order, vertex.start, side, from / block_size * block_size) == 0
-
-  neighbors_stay(graph.order, vertex.start, side, 0, from / block_size * block_size)
-  if side is :passed {
-    prove every other in 0..graph.size {
-      index.keys[other / block_size] <= from_the_back(graph.order)[other]
-    }
-  }
 }
 
 proof fn blocks_are_skipped(
@@ -154,8 +118,6 @@ proof fn blocks_are_skipped(
   require every block in low..min(high, keys.size) { keys[block] >= limit }
   claim neighbors_before(finishes, start, side, low * block_size)
     == neighbors_before(finishes, start, side, high * block_size)
-
-  neighbors_stay(finishes, start, side, low * block_size, high * block_size)
 }
 
 proof fn next_marked(index: RangeMinimum, marks: u64, row: Int, from: Int, limit: Int) {
@@ -170,8 +132,6 @@ proof fn next_marked(index: RangeMinimum, marks: u64, row: Int, from: Int, limit
 
   claim every other in max(from, row * row_size)..min(block, index.keys.size) {
     index.keys[other] >= limit
-  } by {
-    prove not has_bit(marks, other - row * row_size)
   }
 
   claim index.marks_row(masks.clear_first_set_bit(marks), row, block + 1, limit)
@@ -201,13 +161,7 @@ proof fn row_is_finished(
   claim neighbors_before(finishes, start, side, end * block_size)
     == neighbors_before(finishes, start, side, from * block_size)
 
-  if marks == 0 {
-    next_marked(index, marks, row, from, limit)
-    blocks_are_skipped(finishes, start, side, index.keys, limit, from, end)
-  } else {
-    neighbors_rise(finishes, start, side, from * block_size, end * block_size)
-    none_after_last(finishes, start, side, end * block_size)
-  }
+  if marks != 0 { none_after_last(finishes, start, side, end * block_size) }
 }
 
 // The word marks the block's starts from `from` on.
@@ -250,11 +204,6 @@ proof fn block_is_marked(
   }
 
   claim marks_block((ahead ^ flip) & lanes, graph.order, vertex.start, side, block)
-
-  prove every lane in 0..block_size {
-    has_bit((ahead ^ flip) & lanes, lane)
-      == (has_bit(ahead, lane) != (side is :passed) and has_bit(lanes, lane))
-  }
 }
 
 // The word's set bits are her next neighbors, after the first `count`.
@@ -296,8 +245,6 @@ proof fn block_is_counted(finishes: [u32], start: Int, side: Side, block: Int, m
     none_after_last(finishes, start, side, max(finishes.size, base + exact))
   }
 
-  prove neighbors_before(finishes, start, side, base + block_size)
-    == min(count + matches.count_ones(), neighbors_before(finishes, start, side, finishes.size))
   prove every other in 0..finishes.size {
     at = neighbors_before(finishes, start, side, other)
     if is_neighbor(finishes, start, side, other) and count <= at < count + matches.count_ones() {
@@ -313,38 +260,8 @@ proof fn block_is_counted(finishes: [u32], start: Int, side: Side, block: Int, m
       neighbors_rise(finishes, start, side, base + block_size, other)
     } else if other - base < exact {
       word_counts(matches, n => is_neighbor(finishes, start, side, n), base, other - base)
-      prove has_bit(matches, other - base) == is_neighbor(finishes, start, side, other)
     }
   }
-}
-
-proof fn block_is_listed(
-  before: [u32],
-  after: [u32],
-  finishes: [u32],
-  start: Int,
-  side: Side,
-  labels: [u32],
-  block: Int,
-  matches: u64,
-  count: Int,
-  new_count: Int,
-) {
-  require 0 <= block,
-    block * block_size + block_size <= labels.size,
-    0 <= count,
-    count + block_size <= after.size,
-    new_count <= count + matches.count_ones()
-  require lists_neighbors(before, finishes, start, side, labels, count),
-    marks_next(matches, finishes, start, side, block, count)
-  require every at in 0..count { after[at] == before[at] }
-  require every lane in 0..block_size {
-    if has_bit(matches, lane) {
-      after[count + ones_below(matches, lane)] == labels[block * block_size + lane]
-    }
-  }
-
-  claim lists_neighbors(after, finishes, start, side, labels, new_count)
 }
 
 // A block to which the index leads has a match, unless the search starts partway through it.
@@ -385,8 +302,6 @@ proof fn block_has_match(
     if keys[at] == key and block * block_size >= from { ((ahead ^ flip) & lanes).count_ones() > 0 }
   } by {
     spec lane = at - block * block_size
-    prove has_bit(ahead, lane) == (side is :passed_by) and has_bit(lanes, lane)
     prove has_bit((ahead ^ flip) & lanes, lane)
-    ones_rise((ahead ^ flip) & lanes, lane, block_size)
   }
 }
