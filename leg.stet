@@ -4,7 +4,6 @@
 
 part proofs/leg
 
-import cost
 import ./proofs/bits { has_member, members_below }
 import ./proofs/counting { rank_same }
 import ./proofs/orders {
@@ -12,10 +11,10 @@ import ./proofs/orders {
   ranks_make_filter, shared_before, shared_ids, shared_place, sharing_keeps_order,
 }
 import ./rules { also_in, gain, has_no_repeats, overtakes, place_in }
-import ./succinct/column { row_count_for, row_size }
+import ./succinct/column { Column, row_count_for, row_size }
 import ./succinct/marked { in_whole_rows }
 import ./succinct/permutation_graph {
-  PermutationGraph, Side, Vertex, is_neighbor, is_ranking, max_steps,
+  PermutationGraph, Side, Vertex, is_neighbor, is_ranking, max_rows,
 }
 import ./succinct/ranks { Ranks }
 
@@ -211,7 +210,7 @@ pub spec fn all_met(first: [u32], second: [u32], bib: u32, side: Side) -> List<u
 pub fn Leg.neighbors(self, vertex: Vertex, side: Side, bib: ProofOnly<u32>) -> List<u32> {
   proved require @is_hers(vertex, bib)
   claim result == all_met(@first, @second, bib, side)
-  claim cost.steps() <= max_steps * (result.size + 2)
+  claim Column.below.calls.size <= max_rows * (result.size + 1)
 
   bibs = @graph.neighbors(vertex, side, @bibs)
   proof neighbors_are_met(self, vertex, bib, side)

@@ -9,7 +9,6 @@ must only panic explicitly
 
 part whole_race, proofs/race, proofs/whole_lists, proofs/rivals
 
-import cost
 import cpu/simd512
 import sorted/numbers
 import ./leg { Leg, all_met, has_shared_ids, is_met, vertex_is_right }
@@ -24,9 +23,9 @@ import ./rules {
   has_no_repeats, has_passed, has_split, is_ahead, is_recorded, is_repeated, is_rising, leg_gain,
   passed_by_on, passed_on, place_in, times_passed,
 }
-import ./succinct/column { row_count_for, row_size }
+import ./succinct/column { Column, row_count_for, row_size }
 import ./succinct/marked { copy_marked, in_whole_rows, members_are_listed, set_members }
-import ./succinct/permutation_graph { Side, Vertex, max_steps }
+import ./succinct/permutation_graph { Side, Vertex, max_rows }
 import ./succinct/prefix_sets { PrefixSets, is_prefix }
 
 // The number that identifies a runner. The numbers in use needn't be consecutive.
@@ -315,7 +314,7 @@ pub spec fn Split.mats(self) -> [List<Bib>] {
 // The runners whom she passed, in their order at the leg's first mat.
 pub fn Split.passed(self) -> List<Bib> {
   claim result == passed_on(@mats(), @leg, @bib)
-  claim cost.steps() <= max_steps * (result.size + 2)
+  claim Column.below.calls.size <= max_rows * (result.size + 1)
 
   proof split_is_right(self)
   @neighbors(:passed)
@@ -324,7 +323,7 @@ pub fn Split.passed(self) -> List<Bib> {
 // The runners who passed her, in their order at the leg's first mat.
 pub fn Split.passed_by(self) -> List<Bib> {
   claim result == passed_by_on(@mats(), @leg, @bib)
-  claim cost.steps() <= max_steps * (result.size + 2)
+  claim Column.below.calls.size <= max_rows * (result.size + 1)
 
   proof split_is_right(self)
   @neighbors(:passed_by)
@@ -333,7 +332,6 @@ pub fn Split.passed_by(self) -> List<Bib> {
 // The size of `passed()`, in constant time.
 pub fn Split.passed_count(self) -> Size {
   claim result == passed_on(@mats(), @leg, @bib).size
-  claim cost.steps() <= 10
 
   proof split_is_right(self)
   @vertex.neighbor_count(:passed)
@@ -342,7 +340,6 @@ pub fn Split.passed_count(self) -> Size {
 // The size of `passed_by()`, in constant time.
 pub fn Split.passed_by_count(self) -> Size {
   claim result == passed_by_on(@mats(), @leg, @bib).size
-  claim cost.steps() <= 10
 
   proof split_is_right(self)
   @vertex.neighbor_count(:passed_by)
@@ -352,7 +349,6 @@ pub fn Split.passed_by_count(self) -> Size {
 pub fn Split.places_gained(self) -> Int {
   claim result == leg_gain(@mats(), @leg, @bib)
   claim result == passed_on(@mats(), @leg, @bib).size - passed_by_on(@mats(), @leg, @bib).size
-  claim cost.steps() <= 10
 
   proof split_is_right(self)
   @vertex.places_gained()
@@ -360,7 +356,7 @@ pub fn Split.places_gained(self) -> Int {
 
 fn Split.neighbors(self, side: Side) -> List<Bib> {
   claim result == @met(side)
-  claim cost.steps() <= max_steps * (result.size + 2)
+  claim Column.below.calls.size <= max_rows * (result.size + 1)
 
   @race.legs[@leg].neighbors(@vertex, side, @bib)
 }

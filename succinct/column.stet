@@ -1,7 +1,6 @@
 // A list of numbers that are stored in 16 bits each if they all fit, and otherwise in 32. It's cut
 // into rows of 64, which a few vector instructions compare with a limit.
 
-import cost
 import masks
 
 pub const row_size = 64
@@ -114,7 +113,6 @@ pub inline fn Column.each_in(self, from: Size, to: Size, visit: fn(Int, u32)) {
 // Returns a word with a bit for each number of the row, which is set if it's less than the limit.
 pub inline fn Column.below(self, row: Size, limit: u32) -> u64 {
   proved require row < @size() / row_size, @fits(limit)
-  claim cost.steps() <= 140
   claim every lane in 0..row_size {
     has_bit(result, lane) == (@at(row * row_size + lane) < limit)
   }

@@ -2,7 +2,6 @@
 
 part proofs/marked
 
-import cost
 import ../proofs/bits {
   has_member, lowest_bit, members_below, members_in_word, members_rise, ones_below, ones_rise,
   ones_stay, ones_step,
@@ -31,7 +30,6 @@ fn list_set_bits() -> [[u32; group_size]; 256] {
 // Puts the marked items at the front of `to`, in order, and may overwrite the rest of it.
 pub inline fn copy_marked(row: [u32], marks: u64, edit to: [u32]) {
   require row.size == row_size, to.size == row_size
-  claim cost.steps() <= 400
   claim every bit in 0..row_size {
     if has_bit(marks, bit) { to[ones_below(marks, bit)] == row[bit] }
   }

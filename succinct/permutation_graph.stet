@@ -7,7 +7,6 @@
 
 part proofs/count_passed, proofs/search
 
-import cost
 import masks
 import ../proofs/bits {
   has_member, lowest_bit, member_is_added, ones_below, ones_from, ones_rise, ones_step, word_counts,
@@ -15,7 +14,7 @@ import ../proofs/bits {
 import ../proofs/counting { rank }
 import ./column { Column, row_count_for, row_size }
 import ./marked { copy_marked }
-import ./range_minimum { RangeMinimum, are_minimums, is_in_row, row_minimums }
+import ./range_minimum { RangeMinimum, are_minimums, is_in_row, max_height, row_minimums }
 
 // A block is a row of the finishes.
 const block_size = row_size
@@ -23,9 +22,9 @@ const block_size = row_size
 // How many blocks ahead a search asks for memory. It skips too many for the processor to guess.
 const prefetch_distance = 3
 
-// A search takes no more steps than this for each neighbor. Most of them are for a climb of the
-// index, and it counts each lane of a vector as a step.
-pub const max_steps = 3100
+// For each neighbor, a search compares at most this many rows of 64 numbers: her block, and the
+// rows of the index on the way up and down to it.
+pub const max_rows = 2 * max_height
 
 // Which of a runner's neighbors to look for: those whom she passed, or those who passed her.
 pub type Side = passed | passed_by
@@ -213,7 +212,7 @@ pub simd fn PermutationGraph.neighbors(
   proved require @has(vertex), labels.size == row_count_for(@size) * row_size
   claim result.size == neighbors_before(@order, vertex.start, side, @size)
   claim lists_neighbors(result, @order, vertex.start, side, labels, result.size)
-  claim cost.steps() <= max_steps * (result.size + 2)
+  claim Column.below.calls.size <= max_rows * (result.size + 1)
 
   count = vertex.neighbor_count(side)
   if count == 0 { return [] }
@@ -282,7 +281,7 @@ inline fn PermutationGraph.each_block<E>(
   while found < count {
     // It opens no block in vain, apart from the one that it starts in.
     invariant 0 <= opened <= min(found, count) + Int(next_block > from / block_size)
-    invariant cost.steps() <= 10 + 3000 * opened
+    invariant Column.below.calls.size <= max_rows * opened
     invariant from / block_size <= next_block <= index.keys.size + row_size
       and found <= count + block_size
     invariant min(found, count)
@@ -303,7 +302,8 @@ inline fn PermutationGraph.each_block<E>(
     while rest != 0 and found < count {
       invariant opened_before <= opened <= min(found, count) + Int(searched > from / block_size)
       invariant opened > opened_before or (rest != 0 and found < count)
-      invariant cost.steps() <= 3000 * opened + if opened == opened_before { 2100 } else { 0 }
+      invariant Column.below.calls.size
+        <= max_rows * opened + if opened == opened_before { max_rows - 1 } else { 0 }
       invariant max(from / block_size, first) <= searched <= first + row_size
         and found <= count + block_size
 

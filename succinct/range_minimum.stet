@@ -5,11 +5,10 @@
 
 part proofs/range_minimum
 
-import cost
 import ./column { Column, row_count_for, row_size }
 
 // This many levels have room for 2^36 keys.
-const max_height = 6
+pub const max_height = 6
 
 // The first level has the keys, and the last has at most one row.
 pub type RangeMinimum {
@@ -99,7 +98,7 @@ pub inline fn RangeMinimum.next_below(self, from: Size, limit: u32) -> MarkedRow
     found.marks != 0 and @marks_row(found.marks, found.row, from, limit)
   }
 
-  claim cost.steps() <= 2000
+  claim Column.below.calls.size < 2 * max_height
 
   // It skips no key that's below the limit.
   claim every at in from..@keys.size {
@@ -109,6 +108,7 @@ pub inline fn RangeMinimum.next_below(self, from: Size, limit: u32) -> MarkedRow
   // This climbs until a row has a match, and then follows the first match down.
   var at = from
   for height, level in @levels {
+    invariant Column.below.calls.size == height
     invariant @is_clear(from, limit, height, at)
     invariant if height == 0 { at == from } else { at > above(from, height) }
 
@@ -126,6 +126,7 @@ pub inline fn RangeMinimum.next_below(self, from: Size, limit: u32) -> MarkedRow
     if marks != 0 {
       spec var start = at
       for lower_height, lower in reverse @levels[..height] {
+        invariant Column.below.calls.size == 2 * height + 1 - lower_height
         invariant marks != 0 and 0 <= row < @levels[lower_height].size() / row_size
         invariant @marks_level(marks, lower_height, row, start, limit)
         invariant @is_clear(from, limit, lower_height, start) and start / row_size == row
