@@ -1,12 +1,7 @@
 #!/bin/sh
-# Adds the package to a new program, and runs the README's example. The tests can't see a mistake
-# that only shows once the package is copied elsewhere, such as an import from the project's root.
+# Adds the package to a new program, and runs the README's example. Run it from the project's top.
+# With nothing cached, `stet add` takes over a minute to check the package's proofs.
 set -eu
-
-if ! command -v stet > /dev/null; then
-  echo "stet isn't on the PATH" > "$SKIP_FILE"
-  exit 0
-fi
 
 package=$(pwd)
 program=$(mktemp -d)
