@@ -3,6 +3,7 @@
 ## Open questions
 - **Should a change of order across a missed mat count?** Say Ann leads Bo at mat 0, Bo's chip isn't read at mat 1, and Bo leads at mat 2. SPEC.md compares neighboring mats, and says that a missed mat never creates an overtake. So this counts as no overtake, and as no trade toward being rivals. The cost is that a real pass goes without its picture.
 - **Should a chip that's read twice at one mat be forgiven?** Today the race is refused, and the failure names the mat and the bib. Only the caller knows whether it was an echo or a second lap.
+- **May a short list for the whole race cost a sort?** SPEC.md asks for time in proportion to the number of overtakes. A leg's list meets that. A whole-race list comes in the order of bibs, so a short one takes k log k, which tuning added to rule 5. A radix sort would remove the log, but is likely to be slower on lists this short.
 - **How small does "succinct" have to be?** The tuning ticket puts time before memory, so a race takes about 20 bytes for each reading, where the slower design took 6. That's still linear, and no pairs are stored. Halving `max_set_count` in succinct/prefix_sets.stet would save 4 of those bytes, for about 3% more time.
 
 ## Rules that must always hold
@@ -10,7 +11,7 @@
 2. The runners I passed, minus the runners who passed me, are the places I gained among those recorded at both mats.
 3. A missed mat, mine or anyone else's, never creates an overtake.
 4. My rivals are exactly the people who traded places with me on more than one leg.
-5. Listing my overtakes takes time in proportion to their number, however large the field is. A short list for the whole race also has to be sorted.
+5. Listing my overtakes takes time in proportion to their number, however large the field is. My lists for the whole race and my rivals also take a little for each leg. If I have too few overtakes to pay for a pass over the field, those are sorted, in k log k time for k overtakes.
 6. Pairs are never stored: a race takes no more memory when everyone passes everyone than when nobody does.
 
 ## Other rules

@@ -2,7 +2,7 @@
 
 A Stet package that lists and counts the runners who changed places between a race's timing mats. Give it the order in which the bibs crossed each mat. It says whom a runner passed, who passed her, how many places she gained and who her rivals were. It never stores the pairs, so a marathon with 50,000 runners, 10 mats and 219 million overtakes fits in 10 MB.
 
-Add it to your program with `stet add PATH_TO_THIS_FOLDER race/overtakes`.
+Add it to your program with `stet add PATH_TO_THIS_FOLDER race/overtakes`. That takes a minute or two the first time, while Stet checks the proofs.
 
 ```stet
 import race/overtakes { Race }
@@ -70,16 +70,24 @@ bench/job.stet times a photo crew's whole job on one core: it builds a city mara
 | Finding her rivals | 8.4 µs | 350 µs |
 
 ## What's proved and what's tested
-Two steps of building a race are **proved**, for calls that return:
-- The search of a mat for a repeated runner finds one exactly when there is one.
-- The runners who are picked for a leg are exactly those in both of its mats' lists, in the first mat's order.
+**Every answer is proved** to be right for the lists that `Race.new` was given, in a race of any size. The proofs are about the tuned code itself, from the numbering of bibs to the indexes and bit sets. To check what they say, read rules.stet, which defines an overtake and calls none of that code, and then the claims in overtakes.stet and proved.stet. The lemmas in proofs/ and succinct/proofs/ needn't be read.
+- A race is refused exactly when a mat has a bib twice, and the failure names such a mat and bib.
+- The runners are exactly the bibs that some mat recorded. Each has a split on exactly the legs whose mats both recorded her.
+- A split's lists have exactly the people whose order with her was reversed, once each, in their order at the first mat. Its counts are the sizes of those lists, and two runners never disagree about who passed whom.
+- Runners passed minus runners passing equals the places that she gained among those recorded at both mats. Her gain for the race is the sum over her legs.
+- Missing some readings removes those runners' overtakes on the legs beside them. It adds none, and changes no others.
+- Her lists for the whole race have exactly the people in her legs' lists, once each, in rising order.
+- Her rivals are exactly those who traded places with her on more than one leg, in rising order and with the right counts.
+- Every call ends, and no index or sum can fail. There are two panics, which are **checked at run time**: asking for a leg that the race doesn't have, and building a race with 2^32 runners or mats, or with more than 2^47 of the one times the other. `stet add` lists three loops that may not end, since it doesn't count the proof that they do.
 
-Everything else is **only tested**, including the numbering of bibs that feeds those two steps, the permutation, its indexes and the bit sets:
-- Lists, counts, places gained and rivals agree with a slow model (tests/model.tests) on generated races with missed mats.
-- The built code gives every answer that a plain version does (test/against_plain.stet), for a sample of the runners in city marathons of up to 300,000 and in generated races.
-- Runners passed minus runners passing equals places gained, in the model's races and for every runner of a full marathon, whose counts are also checked by a plain scan.
-- Wiping a reading removes that runner's overtakes at that mat, and changes no others.
-- A search opens no block in vain, apart from the runner's own, and listing two overtakes among 2,000,000 runners takes less than 20 times as long as among 4,000.
-- A field in which everyone passes everyone takes the same memory as one in which nobody does.
+**Time and memory are only partly proved:**
 
-Indexes and arithmetic are **checked at run time** where the compiler hasn't proved them. Asking for a leg that the race doesn't have panics.
+| | Proved | Only tested |
+|-|-|-|
+| A leg's list | It compares at most 12 rows of 64 numbers for each overtake, and 12 more | All of its work and memory stay within a fixed amount for each overtake. On the built code, two overtakes among 2,000,000 runners take less than 20 times as long as among 4,000 |
+| Whole-race lists and rivals | The test that picks the bit sets only passes if she has an overtake for every 1,024 runners on each of her legs | The same two limits, with a little more for each leg. In fields of up to 100,000, sorting is held to the same cost for each overtake as the bit sets |
+| A race's memory | `byte_count()` is at most 29 × (runners + 100) for each mat, whoever passes whom | `byte_count()` is within 500 bytes a mat of what the race holds, and the built program's memory is at most a quarter above it. Building and holding a race take the same memory whether everyone passes everyone or nobody does |
+
+The other costs in the table of calls are measured by bench/, and nothing checks them.
+
+The proofs trust Stet's compiler and its libraries' claims, and don't cover running out of memory. So the answers are tested too: against a slow model (tests/model.tests) on generated races with missed mats, and on the built code against a plain version (test/against_plain.stet), in races of up to 300,000. slow/as_a_user.sh adds the package to a new program and runs the example above. It's too slow for `stet test --scripts`, so run it by hand.
