@@ -59,6 +59,11 @@ test "in a race of many mats, each leg only adds a little" {
   expect_cheap_lists(:close, try surge_and_fade(order, count, 60).runner(order[count]), 60, count)
 }
 
+test "rivals aren't paid for again on every leg of a long race" {
+  order = shuffled_field(1000)
+  expect_cheap_lists(:close, try surge_and_fade(order, 999, 600).runner(order[999]), 600, 999)
+}
+
 test "overtakes that are spread over the whole field cost no more" {
   order = shuffled_field(100_000)
   count = each(1, 10, 100, 1000)
