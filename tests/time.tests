@@ -14,11 +14,17 @@ table Layout | overtake_time: Duration {
 }
 
 // Runs `work` twice, and stops the test if it takes more time or asks for more memory than this
-// many legs and overtakes allow. The size of the field has no part in either limit.
-fn expect_cheap(layout: Layout, legs: Int, overtakes: Int, work: concurrent fn() -> Size) -> Size {
-  expect sim.bytes_allocated(() => { _ = work() }) <= 1000 + 100 * (legs + overtakes)
+// many legs, overtakes and lists allow. The size of the field has no part in either limit.
+fn expect_cheap(
+  layout: Layout,
+  legs: Int,
+  overtakes: Int,
+  work: concurrent fn() -> Size,
+  lists: Int = 1,
+) -> Size {
+  expect sim.bytes_allocated(() => { _ = work() }) <= 1000 * lists + 100 * (legs + overtakes)
 
-  time = 10us + 2us * legs + layout.overtake_time * overtakes
+  time = 10us * lists + 2us * legs + layout.overtake_time * overtakes
   tasks.isolated(limits: tasks.Limits { cpu: :total(time) }, () => work())
 }
 
@@ -76,4 +82,42 @@ test "overtakes that are spread over the whole field cost no more" {
 
   race = Race.new([order, later + slow, order])
   expect_cheap_lists(:scattered, try race.runner(order[order.size - 1]), 2, count)
+}
+
+// Bib 0 moves about in a field that otherwise keeps its order. The seed decides the numbers of mats
+// and runners, how often and how far she moves, and how many mats miss her.
+fn wandering_race(seed: Int) -> Race {
+  var rng = random.new(seed)
+  mat_count = 2 + rng.below([3, 20, 200, 1000, 3000][rng.below(5)])
+  others = shuffled_field(2 + rng.below(min(300_000 / mat_count, 20_000))).filter(bib => bib != 0)
+  move_rate = min([3.0, 10.0, 3000.0][rng.below(3)] / F64(mat_count), 1.0)
+  reach = [3, 100, others.size, others.size][rng.below(4)]
+  miss_rate = [0.0, 0.0, 0.5][rng.below(3)]
+
+  var place = 0
+  Race.new(List.filled_by(mat_count, mat => {
+    if rng.chance(move_rate) { place = rng.below(min(reach, others.size) + 1) }
+    var order = copy others
+    if mat == 0 or not rng.chance(miss_rate) { order.insert(place, 0) }
+    order
+  }))
+}
+
+test "in a race of any shape, a whole-race answer costs no more than her legs' lists may" (
+  seed: u32,
+) {
+  race = wandering_race(seed)
+  runner = try race.runner(0)
+  splits = runner.splits()
+  passed = splits.map(split => split.passed_count())
+  passed_by = splits.map(split => split.passed_by_count())
+  expect_cheap_answer(race, passed, () => runner.passed().size)
+  expect_cheap_answer(race, passed_by, () => runner.passed_by().size)
+  expect_cheap_answer(race, passed + passed_by, () => runner.rivals().size)
+}
+
+// Takes the sizes of the legs' lists that the answer is about.
+fn expect_cheap_answer(race: Race, sizes: [Size], work: concurrent fn() -> Size) {
+  lists = 1 + sizes.count(size => size > 0)
+  _ = expect_cheap(:close, race.leg_count(), sizes.sum(), work, lists)
 }
