@@ -11,7 +11,7 @@
 2. The runners I passed, minus the runners who passed me, are the places I gained among those recorded at both mats.
 3. A missed mat, mine or anyone else's, never creates an overtake.
 4. My rivals are exactly the people who traded places with me on more than one leg.
-5. Listing my overtakes takes time in proportion to their number, however large the field is. My lists for the whole race and my rivals also take a little for each leg. If I have too few overtakes to pay for a pass over the field, those are sorted, in k log k time for k overtakes.
+5. Listing my overtakes takes time in proportion to their number, however large the field is. My lists for the whole race and my rivals also take a little for each leg. If I have too few overtakes to pay for a pass over the field, or for comparing each rival with me on every leg, those are sorted, in k log k time for k overtakes.
 6. Pairs are never stored: a race takes no more memory when everyone passes everyone than when nobody does.
 
 ## Other rules

@@ -47,12 +47,12 @@ In the costs, n is the number of runners, and k is the number of her overtakes t
 | `split.places_gained()` | Her gain among the leg's runners, which is negative for a loss | constant |
 | `runner.passed()`, `passed_by()` | Bibs from all legs, once each, in rising order | legs + k if k is large for the field, and else legs + k log k |
 | `runner.places_gained()` | The sum over her splits | legs |
-| `runner.rivals()` | Everyone who traded places with her on more than one leg, by bib, with `times_passed` and `times_passed_by` | legs + k if k is large for the field, and else legs + k log k |
+| `runner.rivals()` | Everyone who traded places with her on more than one leg, by bib, with `times_passed` and `times_passed_by` | legs + k if k is large both for the field and for rivals × legs, and else legs + k log k |
 
 ## How it works
 **On one leg.** A leg stores one permutation: each runner's place at the second mat, in the order of the first. It's kept in blocks of 64 runners, which a few vector instructions compare with her. Two range-minimum trees, over each block's best and worst place, lead straight to the blocks that have an overtake. They have 64 keys to a node, so no field needs more than five levels. The leg also keeps its bibs in the same order, to copy lists from, and how many people each runner passed.
 
-**Over the whole race.** Each mat keeps up to 64 bit sets of everyone who had crossed it so far. Correcting the nearest gives everyone who was ahead of her, and comparing two mats' sets gives a leg's overtakes, already in the order of bibs. A runner with few overtakes has her legs' lists sorted together instead.
+**Over the whole race.** Each mat keeps up to 64 bit sets of everyone who had crossed it so far. Correcting the nearest gives everyone who was ahead of her, and comparing two mats' sets gives a leg's overtakes, already in the order of bibs. A rival's trades are counted by comparing the two runners' places, 15 legs at a time. A runner with too few overtakes to pay for either has her legs' lists sorted together instead.
 
 It's tuned for time first. With up to 65,535 runners, each takes about 20 bytes a mat: 2 for the permutation, 2 for her count, 4 for her bib, 4 to get from her to her place and back, and 8 for the bit sets. The trees add half a bit. In a larger field, each takes about 28 bytes.
 
@@ -85,7 +85,7 @@ bench/job.stet times a photo crew's whole job on one core: it builds a city mara
 | | Proved | Only tested |
 |-|-|-|
 | A leg's list | It compares at most 12 rows of 64 numbers for each overtake, and 12 more | All of its work and memory stay within a fixed amount for each overtake. On the built code, two overtakes among 2,000,000 runners take less than 20 times as long as among 4,000 |
-| Whole-race lists and rivals | The test that picks the bit sets only passes if she has an overtake for every 1,024 runners on each of her legs | The same two limits, with a little more for each leg. In fields of up to 100,000, sorting is held to the same cost for each overtake as the bit sets |
+| Whole-race lists and rivals | The test that picks the bit sets only passes if she has an overtake for every 1,024 runners on each of her legs | The same two limits, with a little more for each leg, and the first in races of up to 3,000 mats. In fields of up to 100,000, sorting is held to the same cost for each overtake as the bit sets |
 | A race's memory | `byte_count()` is at most 29 × (runners + 100) for each mat, whoever passes whom | `byte_count()` is within 500 bytes a mat of what the race holds, and the built program's memory is at most a quarter above it. Building and holding a race take the same memory whether everyone passes everyone or nobody does |
 
 The other costs in the table of calls are measured by bench/, and nothing checks them.

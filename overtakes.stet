@@ -291,7 +291,11 @@ pub fn Runner.rivals(self) -> List<Rival> {
   }
 
   count = @count_overtakes(splits, :passed) + @count_overtakes(splits, :passed_by)
-  if @prefers_sets(splits, count) { @rivals_by_sets(splits) } else { rivals_by_sorting(splits) }
+  if @prefers_sets(splits, count) {
+    @rivals_by_sets(splits, count)
+  } else {
+    rivals_by_sorting(splits)
+  }
 }
 
 // One runner's run over one leg. It only knows of the runners who were recorded at both mats.

@@ -185,17 +185,27 @@ fn rivals_by_sorting(splits: [Split]) -> List<Rival> {
   rivals
 }
 
-// The sets only say who the rivals are. Their counts come from comparing their places with hers.
-simd fn Runner.rivals_by_sets(self, splits: [Split]) -> List<Rival> {
+// The sets only say who the rivals are. Their counts come from comparing their places with hers,
+// unless she has too few overtakes to pay for that.
+simd fn Runner.rivals_by_sets(self, splits: [Split], overtake_count: Size) -> List<Rival> {
   proved require @are_splits(splits, @race.legs.size), splits.size > 0
   claim lists_rivals(result, splits, 1 << 32)
 
   simd512.enable()
   met_again = @met_again(splits)
   ids = set_members(met_again)
+  if not @prefers_places(ids.size, overtake_count) { return rivals_by_sorting(splits) }
+
   rivals = @count_rivals(splits, ids)
   proof rivals_are_listed(self, splits, met_again, ids, rivals)
   rivals
+}
+
+// Whether comparing places is quicker than sorting this many overtakes. It takes each rival through
+// every run of legs, however seldom the two traded, and about four runs cost as much as a sort does
+// for one overtake.
+fn Runner.prefers_places(self, rival_count: Size, overtake_count: Size) -> Bool {
+  i128(rival_count) * @race.leg_count() <= i128(overtake_count) * 4 * legs_per_run
 }
 
 // Returns a bit set of the ids with whom she traded places on more than one leg.

@@ -83,3 +83,12 @@ test "a runner with few overtakes in a large field gets the plain version's answ
     expect plain.real_answers(race, bib) == expected.answers(bib)
   }
 }
+
+test "rivals who seldom trade are counted the same, however long the race is" {
+  // The order is reversed on the first leg and the last. Past 120 legs, her rivals are sorted.
+  leg_count = each(2, 16, 120, 121, 400)
+  order = List.filled_by(200, n => u32(n))
+  mats =
+    List.filled_by(leg_count + 1, mat => if 0 < mat < leg_count { order.reversed() } else { order })
+  expect plain.real_answers(Race.new(mats), 70) == PlainRace.new(mats).answers(70)
+}
