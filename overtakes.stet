@@ -70,7 +70,9 @@ pub fn Race.new(mats: [List<Bib>]) -> Race fails RepeatedBib {
 
   numbering = Numbering.new(mats)
   bibs = numbering.bibs
-  if not is_small_enough(bibs.size, mats.size) { race_is_too_large() }
+  if not is_small_enough(bibs.size, mats.size) {
+    race_is_too_large(proof_only(mats), proof_only(bibs))
+  }
 
   var places = Places.new(bibs.size, mats.size), orders = List<PrefixSets>()
   var legs = List<Leg>(), earlier = List<u32>()
@@ -106,7 +108,13 @@ pub fn Race.new(mats: [List<Bib>]) -> Race fails RepeatedBib {
   }
 }
 
-fn race_is_too_large() -> never { panic("the race has too many runners or mats") }
+// Race.new's claims allow this panic, so a caller has to show runners who really are too many.
+fn race_is_too_large(mats: ProofOnly<List<List<Bib>>>, bibs: ProofOnly<List<Bib>>) -> never {
+  proved require is_rising(bibs), every bib in bibs { is_recorded(mats, bib) }
+  proved require bibs.size >= 1 << 32 or mats.size >= 1 << 32 or bibs.size * mats.size > 1 << 47
+
+  panic("the race has too many runners or mats")
+}
 
 fn first_repeat(ids: [u32], id_count: Size) -> u32? {
   proved require every id in ids { id < id_count }
