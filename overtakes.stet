@@ -25,7 +25,7 @@ import ./rules {
 }
 import ./succinct/column { Column, row_count_for, row_size }
 import ./succinct/marked { copy_marked, in_whole_rows, members_are_listed, set_members }
-import ./succinct/permutation_graph { Side, Vertex, max_rows }
+import ./succinct/permutation_graph { Side, Vertex }
 import ./succinct/prefix_sets { PrefixSets, is_prefix }
 
 // The number that identifies a runner. The numbers in use needn't be consecutive.
@@ -326,7 +326,7 @@ pub spec fn Split.mats(self) -> [List<Bib>] {
 // The runners whom she passed, in their order at the leg's first mat.
 pub fn Split.passed(self) -> List<Bib> {
   claim result == passed_on(@mats(), @leg, @bib)
-  claim Column.below.calls.size <= max_rows * (result.size + 1)
+  claim Column.below.calls.size <= 12 * (result.size + 1)
 
   proof split_is_right(self)
   @neighbors(:passed)
@@ -335,7 +335,7 @@ pub fn Split.passed(self) -> List<Bib> {
 // The runners who passed her, in their order at the leg's first mat.
 pub fn Split.passed_by(self) -> List<Bib> {
   claim result == passed_by_on(@mats(), @leg, @bib)
-  claim Column.below.calls.size <= max_rows * (result.size + 1)
+  claim Column.below.calls.size <= 12 * (result.size + 1)
 
   proof split_is_right(self)
   @neighbors(:passed_by)
@@ -368,7 +368,7 @@ pub fn Split.places_gained(self) -> Int {
 
 fn Split.neighbors(self, side: Side) -> List<Bib> {
   claim result == @met(side)
-  claim Column.below.calls.size <= max_rows * (result.size + 1)
+  claim Column.below.calls.size <= 12 * (result.size + 1)
 
   @race.legs[@leg].neighbors(@vertex, side, @bib)
 }
