@@ -85,7 +85,7 @@ bench/job.stet times a photo crew's whole job on one core: it builds a city mara
 | | Proved | Only tested |
 |-|-|-|
 | A leg's list | It compares at most 12 rows of 64 numbers for each overtake, and 12 more | All of its work and memory stay within a fixed amount for each overtake. On the built code, two overtakes among 2,000,000 runners take less than 20 times as long as among 4,000 |
-| Whole-race lists and rivals | The test that picks the bit sets only passes if she has an overtake for every 1,024 runners on each of her legs | The same two limits, with a little more for each leg, and the first in races of up to 3,000 mats. In fields of up to 100,000, sorting is held to the same cost for each overtake as the bit sets |
+| Whole-race lists and rivals | The bit sets are only used if the runners times her splits come to less than 1,024 for each overtake. Her rivals' places are only compared if the rivals times the legs come to at most 60 for each overtake | The same two limits, with a little more for each leg, and the first in races of up to 3,000 mats. In fields of up to 100,000, sorting is held to the same cost for each overtake as the bit sets |
 | A race's memory | `byte_count()` is at most 29 × (runners + 100) for each mat, whoever passes whom | `byte_count()` is within 500 bytes a mat of what the race holds, and the built program's memory is at most a quarter above it. Building and holding a race take the same memory whether everyone passes everyone or nobody does |
 
 The other costs in the table of calls are measured by bench/, and nothing checks them.

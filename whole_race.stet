@@ -23,10 +23,19 @@ fn Runner.neighbors(self, side: Side) -> List<Bib> {
   bibs
 }
 
-// Adds up the sizes of her legs' lists on one side.
+// The sizes of her legs' lists on one side, added up.
+spec fn overtakes_in(splits: [Split], side: Side) -> Int {
+  splits.sum(split => split.met(side).size)
+}
+
+// Whether she has an overtake for every 16 words of a pass over the field on each of her legs.
+spec fn Runner.pays_for_sets(self, splits: [Split], overtake_count: Int) -> Bool {
+  overtake_count > 0 and @race.runner_count * splits.size < 1024 * overtake_count
+}
+
 inline fn Runner.count_overtakes(self, splits: [Split], side: Side) -> Size {
   proved require @are_splits(splits, @race.legs.size)
-  claim result == splits.sum(split => split.met(side).size)
+  claim result == overtakes_in(splits, side)
   claim result <= splits.size * @race.runner_count <= 1 << 47
 
   proof splits_are_few(self, splits)
@@ -47,11 +56,7 @@ inline fn Runner.count_overtakes(self, splits: [Split], side: Side) -> Size {
 // or doubling them barely shows in bench/job.stet.
 fn Runner.prefers_sets(self, splits: [Split], overtake_count: Size) -> Bool {
   proved require splits.size <= u32.max_value()
-
-  // It passes over the field on each leg only if she has an overtake for every 16 words of that.
-  claim if result {
-    overtake_count > 0 and @race.runner_count * splits.size < 1024 * overtake_count
-  }
+  claim if result { @pays_for_sets(splits, overtake_count) }
 
   overtake_count * 16 > @race.word_count() * (16 + splits.size)
 }
@@ -85,7 +90,8 @@ simd fn Runner.neighbors_by_sets(
   overtake_count: Size,
 ) -> List<Bib> {
   proved require every split in splits { @owns(split) }
-  proved require overtake_count == splits.sum(split => split.met(side).size)
+  proved require overtake_count == overtakes_in(splits, side),
+    @pays_for_sets(splits, overtake_count)
   claim is_rising(result)
   claim every other: Bib { result.has(other) == (times_in(splits, side, other) > 0) }
 
@@ -189,6 +195,8 @@ fn rivals_by_sorting(splits: [Split]) -> List<Rival> {
 // unless she has too few overtakes to pay for that.
 simd fn Runner.rivals_by_sets(self, splits: [Split], overtake_count: Size) -> List<Rival> {
   proved require @are_splits(splits, @race.legs.size), splits.size > 0
+  proved require overtake_count == overtakes_in(splits, :passed) + overtakes_in(splits, :passed_by),
+    @pays_for_sets(splits, overtake_count)
   claim lists_rivals(result, splits, 1 << 32)
 
   simd512.enable()
@@ -266,6 +274,10 @@ inline fn add_trades(
 inline fn Runner.count_rivals(self, splits: [Split], ids: [u32]) -> List<Rival> {
   proved require @are_splits(splits, @race.legs.size), splits.size > 0
   proved require every id in ids { id < @race.runner_count }
+
+  // She has an overtake for every 60 legs that her rivals are taken through.
+  proved require ids.size * @race.legs.size
+    <= 60 * (overtakes_in(splits, :passed) + overtakes_in(splits, :passed_by))
   claim @are_counted(result, ids, @race.legs.size)
 
   var first_leg = splits[0].leg

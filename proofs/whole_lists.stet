@@ -257,7 +257,7 @@ proof fn lists_have_all_met(splits: [Split], side: Side) {
 
   decreases splits.size
 
-  claim all.size == splits.sum(split => split.met(side).size)
+  claim all.size == overtakes_in(splits, side)
   claim every other: Bib {
     if times_in(splits, side, other) > 0 { all.has(other) }
   }
@@ -280,7 +280,7 @@ proof fn met_is_listed(runner: Runner, splits: [Split], side: Side, met: [u64]) 
   require runner.are_met(met, splits, side)
 
   claim members_below(met, met.size * 64) == members_below(met, bibs.size)
-  claim members_below(met, met.size * 64) <= splits.sum(split => split.met(side).size)
+  claim members_below(met, met.size * 64) <= overtakes_in(splits, side)
 
   rank_stays(n => has_member(met, n), bibs.size, met.size * 64)
   filter_has_ranks(bibs, other => times_in(splits, side, other) > 0, n => has_member(met, n))
