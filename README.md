@@ -88,6 +88,6 @@ bench/job.stet times a photo crew's whole job on one core: it builds a city mara
 | Whole-race lists and rivals | The bit sets are only used if the runners times her splits come to less than 1,024 for each overtake. Her rivals' places are only compared if the rivals times the legs come to at most 60 for each overtake | The same two limits, with a little more for each leg, and the first in races of up to 3,000 mats. In fields of up to 100,000, sorting is held to the same cost for each overtake as the bit sets |
 | A race's memory | `byte_count()` is at most 29 × (runners + 100) for each mat, whoever passes whom | `byte_count()` is within 500 bytes a mat of what the race holds, and the built program's memory is at most a quarter above it. Building and holding a race take the same memory whether everyone passes everyone or nobody does |
 
-The other costs in the table of calls are measured by bench/, and nothing checks them.
+The other costs in the table of calls are only tested, by counting steps in races of up to 100,000 runners or 2,000 legs.
 
 The proofs trust Stet's compiler and its libraries' claims, and don't cover running out of memory. So the answers are tested too: against a slow model (tests/model.tests) on generated races with missed mats, and on the built code against a plain version (test/against_plain.stet), in races of up to 300,000. slow/as_a_user.sh adds the package to a new program and runs the example above. It's too slow for `stet test --scripts`, so run it by hand.

@@ -121,3 +121,31 @@ fn expect_cheap_answer(race: Race, sizes: [Size], work: concurrent fn() -> Size)
   lists = 1 + sizes.count(size => size > 0)
   _ = expect_cheap(:close, race.leg_count(), sizes.sum(), work, lists)
 }
+
+test "finding a runner, a split or a count takes no longer for a large field or a long list" {
+  (runner_count, leg_count) = each((100_000, 2), (100, 2000))
+  order = shuffled_field(runner_count)
+  race = surge_and_fade(order, runner_count - 1, leg_count)
+  bib = order[runner_count - 1]
+  runner = try race.runner(bib)
+  (first, last) = (try runner.split(0), try runner.split(leg_count - 1))
+  sought = each(u32(0), bib, u32(runner_count - 1))
+
+  expect expect_cheap(:close, 0, 0, () => Int(race.runner(sought) is not none)) == 1
+  expect expect_cheap(:close, 0, 0, () => Int(runner.split(leg_count - 1) is not none)) == 1
+  expect expect_cheap(:close, 0, 0, () => first.passed_count()) == runner_count - 1
+  expect expect_cheap(:close, 0, 0, () => last.passed_by_count()) == runner_count - 1
+  expect expect_cheap(:close, 0, 0, () => first.places_gained().abs()) == runner_count - 1
+  expect expect_cheap(:close, leg_count, 0, () => runner.splits().size) == leg_count
+  expect expect_cheap(:close, leg_count, 0, () => runner.places_gained().abs()) == 0
+}
+
+test "building takes a fixed time for each runner at each mat, however the bibs are spread" {
+  (runner_count, mat_count) = each((100, 1000), (1000, 10), (100_000, 3))
+  bib_step = each(u32(1), 32_768)
+  order = shuffled_field(runner_count).map(n => n * bib_step)
+  mats = List.filled_by(mat_count, mat => if mat % 2 == 0 { order } else { order.reversed() })
+
+  limits = tasks.Limits { cpu: :total(1us * runner_count * mat_count) }
+  expect tasks.isolated(limits: limits, () => Race.new(mats).leg_count()) == mat_count - 1
+}
