@@ -54,7 +54,7 @@ In the costs, n is the number of runners, and k is the number of her overtakes t
 
 **Over the whole race.** Each mat keeps up to 64 bit sets of everyone who had crossed it so far. Correcting the nearest gives everyone who was ahead of her, and comparing two mats' sets gives a leg's overtakes, already in the order of bibs. A rival's trades are counted by comparing the two runners' places, 15 legs at a time. A runner with too few overtakes to pay for either has her legs' lists sorted together instead.
 
-It's tuned for time first. With up to 65,535 runners, each takes about 20 bytes a mat: 2 for the permutation, 2 for her count, 4 for her bib, 4 to get from her to her place and back, and 8 for the bit sets. The trees add half a bit. In a larger field, each takes about 28 bytes.
+It's tuned for time first. With up to 65,535 runners, each takes about 20 bytes a mat: 2 for the permutation, 2 for her count, 4 for her bib, 4 to get from her to her place and back, and 8 for the bit sets. The trees add half a bit. In a larger field, each takes about 28 bytes. A mat that missed her still takes over 2 bytes for her, or 4 in a larger field. So **memory grows with runners × mats, and not with readings**: 10,000 mats that each read five new bibs take 1.1 GB.
 
 ## Speed
 bench/job.stet times a photo crew's whole job on one core: it builds a city marathon of 50,000 runners and 10 mats, and reads every answer for every runner. That takes about 1.5 s on a recent AMD server, and a tenth longer without AVX-512. Run it with `stet build bench/job.stet && tmp/job`. bench/main.stet times each call:

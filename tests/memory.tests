@@ -42,3 +42,11 @@ test "a runner takes under 21 bytes a mat, or 29 in a field of more than 65,535"
   race = Race.new(List.filled(mat_count, List.filled_by(runner_count, n => u32(n))))
   expect bytes_held(race) < limit * runner_count * mat_count
 }
+
+test "a mat that missed a runner takes under 3 bytes for her, or 5 in a field of more than 65,535" {
+  (runner_count, limit) = each((5000, 3), (65_535, 3), (65_536, 5))
+  full = List.filled(2, List.filled_by(runner_count, n => u32(n)))
+  empty = List.filled(20, List<Bib>())
+  extra = bytes_held(Race.new(full + empty)) - bytes_held(Race.new(full))
+  expect extra < limit * runner_count * empty.size
+}
