@@ -46,7 +46,7 @@ In the costs, n is the number of runners, and k is the number of her overtakes t
 | `split.passed_count()`, `passed_by_count()` | The sizes of those lists | constant |
 | `split.places_gained()` | Her gain among the leg's runners, which is negative for a loss | constant |
 | `runner.passed()`, `passed_by()` | Bibs from all legs, once each, in rising order | legs + k if k is large for the field, and else legs + k log k |
-| `runner.places_gained()` | The sum over her splits | legs |
+| `runner.places_gained()` | The sum over her splits. It isn't the difference in size of those two lists, which have a person once however often the two traded | legs |
 | `runner.rivals()` | Everyone who traded places with her on more than one leg, by bib, with `times_passed` and `times_passed_by` | legs + k if k is large both for the field and for rivals × legs, and else legs + k log k |
 
 ## How it works
@@ -74,7 +74,7 @@ bench/job.stet times a photo crew's whole job on one core: it builds a city mara
 - A race is refused exactly when a mat has a bib twice, and the failure names such a mat and bib.
 - The runners are exactly the bibs that some mat recorded. Each has a split on exactly the legs whose mats both recorded her.
 - A split's lists have exactly the people whose order with her was reversed, once each, in their order at the first mat. Its counts are the sizes of those lists, and two runners never disagree about who passed whom.
-- Runners passed minus runners passing equals the places that she gained among those recorded at both mats. Her gain for the race is the sum over her legs.
+- On each leg, runners passed minus runners passing equals the places that she gained among those recorded at both mats. Her gain for the race is the sum over her legs.
 - Missing some readings removes those runners' overtakes on the legs beside them. It adds none, and changes no others.
 - Her lists for the whole race have exactly the people in her legs' lists, once each, in rising order.
 - Her rivals are exactly those who traded places with her on more than one leg, in rising order and with the right counts.
@@ -85,8 +85,8 @@ bench/job.stet times a photo crew's whole job on one core: it builds a city mara
 | | Proved | Only tested |
 |-|-|-|
 | A leg's list | It compares at most 12 rows of 64 numbers for each overtake, and 12 more | All of its work and memory stay within a fixed amount for each overtake. On the built code, two overtakes among 2,000,000 runners take less than 20 times as long as among 4,000 |
-| Whole-race lists and rivals | The bit sets are only used if the runners times her splits come to less than 1,024 for each overtake. Her rivals' places are only compared if the rivals times the legs come to at most 60 for each overtake | The same two limits, with a little more for each leg, and the first in races of up to 3,000 mats. In fields of up to 100,000, sorting is held to the same cost for each overtake as the bit sets |
-| A race's memory | `byte_count()` is at most 29 × (runners + 100) for each mat, whoever passes whom | `byte_count()` is within 500 bytes a mat of what the race holds, and the built program's memory is at most a quarter above it. Building and holding a race take the same memory whether everyone passes everyone or nobody does |
+| Whole-race lists and rivals | The bit sets are only used if the runners times her splits come to less than 1,024 for each overtake. Her rivals' places are only compared if the rivals times the legs come to at most 60 for each overtake | The same two limits, with a little more for each leg. The first is also tested on generated races of up to 3,000 mats. In fields of up to 100,000, sorting is held to the same cost for each overtake as the bit sets |
+| A race's memory | `byte_count()` is at most 29 × (runners + 100) for each mat, whoever passes whom | `byte_count()` is within 500 bytes a mat of what the race holds. In fields of 50,000 and 70,000, the built program's memory is at most a quarter above it. Building and holding a race take the same memory whether everyone passes everyone or nobody does |
 
 The other costs in the table of calls are only tested, by counting steps in races of up to 100,000 runners or 2,000 legs.
 
