@@ -156,6 +156,36 @@ pub inline fn RangeMinimum.next_below(self, from: Size, limit: u32) -> MarkedRow
   none
 }
 
+// Finds the last key before a position that's below the limit.
+pub inline fn RangeMinimum.last_below(self, end: Size, limit: u32) -> Size? {
+  proved require end <= @keys.size, limit <= @largest
+
+  // This climbs until a row has a match, and then follows the last match down.
+  var level_end = end
+  for height, level in @levels {
+    if level_end == 0 { return none }
+
+    row = (level_end - 1) / row_size
+    marks = level.below(row, limit) & (u64.max_value() >> (row * row_size + row_size - level_end))
+    if marks != 0 {
+      var at = last_marked(row, marks)
+      for lower in reverse @levels[..height] { at = last_marked(at, lower.below(at, limit)) }
+
+      return at
+    }
+
+    level_end = row
+  }
+
+  none
+}
+
+inline fn last_marked(row: Size, marks: u64) -> Size {
+  proved require marks != 0
+
+  row * row_size + marks.bit_width() - 1
+}
+
 pub fn RangeMinimum.byte_count(self) -> Int {
   claim 0 <= result <= 12 * @keys.size + 256
 

@@ -56,3 +56,23 @@ test "falling matches with gaps between them are all listed" {
   found = positions_below(RangeMinimum.new(keys, u32.max_value()), 0, 20_000)
   expect found == List.filled_by(10_000, n => 2 * n + 1)
 }
+
+test "it finds the last key below any limit, before every position" (keys: List<u32>, limit: u32) {
+  index = RangeMinimum.new(keys, u32.max_value())
+  for end in 0..=keys.size {
+    expect index.last_below(end, limit) == keys[..end].find_last_where(key => key < limit)
+  }
+}
+
+test "it steps back through the keys below a limit, in a tree of one, two or three levels" {
+  size = each(1, 64, 65, 128, 4096, 4097, 9000)
+  largest = each(u32(3), u32.max_value())
+  step = each(1, 63, 64, 1000, 8999)
+  keys = List.filled_by(size, at => if at % step == 0 { u32(2) } else { largest })
+  index = RangeMinimum.new(keys, largest)
+
+  var positions = List<Int>()
+  while index.last_below(positions.last() else size, 3) is some(at) { positions.push(at) }
+  expect positions.reversed() == plain_positions_below(keys, 0, 3)
+  expect index.last_below(size, 2) is none
+}
