@@ -224,7 +224,7 @@ pub fn Leg.neighbors(self, vertex: Vertex, side: Side, bib: ProofOnly<u32>) -> L
 }
 
 pub fn Leg.byte_count(self) -> Int {
-  claim 0 <= result <= 812 * @runners.size + 512
+  claim 0 <= result <= 1084 * @runners.size + 1024
 
   @graph.byte_count() + @bibs.size * 4 + @runners.size * 8 + @places.byte_count()
 }

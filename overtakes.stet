@@ -155,7 +155,7 @@ pub fn Race.leg_count(self) -> Size {
 // The memory that the race's data takes, apart from a few hundred bytes for each leg.
 pub fn Race.byte_count(self) -> Int {
   // The limit depends on the numbers of runners and mats, and not on who passed whom.
-  claim result <= 29 * (@bibs().size + 100) * max(@crossings.size, 1)
+  claim result <= 33 * (@bibs().size + 100) * max(@crossings.size, 1)
 
   proof rows_are_few(self)
   var total = @bibs.size * 4 + @places.byte_count()
@@ -169,7 +169,7 @@ pub fn Race.byte_count(self) -> Int {
   for at, leg in @legs {
     invariant 0
       <= total
-      <= start + 768 * @mats.size * @word_count() + 812 * at * @word_count() + 512 * at
+      <= start + 768 * @mats.size * @word_count() + 1084 * at * @word_count() + 1024 * at
 
     total += leg.byte_count()
   }

@@ -4,6 +4,7 @@
 //
 // The finishes are stored in blocks of 64 starts. Two range-minimum indexes lead a search to just
 // the blocks that have a match, and a block's matches come out together, as the bits of a word.
+// A third index has the inverse permutation, for searches in the order of finishes.
 
 part proofs/count_passed, proofs/search
 
@@ -14,7 +15,9 @@ import ../proofs/bits {
 import ../proofs/counting { rank }
 import ./column { Column, row_count_for, row_size }
 import ./marked { copy_marked }
-import ./range_minimum { RangeMinimum, are_minimums, is_in_row, max_height, row_minimums }
+import ./range_minimum {
+  RangeMinimum, are_minimums, is_in_row, last_marked, max_height, row_minimums,
+}
 
 // A block is a row of the finishes.
 const block_size = row_size
@@ -29,6 +32,9 @@ pub const max_rows = 2 * max_height
 // Which of a runner's neighbors to look for: those whom she passed, or those who passed her.
 pub type Side = passed | passed_by
 
+// One of the two orders: that of the starts, or that of the finishes.
+pub type End = first | second
+
 pub type PermutationGraph {
   pub readonly size: Size,
   finishes: Column,
@@ -38,6 +44,8 @@ pub type PermutationGraph {
   fewest_ahead: RangeMinimum,
   // For each block, how many runners finish behind the last of its runners to finish.
   fewest_behind: RangeMinimum,
+  // The start of the runner at each finish.
+  starts: RangeMinimum,
   // The finishes that it was made from.
   pub readonly order: ProofOnly<List<u32>>,
 }
@@ -88,8 +96,18 @@ pub fn PermutationGraph.new(finishes: [u32]) -> PermutationGraph {
     passed_counts: Column.new(passed_counts, size - 1),
     fewest_ahead: RangeMinimum.new(fewest_ahead, size - 1),
     fewest_behind: RangeMinimum.new(fewest_behind, size - 1),
+    starts: RangeMinimum.new(inverse(finishes), size - 1),
     order: proof_only(finishes),
   }
+}
+
+fn inverse(finishes: [u32]) -> List<u32> {
+  proved require finishes.size <= u32.max_value(), is_ranking(finishes)
+
+  var starts = List.filled(finishes.size, u32(0))
+  for start, finish in finishes { starts[finish] = u32(start) }
+
+  starts
 }
 
 // For each runner, counts the earlier starters with a later finish.
@@ -245,13 +263,41 @@ pub spec fn lists_neighbors(
   }
 }
 
+// Steps outward from a runner through those whom she passed, who are ahead of her in the first
+// order and behind her in the second. It takes the start of the last one that was found, or her own
+// to begin with, and returns the start of the next.
+pub simd fn PermutationGraph.next_passed(self, vertex: Vertex, end: End, last: Size) -> Size? {
+  proved require @has(vertex), last <= vertex.start
+
+  match end {
+    :first => @passed_before(vertex, last)
+    :second => {
+      found = try @starts.next_below(Int(@finishes.get(last)) + 1, vertex.start)
+      Int(@starts.get(found.row * row_size + found.marks.trailing_zeros()))
+    }
+  }
+}
+
+// Returns the last start before `end` of a runner whom she passed.
+inline fn PermutationGraph.passed_before(self, vertex: Vertex, end: Size) -> Size? {
+  proved require @has(vertex), end <= vertex.start
+
+  near = end / block_size
+  matches = ~@finishes.below(near, vertex.finish) & ((u64(1) << (end % block_size)) - 1)
+  if matches != 0 { return last_marked(near, matches) }
+
+  far = try @fewest_behind.last_below(near, u32(@size - 1 - vertex.finish))
+  last_marked(far, ~@finishes.below(far, vertex.finish))
+}
+
 pub fn PermutationGraph.byte_count(self) -> Int {
-  claim 0 <= result <= 536 * row_count_for(@size) + 512
+  claim 0 <= result <= 808 * row_count_for(@size) + 1024
 
   @finishes.byte_count()
     + @passed_counts.byte_count()
     + @fewest_ahead.byte_count()
     + @fewest_behind.byte_count()
+    + @starts.byte_count()
 }
 
 // Calls visit, in order, with each block that has some of a runner's neighbors on one side, a word

@@ -41,6 +41,19 @@ fn expect_plain_answers(graph: PermutationGraph, finishes: [u32], start: Size) {
     expect listed == plain_neighbors(finishes, start, side)
     expect vertex.neighbor_count(side) == listed.size
   }
+
+  passed = plain_neighbors(finishes, start, :passed)
+  expect nearest_first(graph, vertex, :first) == passed.reversed()
+  expect nearest_first(graph, vertex, :second) == passed.sorted_by(other => finishes[other])
+}
+
+fn nearest_first(graph: PermutationGraph, vertex: Vertex, end: End) -> List<Int> {
+  var found = List<Int>()
+  while graph.next_passed(vertex, end, found.last() else vertex.start) is some(start) {
+    found.push(start)
+  }
+
+  found
 }
 
 test "every runner's neighbors are those that a plain search finds" {
@@ -68,7 +81,7 @@ test "a search opens no block in vain, apart from the runner's own" {
   }
 }
 
-test "65,536 runners take 32 bits each, and about half a bit more for the indexes, in any order" {
+test "65,536 runners take 48 bits each, and about 3/4 of a bit more for the indexes, in any order" {
   graph = PermutationGraph.new(permutation(each(Shape.all), 65_536))
-  expect graph.byte_count() == 65_536 * (32 * 2 + 1) / 16 + 256
+  expect graph.byte_count() == 65_536 * (48 * 4 + 3) / 32 + 384
 }

@@ -21,10 +21,14 @@ pub type RangeMinimum {
   claim @levels.size <= max_height and @levels[@levels.size - 1].size() <= row_size
   claim @keys.size <= u32.max_value()
     and @levels.sum(level => level.size()) <= 3 * @keys.size + row_size
+  claim @levels.sum(level => level.size()) <= room_for(@keys.size)
   claim every level in @levels { level.size() % row_size == 0 and level.fits(@largest) }
   claim every height in 1..@levels.size {
     has_minimums(@levels[height], @levels[height - 1], @largest)
   }
+
+// A limit on the numbers in all of a tree's levels, which is close if it has many keys.
+pub spec fn room_for(key_count: Int) -> Int { key_count + key_count / 16 + 2 * row_size }
 
 pub fn RangeMinimum.new(take keys: List<u32>, largest: Int) -> RangeMinimum {
   proved require keys.size <= u32.max_value(),
@@ -40,6 +44,9 @@ pub fn RangeMinimum.new(take keys: List<u32>, largest: Int) -> RangeMinimum {
       and every key in level { key <= largest }
 
     invariant levels.sum(column => column.size()) + 2 * level.size <= 3 * all_keys.size + row_size
+    invariant levels.sum(column => column.size())
+      <= room_for(all_keys.size)
+        - (if level.size > row_size { level.size / 16 + row_size } else { 0 })
     invariant levels.size <= max_height and level.size <= 1 << (6 * (max_height + 1 - levels.size))
     decreases level.size
 
@@ -56,6 +63,13 @@ pub fn RangeMinimum.new(take keys: List<u32>, largest: Int) -> RangeMinimum {
   }
 
   RangeMinimum { levels, keys: proof_only(all_keys), largest: proof_only(filling) }
+}
+
+pub inline fn RangeMinimum.get(self, at: Size) -> u32 {
+  proved require at < @keys.size
+  claim result == @keys[at]
+
+  @levels[0].get(at)
 }
 
 // Returns the smallest key of each row. The last row may be short.
@@ -180,14 +194,15 @@ pub inline fn RangeMinimum.last_below(self, end: Size, limit: u32) -> Size? {
   none
 }
 
-inline fn last_marked(row: Size, marks: u64) -> Size {
+// Returns the position of the last key that a word marks in a row.
+pub inline fn last_marked(row: Size, marks: u64) -> Size {
   proved require marks != 0
 
   row * row_size + marks.bit_width() - 1
 }
 
 pub fn RangeMinimum.byte_count(self) -> Int {
-  claim 0 <= result <= 12 * @keys.size + 256
+  claim 0 <= result <= min(12 * @keys.size + 256, 4 * room_for(@keys.size))
 
   var total = 0
   for height, level in @levels {

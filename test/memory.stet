@@ -37,7 +37,7 @@ fn reversing_mats(runner_count: Size, mat_count: Size) -> List<List<Bib>> {
 
 fn main() {
   var kept = List<Race>()
-  check("city", city.simulate_mats(50_000, :by_entry), 25, edit kept)
-  check("reversing", reversing_mats(50_000, 10), 25, edit kept)
-  check("large and reversing", reversing_mats(70_000, 10), 35, edit kept)
+  check("city", city.simulate_mats(50_000, :by_entry), 30, edit kept)
+  check("reversing", reversing_mats(50_000, 10), 30, edit kept)
+  check("large and reversing", reversing_mats(70_000, 10), 44, edit kept)
 }

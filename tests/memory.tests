@@ -23,7 +23,7 @@ test "byte_count leaves out no more than a few hundred bytes for each mat" {
     order + List.filled_by(max(runner_count - 200, 0), n => u32(4_000_000_000 + n))
   }))
 
-  expect 0 <= bytes_held(race) - race.byte_count() <= 500 * mat_count
+  expect 0 <= bytes_held(race) - race.byte_count() <= 600 * mat_count
 }
 
 test "everyone passing everyone on every leg takes no more memory, to build or to hold" {
@@ -36,8 +36,8 @@ test "everyone passing everyone on every leg takes no more memory, to build or t
   expect bytes_to_build(busy) == bytes_to_build(quiet)
 }
 
-test "a runner takes under 21 bytes a mat, or 29 in a field of more than 65,535" {
-  (runner_count, limit) = each((5000, 21), (65_535, 21), (65_536, 29), (70_000, 29))
+test "a runner takes under 25 bytes a mat, or 37 in a field of more than 65,535" {
+  (runner_count, limit) = each((5000, 25), (65_535, 25), (65_536, 37), (70_000, 37))
   mat_count = each(2, 3, 10)
   race = Race.new(List.filled(mat_count, List.filled_by(runner_count, n => u32(n))))
   expect bytes_held(race) < limit * runner_count * mat_count
@@ -49,4 +49,24 @@ test "a mat that missed a runner takes under 3 bytes for her, or 5 in a field of
   empty = List.filled(20, List<Bib>())
   extra = bytes_held(Race.new(full + empty)) - bytes_held(Race.new(full))
   expect extra < limit * runner_count * empty.size
+}
+
+// The sizes are those at which a row fills up, or a number needs 32 bits.
+test "shortlists add less than a third to a race's memory" {
+  (runner_count, mat_count, bytes_before_shortlists) = each(
+    (0, 400, 159_816),
+    (1, 400, 529_652),
+    (12, 2, 1932),
+    (64, 400, 586_484),
+    (65, 400, 860_576),
+    (128, 400, 923_808),
+    (129, 400, 1_204_300),
+    (500, 400, 3_181_352),
+    (5000, 10, 1_015_348),
+    (65_535, 10, 13_072_936),
+    (65_536, 10, 14_383_784),
+    (70_000, 10, 19_332_576),
+  )
+  race = Race.new(List.filled(mat_count, List.filled_by(runner_count, n => u32(n))))
+  expect 3 * bytes_held(race) < 4 * bytes_before_shortlists
 }

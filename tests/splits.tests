@@ -100,5 +100,5 @@ test "memory is the same whether everyone passes everyone or nobody does" {
   order = List.filled_by(5000, n => u32(n))
   quiet = Race.new([order, order])
   expect Race.new([order, order.reversed()]).byte_count() == quiet.byte_count()
-  expect quiet.byte_count() < 5000 * 37
+  expect quiet.byte_count() < 5000 * 42
 }
