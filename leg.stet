@@ -14,7 +14,7 @@ import ./rules { also_in, gain, has_no_repeats, overtakes, place_in }
 import ./succinct/column { Column, row_count_for, row_size }
 import ./succinct/marked { in_whole_rows }
 import ./succinct/permutation_graph {
-  PermutationGraph, Side, Vertex, is_neighbor, is_ranking, max_rows,
+  End, PermutationGraph, Side, Vertex, is_neighbor, is_ranking, max_rows,
 }
 import ./succinct/ranks { Ranks }
 
@@ -26,6 +26,8 @@ pub type Leg {
   places: Ranks,
   // The bib of the runner at each start, in whole rows, so that lists are copied straight from it.
   bibs: List<u32>,
+  // The id of the runner at each start.
+  ids: Column,
   // The order of bibs at each of its mats.
   pub readonly first: ProofOnly<List<u32>>,
   pub readonly second: ProofOnly<List<u32>>,
@@ -85,6 +87,7 @@ pub fn Leg.new(
     runners,
     places: Ranks.new(places),
     bibs: in_whole_rows(bibs),
+    ids: Column.without_rows(ids, id_count - 1),
     first,
     second,
   }
@@ -223,8 +226,20 @@ pub fn Leg.neighbors(self, vertex: Vertex, side: Side, bib: ProofOnly<u32>) -> L
   bibs
 }
 
-pub fn Leg.byte_count(self) -> Int {
-  claim 0 <= result <= 1084 * @runners.size + 1024
+// Of those whom she passed, finds who's next farther from her at one of the leg's mats. It takes
+// the start of the last one that was found, or her own to begin with, and returns a start and an
+// id.
+pub fn Leg.next_passed(self, vertex: Vertex, end: End, last: Size) -> (Size, u32)? {
+  start = try @graph.next_passed(vertex, end, last)
+  (start, @ids.get(start))
+}
 
-  @graph.byte_count() + @bibs.size * 4 + @runners.size * 8 + @places.byte_count()
+pub fn Leg.byte_count(self) -> Int {
+  claim 0 <= result <= 1340 * @runners.size + 1024
+
+  @graph.byte_count()
+    + @bibs.size * 4
+    + @ids.byte_count()
+    + @runners.size * 8
+    + @places.byte_count()
 }

@@ -7,7 +7,7 @@ pub module
 
 must only panic explicitly
 
-part whole_race, proofs/race, proofs/whole_lists, proofs/rivals
+part whole_race, shortlist, proofs/race, proofs/whole_lists, proofs/rivals
 
 import cpu/simd512
 import sorted/numbers
@@ -25,7 +25,7 @@ import ./rules {
 }
 import ./succinct/column { Column, row_count_for, row_size }
 import ./succinct/marked { copy_marked, in_whole_rows, members_are_listed, set_members }
-import ./succinct/permutation_graph { Side, Vertex }
+import ./succinct/permutation_graph { End, Side, Vertex }
 import ./succinct/prefix_sets { PrefixSets, is_prefix }
 
 // The number that identifies a runner. The numbers in use needn't be consecutive.
@@ -155,7 +155,7 @@ pub fn Race.leg_count(self) -> Size {
 // The memory that the race's data takes, apart from a few hundred bytes for each leg.
 pub fn Race.byte_count(self) -> Int {
   // The limit depends on the numbers of runners and mats, and not on who passed whom.
-  claim result <= 33 * (@bibs().size + 100) * max(@crossings.size, 1)
+  claim result <= 37 * (@bibs().size + 100) * max(@crossings.size, 1)
 
   proof rows_are_few(self)
   var total = @bibs.size * 4 + @places.byte_count()
@@ -169,7 +169,7 @@ pub fn Race.byte_count(self) -> Int {
   for at, leg in @legs {
     invariant 0
       <= total
-      <= start + 768 * @mats.size * @word_count() + 1084 * at * @word_count() + 1024 * at
+      <= start + 768 * @mats.size * @word_count() + 1340 * at * @word_count() + 1024 * at
 
     total += leg.byte_count()
   }
@@ -304,6 +304,36 @@ pub fn Runner.rivals(self) -> List<Rival> {
   } else {
     rivals_by_sorting(splits)
   }
+}
+
+// A chance of a picture: she passed `bib` on a leg, and one of that leg's mats has a camera. The
+// gap is how many runners that mat recorded between the two. She stayed ahead if she led at the
+// last mat that recorded them both.
+pub data Shot { bib: Bib, leg: Int, mat: Int, gap: Int, stayed_ahead: Bool }
+
+// A camera was put at a mat that the race doesn't have.
+pub data NoSuchMat { mat: Int }
+
+NoSuchMat is Shown {
+  fn text(self) -> Text {
+    "there's a camera at mat {@mat}, which the race doesn't have"
+  }
+}
+
+// Returns the best shot of each person whom she passed, from best to worst. The better shot has the
+// smaller gap, then the later mat, then the lower bib. `cameras` lists the mats that have one, in
+// any order.
+pub fn Runner.shortlist(self, cameras: [Int], max_entries: Int, max_gap: Int) -> List<Shot>
+    fails NoSuchMat {
+  require max_entries >= 0, max_gap >= 0
+
+  var has_camera = List.filled(@race.mats.size, false)
+  for mat in cameras {
+    if mat < 0 or mat >= has_camera.size { fail NoSuchMat { mat } }
+    has_camera[mat] = true
+  }
+
+  @best_shots(has_camera, max_entries, max_gap)
 }
 
 // One runner's run over one leg. It only knows of the runners who were recorded at both mats.

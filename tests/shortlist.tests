@@ -1,0 +1,79 @@
+// The numbered tests are the cases of the ticket that asked for shortlists.
+
+import overtakes { Bib, NoSuchMat, Race, Shot }
+
+type Entry = (Bib, Int, Int, Int, Bool)
+
+// Each entry is (bib, leg, mat, gap, stayed ahead).
+fn entries(
+  race: Race,
+  bib: Bib,
+  cameras: [Int],
+  max_entries: Int = 9,
+  max_gap: Int = 9,
+) -> List<Entry> {
+  runner = race.runner(bib) else panic("bib {bib} was recorded")
+  runner.shortlist(cameras, max_entries, max_gap)
+    .map(shot => (shot.bib, shot.leg, shot.mat, shot.gap, shot.stayed_ahead))
+}
+
+fn one_leg_race() -> Race { Race.new([[1, 2, 3, 4, 5], [5, 2, 4, 1, 3]]) }
+
+const from_both_cameras: List<Entry> = [
+  (2, 0, 1, 0, true),
+  (4, 0, 0, 0, true),
+  (3, 0, 0, 1, true),
+  (1, 0, 1, 2, true),
+]
+
+test "1. each person has her best shot from the cameras, in whatever order they're given" {
+  race = one_leg_race()
+  expect entries(race, 5, [1])
+    == [(2, 0, 1, 0, true), (4, 0, 1, 1, true), (1, 0, 1, 2, true), (3, 0, 1, 3, true)]
+  expect entries(race, 5, [0])
+    == [(4, 0, 0, 0, true), (3, 0, 0, 1, true), (2, 0, 0, 2, true), (1, 0, 0, 3, true)]
+  expect entries(race, 5, [1, 0, 1]) == from_both_cameras
+}
+
+test "2. the limits cut the list short, and it has nobody who passed her" {
+  race = one_leg_race()
+  expect entries(race, 5, [0, 1], max_entries: 3) == from_both_cameras[..3]
+  expect entries(race, 5, [0, 1], max_gap: 0) == from_both_cameras[..2]
+  for huge in [4_000_000_000, Int.max_value()] {
+    expect entries(race, 5, [0, 1], huge, huge) == from_both_cameras
+  }
+
+  expect entries(race, 5, [0, 1], max_entries: 0).is_empty() and entries(race, 5, []).is_empty()
+  expect entries(race, 2, [0, 1]) == [(1, 0, 0, 0, true)]
+}
+
+test "3. a rival is listed once, and a tie goes to the later mat and then the lower bib" {
+  race = Race.new([[8, 3, 7, 5], [8, 3, 5, 7], [7, 3, 5, 8], [5, 3, 8, 7]])
+  expect entries(race, 5, [0, 1, 2, 3])
+    == [(3, 2, 3, 0, true), (8, 1, 2, 0, true), (7, 0, 1, 0, true)]
+  expect entries(race, 5, [2]) == [(3, 2, 2, 0, true), (8, 1, 2, 0, true), (7, 2, 2, 1, true)]
+}
+
+test "4. a gap counts those whom the leg's other mat missed" {
+  race = Race.new([[1, 2, 8, 3], [3, 9, 7, 2, 1]])
+  expect entries(race, 3, [0, 1]) == [(2, 0, 0, 1, true), (1, 0, 0, 2, true)]
+  expect entries(race, 3, [1], max_gap: 2) == [(2, 0, 1, 2, true)]
+}
+
+test "5. she has no shots beside a mat that she missed, but later mats say who stayed ahead" {
+  race = Race.new([[1, 2, 3, 4], [1, 4, 3, 2], [1, 2], [2, 4, 1]])
+  expect entries(race, 4, [0, 1, 2, 3]) == [(3, 0, 1, 0, true), (2, 0, 1, 1, false)]
+  expect entries(race, 4, [2, 3]).is_empty()
+}
+
+test "6. a camera at a mat that the race doesn't have is always refused" {
+  race = one_leg_race()
+  expect entries(race, 5, [1, 7, 2], max_entries: each(9, 0)) fails NoSuchMat { mat: 7 }
+  expect entries(race, 5, [2]) fails NoSuchMat { mat: 2 }
+  expect entries(race, 5, [0, -1, 2]) fails NoSuchMat { mat: -1 }
+  expect "{NoSuchMat { mat: 7 }}" == "there's a camera at mat 7, which the race doesn't have"
+
+  one_mat = Race.new([[1, 2]])
+  expect entries(one_mat, 2, [0]).is_empty()
+  expect entries(one_mat, 2, [1]) fails NoSuchMat { mat: 1 }
+}
