@@ -17,7 +17,19 @@ fn compare(name: Str, mats: [List<Bib>], sample_size: Size) {
   for part in expected.bibs.chunks(expected.bibs.size.ceil_div(sample_size)) {
     bib = part[part.size - 1]
     if plain.real_answers(race, bib) != expected.answers(bib) { fail Mismatch { race: name, bib } }
+    if not shortlists_agree(race, expected, mats.size, bib) { fail Mismatch { race: name, bib } }
   }
+}
+
+// Her bib decides which mats have cameras, and the limits.
+fn shortlists_agree(race: Race, expected: PlainRace, mat_count: Size, bib: Bib) -> Bool {
+  var rng = random.new(bib)
+  share = [0.2, 0.5, 1.0][rng.below(3)]
+  cameras = List.filled_by(mat_count, mat => mat).filter(_ => rng.chance(share))
+  max_entries = [20, Int.max_value()][rng.below(2)]
+  max_gap = [3, 200, Int.max_value()][rng.below(3)]
+  race.runner(bib)?.shortlist(cameras, max_entries, max_gap)
+    == expected.shortlist(bib, cameras, max_entries, max_gap)
 }
 
 // The seed decides how far apart the bibs are, how many runners move on a leg and how far, and how

@@ -1,7 +1,7 @@
 // A plain version of the package, which compares a runner with everyone else in turn. It's quick
 // enough for fields that tests/model.tests can't manage, and calls nothing of the package's.
 
-import overtakes { Bib, Race, Rival }
+import overtakes { Bib, Race, Rival, Shot }
 
 pub type PlainRace { mats: [List<Bib>], pub readonly bibs: List<Bib>, places: List<Map<Bib, Int>> }
 
@@ -66,6 +66,38 @@ fn PlainRace.split(self, bib: Bib, leg: Int) -> SplitAnswers? {
 
   counts = (passed.size, passed_by.size)
   SplitAnswers { leg, passed, passed_by, counts, places_gained: counts.0 - counts.1 }
+}
+
+// Makes every shot, sorts them, and keeps each person's first.
+pub fn PlainRace.shortlist(
+  self,
+  bib: Bib,
+  cameras: [Int],
+  max_entries: Int,
+  max_gap: Int,
+) -> List<Shot> {
+  var shots = List<Shot>()
+  for leg in 0..@mats.size - 1 {
+    split = @split(bib, leg) else continue
+    for mat in [leg, leg + 1].filter(mat => cameras.has(mat)) {
+      for other in split.passed {
+        gap = (@places[mat][bib] - @places[mat][other]).abs() - 1
+        shots.push(Shot { bib: other, leg, mat, gap, stayed_ahead: @stayed_ahead(bib, other) })
+      }
+    }
+  }
+
+  shots.retain(shot => shot.gap <= max_gap)
+  shots.sort_by(shot => (shot.gap, -shot.mat, shot.bib))
+  var seen = Set<Bib>()
+  shots.retain(shot => seen.add(shot.bib))
+  shots.truncate(min(max_entries, shots.size))
+  shots
+}
+
+fn PlainRace.stayed_ahead(self, bib: Bib, other: Bib) -> Bool {
+  last = @places.last_where(mat => mat.has(bib) and mat.has(other)) else panic("she passed them")
+  last[bib] < last[other]
 }
 
 // Asks the real package the same questions.

@@ -1,6 +1,9 @@
 // The numbered tests are the cases of the ticket that asked for shortlists.
 
-import overtakes { Bib, NoSuchMat, Race, Shot }
+import overtakes { Bib, NoSuchMat, Race }
+import random
+import /test/plain { PlainRace }
+import ./model
 
 type Entry = (Bib, Int, Int, Int, Bool)
 
@@ -76,4 +79,41 @@ test "6. a camera at a mat that the race doesn't have is always refused" {
   one_mat = Race.new([[1, 2]])
   expect entries(one_mat, 2, [0]).is_empty()
   expect entries(one_mat, 2, [1]) fails NoSuchMat { mat: 1 }
+}
+
+// Some mats come twice and others not at all, in no order.
+fn random_cameras(mat_count: Size, edit rng: random.Rng) -> List<Int> {
+  List.filled_by(rng.below(2 * mat_count), _ => rng.below(mat_count))
+}
+
+test "shortlists are those of the plain version" (seed: u32) {
+  var rng = random.new(seed)
+  mats = model.random_mats(seed, 1 + rng.below([8, 211][rng.below(2)]), 1 + rng.below(9))
+  race = Race.new(mats)
+  expected = PlainRace.new(mats)
+  for part in expected.bibs.chunks(expected.bibs.size / 8 + 1) {
+    cameras = random_cameras(mats.size, edit rng)
+    max_entries = [rng.below(10), 1000][rng.below(2)]
+    max_gap = [rng.below(10), 1000][rng.below(2)]
+    expect (try race.runner(part[0])).shortlist(cameras, max_entries, max_gap)
+      == expected.shortlist(part[0], cameras, max_entries, max_gap)
+  }
+}
+
+test "with no limits she gets just those whom she passed, and a limit only cuts off the end" (
+  seed: u32,
+) {
+  mats = model.random_mats(seed, seed % 13, seed % 7)
+  race = Race.new(mats)
+  cameras = List.filled_by(mats.size, mat => mat)
+  for bib in race.bibs() {
+    runner = try race.runner(bib)
+    all = runner.shortlist(cameras, 99, 99)
+    expect all.map(shot => shot.bib).sorted() == runner.passed()
+    expect all.all(shot => model.has_passed(mats, shot.leg, bib, shot.bib))
+    for limit in 0..13 {
+      expect runner.shortlist(cameras, limit, 99) == all.first_items(limit)
+      expect runner.shortlist(cameras, 99, limit) == all.filter(shot => shot.gap <= limit)
+    }
+  }
 }
