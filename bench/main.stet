@@ -45,5 +45,11 @@ fn main() -> u8 {
   time("passed", runners, runner => runner.passed().size)
   time("passed_by", runners, runner => runner.passed_by().size)
   time("rivals", runners, runner => runner.rivals().size)
+  time("shortlist of 20", runners, runner => {
+    (runner.shortlist([2, 4, 7, 9], 20, runner_count) catch _ {
+      panic("the race has 10 mats")
+    }).size
+  })
+
   0
 }

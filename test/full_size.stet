@@ -104,8 +104,36 @@ fn check_listing_time() {
   }
 }
 
+// Returns the best of many times to ask the last 100 starters for 20 shots each, when all of them
+// pass everyone ahead.
+fn time_shortlists(size: Size) -> Duration {
+  order = List.filled_by(size, n => u32(n))
+  race = Race.new([order, order.reversed()])
+  var best = 1h
+  for _ in 0..100 {
+    start = Clock.monotonic()
+    for bib in order.last_items(100) {
+      runner = race.runner(bib) else panic("bib {bib} was recorded")
+      shots = runner.shortlist([0, 1], 20, size)
+      check(shots.size == 20 and shots[19].bib == bib - 20, "the shortlist of a reversed field")
+    }
+
+    best = min(best, Clock.monotonic() - start)
+  }
+
+  best
+}
+
+// Looking at all of her passes would take 2,000 times as long. The margin is for noise.
+fn check_shortlist_time() {
+  (small, large) = (time_shortlists(1000), time_shortlists(2_000_000))
+  Console.print("shortlists: {small} among 1,000 runners, and {large} among 2,000,000")
+  check(large < small * 5, "a shortlist slows down with the number of passes")
+}
+
 fn main() {
   check_marathon()
   check_reversed_field()
   check_listing_time()
+  check_shortlist_time()
 }
