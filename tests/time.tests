@@ -59,6 +59,14 @@ test "a runner's lists and rivals cost no more than her overtakes allow, however
   expect_cheap_lists(:close, try surge_and_fade(order, count, 2).runner(order[count]), 2, count)
 }
 
+// These are the longest lists that two legs leave to a sort, for her rivals and for one side.
+test "a sort stays within the same limit in a field of a million" {
+  set_time_limit(120s)
+  order = shuffled_field(1_000_000)
+  count = each(8789, 17_578)
+  expect_cheap_lists(:close, try surge_and_fade(order, count, 2).runner(order[count]), 2, count)
+}
+
 test "in a race of many mats, each leg only adds a little" {
   order = shuffled_field(32_768)
   count = each(0, 1, 64, 1200, 1250, 2400, 2500, 32_767)
