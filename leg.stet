@@ -10,11 +10,11 @@ import ./proofs/orders {
   are_ids, both_share_as_many, filter_has_ranks, filter_of_shared, ids_repeat_as_bibs_do, is_shared,
   ranks_make_filter, shared_before, shared_ids, shared_place, sharing_keeps_order,
 }
-import ./rules { also_in, gain, has_no_repeats, overtakes, place_in }
+import ./rules { also_in, gain, gap_between, has_no_repeats, overtakes, place_in }
 import ./succinct/column { Column, row_count_for, row_size }
 import ./succinct/marked { in_whole_rows }
 import ./succinct/permutation_graph {
-  End, PermutationGraph, Side, Vertex, is_neighbor, is_ranking, max_rows,
+  End, PermutationGraph, Side, Vertex, is_farther, is_neighbor, is_ranking, max_rows,
 }
 import ./succinct/ranks { Ranks }
 
@@ -38,6 +38,7 @@ pub type Leg {
   claim are_finishes(@graph.order, also_in(@first, @second), also_in(@second, @first))
   claim @bibs.size == row_count_for(@graph.size) * row_size
     and @bibs[..@graph.size] == also_in(@first, @second)
+  claim @ids.size() == @graph.size
   claim every place in 0..@first.size {
     has_member(@places.words, place) == @second.has(@first[place])
   }
@@ -47,6 +48,16 @@ pub spec fn has_shared_ids(set: [u64], first: [u32], second: [u32], all_bibs: [u
   set.size == row_count_for(all_bibs.size) and every id in 0..set.size * 64 {
     has_member(set, id)
       == (id < all_bibs.size and first.has(all_bibs[id]) and second.has(all_bibs[id]))
+  }
+}
+
+// The bib of the runner at a start.
+pub spec fn Leg.bib_at(self, start: Int) -> u32 { also_in(@first, @second).get(start) else 0 }
+
+// Its ids are positions among these bibs.
+pub spec fn Leg.has_ids(self, all_bibs: [u32]) -> Bool {
+  every start in 0..@graph.size {
+    @ids.at(start) < all_bibs.size and all_bibs[@ids.at(start)] == @bib_at(start)
   }
 }
 
@@ -62,7 +73,7 @@ pub fn Leg.new(
   proved require are_ids(earlier, first, all_bibs), has_no_repeats(earlier)
   proved require are_ids(later, second, all_bibs), has_no_repeats(later)
   claim result.first == first and result.second == second
-  claim has_shared_ids(result.runners, first, second, all_bibs)
+  claim has_shared_ids(result.runners, first, second, all_bibs) and result.has_ids(all_bibs)
 
   id_count = all_bibs.size
   proof ids_repeat_as_bibs_do(earlier, first, all_bibs)
@@ -226,10 +237,49 @@ pub fn Leg.neighbors(self, vertex: Vertex, side: Side, bib: ProofOnly<u32>) -> L
   bibs
 }
 
+// Whether the runner at a start is she, or someone whom she passed.
+pub spec fn Leg.can_step_from(self, bib: u32, start: Int) -> Bool {
+  0 <= start < @graph.size
+    and (@bib_at(start) == bib or overtakes(@first, @second, bib, @bib_at(start)))
+}
+
+pub spec fn Leg.gap(self, end: End, a: u32, b: u32) -> Int {
+  if end is :first { gap_between(@first, a, b) } else { gap_between(@second, a, b) }
+}
+
+pub spec fn Leg.id_at(self, start: Int) -> Int { @ids.at(start) }
+
 // Of those whom she passed, finds who's next farther from her at one of the leg's mats. It takes
 // the start of the last one that was found, or her own to begin with, and returns a start and an
 // id.
-pub fn Leg.next_passed(self, vertex: Vertex, end: End, last: Size) -> (Size, u32)? {
+pub fn Leg.next_passed(
+  self,
+  vertex: Vertex,
+  end: End,
+  last: Size,
+  bib: ProofOnly<u32>,
+) -> (Size, u32)? {
+  spec last_gap = @gap(end, bib, @bib_at(last))
+  proved require @is_hers(vertex, bib), @can_step_from(bib, last)
+  claim if result is some((start, id)) {
+    start < @graph.size
+      and id == @id_at(start)
+      and overtakes(@first, @second, bib, @bib_at(start))
+      and @gap(end, bib, @bib_at(start)) > last_gap
+  }
+
+  // It skips nobody.
+  claim every other: u32 {
+    if overtakes(@first, @second, bib, other) and @gap(end, bib, other) > last_gap {
+      result is some((start, _)) and @gap(end, bib, @bib_at(start)) <= @gap(end, bib, other)
+    }
+  }
+
+  claim Column.below.calls.size <= max_rows + 1
+
+  proof neighbors_are_met(self, vertex, bib, :passed)
+  proof gaps_grow_outward(self, vertex, bib, end)
+  proof passed_have_starts(self, bib)
   start = try @graph.next_passed(vertex, end, last)
   (start, @ids.get(start))
 }

@@ -7,11 +7,11 @@ pub module
 
 must only panic explicitly
 
-part whole_race, shortlist, proofs/race, proofs/whole_lists, proofs/rivals
+part whole_race, shortlist, proofs/race, proofs/whole_lists, proofs/rivals, proofs/shortlist
 
 import cpu/simd512
 import sorted/numbers
-import ./leg { Leg, all_met, has_shared_ids, is_met, vertex_is_right }
+import ./leg { Leg, all_met, has_shared_ids, is_met, she_is_at_her_start, vertex_is_right }
 import ./numbering { Numbering }
 import ./places { Places, is_small_enough, legs_per_run }
 import ./proofs/bits { has_member, members_below, members_in_word, ones_below }
@@ -20,8 +20,8 @@ import ./proofs/orders {
   are_ids, filter_has_ranks, id_has_her_place, ids_repeat_as_bibs_do, ranks_make_filter,
 }
 import ./rules {
-  has_no_repeats, has_passed, has_split, is_ahead, is_recorded, is_repeated, is_rising, leg_gain,
-  passed_by_on, passed_on, place_in, times_passed,
+  gap_at, has_no_repeats, has_passed, has_split, has_stayed_ahead, is_ahead, is_better, is_recorded,
+  is_repeated, is_rising, is_shot, leg_gain, passed_by_on, passed_on, place_in, times_passed,
 }
 import ./succinct/column { Column, row_count_for, row_size }
 import ./succinct/marked { copy_marked, in_whole_rows, members_are_listed, set_members }
@@ -327,13 +327,86 @@ pub fn Runner.shortlist(self, cameras: [Int], max_entries: Int, max_gap: Int) ->
     fails NoSuchMat {
   require max_entries >= 0, max_gap >= 0
 
-  var has_camera = List.filled(@race.mats.size, false)
-  for mat in cameras {
-    if mat < 0 or mat >= has_camera.size { fail NoSuchMat { mat } }
-    has_camera[mat] = true
+  // It's refused exactly when a camera has no mat, and the failure names the first such.
+  claim succeeds == every mat in cameras { 0 <= mat < @mats().size }
+  claim if fails NoSuchMat { mat } {
+    cameras.first_where(camera => camera < 0 or camera >= @mats().size) == mat
   }
 
-  @best_shots(has_camera, max_entries, max_gap)
+  claim if succeeds {
+    is_shortlist(result, @mats(), @bib(), cameras, max_entries, max_gap)
+  }
+
+  claim if succeeds {
+    Column.below.calls.size <= 26 * @mats().size * (result.size + 1)
+  }
+
+  if cameras.first_where(mat => mat < 0 or mat >= @race.mats.size) is some(mat) {
+    fail NoSuchMat { mat }
+  }
+
+  @best_shots(cameras, max_entries, max_gap)
+}
+
+// Rule 7 of NOTES.md, with the order and each entry's fields.
+pub spec fn is_shortlist(
+  shots: [Shot],
+  mats: [List<Bib>],
+  bib: Bib,
+  cameras: [Int],
+  max_entries: Int,
+  max_gap: Int,
+) -> Bool {
+  shots.size <= max_entries
+    and are_ranked_shots(shots, mats, bib, cameras, max_gap)
+    and every other: Bib {
+      every leg in 0..mats.size {
+        every mat in 0..mats.size {
+          if is_shot(mats, cameras, bib, other, leg, mat)
+              and gap_at(mats, mat, bib, other) <= max_gap {
+            has_as_good(shots, mats, bib, other, mat)
+              or (shots.size == max_entries
+                and every shot in shots { is_better(mats, bib, shot.bib, shot.mat, other, mat) })
+          }
+        }
+      }
+    }
+}
+
+// They're allowed shots of different people, from best to worst, and their fields are right.
+pub spec fn are_ranked_shots(
+  shots: [Shot],
+  mats: [List<Bib>],
+  bib: Bib,
+  cameras: [Int],
+  max_gap: Int,
+) -> Bool {
+  (every shot in shots {
+    is_shot(mats, cameras, bib, shot.bib, shot.leg, shot.mat)
+      and shot.gap == gap_at(mats, shot.mat, bib, shot.bib)
+      and shot.gap <= max_gap
+      and shot.stayed_ahead == has_stayed_ahead(mats, bib, shot.bib)
+  })
+    and every at in 0..shots.size {
+      every before in 0..at {
+        shots[before].bib != shots[at].bib
+          and is_better(
+            mats,
+            bib,
+            shots[before].bib,
+            shots[before].mat,
+            shots[at].bib,
+            shots[at].mat,
+          )
+      }
+    }
+}
+
+// The list has the other runner, with her shot at this mat or a better one.
+pub spec fn has_as_good(shots: [Shot], mats: [List<Bib>], bib: Bib, other: Bib, mat: Int) -> Bool {
+  any shot in shots {
+    shot.bib == other and not is_better(mats, bib, other, mat, other, shot.mat)
+  }
 }
 
 // One runner's run over one leg. It only knows of the runners who were recorded at both mats.

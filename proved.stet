@@ -3,7 +3,8 @@
 
 import ./overtakes { Bib, Race, Runner, Split }
 import ./proofs/orders { sharing_keeps_order }
-import ./rules { also_in, has_no_repeats, place_in }
+import ./proofs/shortlist_order { shortlists_agree }
+import ./rules { also_in, has_no_repeats, has_passed, place_in }
 
 // Rule 1, by positions alone: her list has everyone who went from ahead of her to behind her.
 pub proof fn every_reversal_is_listed(
@@ -81,8 +82,97 @@ pub proof fn rivalry_is_mutual(a: Runner, b: Runner) {
   claim not a.rivals().map(rival => rival.bib).has(a.bib())
 }
 
-// Every question about a race ends without a panic, as long as it names a leg that the race has.
-pub fn ask_everything(race: Race, bib: Bib, leg: Int) {
+// Rules 3 and 7: nobody is offered a picture of someone whom she didn't pass, or of one person
+// twice.
+pub proof fn shortlist_has_only_her_passes(
+  split: Split,
+  runner: Runner,
+  cameras: [Int],
+  max_entries: Size,
+  max_gap: Size,
+) {
+  require runner.owns(split), every mat in cameras { 0 <= mat < runner.mats().size }
+
+  spec shots = runner.shortlist(cameras, max_entries, max_gap)
+  claim has_no_repeats(shots.map(shot => shot.bib))
+  claim every shot in shots {
+    runner.mats()[shot.mat].has(shot.bib) and cameras.has(shot.mat) and shot.gap >= 0
+  }
+
+  claim every shot in shots { shot.leg != split.leg or split.passed().has(shot.bib) }
+}
+
+// Rule 7, by positions alone: while there's room, it has whoever she passed near enough to a
+// camera.
+pub proof fn shortlist_with_room_misses_nobody(
+  split: Split,
+  runner: Runner,
+  cameras: [Int],
+  max_entries: Size,
+  max_gap: Size,
+  mat: Size,
+  hers: Size,
+  theirs: Size,
+) {
+  require runner.owns(split), every camera in cameras { 0 <= camera < runner.mats().size }
+  require cameras.has(mat), mat == split.leg or mat == split.leg + 1
+
+  spec order = runner.mats()[mat]
+
+  require hers < order.size,
+    order[hers] == split.bib,
+    theirs < order.size,
+    split.passed().has(order[theirs])
+  require hers - theirs - 1 <= max_gap, theirs - hers - 1 <= max_gap
+
+  spec shots = runner.shortlist(cameras, max_entries, max_gap)
+  claim shots.size == max_entries or any shot in shots { shot.bib == order[theirs] }
+
+  prove place_in(order, order[hers]) == hers and place_in(order, order[theirs]) == theirs
+  prove has_passed(runner.mats(), split.leg, runner.bib(), order[theirs])
+}
+
+// Rule 7: asking for more entries only adds to the end. Nor does it matter how the cameras are
+// listed.
+pub proof fn more_entries_only_add_to_the_end(
+  runner: Runner,
+  cameras: [Int],
+  same_cameras: [Int],
+  fewer: Int,
+  more: Int,
+  max_gap: Int,
+) {
+  require 0 <= fewer <= more, 0 <= max_gap, every mat in cameras { 0 <= mat < runner.mats().size }
+  require every mat: Int { cameras.has(mat) == same_cameras.has(mat) }
+
+  spec (short, long) =
+    (runner.shortlist(cameras, fewer, max_gap), runner.shortlist(same_cameras, more, max_gap))
+  claim short == long[..min(fewer, long.size)]
+
+  shortlists_agree(
+    short,
+    long,
+    runner.mats(),
+    runner.bib(),
+    cameras,
+    same_cameras,
+    fewer,
+    more,
+    max_gap,
+    min(short.size, long.size),
+  )
+}
+
+// Every question about a race ends without a panic, as long as it names a leg that the race has and
+// no limit is negative.
+pub fn ask_everything(
+  race: Race,
+  bib: Bib,
+  leg: Int,
+  cameras: [Int],
+  max_entries: Int,
+  max_gap: Int,
+) {
   claim never panics
   claim terminates
 
@@ -95,6 +185,10 @@ pub fn ask_everything(race: Race, bib: Bib, leg: Int) {
     runner.places_gained(),
     runner.rivals(),
   )
+  if max_entries >= 0 and max_gap >= 0 {
+    _ = runner.shortlist(cameras, max_entries, max_gap) catch _ {}
+  }
+
   if leg < 0 or leg >= race.leg_count() { return }
   split = runner.split(leg) else return
   _ = (

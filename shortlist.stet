@@ -20,33 +20,97 @@ type Search {
 
 fn comes_first(a: Search, b: Search) -> Bool { (a.gap, b.mat, a.bib) < (b.gap, a.mat, b.bib) }
 
-fn Runner.best_shots(self, has_camera: [Bool], max_entries: Int, max_gap: Int) -> List<Shot> {
-  var searches = @start_searches(has_camera), shots = List<Shot>(), listed = Set<Bib>()
+fn Runner.best_shots(self, cameras: [Int], max_entries: Int, max_gap: Int) -> List<Shot> {
+  proved require max_entries >= 0, every mat in cameras { 0 <= mat < @mats().size }
+  claim is_shortlist(result, @mats(), @bib(), cameras, max_entries, max_gap)
+  claim Column.below.calls.size <= 26 * @mats().size * (result.size + 1)
+
+  var searches = @start_searches(cameras), shots = List<Shot>(), listed = Set<Bib>()
+  spec var steps = 0
+  proof nothing_is_pending(self, searches.items(), shots)
   while shots.size < max_entries {
-    best = searches.pop(comes_first) else break
-    if best.gap > max_gap { break }
+    invariant is_heap(searches.items(), comes_first) and @are_searches(searches.items(), cameras)
+    invariant shots.size <= max_entries
+      and are_ranked_shots(shots, @mats(), @bib(), cameras, max_gap)
+    invariant every other: Bib {
+      listed.has(other) == any shot in shots { shot.bib == other }
+    }
+
+    invariant @are_behind(searches.items(), shots)
+    invariant @miss_nothing(searches.items(), shots, cameras, @mats().size)
+
+    // A search takes at most one step for each entry.
+    invariant searches.items().size <= 2 * @mats().size and 0 <= steps
+    invariant steps + @pending_steps(searches.items(), shots) <= 2 * @mats().size * shots.size
+    invariant Column.below.calls.size <= 13 * (2 * @mats().size + steps)
+    decreases 2 * @mats().size * max_entries - steps
+
+    spec (before, shots_before) = (searches.items(), shots)
+    proof orders_searches(before)
+    proof list_is_complete(self, before, shots, cameras, max_entries, max_gap)
+    best = searches.pop(comes_first) else return shots
+    spec rest = searches.items()
+    proof best_is_taken(self, before, rest, best, shots, cameras)
+    if best.gap > max_gap { return shots }
 
     if listed.add(best.bib) {
       stayed_ahead = @stayed_ahead_of(best.id)
       shots.push(Shot { bib: best.bib, leg: best.leg, mat: best.mat, gap: best.gap, stayed_ahead })
     }
 
-    if @search(best.leg, best.mat, best.vertex, best.start) is some(next) {
-      searches.push(next, comes_first)
+    proof best_is_listed(self, before, best, shots_before, shots, cameras, max_gap)
+    next = @search(best.leg, best.mat, best.vertex, best.start)
+    if next is some(search) {
+      proof orders_searches(rest + [search])
+      searches.push(search, comes_first)
     }
+
+    proof search_moves_on(self, before, rest, searches.items(), best, next, shots, cameras)
+    proof step_is_paid_for(self, before, rest, searches.items(), best, next, shots_before, shots)
+    spec steps += 1
   }
 
+  proof list_is_complete(self, searches.items(), shots, cameras, max_entries, max_gap)
   shots
 }
 
-fn Runner.start_searches(self, has_camera: [Bool]) -> Heap<Search> {
+fn Runner.start_searches(self, cameras: [Int]) -> Heap<Search> {
+  proved require every mat in cameras { 0 <= mat < @mats().size }
+  claim is_heap(result.items(), comes_first) and @are_searches(result.items(), cameras)
+  claim @miss_nothing(result.items(), [], cameras, @mats().size)
+  claim result.items().size <= 2 * @mats().size and Column.below.calls.size <= 26 * @mats().size
+
+  var has_camera = List.filled(@race.mats.size, false)
+  for at, mat in cameras {
+    invariant has_camera.size == @mats().size
+    invariant every other in 0..has_camera.size { has_camera[other] == cameras[..at].has(other) }
+
+    has_camera[mat] = true
+  }
+
   var searches = Heap<Search>()
   for leg in 0..@race.leg_count() {
+    invariant is_heap(searches.items(), comes_first) and @are_searches(searches.items(), cameras)
+    invariant @miss_nothing(searches.items(), [], cameras, leg)
+    invariant searches.items().size <= 2 * leg and Column.below.calls.size <= 26 * leg
+
     split = @split(leg) else continue
     for mat in leg..leg + 2 {
-      if has_camera[mat] and @search(leg, mat, split.vertex, split.vertex.start) is some(nearest) {
-        searches.push(nearest, comes_first)
+      invariant is_heap(searches.items(), comes_first) and @are_searches(searches.items(), cameras)
+      invariant @miss_nothing(searches.items(), [], cameras, leg)
+      invariant every done in leg..mat {
+        @miss_nothing_at(searches.items(), [], cameras, leg, done)
       }
+
+      invariant searches.items().size <= leg + mat and Column.below.calls.size <= 13 * (leg + mat)
+
+      if not has_camera[mat] { continue }
+      proof she_is_at_her_start(@race.legs[leg], split.vertex, @bib())
+      nearest = @search(leg, mat, split.vertex, split.vertex.start) else continue
+      spec before = searches.items()
+      proof orders_searches(before + [nearest])
+      searches.push(nearest, comes_first)
+      proof search_is_added(self, before, searches.items(), nearest, cameras)
     }
   }
 
@@ -55,8 +119,14 @@ fn Runner.start_searches(self, has_camera: [Bool]) -> Heap<Search> {
 
 // Finds the next shot after that of the runner whose start is `last`, which at first is her own.
 fn Runner.search(self, leg: Size, mat: Size, vertex: Vertex, last: Size) -> Search? {
+  proved require leg < @race.legs.size, leg <= mat <= leg + 1
+  proved require @race.legs[leg].is_hers(vertex, @bib()),
+    @race.legs[leg].can_step_from(@bib(), last)
+  claim @is_next(result, leg, mat, gap_at(@mats(), mat, @bib(), @race.legs[leg].bib_at(last)))
+  claim Column.below.calls.size <= 13
+
   end: End = if mat == leg { :first } else { :second }
-  (start, id) = try @race.legs[leg].next_passed(vertex, end, last)
+  (start, id) = try @race.legs[leg].next_passed(vertex, end, last, proof_only(@bib()))
   her_place = @race.places.get(@id, mat) else never
   their_place = @race.places.get(id, mat) else never
   gap = (Int(her_place) - their_place).abs() - 1
@@ -64,7 +134,14 @@ fn Runner.search(self, leg: Size, mat: Size, vertex: Vertex, last: Size) -> Sear
 }
 
 fn Runner.stayed_ahead_of(self, id: u32) -> Bool {
+  proved require id < @race.runner_count
+  claim result == has_stayed_ahead(@mats(), @bib(), @race.bibs[id])
+
   for mat in reverse 0..@race.mats.size {
+    invariant every later in mat..@mats().size {
+      not (@mats()[later].has(@bib()) and @mats()[later].has(@race.bibs[id]))
+    }
+
     her_place = @race.places.get(@id, mat) else continue
     their_place = @race.places.get(id, mat) else continue
     return her_place < their_place

@@ -108,3 +108,9 @@ pub proof fn ones_from(word: u64, start: Int) {
     unfold ones_below(word, start)
   }
 }
+
+pub proof fn highest_bit(word: u64) {
+  claim (word.bit_width() == 0) == (word == 0)
+  claim word == 0 or has_bit(word, word.bit_width() - 1)
+  claim every bit in word.bit_width()..64 { not has_bit(word, bit) }
+}

@@ -78,3 +78,48 @@ pub proof fn vertex_is_right(leg: Leg, vertex: Vertex, bib: u32, side: Side) {
     other => is_neighbor(leg.graph.order, vertex.start, side, other),
   )
 }
+
+pub proof fn she_is_at_her_start(leg: Leg, vertex: Vertex, bib: u32) {
+  require leg.is_hers(vertex, bib)
+  claim leg.bib_at(vertex.start) == bib and leg.can_step_from(bib, vertex.start)
+}
+
+proof fn passed_have_starts(leg: Leg, bib: u32) {
+  spec starters = also_in(leg.first, leg.second)
+  claim has_no_repeats(starters)
+  claim every other: u32 {
+    if overtakes(leg.first, leg.second, bib, other) {
+      0 <= place_in(starters, other) < leg.graph.size
+        and leg.bib_at(place_in(starters, other)) == other
+    }
+  }
+}
+
+// Those whom the other mat missed widen the gaps, but don't change their order.
+proof fn gaps_grow_outward(leg: Leg, vertex: Vertex, bib: u32, end: End) {
+  require leg.is_hers(vertex, bib)
+  claim every a in 0..leg.graph.size {
+    every b in 0..leg.graph.size {
+      if leg.can_step_from(bib, a) and leg.can_step_from(bib, b) {
+        is_farther(leg.graph.order, end, a, b)
+          == (leg.gap(end, bib, leg.bib_at(a)) > leg.gap(end, bib, leg.bib_at(b)))
+      }
+    }
+  } by {
+    gap_grows_outward(leg, bib, end, a, b)
+  }
+}
+
+proof fn gap_grows_outward(leg: Leg, bib: u32, end: End, a: Int, b: Int) {
+  require 0 <= a < leg.graph.size, 0 <= b < leg.graph.size
+  claim if leg.can_step_from(bib, a) and leg.can_step_from(bib, b) {
+    is_farther(leg.graph.order, end, a, b)
+      == (leg.gap(end, bib, leg.bib_at(a)) > leg.gap(end, bib, leg.bib_at(b)))
+  }
+
+  passed_have_starts(leg, bib)
+  prove place_in(also_in(leg.first, leg.second), leg.bib_at(a)) == a
+  prove place_in(also_in(leg.first, leg.second), leg.bib_at(b)) == b
+  sharing_keeps_order(leg.first, leg.second, leg.bib_at(a), leg.bib_at(b))
+  sharing_keeps_order(leg.second, leg.first, leg.bib_at(b), leg.bib_at(a))
+}

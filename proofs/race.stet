@@ -25,6 +25,7 @@ spec fn are_legs(legs: [Leg], mats: [List<Bib>], bibs: [Bib]) -> Bool {
       and legs[leg].first == mats[leg]
       and legs[leg].second == mats[leg + 1]
       and has_shared_ids(legs[leg].runners, mats[leg], mats[leg + 1], bibs)
+      and legs[leg].has_ids(bibs)
   }
 }
 

@@ -10,7 +10,8 @@ part proofs/count_passed, proofs/search
 
 import masks
 import ../proofs/bits {
-  has_member, lowest_bit, member_is_added, ones_below, ones_from, ones_rise, ones_step, word_counts,
+  has_member, highest_bit, lowest_bit, member_is_added, ones_below, ones_from, ones_rise, ones_step,
+  word_counts,
 }
 import ../proofs/counting { rank }
 import ./column { Column, row_count_for, row_size }
@@ -58,6 +59,7 @@ pub type PermutationGraph {
   claim are_minimums(@fewest_ahead.keys, @order) and @fewest_ahead.largest == max(@size - 1, 0)
   claim are_minimums(@fewest_behind.keys, from_the_back(@order))
     and @fewest_behind.largest == max(@size - 1, 0)
+  claim is_inverse(@starts.keys, @order) and @starts.largest == max(@size - 1, 0)
 
 // Whether the runner at `start` passed the one at `other`, or was passed by her.
 pub spec fn is_neighbor(finishes: [u32], start: Int, side: Side, other: Int) -> Bool {
@@ -103,9 +105,19 @@ pub fn PermutationGraph.new(finishes: [u32]) -> PermutationGraph {
 
 fn inverse(finishes: [u32]) -> List<u32> {
   proved require finishes.size <= u32.max_value(), is_ranking(finishes)
+  claim is_inverse(result, finishes)
 
   var starts = List.filled(finishes.size, u32(0))
-  for start, finish in finishes { starts[finish] = u32(start) }
+  for start, finish in finishes {
+    invariant starts.size == finishes.size
+      and every done in 0..start { starts[finishes[done]] == done }
+
+    starts[finish] = u32(start)
+  }
+
+  prove every finish, start in starts { start < finishes.size and finishes[start] == finish } by {
+    finish_is_taken(finishes, finish)
+  }
 
   starts
 }
@@ -263,16 +275,38 @@ pub spec fn lists_neighbors(
   }
 }
 
+// Of two runners whom someone passed, whether the first is farther from her in one of the orders.
+pub spec fn is_farther(finishes: [u32], end: End, start: Int, other: Int) -> Bool {
+  0 <= start < finishes.size and 0 <= other < finishes.size and match end {
+    :first => start < other
+    :second => finishes[start] > finishes[other]
+  }
+}
+
 // Steps outward from a runner through those whom she passed, who are ahead of her in the first
 // order and behind her in the second. It takes the start of the last one that was found, or her own
 // to begin with, and returns the start of the next.
 pub simd fn PermutationGraph.next_passed(self, vertex: Vertex, end: End, last: Size) -> Size? {
-  proved require @has(vertex), last <= vertex.start
+  proved require @has(vertex),
+    last == vertex.start or is_neighbor(@order, vertex.start, :passed, last)
+  claim if result is some(next) {
+    is_neighbor(@order, vertex.start, :passed, next) and is_farther(@order, end, next, last)
+  }
+
+  // It skips nobody.
+  claim every other in 0..@size {
+    if is_neighbor(@order, vertex.start, :passed, other) and is_farther(@order, end, other, last) {
+      result is some(next) and not is_farther(@order, end, next, other)
+    }
+  }
+
+  claim Column.below.calls.size <= max_rows + 1
 
   match end {
     :first => @passed_before(vertex, last)
     :second => {
       found = try @starts.next_below(Int(@finishes.get(last)) + 1, vertex.start)
+      proof lowest_bit(found.marks)
       Int(@starts.get(found.row * row_size + found.marks.trailing_zeros()))
     }
   }
@@ -281,13 +315,28 @@ pub simd fn PermutationGraph.next_passed(self, vertex: Vertex, end: End, last: S
 // Returns the last start before `end` of a runner whom she passed.
 inline fn PermutationGraph.passed_before(self, vertex: Vertex, end: Size) -> Size? {
   proved require @has(vertex), end <= vertex.start
+  claim if result is some(last) {
+    last < end and is_neighbor(@order, vertex.start, :passed, last)
+  }
+
+  claim every other in 0..end {
+    if is_neighbor(@order, vertex.start, :passed, other) { result is some(last) and other <= last }
+  }
+
+  claim Column.below.calls.size <= max_rows + 1
 
   near = end / block_size
   matches = ~@finishes.below(near, vertex.finish) & ((u64(1) << (end % block_size)) - 1)
+  proof last_in_block(self, vertex, near, end, matches)
   if matches != 0 { return last_marked(near, matches) }
 
-  far = try @fewest_behind.last_below(near, u32(@size - 1 - vertex.finish))
-  last_marked(far, ~@finishes.below(far, vertex.finish))
+  limit = u32(@size - 1 - vertex.finish)
+  proof search_starts(self, vertex, :passed, @fewest_behind, limit, 0)
+  far = try @fewest_behind.last_below(near, limit)
+  far_matches = ~@finishes.below(far, vertex.finish)
+  prove is_in_row(from_the_back(@order), far, @fewest_behind.keys[far])
+  proof last_in_block(self, vertex, far, (far + 1) * block_size, far_matches)
+  last_marked(far, far_matches)
 }
 
 pub fn PermutationGraph.byte_count(self) -> Int {

@@ -5,6 +5,7 @@
 
 part proofs/range_minimum
 
+import ../proofs/bits { highest_bit }
 import ./column { Column, row_count_for, row_size }
 
 // This many levels have room for 2^36 keys.
@@ -173,21 +174,49 @@ pub inline fn RangeMinimum.next_below(self, from: Size, limit: u32) -> MarkedRow
 // Finds the last key before a position that's below the limit.
 pub inline fn RangeMinimum.last_below(self, end: Size, limit: u32) -> Size? {
   proved require end <= @keys.size, limit <= @largest
+  claim if result is some(found) { found < end and @keys[found] < limit }
+  claim every at in 0..end {
+    @keys[at] >= limit or (result is some(found) and at <= found)
+  }
+
+  claim Column.below.calls.size < 2 * max_height
 
   // This climbs until a row has a match, and then follows the last match down.
   var level_end = end
   for height, level in @levels {
+    invariant Column.below.calls.size == height
+    invariant @is_clear_after(end, limit, height, level_end)
+    invariant 0 <= level_end <= above(end, height)
+    invariant if height < @levels.size {
+      level_end <= @levels[height].size()
+    } else {
+      level_end == 0
+    }
+
     if level_end == 0 { return none }
 
     row = (level_end - 1) / row_size
     marks = level.below(row, limit) & (u64.max_value() >> (row * row_size + row_size - level_end))
+    proof last_mark(self, end, limit, height, level_end, row, marks)
     if marks != 0 {
       var at = last_marked(row, marks)
-      for lower in reverse @levels[..height] { at = last_marked(at, lower.below(at, limit)) }
+      for lower_height, lower in reverse @levels[..height] {
+        invariant Column.below.calls.size == 2 * height + 1 - lower_height
+        invariant 0 <= at < above(end, lower_height) and at < @levels[lower_height].size()
+        invariant @levels[lower_height].at(at) < limit
+        invariant @is_clear_after(end, limit, lower_height, at + 1)
+
+        prove row_has(lower, at, @levels[lower_height + 1].at(at))
+        lower_marks = lower.below(at, limit)
+        proof clear_after_between_levels(self, end, limit, lower_height, at + 1)
+        proof last_mark(self, end, limit, lower_height, (at + 1) * row_size, at, lower_marks)
+        at = last_marked(at, lower_marks)
+      }
 
       return at
     }
 
+    proof clear_after_between_levels(self, end, limit, height, row)
     level_end = row
   }
 
@@ -196,7 +225,7 @@ pub inline fn RangeMinimum.last_below(self, end: Size, limit: u32) -> Size? {
 
 // Returns the position of the last key that a word marks in a row.
 pub inline fn last_marked(row: Size, marks: u64) -> Size {
-  proved require marks != 0
+  proved require marks != 0, row <= u32.max_value()
 
   row * row_size + marks.bit_width() - 1
 }

@@ -107,3 +107,58 @@ proof fn first_mark(
 
   stays_clear(tree, from, limit, height, start, first)
 }
+
+// At this height, no position from `from` on stands for a key that's below the limit, before `end`.
+spec fn RangeMinimum.is_clear_after(self, end: Int, limit: Int, height: Int, from: Int) -> Bool {
+  every at in 0..min(end, @keys.size) { @keys[at] >= limit or above(at, height) < from }
+}
+
+proof fn clear_after_between_levels(
+  tree: RangeMinimum,
+  end: Int,
+  limit: Int,
+  height: Int,
+  row: Int,
+) {
+  require 0 <= height
+  claim tree.is_clear_after(end, limit, height, row * row_size)
+    == tree.is_clear_after(end, limit, height + 1, row)
+}
+
+proof fn last_mark(
+  tree: RangeMinimum,
+  end: Int,
+  limit: Int,
+  height: Int,
+  level_end: Int,
+  row: Int,
+  marks: u64,
+) {
+  require 0 <= height < tree.levels.size,
+    0 <= row * row_size < level_end <= row * row_size + row_size
+  require tree.is_clear_after(end, limit, height, level_end)
+  require every lane in 0..row_size {
+    has_bit(marks, lane)
+      == (row * row_size + lane < level_end
+        and tree.levels[height].at(row * row_size + lane) < limit)
+  }
+
+  spec after = row * row_size + marks.bit_width()
+  claim tree.is_clear_after(end, limit, height, after)
+  claim if marks != 0 {
+    row * row_size < after <= level_end and tree.levels[height].at(after - 1) < limit
+  } else {
+    after == row * row_size
+  }
+
+  highest_bit(marks)
+  prove every at in after..level_end { tree.levels[height].at(at) >= limit } by {
+    prove not has_bit(marks, at - row * row_size)
+  }
+
+  prove every at in 0..min(end, tree.keys.size) {
+    tree.keys[at] >= limit or above(at, height) < after
+  } by {
+    key_is_covered(tree, at, height)
+  }
+}

@@ -305,3 +305,50 @@ proof fn block_has_match(
     prove has_bit((ahead ^ flip) & lanes, lane)
   }
 }
+
+spec fn is_inverse(starts: [u32], finishes: [u32]) -> Bool {
+  starts.size == finishes.size
+    and (every start, finish in finishes { finish < starts.size and starts[finish] == start })
+    and every finish, start in starts { start < finishes.size and finishes[start] == finish }
+}
+
+proof fn finish_is_taken(finishes: [u32], finish: Int) {
+  require is_ranking(finishes), 0 <= finish < finishes.size
+  claim any start in 0..finishes.size { finishes[start] == finish }
+
+  count_ahead(finishes, finish)
+  count_ahead(finishes, finish + 1)
+}
+
+// If a word marks a block's passed runners up to `end`, its highest bit is the last of them.
+proof fn last_in_block(
+  graph: PermutationGraph,
+  vertex: Vertex,
+  block: Int,
+  end: Int,
+  matches: u64,
+) {
+  require graph.has(vertex), 0 <= block * block_size <= end <= vertex.start
+  require end <= block * block_size + block_size
+  require every lane in 0..block_size {
+    has_bit(matches, lane)
+      == (block * block_size + lane < end
+        and graph.finishes.at(block * block_size + lane) >= vertex.finish)
+  }
+
+  spec after = block * block_size + matches.bit_width()
+  claim if matches == 0 {
+    after == block * block_size
+  } else {
+    after <= end and is_neighbor(graph.order, vertex.start, :passed, after - 1)
+  }
+
+  claim every other in after..end { not is_neighbor(graph.order, vertex.start, :passed, other) }
+
+  highest_bit(matches)
+  prove every other in after..end {
+    not is_neighbor(graph.order, vertex.start, :passed, other)
+  } by {
+    prove not has_bit(matches, other - block * block_size)
+  }
+}

@@ -1,0 +1,70 @@
+// Why the rule for a shortlist leaves no choice of what comes next.
+
+import ../overtakes { Bib, Shot, has_as_good, is_shortlist }
+import ../rules { is_better, is_shot }
+
+// If two shortlists start alike and one goes on, the other goes on with a shot that's as good,
+// unless it's full.
+proof fn next_is_as_good(
+  ours: [Shot],
+  theirs: [Shot],
+  mats: [List<Bib>],
+  bib: Bib,
+  cameras: [Int],
+  same_cameras: [Int],
+  our_limit: Int,
+  their_limit: Int,
+  max_gap: Int,
+  at: Int,
+) {
+  require is_shortlist(ours, mats, bib, cameras, our_limit, max_gap)
+  require is_shortlist(theirs, mats, bib, same_cameras, their_limit, max_gap)
+  require every mat: Int { cameras.has(mat) == same_cameras.has(mat) }
+  require 0 <= at < ours.size, at <= theirs.size, at < their_limit, ours[..at] == theirs[..at]
+  claim at < theirs.size
+    and not is_better(mats, bib, ours[at].bib, ours[at].mat, theirs[at].bib, theirs[at].mat)
+
+  spec next = ours[at]
+  prove is_shot(mats, same_cameras, bib, next.bib, next.leg, next.mat)
+  prove every before in 0..at { theirs[before].bib != next.bib }
+  prove has_as_good(theirs, mats, bib, next.bib, next.mat)
+    or (theirs.size == their_limit
+      and every shot in theirs { is_better(mats, bib, shot.bib, shot.mat, next.bib, next.mat) })
+}
+
+pub proof fn shortlists_agree(
+  short: [Shot],
+  long: [Shot],
+  mats: [List<Bib>],
+  bib: Bib,
+  cameras: [Int],
+  same_cameras: [Int],
+  fewer: Int,
+  more: Int,
+  max_gap: Int,
+  end: Int,
+) {
+  require is_shortlist(short, mats, bib, cameras, fewer, max_gap)
+  require is_shortlist(long, mats, bib, same_cameras, more, max_gap)
+  require every mat: Int { cameras.has(mat) == same_cameras.has(mat) }
+  require fewer <= more, 0 <= end <= min(short.size, long.size)
+  decreases end
+  claim short[..end] == long[..end]
+  claim end == fewer or (end < short.size) == (end < long.size)
+
+  if end > 0 {
+    shortlists_agree(short, long, mats, bib, cameras, same_cameras, fewer, more, max_gap, end - 1)
+    next_is_as_good(short, long, mats, bib, cameras, same_cameras, fewer, more, max_gap, end - 1)
+    next_is_as_good(long, short, mats, bib, same_cameras, cameras, more, fewer, max_gap, end - 1)
+    prove short[end - 1].bib == long[end - 1].bib and short[end - 1].mat == long[end - 1].mat
+    prove short[end - 1] == long[end - 1]
+  }
+
+  if end < short.size {
+    next_is_as_good(short, long, mats, bib, cameras, same_cameras, fewer, more, max_gap, end)
+  }
+
+  if end < long.size and end < fewer {
+    next_is_as_good(long, short, mats, bib, same_cameras, cameras, more, fewer, max_gap, end)
+  }
+}
