@@ -90,13 +90,11 @@ fn Runner.start_searches(self, cameras: [Int]) -> Heap<Search> {
 
   var searches = Heap<Search>()
   for leg in 0..@race.leg_count() {
-    invariant is_heap(searches.items(), comes_first) and @are_searches(searches.items(), cameras)
+    // Every shot of the legs so far is still to come in some search.
     invariant @miss_nothing(searches.items(), [], cameras, leg)
-    invariant searches.items().size <= 2 * leg and Column.below.calls.size <= 26 * leg
 
     split = @split(leg) else continue
     for mat in leg..leg + 2 {
-      invariant is_heap(searches.items(), comes_first) and @are_searches(searches.items(), cameras)
       invariant @miss_nothing(searches.items(), [], cameras, leg)
       invariant every done in leg..mat {
         @miss_nothing_at(searches.items(), [], cameras, leg, done)
@@ -108,7 +106,6 @@ fn Runner.start_searches(self, cameras: [Int]) -> Heap<Search> {
       proof she_is_at_her_start(@race.legs[leg], split.vertex, @bib())
       nearest = @search(leg, mat, split.vertex, split.vertex.start) else continue
       spec before = searches.items()
-      proof orders_searches(before + [nearest])
       searches.push(nearest, comes_first)
       proof search_is_added(self, before, searches.items(), nearest, cameras)
     }

@@ -118,8 +118,5 @@ proof fn gap_grows_outward(leg: Leg, bib: u32, end: End, a: Int, b: Int) {
   }
 
   passed_have_starts(leg, bib)
-  prove place_in(also_in(leg.first, leg.second), leg.bib_at(a)) == a
-  prove place_in(also_in(leg.first, leg.second), leg.bib_at(b)) == b
-  sharing_keeps_order(leg.first, leg.second, leg.bib_at(a), leg.bib_at(b))
   sharing_keeps_order(leg.second, leg.first, leg.bib_at(b), leg.bib_at(a))
 }

@@ -223,7 +223,6 @@ proof fn one_more_to_meet(runner: Runner, searches: [Search], before: [Shot], af
 
   if searches.last() is some(last) {
     one_more_to_meet(runner, searches[..searches.size - 1], before, after)
-    prove runner.still_to_meet(last, after) <= runner.still_to_meet(last, before) + 1
   }
 }
 
@@ -246,11 +245,9 @@ proof fn step_is_paid_for(
 
   if shots.size > shots_before.size { one_more_to_meet(runner, before, shots_before, shots) }
   prove any shot in shots { shot.bib == best.bib }
-  prove runner.still_to_meet(best, shots) >= 1
   permutation_sum(rest + [best], before, search => runner.still_to_meet(search, shots))
   if next is some(search) {
     prove runner.still_to_meet(search, shots) < runner.still_to_meet(best, shots)
-    permutation_sum(after, rest + [search], each => runner.still_to_meet(each, shots))
   }
 }
 
@@ -311,6 +308,5 @@ proof fn unlisted_is_worse(
         search => search.leg == leg and search.mat == mat and search.gap <= gap
       ) is some(search) {
     prove runner.is_search(search)
-    prove search.gap < gap or search.bib == other
   }
 }

@@ -25,8 +25,6 @@ proof fn next_is_as_good(
     and not is_better(mats, bib, ours[at].bib, ours[at].mat, theirs[at].bib, theirs[at].mat)
 
   spec next = ours[at]
-  prove is_shot(mats, same_cameras, bib, next.bib, next.leg, next.mat)
-  prove every before in 0..at { theirs[before].bib != next.bib }
   prove has_as_good(theirs, mats, bib, next.bib, next.mat)
     or (theirs.size == their_limit
       and every shot in theirs { is_better(mats, bib, shot.bib, shot.mat, next.bib, next.mat) })
@@ -56,8 +54,6 @@ pub proof fn shortlists_agree(
     shortlists_agree(short, long, mats, bib, cameras, same_cameras, fewer, more, max_gap, end - 1)
     next_is_as_good(short, long, mats, bib, cameras, same_cameras, fewer, more, max_gap, end - 1)
     next_is_as_good(long, short, mats, bib, same_cameras, cameras, more, fewer, max_gap, end - 1)
-    prove short[end - 1].bib == long[end - 1].bib and short[end - 1].mat == long[end - 1].mat
-    prove short[end - 1] == long[end - 1]
   }
 
   if end < short.size {

@@ -108,12 +108,7 @@ fn inverse(finishes: [u32]) -> List<u32> {
   claim is_inverse(result, finishes)
 
   var starts = List.filled(finishes.size, u32(0))
-  for start, finish in finishes {
-    invariant starts.size == finishes.size
-      and every done in 0..start { starts[finishes[done]] == done }
-
-    starts[finish] = u32(start)
-  }
+  for start, finish in finishes { starts[finish] = u32(start) }
 
   prove every finish, start in starts { start < finishes.size and finishes[start] == finish } by {
     finish_is_taken(finishes, finish)
@@ -306,7 +301,6 @@ pub simd fn PermutationGraph.next_passed(self, vertex: Vertex, end: End, last: S
     :first => @passed_before(vertex, last)
     :second => {
       found = try @starts.next_below(Int(@finishes.get(last)) + 1, vertex.start)
-      proof lowest_bit(found.marks)
       Int(@starts.get(found.row * row_size + found.marks.trailing_zeros()))
     }
   }

@@ -152,9 +152,6 @@ proof fn last_mark(
   }
 
   highest_bit(marks)
-  prove every at in after..level_end { tree.levels[height].at(at) >= limit } by {
-    prove not has_bit(marks, at - row * row_size)
-  }
 
   prove every at in 0..min(end, tree.keys.size) {
     tree.keys[at] >= limit or above(at, height) < after

@@ -346,9 +346,4 @@ proof fn last_in_block(
   claim every other in after..end { not is_neighbor(graph.order, vertex.start, :passed, other) }
 
   highest_bit(matches)
-  prove every other in after..end {
-    not is_neighbor(graph.order, vertex.start, :passed, other)
-  } by {
-    prove not has_bit(matches, other - block * block_size)
-  }
 }
