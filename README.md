@@ -1,6 +1,6 @@
 # Who Passed Whom
 
-A Stet package that lists and counts the runners who changed places between a race's timing mats. Give it the order in which the bibs crossed each mat. It says whom a runner passed, who passed her, how many places she gained and who her rivals were. It never stores the pairs, so a marathon with 50,000 runners, 10 mats and 219 million overtakes fits in 10 MB.
+A Stet package that lists and counts the runners who changed places between a race's timing mats. Give it the order in which the bibs crossed each mat. It says whom a runner passed, who passed her, how many places she gained, who her rivals were, and which of her passes a camera could have caught. It never stores the pairs, so a marathon with 50,000 runners, 10 mats and 219 million overtakes fits in 12 MB.
 
 Add it to your program with `stet add PATH_TO_THIS_FOLDER race/overtakes`. That takes a minute or two the first time, while Stet checks the proofs.
 
@@ -20,15 +20,22 @@ fn main() {
   }
 
   for rival in runner.rivals() { Console.print("rival: {rival.bib}") }
+
+  // There are cameras at the start and halfway.
+  for shot in runner.shortlist([0, 1], max_entries: 20, max_gap: 5) {
+    Console.print("shot: {shot.bib} at mat {shot.mat}, gap {shot.gap}, stayed ahead: {shot.stayed_ahead}")
+  }
 }
 ```
 ```text
 leg 0: passed [11, 22], gained 2
 leg 1: passed [], gained -1
 rival: 11
+shot: 11 at mat 1, gap 0, stayed ahead: false
+shot: 22 at mat 0, gap 0, stayed ahead: true
 ```
 
-The demo prints a runner's report from a made-up marathon: `stet build demo/main.stet -o tmp/demo && tmp/demo 1234`.
+The demo prints a runner's report, with her shortlist, from a made-up marathon: `stet build demo/main.stet -o tmp/demo && tmp/demo 1234`.
 
 ## Calls
 A bib is any u32. A *leg* is the stretch between two neighboring mats, and leg 0 runs from mat 0 to mat 1. A *split* is one runner's run over one leg. A leg only has the runners who were recorded at both of its mats, so **whoever misses a mat has no overtakes on the legs either side of it.** To compare two mats that aren't neighbors, make a Race of just those two.
@@ -45,29 +52,45 @@ In the costs, n is the number of runners, and k is the number of her overtakes t
 | `split.passed()`, `passed_by()` | Bibs, in their order at the leg's first mat | k |
 | `split.passed_count()`, `passed_by_count()` | The sizes of those lists | constant |
 | `split.places_gained()` | Her gain among the leg's runners, which is negative for a loss | constant |
-| `runner.passed()`, `passed_by()` | Bibs from all legs, once each, in rising order | legs + k if k is large for the field, and else legs + k log k |
+| `runner.passed()`, `passed_by()` | Bibs from all legs, once each, in rising order | legs + k |
 | `runner.places_gained()` | The sum over her splits. It isn't the difference in size of those two lists, which have a person once however often the two traded | legs |
-| `runner.rivals()` | Everyone who traded places with her on more than one leg, by bib, with `times_passed` and `times_passed_by` | legs + k if k is large both for the field and for rivals × legs, and else legs + k log k |
+| `runner.rivals()` | Everyone who traded places with her on more than one leg, by bib, with `times_passed` and `times_passed_by` | legs + k |
+| `runner.shortlist(cameras, max_entries, max_gap)` | Her best `Shot` of each person whom she passed, from best to worst. It fails with `NoSuchMat` | cameras given + mats × (entries returned + 1), with a heap's log of the cameras |
+
+## Shortlists
+When she passed someone on a leg, there's a *shot* of the two at each of that leg's mats that has a camera. Its *gap* is the number of runners whom that mat recorded between them, including any whom the leg's other mat missed. The better shot has the smaller gap, then the later mat, then the lower bib.
+
+The shortlist leaves out shots with a gap above `max_gap`, keeps each person's best, and stops at `max_entries`. In the example, 33 passed 11 and 22 on leg 0, so each has two shots. She was next to 11 at mat 1 and next to 22 at mat 0, and the later mat wins the tie.
+- A `Shot` has the `bib`, the `leg` of the pass, the `mat`, the `gap` and `stayed_ahead`. That says whether she led that person at the last mat that recorded them both, with or without a camera. It doesn't affect the order.
+- `cameras` lists mats, from 0, in any order. A repeat changes nothing. If the race doesn't have one of them, the call fails with `NoSuchMat`, which names the first such, even if no entries are wanted.
+- The two limits are 0 or more. Pass `Int.max_value()` for no limit, which costs nothing extra.
+
+## Limits
+- A bib that's read twice at one mat refuses the race, so remove echoes and extra laps first.
+- **Memory grows with runners × mats, and not with readings.** With up to 65,535 runners, each takes about 24 bytes a mat, and in a larger field about 36. A mat that missed her still takes over 2 bytes for her, or 4 in a larger field. So 10,000 mats that each read five new bibs take 1.1 GB, and nothing refuses a race that won't fit.
 
 ## How it works
 **On one leg.** A leg stores one permutation: each runner's place at the second mat, in the order of the first. It's kept in blocks of 64 runners, which a few vector instructions compare with her. Two range-minimum trees, over each block's best and worst place, lead straight to the blocks that have an overtake. They have 64 keys to a node, so no field needs more than five levels. The leg also keeps its bibs in the same order, to copy lists from, and how many people each runner passed.
 
 **Over the whole race.** Each mat keeps up to 64 bit sets of everyone who had crossed it so far. Correcting the nearest gives everyone who was ahead of her, and comparing two mats' sets gives a leg's overtakes, already in the order of bibs. A rival's trades are counted by comparing the two runners' places, 15 legs at a time. A runner with too few overtakes to pay for either has her legs' lists sorted together instead.
 
-It's tuned for time first. With up to 65,535 runners, each takes about 20 bytes a mat: 2 for the permutation, 2 for her count, 4 for her bib, 4 to get from her to her place and back, and 8 for the bit sets. The trees add half a bit. In a larger field, each takes about 28 bytes. A mat that missed her still takes over 2 bytes for her, or 4 in a larger field. So **memory grows with runners × mats, and not with readings**: 10,000 mats that each read five new bibs take 1.1 GB.
+**For a shortlist.** At a leg's first mat, a search steps outward from her through one of those trees, to the nearest person whom she passed and then the next. At its second mat, it does the same through a tree over the inverse permutation. A heap merges the cameras' searches, and stops when the list is full.
+
+It's tuned for time first. Of a runner's 24 bytes a mat, 4 are for the permutation and its inverse, 2 for her count, 6 for her bib and id, 4 to get from her to her place and back, and 8 for the bit sets. The trees add under a bit.
 
 ## Speed
 bench/job.stet times a photo crew's whole job on one core: it builds a city marathon of 50,000 runners and 10 mats, and reads every answer for every runner. That takes about 1.5 s on a recent AMD server, and a tenth longer without AVX-512. Run it with `stet build bench/job.stet && tmp/job`. bench/main.stet times each call:
 
 | | 50,000 runners | 1,000,000 runners |
 |-|-:|-:|
-| Memory | 9.8 MB | 271 MB |
+| Memory | 11.6 MB | 341 MB |
 | Building the race | 10 ms | 0.4 s |
 | A runner's passes, over all 9 legs | 4,400 | 88,000 |
 | Counting them | 0.05 µs | 0.2 µs |
 | Listing them, leg by leg | 3.7 µs | 180 µs |
 | Listing them for the whole race | 6.7 µs | 180 µs |
 | Finding her rivals | 8.4 µs | 350 µs |
+| A shortlist of 20, from four cameras | 2.2 µs | 12 µs |
 
 ## What's proved and what's tested
 **Every answer is proved** to be right for the lists that `Race.new` was given, in a race of any size. The proofs are about the tuned code itself, from the numbering of bibs to the indexes and bit sets. To check what they say, read rules.stet, which defines an overtake and calls none of that code, and then the claims in overtakes.stet and proved.stet. The lemmas in proofs/ and succinct/proofs/ needn't be read.
@@ -78,15 +101,18 @@ bench/job.stet times a photo crew's whole job on one core: it builds a city mara
 - Missing some readings removes those runners' overtakes on the legs beside them. It adds none, and changes no others.
 - Her lists for the whole race have exactly the people in her legs' lists, once each, in rising order.
 - Her rivals are exactly those who traded places with her on more than one leg, in rising order and with the right counts.
-- Every call ends, and no index or sum can fail. There are two panics, which are **checked at run time**: asking for a leg that the race doesn't have, and building a race with 2^32 runners or mats, or with more than 2^47 of the one times the other. `stet add` lists three loops that may not end, since it doesn't count the proof that they do.
+- Her shortlist has only allowed shots of people whom she passed, one for each, from best to worst and with the right leg, gap and caption. Each is that person's best. It leaves out nobody with an allowed shot unless it's full of better ones. Asking for more entries only adds to its end, and the cameras' order and repeats change nothing.
+- A shortlist is refused exactly when a camera is at a mat that the race doesn't have, and the failure names the first such.
+- Every call ends, and no index or sum can fail. There are three panics, which are **checked at run time**: asking for a leg that the race doesn't have, giving a shortlist a negative limit, and building a race with 2^32 runners or mats, or with more than 2^47 of the one times the other. `stet add` lists four loops that may not end, since it doesn't count the proof that they do.
 
 **Time and memory are only partly proved:**
 
 | | Proved | Only tested |
 |-|-|-|
 | A leg's list | It compares at most 12 rows of 64 numbers for each overtake, and 12 more | All of its work and memory stay within a fixed amount for each overtake. On the built code, two overtakes among 2,000,000 runners take less than 20 times as long as among 4,000 |
-| Whole-race lists and rivals | The bit sets are only used if the runners times her splits come to less than 1,024 for each overtake. Her rivals' places are only compared if the rivals times the legs come to at most 60 for each overtake | The same two limits, with a little more for each leg. The first is also tested on generated races of up to 3,000 mats. In fields of up to 100,000, sorting is held to the same cost for each overtake as the bit sets |
-| A race's memory | `byte_count()` is at most 29 × (runners + 100) for each mat, whoever passes whom | `byte_count()` is within 500 bytes a mat of what the race holds. In fields of 50,000 and 70,000, the built program's memory is at most a quarter above it. Building and holding a race take the same memory whether everyone passes everyone or nobody does |
+| Whole-race lists and rivals | The bit sets are only used if the runners times her splits come to less than 1,024 for each overtake. Her rivals' places are only compared if the rivals times the legs come to at most 60 for each overtake | They cost at most a fixed amount for each overtake and each leg, whether they sort or not. That's checked by counting steps and bytes: with 2 legs in fields of 4,096, 100,000 and 1,000,000, with 60 legs in a field of 32,768, and with 600 legs in a field of 1,000. The longest sort there has 17,578 overtakes. Generated races have up to 3,000 mats or 20,000 runners. Longer sorts aren't checked |
+| A shortlist | It compares at most 26 rows of 64 numbers for each mat and entry returned, and 26 more for each mat | All of its work and memory, by counting steps and bytes. Among a million runners it takes the same memory as among 4,000, and at most twice the steps, with a million passes or with two distant ones. Passes that are each alone in their block take up to four times the steps of close ones. Races of up to 200 mats are checked with a camera at every one. On the built code, 20 of 2,000,000 passes take less than 5 times as long as 20 of 1,000 |
+| A race's memory | `byte_count()` is at most 37 × (runners + 100) for each mat, whoever passes whom | `byte_count()` is within 600 bytes a mat of what the race holds, in fields of up to 80,000. Shortlists add less than a third to what it holds, in fields from 0 to 70,000. In fields of 50,000 and 70,000, the built program's memory is at most a quarter above it. Building and holding a race take the same memory whether everyone passes everyone or nobody does |
 
 The other costs in the table of calls are only tested, by counting steps in races of up to 100,000 runners or 2,000 legs.
 

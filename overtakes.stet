@@ -337,6 +337,7 @@ pub fn Runner.shortlist(self, cameras: [Int], max_entries: Int, max_gap: Int) ->
     is_shortlist(result, @mats(), @bib(), cameras, max_entries, max_gap)
   }
 
+  // A mat has at most two searches, and a step of one compares at most 13 rows of 64 numbers.
   claim if succeeds {
     Column.below.calls.size <= 26 * @mats().size * (result.size + 1)
   }

@@ -1,8 +1,8 @@
 // Picks a runner's best shots, without looking at the rest of her passes.
 //
 // A camera sees her passes on the legs either side of it. For each camera and leg, a search steps
-// outward from her, so it meets those shots from best to worst. A heap merges the searches. Each
-// has a person at most once, so none takes more steps than there are entries, and one more.
+// outward from her, so it meets those shots from best to worst. A heap merges the searches. A
+// search only moves on from someone who is listed, so it takes at most one step for each entry.
 
 part of overtakes
 
