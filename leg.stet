@@ -94,7 +94,7 @@ pub fn Leg.new(
   places = mark_nonzero(earlier.map(id => starts[id]))
   bibs = ids.map(id => all_bibs[id])
   Leg {
-    graph: PermutationGraph.new(finishes),
+    graph: PermutationGraph.new(finishes, List.filled(finishes.size, false)),
     runners,
     places: Ranks.new(places),
     bibs: in_whole_rows(bibs),

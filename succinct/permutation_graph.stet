@@ -5,6 +5,9 @@
 // The finishes are stored in blocks of 64 starts. Two range-minimum indexes lead a search to just
 // the blocks that have a match, and a block's matches come out together, as the bits of a word.
 // A third index has the inverse permutation, for searches in the order of finishes.
+//
+// A runner may be hidden. She's still a neighbor, but a search that steps outward never stops at
+// her, and the indexes lead it past any number like her.
 
 part proofs/count_passed, proofs/search
 
@@ -43,12 +46,16 @@ pub type PermutationGraph {
   passed_counts: Column,
   // For each block, how many runners finish ahead of the first of its runners to finish.
   fewest_ahead: RangeMinimum,
-  // For each block, how many runners finish behind the last of its runners to finish.
+  // For each block, how many runners finish behind the last of its runners to finish. Then it has
+  // each block again, without its hidden runners. A tree of their own would cost a small graph too
+  // much, since the least that one takes is a row.
   fewest_behind: RangeMinimum,
-  // The start of the runner at each finish.
+  // The start of the runner at each finish. A hidden runner has the last start, which is before
+  // nobody's.
   starts: RangeMinimum,
-  // The finishes that it was made from.
+  // The finishes that it was made from, and whether the runner at each start is hidden.
   pub readonly order: ProofOnly<List<u32>>,
+  pub readonly hidden: ProofOnly<List<Bool>>,
 }
   claim @size == @order.size and @size <= u32.max_value() and is_ranking(@order)
   claim @finishes.holds(@order, max(@size - 1, 0))
@@ -57,9 +64,14 @@ pub type PermutationGraph {
     @passed_counts.at(start) == neighbors_before(@order, start, :passed, @size)
   }
   claim are_minimums(@fewest_ahead.keys, @order) and @fewest_ahead.largest == max(@size - 1, 0)
-  claim are_minimums(@fewest_behind.keys, from_the_back(@order))
+  claim @hidden.size == @size and @fewest_behind.keys.size == 2 * row_count_for(@size)
+  claim are_minimums(@fewest_behind.keys[..row_count_for(@size)], from_the_back(@order))
     and @fewest_behind.largest == max(@size - 1, 0)
-  claim is_inverse(@starts.keys, @order) and @starts.largest == max(@size - 1, 0)
+  claim are_minimums(
+    @fewest_behind.keys[row_count_for(@size)..],
+    shown_from_the_back(@order, @hidden),
+  )
+  claim is_inverse(@starts.keys, @order, @hidden) and @starts.largest == max(@size - 1, 0)
 
 // Whether the runner at `start` passed the one at `other`, or was passed by her.
 pub spec fn is_neighbor(finishes: [u32], start: Int, side: Side, other: Int) -> Bool {
@@ -76,10 +88,12 @@ pub spec fn neighbors_before(finishes: [u32], start: Int, side: Side, end: Int) 
   rank(other => is_neighbor(finishes, start, side, other), end)
 }
 
-// Takes the finish of each runner, in the order of their starts.
-pub fn PermutationGraph.new(finishes: [u32]) -> PermutationGraph {
-  proved require finishes.size <= u32.max_value(), is_ranking(finishes)
-  claim result.order == finishes
+// Takes the finish of each runner, and whether she's hidden, in the order of their starts.
+pub fn PermutationGraph.new(finishes: [u32], hidden: [Bool]) -> PermutationGraph {
+  proved require finishes.size <= u32.max_value(),
+    is_ranking(finishes),
+    hidden.size == finishes.size
+  claim result.order == finishes and result.hidden == hidden
 
   size = finishes.size
   passed_counts = count_passed(finishes)
@@ -90,7 +104,7 @@ pub fn PermutationGraph.new(finishes: [u32]) -> PermutationGraph {
   behind_counts = finishes.map(finish => u32(size - 1 - finish))
   prove behind_counts == from_the_back(finishes)
   fewest_ahead = row_minimums(finishes)
-  fewest_behind = row_minimums(behind_counts)
+  fewest_behind = row_minimums(behind_counts) + row_minimums(hide(behind_counts, hidden))
 
   PermutationGraph {
     size,
@@ -98,19 +112,38 @@ pub fn PermutationGraph.new(finishes: [u32]) -> PermutationGraph {
     passed_counts: Column.new(passed_counts, size - 1),
     fewest_ahead: RangeMinimum.new(fewest_ahead, size - 1),
     fewest_behind: RangeMinimum.new(fewest_behind, size - 1),
-    starts: RangeMinimum.new(inverse(finishes), size - 1),
+    starts: RangeMinimum.new(inverse(finishes, hidden), size - 1),
     order: proof_only(finishes),
+    hidden: proof_only(hidden),
   }
 }
 
-fn inverse(finishes: [u32]) -> List<u32> {
-  proved require finishes.size <= u32.max_value(), is_ranking(finishes)
-  claim is_inverse(result, finishes)
+// Gives each hidden runner the largest key, which is below no limit.
+simd fn hide(keys: [u32], hidden: [Bool]) -> List<u32> {
+  proved require keys.size <= u32.max_value(), hidden.size == keys.size
+  claim result.size == keys.size
+  claim every at, key in result {
+    key == if hidden[at] { keys.size - 1 } else { keys[at] }
+  }
+
+  List.filled_by(keys.size, at => if hidden[at] { u32(keys.size - 1) } else { keys[at] })
+}
+
+fn inverse(finishes: [u32], hidden: [Bool]) -> List<u32> {
+  proved require finishes.size <= u32.max_value(),
+    is_ranking(finishes),
+    hidden.size == finishes.size
+  claim is_inverse(result, finishes, hidden)
 
   var starts = List.filled(finishes.size, u32(0))
-  for start, finish in finishes { starts[finish] = u32(start) }
+  for start, finish in finishes {
+    starts[finish] = u32(if hidden[start] { finishes.size - 1 } else { start })
+  }
 
-  prove every finish, start in starts { start < finishes.size and finishes[start] == finish } by {
+  prove every finish, start in starts {
+    start == finishes.size - 1
+      or (start < finishes.size and finishes[start] == finish and not hidden[start])
+  } by {
     finish_is_taken(finishes, finish)
   }
 
@@ -278,19 +311,22 @@ pub spec fn is_farther(finishes: [u32], end: End, start: Int, other: Int) -> Boo
   }
 }
 
+// Whether she passed the runner at `other`, and that runner isn't hidden.
+pub spec fn PermutationGraph.shows(self, vertex: Vertex, other: Int) -> Bool {
+  is_neighbor(@order, vertex.start, :passed, other) and not @hidden[other]
+}
+
 // Steps outward from a runner through those whom she passed, who are ahead of her in the first
 // order and behind her in the second. It takes the start of the last one that was found, or her own
-// to begin with, and returns the start of the next.
+// to begin with, and returns the start of the next who isn't hidden.
 pub simd fn PermutationGraph.next_passed(self, vertex: Vertex, end: End, last: Size) -> Size? {
   proved require @has(vertex),
     last == vertex.start or is_neighbor(@order, vertex.start, :passed, last)
-  claim if result is some(next) {
-    is_neighbor(@order, vertex.start, :passed, next) and is_farther(@order, end, next, last)
-  }
+  claim if result is some(next) { @shows(vertex, next) and is_farther(@order, end, next, last) }
 
-  // It skips nobody.
+  // It skips nobody else.
   claim every other in 0..@size {
-    if is_neighbor(@order, vertex.start, :passed, other) and is_farther(@order, end, other, last) {
+    if @shows(vertex, other) and is_farther(@order, end, other, last) {
       result is some(next) and not is_farther(@order, end, next, other)
     }
   }
@@ -306,31 +342,58 @@ pub simd fn PermutationGraph.next_passed(self, vertex: Vertex, end: End, last: S
   }
 }
 
-// Returns the last start before `end` of a runner whom she passed.
+// Returns the last start before `end` of a runner whom she passed, and who isn't hidden.
 inline fn PermutationGraph.passed_before(self, vertex: Vertex, end: Size) -> Size? {
   proved require @has(vertex), end <= vertex.start
-  claim if result is some(last) {
-    last < end and is_neighbor(@order, vertex.start, :passed, last)
-  }
+  claim if result is some(last) { last < end and @shows(vertex, last) }
 
   claim every other in 0..end {
-    if is_neighbor(@order, vertex.start, :passed, other) { result is some(last) and other <= last }
+    if @shows(vertex, other) { result is some(last) and other <= last }
   }
 
   claim Column.below.calls.size <= max_rows + 1
 
   near = end / block_size
   matches = ~@finishes.below(near, vertex.finish) & ((u64(1) << (end % block_size)) - 1)
-  proof last_in_block(self, vertex, near, end, matches)
-  if matches != 0 { return last_marked(near, matches) }
+  if @last_shown(near, matches) is some(last) { return last }
 
+  // This searches the second half of the index, so a key in the first half means that nobody's
+  // left.
+  half = @finishes.row_count()
   limit = u32(@size - 1 - vertex.finish)
-  proof search_starts(self, vertex, :passed, @fewest_behind, limit, 0)
-  far = try @fewest_behind.last_below(near, limit)
-  far_matches = ~@finishes.below(far, vertex.finish)
-  prove is_in_row(from_the_back(@order), far, @fewest_behind.keys[far])
-  proof last_in_block(self, vertex, far, (far + 1) * block_size, far_matches)
-  last_marked(far, far_matches)
+  far = try Size.of((try @fewest_behind.last_below(half + near, limit)) - half)
+  @last_shown(far, ~@finishes.below(far, vertex.finish))
+}
+
+// Returns the last start that a word marks in a block, leaving out the hidden runners. The inverse
+// permutation tells who they are, except at the graph's last start, which mustn't be marked.
+inline fn PermutationGraph.last_shown(self, block: Size, marks: u64) -> Size? {
+  spec first = block * block_size
+  proved require first < @size,
+    every lane in 0..block_size {
+      if has_bit(marks, lane) { first + lane < @size - 1 }
+    }
+
+  claim if result is some(last) {
+    first <= last < first + block_size and has_bit(marks, last - first) and not @hidden[last]
+  }
+
+  claim every lane in 0..block_size {
+    if has_bit(marks, lane) and not @hidden[first + lane] {
+      result is some(last) and first + lane <= last
+    }
+  }
+
+  var rest = marks
+  while rest != 0 {
+    decreases rest
+
+    start = last_marked(block, rest)
+    if @starts.get(@finishes.get(start)) == start { return start }
+    rest ^= u64(1) << (start % block_size)
+  }
+
+  none
 }
 
 pub fn PermutationGraph.byte_count(self) -> Int {

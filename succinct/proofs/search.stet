@@ -12,6 +12,27 @@ spec fn from_the_back(finishes: [u32]) -> List<u32> {
   finishes.map(finish => u32(min(max(finishes.size - 1 - finish, 0), u32.max_value())))
 }
 
+// The same, but a hidden runner has the largest number that there can be.
+spec fn shown_from_the_back(finishes: [u32], hidden: [Bool]) -> List<u32> {
+  claim result.size == finishes.size
+  claim every at, count in result {
+    count
+      == if hidden.get(at) == true {
+        min(finishes.size - 1, u32.max_value())
+      } else {
+        from_the_back(finishes)[at]
+      }
+  }
+
+  range_list(0, finishes.size).map(at => {
+    if hidden.get(at) == true {
+      u32((finishes.size - 1).clamp(0, u32.max_value()))
+    } else {
+      from_the_back(finishes).get(at) else 0
+    }
+  })
+}
+
 proof fn neighbors_rise(finishes: [u32], start: Int, side: Side, low: Int, high: Int) {
   require 0 <= low <= high
   claim neighbors_before(finishes, start, side, low)
@@ -306,10 +327,17 @@ proof fn block_has_match(
   }
 }
 
-spec fn is_inverse(starts: [u32], finishes: [u32]) -> Bool {
+spec fn is_inverse(starts: [u32], finishes: [u32], hidden: [Bool]) -> Bool {
   starts.size == finishes.size
-    and (every start, finish in finishes { finish < starts.size and starts[finish] == start })
-    and every finish, start in starts { start < finishes.size and finishes[start] == finish }
+    and hidden.size == finishes.size
+    and (every start, finish in finishes {
+      finish < starts.size
+        and starts[finish] == if hidden[start] { finishes.size - 1 } else { start }
+    })
+    and every finish, start in starts {
+      start == finishes.size - 1
+        or (start < finishes.size and finishes[start] == finish and not hidden[start])
+    }
 }
 
 proof fn finish_is_taken(finishes: [u32], finish: Int) {
@@ -318,32 +346,4 @@ proof fn finish_is_taken(finishes: [u32], finish: Int) {
 
   count_ahead(finishes, finish)
   count_ahead(finishes, finish + 1)
-}
-
-// If a word marks a block's passed runners up to `end`, its highest bit is the last of them.
-proof fn last_in_block(
-  graph: PermutationGraph,
-  vertex: Vertex,
-  block: Int,
-  end: Int,
-  matches: u64,
-) {
-  require graph.has(vertex), 0 <= block * block_size <= end <= vertex.start
-  require end <= block * block_size + block_size
-  require every lane in 0..block_size {
-    has_bit(matches, lane)
-      == (block * block_size + lane < end
-        and graph.finishes.at(block * block_size + lane) >= vertex.finish)
-  }
-
-  spec after = block * block_size + matches.bit_width()
-  claim if matches == 0 {
-    after == block * block_size
-  } else {
-    after <= end and is_neighbor(graph.order, vertex.start, :passed, after - 1)
-  }
-
-  claim every other in after..end { not is_neighbor(graph.order, vertex.start, :passed, other) }
-
-  highest_bit(matches)
 }
