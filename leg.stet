@@ -31,6 +31,8 @@ pub type Leg {
   // The order of bibs at each of its mats.
   pub readonly first: ProofOnly<List<u32>>,
   pub readonly second: ProofOnly<List<u32>>,
+  // The bibs of those who declined pictures, whom the graph hides.
+  pub readonly declined: ProofOnly<List<u32>>,
 }
   claim has_no_repeats(@first) and has_no_repeats(@second)
   claim @places.words.size == row_count_for(@first.size)
@@ -39,6 +41,7 @@ pub type Leg {
   claim @bibs.size == row_count_for(@graph.size) * row_size
     and @bibs[..@graph.size] == also_in(@first, @second)
   claim @ids.size() == @graph.size
+  claim every start in 0..@graph.size { @graph.hidden[start] == @declined.has(@bibs[start]) }
   claim every place in 0..@first.size {
     has_member(@places.words, place) == @second.has(@first[place])
   }
@@ -61,18 +64,21 @@ pub spec fn Leg.has_ids(self, all_bibs: [u32]) -> Bool {
   }
 }
 
-// Takes the order of ids at each mat, and for proofs, the same orders by bib.
+// Takes the order of ids at each mat and whether each id declined, and for proofs, the same by bib.
 pub fn Leg.new(
   earlier: [u32],
   later: [u32],
   all_bibs: [u32],
+  has_declined: [Bool],
   take first: ProofOnly<List<u32>>,
   take second: ProofOnly<List<u32>>,
+  take declined: ProofOnly<List<u32>>,
 ) -> Leg {
   proved require all_bibs.size <= u32.max_value(), has_no_repeats(all_bibs)
   proved require are_ids(earlier, first, all_bibs), has_no_repeats(earlier)
   proved require are_ids(later, second, all_bibs), has_no_repeats(later)
-  claim result.first == first and result.second == second
+  proved require has_declined == all_bibs.map(bib => declined.has(bib))
+  claim result.first == first and result.second == second and result.declined == declined
   claim has_shared_ids(result.runners, first, second, all_bibs) and result.has_ids(all_bibs)
 
   id_count = all_bibs.size
@@ -94,13 +100,14 @@ pub fn Leg.new(
   places = mark_nonzero(earlier.map(id => starts[id]))
   bibs = ids.map(id => all_bibs[id])
   Leg {
-    graph: PermutationGraph.new(finishes, List.filled(finishes.size, false)),
+    graph: PermutationGraph.new(finishes, ids.map(id => has_declined[id])),
     runners,
     places: Ranks.new(places),
     bibs: in_whole_rows(bibs),
     ids: Column.without_rows(ids, id_count - 1),
     first,
     second,
+    declined,
   }
 }
 
@@ -249,9 +256,9 @@ pub spec fn Leg.gap(self, end: End, a: u32, b: u32) -> Int {
 
 pub spec fn Leg.id_at(self, start: Int) -> Int { @ids.at(start) }
 
-// Of those whom she passed, finds who's next farther from her at one of the leg's mats. It takes
-// the start of the last one that was found, or her own to begin with, and returns a start and an
-// id.
+// Of those whom she passed and who didn't decline, finds who's next farther from her at one of the
+// leg's mats. It takes the start of the last one that was found, or her own to begin with, and
+// returns a start and an id.
 pub fn Leg.next_passed(
   self,
   vertex: Vertex,
@@ -265,12 +272,15 @@ pub fn Leg.next_passed(
     start < @graph.size
       and id == @id_at(start)
       and overtakes(@first, @second, bib, @bib_at(start))
+      and not @declined.has(@bib_at(start))
       and @gap(end, bib, @bib_at(start)) > last_gap
   }
 
-  // It skips nobody.
+  // It skips nobody else.
   claim every other: u32 {
-    if overtakes(@first, @second, bib, other) and @gap(end, bib, other) > last_gap {
+    if overtakes(@first, @second, bib, other)
+        and not @declined.has(other)
+        and @gap(end, bib, other) > last_gap {
       result is some((start, _)) and @gap(end, bib, @bib_at(start)) <= @gap(end, bib, other)
     }
   }

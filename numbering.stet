@@ -125,6 +125,31 @@ fn number_scattered(mats: [List<u32>]) -> Numbering {
   Numbering { bibs, lookup: :scattered(ids) }
 }
 
+// For each id, says whether a list has her bib. The list may also have bibs that have no id.
+pub fn Numbering.mark(self, chosen: [u32]) -> List<Bool> {
+  claim result.size == @bibs.size
+  claim every id, is_chosen in result { is_chosen == chosen.has(@bibs[id]) }
+
+  var marks = List.filled(@bibs.size, false)
+  for at, bib in chosen {
+    invariant marks.size == @bibs.size
+    invariant every id in 0..marks.size { marks[id] == chosen[..at].has(@bibs[id]) }
+
+    if @id(bib) is some(id) { marks[id] = true }
+  }
+
+  marks
+}
+
+fn Numbering.id(self, bib: u32) -> Size? {
+  claim if result is some(id) { id < @bibs.size and @bibs[id] == bib } else { not @bibs.has(bib) }
+
+  match @lookup {
+    :close(lowest, ranks) => ranks.of(try bib.checked_sub(lowest))
+    :scattered(ids) => Int(try ids.get(bib))
+  }
+}
+
 pub simd fn Numbering.ids(self, order: [u32]) -> List<u32> {
   proved require every bib in order { @bibs.has(bib) }
   claim are_ids(result, order, @bibs)

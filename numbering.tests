@@ -12,3 +12,10 @@ test "it is for bibs that are close together, at either end of their range" (mat
   lowest = each(u32(0), 1000, u32.max_value() - 255)
   expect_positions(mats.map(order => order.map(offset => lowest + offset)))
 }
+
+test "a list marks just its own bibs, whatever else it has" (bibs: List<u8>, chosen: List<u8>) {
+  step = each(u32(1), 16_000_000)
+  numbering = Numbering.new([bibs.map(bib => step * bib)])
+  chosen_bibs = chosen.map(bib => step * bib) + [u32.max_value()]
+  expect numbering.mark(chosen_bibs) == numbering.bibs.map(bib => chosen_bibs.has(bib))
+}

@@ -42,29 +42,35 @@ pub type Race {
   // The bibs are in rising order, in whole rows. A runner's id is her position among them.
   bibs: List<Bib>,
   runner_count: Size,
+  // Whether each id declined pictures.
+  has_declined: List<Bool>,
   places: Places,
   // The order of ids at each mat.
   mats: List<PrefixSets>,
   legs: List<Leg>,
   // The lists that it was made from, which every claim about an answer refers to.
   pub readonly crossings: ProofOnly<List<List<Bib>>>,
+  pub readonly declined: ProofOnly<List<Bib>>,
 }
   claim @bibs.size == row_count_for(@runner_count) * row_size and is_rising(@bibs[..@runner_count])
   claim every bib: Bib {
     @bibs[..@runner_count].has(bib) == is_recorded(@crossings, bib)
   }
+  claim @has_declined == @bibs[..@runner_count].map(bib => @declined.has(bib))
   claim is_small_enough(@runner_count, @mats.size) and @mats.size == @crossings.size
   claim has_places(@places, @crossings, @bibs[..@runner_count], @crossings.size)
   claim are_orders(@mats, @crossings, @bibs[..@runner_count])
   claim @legs.size == max(@crossings.size - 1, 0)
-    and are_legs(@legs, @crossings, @bibs[..@runner_count])
+    and are_legs(@legs, @crossings, @declined, @bibs[..@runner_count])
 
 // Takes a list for each mat along the course, with the bibs in the order that they crossed it.
-pub fn Race.new(mats: [List<Bib>]) -> Race fails RepeatedBib {
+// Those who declined pictures are kept off all shortlists, and count as usual in everything else.
+// Their bibs may come in any order, and one that no mat recorded is ignored.
+pub fn Race.new(mats: [List<Bib>], declined: [Bib] = []) -> Race fails RepeatedBib {
   // It's refused exactly when a mat has a bib twice, and the failure names such a mat and bib.
   claim succeeds == every order in mats { has_no_repeats(order) }
   claim if fails RepeatedBib { mat, bib } { 0 <= mat < mats.size and is_repeated(mats[mat], bib) }
-  claim if succeeds { result.crossings == mats }
+  claim if succeeds { result.crossings == mats and result.declined == declined }
   claim never panics except [race_is_too_large]
   claim terminates
 
@@ -74,6 +80,7 @@ pub fn Race.new(mats: [List<Bib>]) -> Race fails RepeatedBib {
     race_is_too_large(proof_only(mats), proof_only(bibs))
   }
 
+  has_declined = numbering.mark(declined)
   var places = Places.new(bibs.size, mats.size), orders = List<PrefixSets>()
   var legs = List<Leg>(), earlier = List<u32>()
   for mat, order in mats {
@@ -81,7 +88,7 @@ pub fn Race.new(mats: [List<Bib>]) -> Race fails RepeatedBib {
 
     // Each mat so far has its bit sets, and none of those mats has a repeat.
     invariant orders.size == mat and are_orders(orders, mats, bibs)
-    invariant legs.size == max(mat - 1, 0) and are_legs(legs, mats, bibs)
+    invariant legs.size == max(mat - 1, 0) and are_legs(legs, mats, declined, bibs)
     invariant mat == 0 or (are_ids(earlier, mats[mat - 1], bibs) and has_no_repeats(earlier))
 
     later = numbering.ids(order)
@@ -92,7 +99,17 @@ pub fn Race.new(mats: [List<Bib>]) -> Race fails RepeatedBib {
     places.record(mat, later)
     orders.push(PrefixSets.new(later, bibs.size))
     if mat > 0 {
-      legs.push(Leg.new(earlier, later, bibs, proof_only(mats[mat - 1]), proof_only(order)))
+      legs.push(
+        Leg.new(
+          earlier,
+          later,
+          bibs,
+          has_declined,
+          proof_only(mats[mat - 1]),
+          proof_only(order),
+          proof_only(declined),
+        )
+      )
     }
 
     earlier = later
@@ -101,10 +118,12 @@ pub fn Race.new(mats: [List<Bib>]) -> Race fails RepeatedBib {
   Race {
     bibs: in_whole_rows(bibs),
     runner_count: bibs.size,
+    has_declined,
     places,
     mats: orders,
     legs,
     crossings: proof_only(mats),
+    declined: proof_only(declined),
   }
 }
 
@@ -158,7 +177,7 @@ pub fn Race.byte_count(self) -> Int {
   claim result <= 37 * (@bibs().size + 100) * max(@crossings.size, 1)
 
   proof rows_are_few(self)
-  var total = @bibs.size * 4 + @places.byte_count()
+  var total = @bibs.size * 4 + @has_declined.size + @places.byte_count()
   spec start = total
   for at, mat in @mats {
     invariant 0 <= total <= start + 768 * at * @word_count()
@@ -183,7 +202,9 @@ fn Race.word_count(self) -> Size { @bibs.size / row_size }
 // Finds a runner by binary search. Returns none if no mat recorded her.
 pub fn Race.runner(self, bib: Bib) -> Runner? {
   claim (result is not none) == is_recorded(@crossings, bib)
-  claim if result is some(runner) { runner.bib() == bib and runner.mats() == @crossings }
+  claim if result is some(runner) {
+    runner.bib() == bib and runner.mats() == @crossings and runner.declined() == @declined
+  }
 
   id = @bibs().partition_point(other => other < bib)
   if @bibs().get(id) == bib { Runner { race: self, id: u32(id) } } else { none }
@@ -197,6 +218,9 @@ pub spec fn Runner.bib(self) -> Bib { @race.bibs[@id] }
 
 // The lists that her race was made from.
 pub spec fn Runner.mats(self) -> [List<Bib>] { @race.crossings }
+
+// The bibs that her race was given, of those who declined pictures.
+pub spec fn Runner.declined(self) -> [Bib] { @race.declined }
 
 // Whether a split is one of hers.
 pub spec fn Runner.owns(self, split: Split) -> Bool {
@@ -322,7 +346,7 @@ NoSuchMat is Shown {
 
 // Returns the best shot of each person whom she passed, from best to worst. The better shot has the
 // smaller gap, then the later mat, then the lower bib. `cameras` lists the mats that have one, in
-// any order.
+// any order. It has nobody who declined pictures, and is empty if she did.
 pub fn Runner.shortlist(self, cameras: [Int], max_entries: Int, max_gap: Int) -> List<Shot>
     fails NoSuchMat {
   require max_entries >= 0, max_gap >= 0
@@ -334,7 +358,7 @@ pub fn Runner.shortlist(self, cameras: [Int], max_entries: Int, max_gap: Int) ->
   }
 
   claim if succeeds {
-    is_shortlist(result, @mats(), @bib(), cameras, max_entries, max_gap)
+    is_shortlist(result, @mats(), @declined(), @bib(), cameras, max_entries, max_gap)
   }
 
   // A mat has at most two searches, and a step of one compares at most 13 rows of 64 numbers.
@@ -346,24 +370,26 @@ pub fn Runner.shortlist(self, cameras: [Int], max_entries: Int, max_gap: Int) ->
     fail NoSuchMat { mat }
   }
 
+  if @race.has_declined[@id] { return [] }
   @best_shots(cameras, max_entries, max_gap)
 }
 
-// Rule 7 of NOTES.md, with the order and each entry's fields.
+// Rules 7 and 9 of NOTES.md, with the order and each entry's fields.
 pub spec fn is_shortlist(
   shots: [Shot],
   mats: [List<Bib>],
+  declined: [Bib],
   bib: Bib,
   cameras: [Int],
   max_entries: Int,
   max_gap: Int,
 ) -> Bool {
   shots.size <= max_entries
-    and are_ranked_shots(shots, mats, bib, cameras, max_gap)
+    and are_ranked_shots(shots, mats, declined, bib, cameras, max_gap)
     and every other: Bib {
       every leg in 0..mats.size {
         every mat in 0..mats.size {
-          if is_shot(mats, cameras, bib, other, leg, mat)
+          if is_shot(mats, declined, cameras, bib, other, leg, mat)
               and gap_at(mats, mat, bib, other) <= max_gap {
             has_as_good(shots, mats, bib, other, mat)
               or (shots.size == max_entries
@@ -378,12 +404,13 @@ pub spec fn is_shortlist(
 pub spec fn are_ranked_shots(
   shots: [Shot],
   mats: [List<Bib>],
+  declined: [Bib],
   bib: Bib,
   cameras: [Int],
   max_gap: Int,
 ) -> Bool {
   (every shot in shots {
-    is_shot(mats, cameras, bib, shot.bib, shot.leg, shot.mat)
+    is_shot(mats, declined, cameras, bib, shot.bib, shot.leg, shot.mat)
       and shot.gap == gap_at(mats, shot.mat, bib, shot.bib)
       and shot.gap <= max_gap
       and shot.stayed_ahead == has_stayed_ahead(mats, bib, shot.bib)

@@ -103,7 +103,7 @@ pub proof fn shortlist_has_only_her_passes(
 }
 
 // Rule 7, by positions alone: while there's room, it has whoever she passed near enough to a
-// camera.
+// camera, unless one of the two declined.
 pub proof fn shortlist_with_room_misses_nobody(
   split: Split,
   runner: Runner,
@@ -124,6 +124,7 @@ pub proof fn shortlist_with_room_misses_nobody(
     theirs < order.size,
     split.passed().has(order[theirs])
   require hers - theirs - 1 <= max_gap, theirs - hers - 1 <= max_gap
+  require not runner.declined().has(split.bib), not runner.declined().has(order[theirs])
 
   spec shots = runner.shortlist(cameras, max_entries, max_gap)
   claim shots.size == max_entries or any shot in shots { shot.bib == order[theirs] }
@@ -153,6 +154,7 @@ pub proof fn more_entries_only_add_to_the_end(
     short,
     long,
     runner.mats(),
+    runner.declined(),
     runner.bib(),
     cameras,
     same_cameras,

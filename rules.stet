@@ -91,9 +91,22 @@ pub spec fn times_passed(mats: [List<u32>], a: u32, b: u32) -> Int {
   range_list(0, mats.size - 1).count(leg => has_passed(mats, leg, a, b))
 }
 
-// Whether a passed b on a leg, and this is one of that leg's mats and has a camera.
-pub spec fn is_shot(mats: [List<u32>], cameras: [Int], a: u32, b: u32, leg: Int, mat: Int) -> Bool {
-  has_passed(mats, leg, a, b) and leg <= mat <= leg + 1 and cameras.has(mat)
+// Whether a passed b on a leg, this is one of that leg's mats and has a camera, and neither of the
+// two declined pictures.
+pub spec fn is_shot(
+  mats: [List<u32>],
+  declined: [u32],
+  cameras: [Int],
+  a: u32,
+  b: u32,
+  leg: Int,
+  mat: Int,
+) -> Bool {
+  has_passed(mats, leg, a, b)
+    and leg <= mat <= leg + 1
+    and cameras.has(mat)
+    and not declined.has(a)
+    and not declined.has(b)
 }
 
 // How many runners an order has between two of its own.

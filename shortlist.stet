@@ -3,6 +3,7 @@
 // A camera sees her passes on the legs either side of it. For each camera and leg, a search steps
 // outward from her, so it meets those shots from best to worst. A heap merges the searches. A
 // search only moves on from someone who is listed, so it takes at most one step for each entry.
+// The leg's indexes hide those who declined pictures, so a search spends no steps on them.
 
 part of overtakes
 
@@ -22,7 +23,8 @@ fn comes_first(a: Search, b: Search) -> Bool { (a.gap, b.mat, a.bib) < (b.gap, a
 
 fn Runner.best_shots(self, cameras: [Int], max_entries: Int, max_gap: Int) -> List<Shot> {
   proved require max_entries >= 0, every mat in cameras { 0 <= mat < @mats().size }
-  claim is_shortlist(result, @mats(), @bib(), cameras, max_entries, max_gap)
+  proved require not @declined().has(@bib())
+  claim is_shortlist(result, @mats(), @declined(), @bib(), cameras, max_entries, max_gap)
   claim Column.below.calls.size <= 26 * @mats().size * (result.size + 1)
 
   var searches = @start_searches(cameras), shots = List<Shot>(), listed = Set<Bib>()
@@ -31,7 +33,7 @@ fn Runner.best_shots(self, cameras: [Int], max_entries: Int, max_gap: Int) -> Li
   while shots.size < max_entries {
     invariant is_heap(searches.items(), comes_first) and @are_searches(searches.items(), cameras)
     invariant shots.size <= max_entries
-      and are_ranked_shots(shots, @mats(), @bib(), cameras, max_gap)
+      and are_ranked_shots(shots, @mats(), @declined(), @bib(), cameras, max_gap)
     invariant every other: Bib {
       listed.has(other) == any shot in shots { shot.bib == other }
     }

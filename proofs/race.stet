@@ -19,11 +19,12 @@ spec fn are_orders(orders: [PrefixSets], mats: [List<Bib>], bibs: [Bib]) -> Bool
   }
 }
 
-spec fn are_legs(legs: [Leg], mats: [List<Bib>], bibs: [Bib]) -> Bool {
+spec fn are_legs(legs: [Leg], mats: [List<Bib>], declined: [Bib], bibs: [Bib]) -> Bool {
   every leg in 0..legs.size {
     leg + 1 < mats.size
       and legs[leg].first == mats[leg]
       and legs[leg].second == mats[leg + 1]
+      and legs[leg].declined == declined
       and has_shared_ids(legs[leg].runners, mats[leg], mats[leg + 1], bibs)
       and legs[leg].has_ids(bibs)
   }

@@ -5,6 +5,7 @@ part of overtakes
 // Its fields all describe one of her passes, as seen from one of that leg's mats.
 spec fn Runner.is_search(self, search: Search) -> Bool {
   has_passed(@mats(), search.leg, @bib(), search.bib)
+    and not @declined().has(search.bib)
     and search.leg <= search.mat <= search.leg + 1
     and search.gap == gap_at(@mats(), search.mat, @bib(), search.bib)
     and search.id < @race.runner_count
@@ -18,8 +19,8 @@ spec fn Runner.are_searches(self, searches: [Search], cameras: [Int]) -> Bool {
   every search in searches { @is_search(search) and cameras.has(search.mat) }
 }
 
-// It's her nearest pass on this leg, from this mat, that's farther than `last_gap`, if there is
-// one.
+// It's her nearest pass on this leg, from this mat, of someone who didn't decline and is farther
+// than `last_gap`, if there is one.
 spec fn Runner.is_next(self, next: Search?, leg: Int, mat: Int, last_gap: Int) -> Bool {
   (if next is some(search) {
     @is_search(search) and search.leg == leg and search.mat == mat and search.gap > last_gap
@@ -28,6 +29,7 @@ spec fn Runner.is_next(self, next: Search?, leg: Int, mat: Int, last_gap: Int) -
   })
     and every other: Bib {
       if has_passed(@mats(), leg, @bib(), other)
+          and not @declined().has(other)
           and gap_at(@mats(), mat, @bib(), other) > last_gap {
         next is some(search) and search.gap <= gap_at(@mats(), mat, @bib(), other)
       }
@@ -60,7 +62,7 @@ spec fn Runner.miss_nothing_at(
   mat: Int,
 ) -> Bool {
   every other: Bib {
-    if is_shot(@mats(), cameras, @bib(), other, leg, mat) {
+    if is_shot(@mats(), @declined(), cameras, @bib(), other, leg, mat) {
       has_as_good(shots, @mats(), @bib(), other, mat)
         or is_to_come(searches, leg, mat, gap_at(@mats(), mat, @bib(), other))
     }
@@ -150,12 +152,14 @@ proof fn best_is_listed(
 ) {
   spec (mats, bib) = (runner.mats(), runner.bib())
 
+  require not runner.declined().has(bib)
   require runner.is_search(best), cameras.has(best.mat), searches.has(best), best.gap <= max_gap
   require every search in searches {
     not is_better(mats, bib, search.bib, search.mat, best.bib, best.mat)
   }
 
-  require are_ranked_shots(before, mats, bib, cameras, max_gap), runner.are_behind(searches, before)
+  require are_ranked_shots(before, mats, runner.declined(), bib, cameras, max_gap),
+    runner.are_behind(searches, before)
   require runner.miss_nothing(searches, before, cameras, mats.size)
   require is_added(before, after, best.bib)
   require every shot in after[before.size..] {
@@ -165,7 +169,7 @@ proof fn best_is_listed(
       and shot.stayed_ahead == has_stayed_ahead(mats, bib, best.bib)
   }
 
-  claim are_ranked_shots(after, mats, bib, cameras, max_gap)
+  claim are_ranked_shots(after, mats, runner.declined(), bib, cameras, max_gap)
   claim runner.are_behind(searches, after)
   claim runner.miss_nothing(searches, after, cameras, mats.size)
   claim has_as_good(after, mats, bib, best.bib, best.mat)
@@ -261,18 +265,19 @@ proof fn list_is_complete(
 ) {
   spec (mats, bib) = (runner.mats(), runner.bib())
 
-  require shots.size <= max_entries, are_ranked_shots(shots, mats, bib, cameras, max_gap)
+  require shots.size <= max_entries,
+    are_ranked_shots(shots, mats, runner.declined(), bib, cameras, max_gap)
   require runner.are_searches(searches, cameras), runner.are_behind(searches, shots)
   require runner.miss_nothing(searches, shots, cameras, mats.size)
 
   claim if shots.size == max_entries or every search in searches { search.gap > max_gap } {
-    is_shortlist(shots, mats, bib, cameras, max_entries, max_gap)
+    is_shortlist(shots, mats, runner.declined(), bib, cameras, max_entries, max_gap)
   }
 
   prove every other: Bib {
     every leg in 0..mats.size {
       every mat in 0..mats.size {
-        if is_shot(mats, cameras, bib, other, leg, mat)
+        if is_shot(mats, runner.declined(), cameras, bib, other, leg, mat)
             and not has_as_good(shots, mats, bib, other, mat) {
           every shot in shots { is_better(mats, bib, shot.bib, shot.mat, other, mat) }
         }
@@ -297,13 +302,13 @@ proof fn unlisted_is_worse(
   require runner.are_searches(searches, cameras), runner.are_behind(searches, shots)
   require runner.miss_nothing_at(searches, shots, cameras, leg, mat)
 
-  claim if is_shot(mats, cameras, bib, other, leg, mat)
+  claim if is_shot(mats, runner.declined(), cameras, bib, other, leg, mat)
       and not has_as_good(shots, mats, bib, other, mat) {
     every shot in shots { is_better(mats, bib, shot.bib, shot.mat, other, mat) }
   }
 
   spec gap = gap_at(mats, mat, bib, other)
-  if is_shot(mats, cameras, bib, other, leg, mat)
+  if is_shot(mats, runner.declined(), cameras, bib, other, leg, mat)
       and searches.first_where(
         search => search.leg == leg and search.mat == mat and search.gap <= gap
       ) is some(search) {

@@ -9,6 +9,7 @@ proof fn next_is_as_good(
   ours: [Shot],
   theirs: [Shot],
   mats: [List<Bib>],
+  declined: [Bib],
   bib: Bib,
   cameras: [Int],
   same_cameras: [Int],
@@ -17,8 +18,8 @@ proof fn next_is_as_good(
   max_gap: Int,
   at: Int,
 ) {
-  require is_shortlist(ours, mats, bib, cameras, our_limit, max_gap)
-  require is_shortlist(theirs, mats, bib, same_cameras, their_limit, max_gap)
+  require is_shortlist(ours, mats, declined, bib, cameras, our_limit, max_gap)
+  require is_shortlist(theirs, mats, declined, bib, same_cameras, their_limit, max_gap)
   require every mat: Int { cameras.has(mat) == same_cameras.has(mat) }
   require 0 <= at < ours.size, at <= theirs.size, at < their_limit, ours[..at] == theirs[..at]
   claim at < theirs.size
@@ -34,6 +35,7 @@ pub proof fn shortlists_agree(
   short: [Shot],
   long: [Shot],
   mats: [List<Bib>],
+  declined: [Bib],
   bib: Bib,
   cameras: [Int],
   same_cameras: [Int],
@@ -42,8 +44,8 @@ pub proof fn shortlists_agree(
   max_gap: Int,
   end: Int,
 ) {
-  require is_shortlist(short, mats, bib, cameras, fewer, max_gap)
-  require is_shortlist(long, mats, bib, same_cameras, more, max_gap)
+  require is_shortlist(short, mats, declined, bib, cameras, fewer, max_gap)
+  require is_shortlist(long, mats, declined, bib, same_cameras, more, max_gap)
   require every mat: Int { cameras.has(mat) == same_cameras.has(mat) }
   require fewer <= more, 0 <= end <= min(short.size, long.size)
   decreases end
@@ -51,16 +53,56 @@ pub proof fn shortlists_agree(
   claim end == fewer or (end < short.size) == (end < long.size)
 
   if end > 0 {
-    shortlists_agree(short, long, mats, bib, cameras, same_cameras, fewer, more, max_gap, end - 1)
-    next_is_as_good(short, long, mats, bib, cameras, same_cameras, fewer, more, max_gap, end - 1)
-    next_is_as_good(long, short, mats, bib, same_cameras, cameras, more, fewer, max_gap, end - 1)
+    shortlists_agree(
+      short,
+      long,
+      mats,
+      declined,
+      bib,
+      cameras,
+      same_cameras,
+      fewer,
+      more,
+      max_gap,
+      end - 1,
+    )
+    next_is_as_good(
+      short,
+      long,
+      mats,
+      declined,
+      bib,
+      cameras,
+      same_cameras,
+      fewer,
+      more,
+      max_gap,
+      end - 1,
+    )
+    next_is_as_good(
+      long,
+      short,
+      mats,
+      declined,
+      bib,
+      same_cameras,
+      cameras,
+      more,
+      fewer,
+      max_gap,
+      end - 1,
+    )
   }
 
   if end < short.size {
-    next_is_as_good(short, long, mats, bib, cameras, same_cameras, fewer, more, max_gap, end)
+    next_is_as_good(
+      short, long, mats, declined, bib, cameras, same_cameras, fewer, more, max_gap, end,
+    )
   }
 
   if end < long.size and end < fewer {
-    next_is_as_good(long, short, mats, bib, same_cameras, cameras, more, fewer, max_gap, end)
+    next_is_as_good(
+      long, short, mats, declined, bib, same_cameras, cameras, more, fewer, max_gap, end,
+    )
   }
 }

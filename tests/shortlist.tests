@@ -5,10 +5,10 @@ import random
 import /test/plain { PlainRace }
 import ./model
 
-type Entry = (Bib, Int, Int, Int, Bool)
+pub type Entry = (Bib, Int, Int, Int, Bool)
 
 // Each entry is (bib, leg, mat, gap, stayed ahead).
-fn entries(
+pub fn entries(
   race: Race,
   bib: Bib,
   cameras: [Int],

@@ -1,0 +1,71 @@
+// The numbered tests are the cases of the ticket that let runners decline pictures.
+
+import overtakes { Bib, NoSuchMat, Race, RepeatedBib, Rival }
+import ./shortlist { Entry, entries }
+
+fn one_leg_race(declined: [Bib]) -> Race { Race.new([[1, 2, 3, 4, 5], [5, 2, 4, 1, 3]], declined) }
+
+const without_bib_2: List<Entry> = [(4, 0, 1, 1, true), (1, 0, 1, 2, true), (3, 0, 1, 3, true)]
+
+fn expect_the_rest_move_up(race: Race) {
+  expect entries(race, 5, [1]) == without_bib_2
+  expect entries(race, 5, [1], max_entries: 2) == without_bib_2[..2]
+  expect entries(race, 5, [1], max_gap: 0).is_empty()
+}
+
+test "1. the rest move up, and she still counts in their gaps" {
+  expect_the_rest_move_up(one_leg_race([2]))
+}
+
+test "2. neither camera offers her" {
+  expect entries(one_leg_race([4]), 5, [0, 1])
+    == [(2, 0, 1, 0, true), (3, 0, 0, 1, true), (1, 0, 1, 2, true)]
+}
+
+test "3. her own shortlist is empty, and a camera at no mat is still refused" {
+  race = one_leg_race([5])
+  expect entries(race, 5, [0, 1]).is_empty()
+  expect entries(race, 4, [0, 1]) == [(1, 0, 1, 0, true), (3, 0, 0, 0, true)]
+  expect entries(race, 5, [7], max_entries: each(9, 0)) fails NoSuchMat { mat: 7 }
+}
+
+test "4. the results stand" {
+  race = one_leg_race([2, 5])
+  expect race.bibs() == [1, 2, 3, 4, 5]
+  (fast, slow) = (try race.runner(5), try race.runner(1))
+  expect fast.passed() == [1, 2, 3, 4] and fast.places_gained() == 4
+  expect slow.passed().is_empty() and slow.passed_by() == [2, 4, 5] and slow.places_gained() == -3
+}
+
+test "5. a rival who declined is off the shortlist, and still a rival" {
+  race = Race.new([[8, 3, 7, 5], [8, 3, 5, 7], [7, 3, 5, 8], [5, 3, 8, 7]], declined: [7])
+  expect entries(race, 5, [0, 1, 2, 3]) == [(3, 2, 3, 0, true), (8, 1, 2, 0, true)]
+  expect (try race.runner(5)).rivals() == [Rival { bib: 7, times_passed: 2, times_passed_by: 1 }]
+}
+
+test "6. she counts in a gap even if the leg's other mat missed her" {
+  race = Race.new([[1, 2, 8, 3], [3, 9, 7, 2, 1]], declined: [8, 2])
+  expect entries(race, 3, [0, 1]) == [(1, 0, 0, 2, true)]
+}
+
+test "7. the list may be in any order, and have repeats and bibs that never started" {
+  race = one_leg_race([4_294_967_295, 2, 0, 2])
+  expect_the_rest_move_up(race)
+  expect race.runner(0) is none and race.runner(4_294_967_295) is none
+  expect race.bibs() == [1, 2, 3, 4, 5]
+
+  expect entries(one_leg_race([]), 5, [1]) == [(u32(2), 0, 1, 0, true)].list() + without_bib_2
+  expect Race.new([[1, 2], [2, 1, 2]], declined: [2]) fails RepeatedBib { mat: 1, bib: 2 }
+}
+
+test "a bib that never started hides nobody, however the others are spread" {
+  highest = each(u32(30), u32.max_value())
+  race = Race.new([[10, highest, 20], [20, highest, 10]], declined: [9, 11, 19, 21, highest - 1])
+  expect entries(race, 20, [1]) == [(highest, 0, 1, 0, true), (10, 0, 1, 1, true)]
+  expect Race.new(List.filled(each(0, 1, 2), List<Bib>()), declined: [0, 7]).bibs().is_empty()
+}
+
+test "a program that passes Race.new to another function still works, with nobody declined" {
+  courses: List<List<List<Bib>>> = [[[1, 2], [2, 1]]]
+  expect entries(courses.map(Race.new)[0], 2, [1]) == [(1, 0, 1, 0, true)]
+}
