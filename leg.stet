@@ -4,6 +4,7 @@
 
 part proofs/leg
 
+import ./numbering { has_ids_of, is_marked }
 import ./proofs/bits { has_member, members_below }
 import ./proofs/counting { rank_same }
 import ./proofs/orders {
@@ -64,12 +65,13 @@ pub spec fn Leg.has_ids(self, all_bibs: [u32]) -> Bool {
   }
 }
 
-// Takes the order of ids at each mat and whether each id declined, and for proofs, the same by bib.
+// Takes the order of ids at each mat and a bit set of the ids that declined, and for proofs, the
+// same by bib.
 pub fn Leg.new(
   earlier: [u32],
   later: [u32],
   all_bibs: [u32],
-  has_declined: [Bool],
+  declined_ids: [u64],
   take first: ProofOnly<List<u32>>,
   take second: ProofOnly<List<u32>>,
   take declined: ProofOnly<List<u32>>,
@@ -77,7 +79,7 @@ pub fn Leg.new(
   proved require all_bibs.size <= u32.max_value(), has_no_repeats(all_bibs)
   proved require are_ids(earlier, first, all_bibs), has_no_repeats(earlier)
   proved require are_ids(later, second, all_bibs), has_no_repeats(later)
-  proved require has_declined == all_bibs.map(bib => declined.has(bib))
+  proved require has_ids_of(declined_ids, declined, all_bibs)
   claim result.first == first and result.second == second and result.declined == declined
   claim has_shared_ids(result.runners, first, second, all_bibs) and result.has_ids(all_bibs)
 
@@ -100,7 +102,7 @@ pub fn Leg.new(
   places = mark_nonzero(earlier.map(id => starts[id]))
   bibs = ids.map(id => all_bibs[id])
   Leg {
-    graph: PermutationGraph.new(finishes, ids.map(id => has_declined[id])),
+    graph: PermutationGraph.new(finishes, ids.map(id => is_marked(declined_ids, id))),
     runners,
     places: Ranks.new(places),
     bibs: in_whole_rows(bibs),

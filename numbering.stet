@@ -125,20 +125,35 @@ fn number_scattered(mats: [List<u32>]) -> Numbering {
   Numbering { bibs, lookup: :scattered(ids) }
 }
 
-// For each id, says whether a list has her bib. The list may also have bibs that have no id.
-pub fn Numbering.mark(self, chosen: [u32]) -> List<Bool> {
-  claim result.size == @bibs.size
-  claim every id, is_chosen in result { is_chosen == chosen.has(@bibs[id]) }
+// The bit set has the ids of just those runners whose bibs are in a list.
+pub spec fn has_ids_of(set: [u64], chosen: [u32], all_bibs: [u32]) -> Bool {
+  set.size == (all_bibs.size + 63) / 64
+    and every id in 0..all_bibs.size { has_member(set, id) == chosen.has(all_bibs[id]) }
+}
 
-  var marks = List.filled(@bibs.size, false)
+// Returns a bit set of ids. The list may also have bibs that have none.
+pub fn Numbering.mark(self, chosen: [u32]) -> List<u64> {
+  proved require @bibs.size <= u32.max_value()
+  claim has_ids_of(result, chosen, @bibs)
+
+  var marks = List.filled(@bibs.size.ceil_div(64), u64(0))
   for at, bib in chosen {
-    invariant marks.size == @bibs.size
-    invariant every id in 0..marks.size { marks[id] == chosen[..at].has(@bibs[id]) }
+    invariant has_ids_of(marks, chosen[..at], @bibs)
 
-    if @id(bib) is some(id) { marks[id] = true }
+    id = @id(bib) else continue
+    spec earlier = marks
+    marks[id / 64] |= u64(1) << (id % 64)
+    proof member_is_added(earlier, marks, u32(id))
   }
 
   marks
+}
+
+pub inline fn is_marked(set: [u64], id: u32) -> Bool {
+  proved require id / 64 < set.size
+  claim result == has_member(set, id)
+
+  (set[id / 64] >> (id % 64)) & 1 == 1
 }
 
 fn Numbering.id(self, bib: u32) -> Size? {

@@ -17,5 +17,6 @@ test "a list marks just its own bibs, whatever else it has" (bibs: List<u8>, cho
   step = each(u32(1), 16_000_000)
   numbering = Numbering.new([bibs.map(bib => step * bib)])
   chosen_bibs = chosen.map(bib => step * bib) + [u32.max_value()]
-  expect numbering.mark(chosen_bibs) == numbering.bibs.map(bib => chosen_bibs.has(bib))
+  marks = numbering.mark(chosen_bibs)
+  for id, bib in numbering.bibs { expect is_marked(marks, u32(id)) == chosen_bibs.has(bib) }
 }

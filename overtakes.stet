@@ -12,7 +12,7 @@ part whole_race, shortlist, proofs/race, proofs/whole_lists, proofs/rivals, proo
 import cpu/simd512
 import sorted/numbers
 import ./leg { Leg, all_met, has_shared_ids, is_met, she_is_at_her_start, vertex_is_right }
-import ./numbering { Numbering }
+import ./numbering { Numbering, has_ids_of, is_marked }
 import ./places { Places, is_small_enough, legs_per_run }
 import ./proofs/bits { has_member, members_below, members_in_word, ones_below }
 import ./proofs/counting { rank, rank_stays }
@@ -42,8 +42,8 @@ pub type Race {
   // The bibs are in rising order, in whole rows. A runner's id is her position among them.
   bibs: List<Bib>,
   runner_count: Size,
-  // Whether each id declined pictures.
-  has_declined: List<Bool>,
+  // The ids of those who declined pictures, as a bit set.
+  declined_ids: List<u64>,
   places: Places,
   // The order of ids at each mat.
   mats: List<PrefixSets>,
@@ -56,7 +56,7 @@ pub type Race {
   claim every bib: Bib {
     @bibs[..@runner_count].has(bib) == is_recorded(@crossings, bib)
   }
-  claim @has_declined == @bibs[..@runner_count].map(bib => @declined.has(bib))
+  claim has_ids_of(@declined_ids, @declined, @bibs[..@runner_count])
   claim is_small_enough(@runner_count, @mats.size) and @mats.size == @crossings.size
   claim has_places(@places, @crossings, @bibs[..@runner_count], @crossings.size)
   claim are_orders(@mats, @crossings, @bibs[..@runner_count])
@@ -80,7 +80,7 @@ pub fn Race.new(mats: [List<Bib>], declined: [Bib] = []) -> Race fails RepeatedB
     race_is_too_large(proof_only(mats), proof_only(bibs))
   }
 
-  has_declined = numbering.mark(declined)
+  declined_ids = numbering.mark(declined)
   var places = Places.new(bibs.size, mats.size), orders = List<PrefixSets>()
   var legs = List<Leg>(), earlier = List<u32>()
   for mat, order in mats {
@@ -104,7 +104,7 @@ pub fn Race.new(mats: [List<Bib>], declined: [Bib] = []) -> Race fails RepeatedB
           earlier,
           later,
           bibs,
-          has_declined,
+          declined_ids,
           proof_only(mats[mat - 1]),
           proof_only(order),
           proof_only(declined),
@@ -118,7 +118,7 @@ pub fn Race.new(mats: [List<Bib>], declined: [Bib] = []) -> Race fails RepeatedB
   Race {
     bibs: in_whole_rows(bibs),
     runner_count: bibs.size,
-    has_declined,
+    declined_ids,
     places,
     mats: orders,
     legs,
@@ -177,7 +177,7 @@ pub fn Race.byte_count(self) -> Int {
   claim result <= 37 * (@bibs().size + 100) * max(@crossings.size, 1)
 
   proof rows_are_few(self)
-  var total = @bibs.size * 4 + @has_declined.size + @places.byte_count()
+  var total = @bibs.size * 4 + @declined_ids.size * 8 + @places.byte_count()
   spec start = total
   for at, mat in @mats {
     invariant 0 <= total <= start + 768 * at * @word_count()
@@ -370,7 +370,7 @@ pub fn Runner.shortlist(self, cameras: [Int], max_entries: Int, max_gap: Int) ->
     fail NoSuchMat { mat }
   }
 
-  if @race.has_declined[@id] { return [] }
+  if is_marked(@race.declined_ids, @id) { return [] }
   @best_shots(cameras, max_entries, max_gap)
 }
 
