@@ -8,15 +8,30 @@ import ./plain { PlainRace }
 
 data Mismatch { race: Text, bib: Bib }
 
-// Checks about sample_size runners, who are spread from the first bib to the last.
 fn compare(name: Str, mats: [List<Bib>], sample_size: Size) {
-  race = Race.new(mats)
-  expected = PlainRace.new(mats)
+  compare_with(name, mats, [], sample_size)
+  declined = plain.random_declined(mats.sum(order => order.size), mats)
+  compare_with("{name}, {declined.size} declined", mats, declined, sample_size)
+}
+
+// Checks about sample_size runners, who are spread from the first bib to the last.
+fn compare_with(name: Str, mats: [List<Bib>], declined: [Bib], sample_size: Size) {
+  race = Race.new(mats, declined)
+  expected = PlainRace.new(mats, declined)
   if race.bibs() != expected.bibs { fail Mismatch { race: name, bib: 0 } }
   if expected.bibs.is_empty() { return }
   for part in expected.bibs.chunks(expected.bibs.size.ceil_div(sample_size)) {
     bib = part[part.size - 1]
     if plain.real_answers(race, bib) != expected.answers(bib) { fail Mismatch { race: name, bib } }
+    if not shortlists_agree(race, expected, mats.size, bib) { fail Mismatch { race: name, bib } }
+  }
+
+  // Where most runners declined, nearly all of those shortlists were empty.
+  if declined.is_empty() { return }
+  refusers = Set.of(declined)
+  willing = expected.bibs.filter(bib => not refusers.has(bib))
+  for part in willing.chunks(willing.size / sample_size + 1) {
+    bib = part[0]
     if not shortlists_agree(race, expected, mats.size, bib) { fail Mismatch { race: name, bib } }
   }
 }

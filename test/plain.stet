@@ -2,12 +2,23 @@
 // enough for fields that tests/model.tests can't manage, and calls nothing of the package's.
 
 import overtakes { Bib, Race, Rival, Shot }
+import random
 
-pub type PlainRace { mats: [List<Bib>], pub readonly bibs: List<Bib>, places: List<Map<Bib, Int>> }
+pub type PlainRace {
+  mats: [List<Bib>],
+  pub readonly bibs: List<Bib>,
+  places: List<Map<Bib, Int>>,
+  declined: Set<Bib>,
+}
 
-pub fn PlainRace.new(mats: [List<Bib>]) -> PlainRace {
+pub fn PlainRace.new(mats: [List<Bib>], declined: [Bib] = []) -> PlainRace {
   places = mats.map(order => Map.of_pairs(List.filled_by(order.size, at => (order[at], at))))
-  PlainRace { mats, bibs: Set.of(mats.flatten()).keys().sorted(), places }
+  PlainRace {
+    mats,
+    bibs: Set.of(mats.flatten()).keys().sorted(),
+    places,
+    declined: Set.of(declined),
+  }
 }
 
 pub data SplitAnswers {
@@ -68,7 +79,7 @@ fn PlainRace.split(self, bib: Bib, leg: Int) -> SplitAnswers? {
   SplitAnswers { leg, passed, passed_by, counts, places_gained: counts.0 - counts.1 }
 }
 
-// Makes every shot, sorts them, and keeps each person's first.
+// Makes every shot, sorts the allowed ones, and keeps each person's first.
 pub fn PlainRace.shortlist(
   self,
   bib: Bib,
@@ -88,6 +99,7 @@ pub fn PlainRace.shortlist(
   }
 
   shots.retain(shot => shot.gap <= max_gap)
+  shots.retain(shot => not @declined.has(bib) and not @declined.has(shot.bib))
   shots.sort_by(shot => (shot.gap, -shot.mat, shot.bib))
   var seen = Set<Bib>()
   shots.retain(shot => seen.add(shot.bib))
@@ -98,6 +110,17 @@ pub fn PlainRace.shortlist(
 fn PlainRace.stayed_ahead(self, bib: Bib, other: Bib) -> Bool {
   last = @places.last_where(mat => mat.has(bib) and mat.has(other)) else panic("she passed them")
   last[bib] < last[other]
+}
+
+// Picks a few, half or most of a race's runners to decline. The list is in no order, and has
+// repeats and bibs that may not have started.
+pub fn random_declined(seed: Int, mats: [List<Bib>]) -> List<Bib> {
+  var rng = random.new(seed)
+  share = [0.02, 0.5, 0.97][rng.below(3)]
+  chosen = Set.of(mats.flatten()).keys().filter(_ => rng.chance(share))
+  var bibs = chosen + chosen.first_items(3) + chosen.first_items(3).map(bib => bib +% 1)
+  rng.shuffle(edit bibs)
+  bibs
 }
 
 // Asks the real package the same questions.

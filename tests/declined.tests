@@ -1,7 +1,10 @@
 // The numbered tests are the cases of the ticket that let runners decline pictures.
 
 import overtakes { Bib, NoSuchMat, Race, RepeatedBib, Rival }
-import ./shortlist { Entry, entries }
+import random
+import /test/plain { PlainRace }
+import ./model
+import ./shortlist { Entry, entries, random_cameras }
 
 fn one_leg_race(declined: [Bib]) -> Race { Race.new([[1, 2, 3, 4, 5], [5, 2, 4, 1, 3]], declined) }
 
@@ -68,4 +71,40 @@ test "a bib that never started hides nobody, however the others are spread" {
 test "a program that passes Race.new to another function still works, with nobody declined" {
   courses: List<List<List<Bib>>> = [[[1, 2], [2, 1]]]
   expect entries(courses.map(Race.new)[0], 2, [1]) == [(1, 0, 1, 0, true)]
+}
+
+test "shortlists are those of the plain version, whoever declined" (seed: u32) {
+  var rng = random.new(seed)
+  mats = model.random_mats(seed, 1 + rng.below([8, 211][rng.below(2)]), 1 + rng.below(9))
+  declined = plain.random_declined(rng.below(1000), mats)
+  race = Race.new(mats, declined)
+  expected = PlainRace.new(mats, declined)
+  willing = expected.bibs.filter(bib => not declined.has(bib))
+  for bib in willing.first_items(6) + expected.bibs.last_items(2) {
+    cameras = random_cameras(mats.size, edit rng)
+    max_entries = [rng.below(10), 1000][rng.below(2)]
+    max_gap = [rng.below(10), 1000][rng.below(2)]
+    expect (try race.runner(bib)).shortlist(cameras, max_entries, max_gap)
+      == expected.shortlist(bib, cameras, max_entries, max_gap)
+  }
+}
+
+test "declining only strikes those people from the shortlists, and changes no other answer" (
+  seed: u32,
+) {
+  var rng = random.new(seed)
+  mats = model.random_mats(seed, seed % 13, 1 + seed % 7)
+  declined = plain.random_declined(rng.below(1000), mats)
+  (before, after) = (Race.new(mats), Race.new(mats, declined))
+  expect after.bibs() == before.bibs() and after.leg_count() == before.leg_count()
+  expect after.byte_count() == before.byte_count()
+  for bib in before.bibs() {
+    expect plain.real_answers(after, bib) == plain.real_answers(before, bib)
+
+    cameras = random_cameras(mats.size, edit rng)
+    (max_entries, max_gap) = (rng.below(13), rng.below(13))
+    struck = entries(before, bib, cameras, 99, max_gap)
+      .filter(entry => not declined.has(bib) and not declined.has(entry.0))
+    expect entries(after, bib, cameras, max_entries, max_gap) == struck.first_items(max_entries)
+  }
 }

@@ -82,7 +82,7 @@ test "6. a camera at a mat that the race doesn't have is always refused" {
 }
 
 // Some mats come twice and others not at all, in no order.
-fn random_cameras(mat_count: Size, edit rng: random.Rng) -> List<Int> {
+pub fn random_cameras(mat_count: Size, edit rng: random.Rng) -> List<Int> {
   List.filled_by(rng.below(2 * mat_count), _ => rng.below(mat_count))
 }
 
