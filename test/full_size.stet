@@ -131,9 +131,37 @@ fn check_shortlist_time() {
   check(large < small * 5, "a shortlist slows down with the number of passes")
 }
 
+// Returns the best of many times to ask 100 times for the last starter's shortlist. She passes
+// everyone, and all but the first 20 starters declined.
+fn time_shy_shortlists(size: Size) -> Duration {
+  order = List.filled_by(size, n => u32(n))
+  race = Race.new([order, order.reversed()], declined: order[20..size - 1])
+  runner = race.runner(order[size - 1]) else panic("she was recorded")
+  var best = 1h
+  for _ in 0..100 {
+    start = Clock.monotonic()
+    for _ in 0..100 {
+      shots = runner.shortlist([0, 1], 20, size)
+      check(shots.size == 20 and shots[0].bib == 19, "the shortlist of a field that declined")
+    }
+
+    best = min(best, Clock.monotonic() - start)
+  }
+
+  best
+}
+
+// Stepping over those who declined would take 2,000 times as long. The margin is for noise.
+fn check_shy_shortlist_time() {
+  (small, large) = (time_shy_shortlists(1000), time_shy_shortlists(2_000_000))
+  Console.print("shortlists: {small} past 1,000 who declined, and {large} past 2,000,000")
+  check(large < small * 5, "a shortlist slows down with the number who declined")
+}
+
 fn main() {
   check_marathon()
   check_reversed_field()
   check_listing_time()
   check_shortlist_time()
+  check_shy_shortlist_time()
 }

@@ -70,3 +70,10 @@ test "shortlists add less than a third to a race's memory" {
   race = Race.new(List.filled(mat_count, List.filled_by(runner_count, n => u32(n))))
   expect 3 * bytes_held(race) < 4 * bytes_before_shortlists
 }
+
+test "a race holds the same memory whoever declined" {
+  order = List.filled_by(each(1, 128, 5000, 70_000), n => u32(n))
+  mats = [order, order.reversed(), order]
+  declined = each(order.filter(bib => bib % 50 == 0), order + order.map(bib => bib + 1_000_000))
+  expect bytes_held(Race.new(mats, declined)) == bytes_held(Race.new(mats))
+}

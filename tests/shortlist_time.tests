@@ -113,3 +113,43 @@ test "a person whom every camera sees costs a little for each, and a repeated ca
   expect cost.micros <= 2 * mat_count * (max_entries + 1) + cameras.size / 20
   expect cost.bytes <= 500 + 300 * (mat_count + max_entries)
 }
+
+// Everyone declines but the last starter, who passes them all, and these few.
+fn shy_race(size: Size, willing: [Bib]) -> Race {
+  declined = rising(size - 1).filter(bib => not willing.has(bib))
+  Race.new([rising(size), rising(size).reversed()], declined)
+}
+
+// These searches climb the whole of an index, so the smaller field has just one level less.
+test "passing a million who declined costs about as much as passing 20,000" {
+  set_time_limit(120s)
+  willing: List<Bib> = [1, 1000, 2000]
+  (large, small) = (shy_race(1_000_000, willing), shy_race(20_000, willing))
+  for mat in [0, 1] {
+    // The list ends when it's full, when nobody's left, or at the widest gap.
+    for (max_entries, max_gap) in [(1, 1_000_000), (20, 1_000_000), (20, 5)] {
+      request = Request { bib: 999_999, cameras: [mat], max_entries, max_gap }
+      expect ask(large, request)
+        == [shot(2000, mat, 997_998), shot(1000, mat, 998_998), shot(1, mat, 999_997)]
+          .filter(found => found.gap <= max_gap)
+          .first_items(max_entries)
+      expect_about_the_same(
+        cost_of(large, request),
+        cost_of(small, Request { ..request, bib: 19_999 }),
+      )
+    }
+  }
+}
+
+// With one willing runner at the far end of each block of 64, a search looks at all the others.
+test "twenty entries cost at most five times as much, however many between them declined" {
+  order = rising(100_000)
+  step = each(u32(2), 63, 64, 65, 128, 4096)
+  race = Race.new([order, order.reversed()], order.filter(bib => bib % step != 0 and bib != 99_999))
+  open_race = reversing_race(100_000)
+  for mat in [0, 1] {
+    request = Request { bib: 99_999, cameras: [mat], max_entries: 20 }
+    (shy, open) = (cost_of(race, request), cost_of(open_race, request))
+    expect shy.micros <= 5 * open.micros and shy.bytes == open.bytes
+  }
+}

@@ -156,4 +156,7 @@ test "building takes a fixed time for each runner at each mat, however the bibs 
 
   limits = tasks.Limits { cpu: :total(1us * runner_count * mat_count) }
   expect tasks.isolated(limits: limits, () => Race.new(mats).leg_count()) == mat_count - 1
+
+  // The limit is the same if everyone declines.
+  expect tasks.isolated(limits: limits, () => Race.new(mats, order).leg_count()) == mat_count - 1
 }
