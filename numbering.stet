@@ -13,6 +13,9 @@ const max_bits_per_reading = 64
 pub type Numbering { pub readonly bibs: List<u32>, lookup: Lookup }
   claim is_rising(@bibs)
   claim every id, bib in @bibs { @lookup.gives(bib, id) }
+  claim every bib: u32 {
+    if @lookup.has(bib) { @bibs.has(bib) }
+  }
 
 // Real bibs are close together, and then an id is the rank of a bib's offset from the lowest.
 type Lookup = close(u32, Ranks) | scattered(Map<u32, u32>)
@@ -23,6 +26,13 @@ spec fn Lookup.gives(self, bib: u32, id: Int) -> Bool {
       and members_below(ranks.words, bib - lowest) == id
       and id <= u32.max_value()
     :scattered(ids) => ids.get(bib) is some(found) and found == id
+  }
+}
+
+spec fn Lookup.has(self, bib: u32) -> Bool {
+  match self {
+    :close(lowest, ranks) => has_member(ranks.words, bib - lowest)
+    :scattered(ids) => ids.has(bib)
   }
 }
 

@@ -3,7 +3,7 @@
 
 import ./overtakes { Bib, Race, Runner, Split }
 import ./proofs/orders { sharing_keeps_order }
-import ./proofs/shortlist_order { shortlists_agree }
+import ./proofs/shortlist_order { shortlists_agree, shot_is_kept }
 import ./rules { also_in, has_no_repeats, has_passed, place_in }
 
 // Rule 1, by positions alone: her list has everyone who went from ahead of her to behind her.
@@ -163,6 +163,65 @@ pub proof fn more_entries_only_add_to_the_end(
     max_gap,
     min(short.size, long.size),
   )
+}
+
+// Rule 9: no shortlist offers a picture of someone who declined, as either of its two runners.
+pub proof fn nobody_who_declined_is_offered(
+  runner: Runner,
+  cameras: [Int],
+  max_entries: Size,
+  max_gap: Size,
+  refuser: Bib,
+) {
+  require runner.declined().has(refuser), every mat in cameras { 0 <= mat < runner.mats().size }
+
+  spec shots = runner.shortlist(cameras, max_entries, max_gap)
+  claim every shot in shots { shot.bib != refuser }
+  claim if runner.bib() == refuser { shots.size == 0 }
+
+  prove shots.size == 0 or shots.has(shots[0])
+}
+
+// Rule 10: `before` and `after` are one runner, in races that differ only in that more people
+// declined in the second. She keeps every shot of two people who didn't, with the same limits.
+pub proof fn declining_costs_nobody_else_a_shot(
+  before: Runner,
+  after: Runner,
+  cameras: [Int],
+  max_entries: Size,
+  max_gap: Size,
+  at: Size,
+) {
+  require before.mats() == after.mats(), before.bib() == after.bib()
+  require every bib in before.declined() { after.declined().has(bib) }
+  require every mat in cameras { 0 <= mat < before.mats().size }
+
+  spec (had, has) = (
+    before.shortlist(cameras, max_entries, max_gap),
+    after.shortlist(cameras, max_entries, max_gap),
+  )
+  claim if at < had.size
+      and not after.declined().has(after.bib())
+      and not after.declined().has(had[at].bib) {
+    has.has(had[at])
+  }
+
+  if at < had.size
+      and not after.declined().has(after.bib())
+      and not after.declined().has(had[at].bib) {
+    shot_is_kept(
+      had,
+      has,
+      before.mats(),
+      before.declined(),
+      after.declined(),
+      before.bib(),
+      cameras,
+      max_entries,
+      max_gap,
+      at,
+    )
+  }
 }
 
 // Every question about a race ends without a panic, as long as it names a leg that the race has and

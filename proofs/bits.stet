@@ -114,3 +114,14 @@ pub proof fn highest_bit(word: u64) {
   claim word == 0 or has_bit(word, word.bit_width() - 1)
   claim every bit in word.bit_width()..64 { not has_bit(word, bit) }
 }
+
+pub proof fn highest_bit_is_cleared(word: u64) {
+  require word != 0
+
+  spec rest = word ^ (u64(1) << (word.bit_width() - 1))
+  claim rest < word and rest.bit_width() < word.bit_width()
+  claim every bit in 0..word.bit_width() - 1 { has_bit(rest, bit) == has_bit(word, bit) }
+  claim every bit in rest.bit_width()..word.bit_width() - 1 { not has_bit(word, bit) }
+
+  highest_bit(rest)
+}

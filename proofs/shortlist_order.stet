@@ -1,7 +1,8 @@
-// Why the rule for a shortlist leaves no choice of what comes next.
+// Why the rule for a shortlist leaves no choice of what comes next, and why a shot keeps its place
+// when others decline.
 
 import ../overtakes { Bib, Shot, has_as_good, is_shortlist }
-import ../rules { is_better, is_shot }
+import ../rules { is_better, is_shot, place_in }
 
 // If two shortlists start alike and one goes on, the other goes on with a shot that's as good,
 // unless it's full.
@@ -105,4 +106,42 @@ pub proof fn shortlists_agree(
       long, short, mats, declined, bib, same_cameras, cameras, more, fewer, max_gap, end,
     )
   }
+}
+
+// The list can't fill up with better shots, since each is of someone who was ahead of this one.
+pub proof fn shot_is_kept(
+  had: [Shot],
+  has: [Shot],
+  mats: [List<Bib>],
+  declined: [Bib],
+  more_declined: [Bib],
+  bib: Bib,
+  cameras: [Int],
+  max_entries: Int,
+  max_gap: Int,
+  at: Int,
+) {
+  require is_shortlist(had, mats, declined, bib, cameras, max_entries, max_gap)
+  require is_shortlist(has, mats, more_declined, bib, cameras, max_entries, max_gap)
+  require every other in declined { more_declined.has(other) }
+  require 0 <= at < had.size, not more_declined.has(bib), not more_declined.has(had[at].bib)
+  claim has.has(had[at])
+
+  spec kept = had[at]
+  spec bibs = had.map(shot => shot.bib)
+  prove is_shot(mats, more_declined, cameras, bib, kept.bib, kept.leg, kept.mat)
+  prove every shot in has {
+    if is_better(mats, bib, shot.bib, shot.mat, kept.bib, kept.mat) {
+      0 <= place_in(bibs, shot.bib) < at
+    }
+  } by {
+    prove is_shot(mats, declined, cameras, bib, shot.bib, shot.leg, shot.mat)
+    prove has_as_good(had, mats, bib, shot.bib, shot.mat)
+  }
+
+  if every shot in has { is_better(mats, bib, shot.bib, shot.mat, kept.bib, kept.mat) } {
+    pigeonhole_in_range(has, shot => place_in(bibs, shot.bib), 0, at)
+  }
+
+  prove has_as_good(has, mats, bib, kept.bib, kept.mat)
 }

@@ -13,8 +13,8 @@ part proofs/count_passed, proofs/search
 
 import masks
 import ../proofs/bits {
-  has_member, highest_bit, lowest_bit, member_is_added, ones_below, ones_from, ones_rise, ones_step,
-  word_counts,
+  has_member, highest_bit, highest_bit_is_cleared, lowest_bit, member_is_added, ones_below,
+  ones_from, ones_rise, ones_step, word_counts,
 }
 import ../proofs/counting { rank }
 import ./column { Column, row_count_for, row_size }
@@ -271,6 +271,8 @@ pub simd fn PermutationGraph.neighbors(
   claim result.size == neighbors_before(@order, vertex.start, side, @size)
   claim lists_neighbors(result, @order, vertex.start, side, labels, result.size)
   claim Column.below.calls.size <= max_rows * (result.size + 1)
+  claim never panics
+  claim terminates
 
   count = vertex.neighbor_count(side)
   if count == 0 { return [] }
@@ -361,7 +363,9 @@ inline fn PermutationGraph.passed_before(self, vertex: Vertex, end: Size) -> Siz
   // left.
   half = @finishes.row_count()
   limit = u32(@size - 1 - vertex.finish)
+  proof second_half_leads(self, vertex, near)
   far = try Size.of((try @fewest_behind.last_below(half + near, limit)) - half)
+  prove is_in_row(shown_from_the_back(@order, @hidden), far, @fewest_behind.keys[half + far])
   @last_shown(far, ~@finishes.below(far, vertex.finish))
 }
 
@@ -386,11 +390,22 @@ inline fn PermutationGraph.last_shown(self, block: Size, marks: u64) -> Size? {
 
   var rest = marks
   while rest != 0 {
+    // What's left of the marks is those below some lane, and the runners above it were hidden.
+    invariant every lane in 0..block_size {
+      if lane < rest.bit_width() {
+        has_bit(rest, lane) == has_bit(marks, lane)
+      } else {
+        not has_bit(marks, lane) or @hidden[first + lane]
+      }
+    }
+
     decreases rest
 
+    proof highest_bit(rest)
+    proof highest_bit_is_cleared(rest)
     start = last_marked(block, rest)
     if @starts.get(@finishes.get(start)) == start { return start }
-    rest ^= u64(1) << (start % block_size)
+    rest ^= u64(1) << (rest.bit_width() - 1)
   }
 
   none
@@ -419,7 +434,8 @@ inline fn PermutationGraph.each_block<E>(
   proved require @has(vertex)
 
   // Those whom she passed are the first `count` starters to finish behind her. Those who passed her
-  // are the starters after her who finish ahead.
+  // are the starters after her who finish ahead. The count is reached before an index's second
+  // half.
   count = vertex.neighbor_count(side)
   index = if side is :passed { @fewest_behind } else { @fewest_ahead }
   (limit, from, flip) = match side {
@@ -438,7 +454,7 @@ inline fn PermutationGraph.each_block<E>(
       and found <= count + block_size
     invariant min(found, count)
       == neighbors_before(@order, vertex.start, side, next_block * block_size)
-    decreases @size + row_size - next_block
+    decreases 2 * @size + row_size - next_block
 
     // Some neighbors are still to come, and the index leads to every one.
     blocks = index.next_below(next_block, limit) else never

@@ -21,7 +21,7 @@ pub type RangeMinimum {
   claim @levels.size > 0 and @levels[0].holds(@keys, @largest)
   claim @levels.size <= max_height and @levels[@levels.size - 1].size() <= row_size
   claim @keys.size <= u32.max_value()
-    and @levels.sum(level => level.size()) <= 3 * @keys.size + row_size
+    and @levels.sum(level => level.size()) <= 2 * @keys.size + row_size
   claim @levels.sum(level => level.size()) <= room_for(@keys.size)
   claim every level in @levels { level.size() % row_size == 0 and level.fits(@largest) }
   claim every height in 1..@levels.size {
@@ -44,7 +44,9 @@ pub fn RangeMinimum.new(take keys: List<u32>, largest: Int) -> RangeMinimum {
     invariant levels[levels.size - 1].holds(level, filling)
       and every key in level { key <= largest }
 
-    invariant levels.sum(column => column.size()) + 2 * level.size <= 3 * all_keys.size + row_size
+    invariant levels.sum(column => column.size())
+        + (if level.size > row_size { level.size } else { 0 })
+      <= 2 * all_keys.size + row_size
     invariant levels.sum(column => column.size())
       <= room_for(all_keys.size)
         - (if level.size > row_size { level.size / 16 + row_size } else { 0 })
@@ -231,7 +233,7 @@ pub inline fn last_marked(row: Size, marks: u64) -> Size {
 }
 
 pub fn RangeMinimum.byte_count(self) -> Int {
-  claim 0 <= result <= min(12 * @keys.size + 256, 4 * room_for(@keys.size))
+  claim 0 <= result <= min(8 * @keys.size + 256, 4 * room_for(@keys.size))
 
   var total = 0
   for height, level in @levels {

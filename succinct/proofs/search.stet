@@ -100,7 +100,7 @@ spec fn leads_to_neighbors(
   start: Int,
   side: Side,
 ) -> Bool {
-  keys.size == row_count_for(finishes.size) and every other in 0..finishes.size {
+  keys.size >= row_count_for(finishes.size) and every other in 0..finishes.size {
     if is_neighbor(finishes, start, side, other) { keys[other / block_size] < limit }
   }
 }
@@ -346,4 +346,26 @@ proof fn finish_is_taken(finishes: [u32], finish: Int) {
 
   count_ahead(finishes, finish)
   count_ahead(finishes, finish + 1)
+}
+
+// Of the blocks before hers, the index's second half leads to just those with someone to stop at.
+proof fn second_half_leads(graph: PermutationGraph, vertex: Vertex, near: Int) {
+  spec (keys, half) = (graph.fewest_behind.keys, row_count_for(graph.size))
+  spec limit = graph.size - 1 - vertex.finish
+
+  require graph.has(vertex), 0 <= near * block_size <= vertex.start
+
+  claim every other in 0..graph.size {
+    if graph.shows(vertex, other) { keys[half + other / block_size] < limit }
+  }
+
+  claim every block in 0..near {
+    if keys[half + block] < limit {
+      any other in block * block_size..block * block_size + block_size {
+        graph.shows(vertex, other)
+      }
+    }
+  } by {
+    prove is_in_row(shown_from_the_back(graph.order, graph.hidden), block, keys[half + block])
+  }
 }
