@@ -151,9 +151,7 @@ pub fn Numbering.mark(self, chosen: [u32]) -> List<u64> {
     invariant has_ids_of(marks, chosen[..at], @bibs)
 
     id = @id(bib) else continue
-    spec earlier = marks
     marks[id / 64] |= u64(1) << (id % 64)
-    proof member_is_added(earlier, marks, u32(id))
   }
 
   marks

@@ -178,8 +178,6 @@ pub proof fn nobody_who_declined_is_offered(
   spec shots = runner.shortlist(cameras, max_entries, max_gap)
   claim every shot in shots { shot.bib != refuser }
   claim if runner.bib() == refuser { shots.size == 0 }
-
-  prove shots.size == 0 or shots.has(shots[0])
 }
 
 // Rule 10: `before` and `after` are one runner, in races that differ only in that more people

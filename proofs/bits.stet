@@ -122,6 +122,4 @@ pub proof fn highest_bit_is_cleared(word: u64) {
   claim rest < word and rest.bit_width() < word.bit_width()
   claim every bit in 0..word.bit_width() - 1 { has_bit(rest, bit) == has_bit(word, bit) }
   claim every bit in rest.bit_width()..word.bit_width() - 1 { not has_bit(word, bit) }
-
-  highest_bit(rest)
 }

@@ -129,16 +129,15 @@ pub proof fn shot_is_kept(
 
   spec kept = had[at]
   spec bibs = had.map(shot => shot.bib)
-  prove is_shot(mats, more_declined, cameras, bib, kept.bib, kept.leg, kept.mat)
   prove every shot in has {
     if is_better(mats, bib, shot.bib, shot.mat, kept.bib, kept.mat) {
       0 <= place_in(bibs, shot.bib) < at
     }
   } by {
     prove is_shot(mats, declined, cameras, bib, shot.bib, shot.leg, shot.mat)
-    prove has_as_good(had, mats, bib, shot.bib, shot.mat)
   }
 
+  // They're different people, so there are at most `at` of them, which leaves room.
   if every shot in has { is_better(mats, bib, shot.bib, shot.mat, kept.bib, kept.mat) } {
     pigeonhole_in_range(has, shot => place_in(bibs, shot.bib), 0, at)
   }

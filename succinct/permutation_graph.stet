@@ -365,7 +365,6 @@ inline fn PermutationGraph.passed_before(self, vertex: Vertex, end: Size) -> Siz
   limit = u32(@size - 1 - vertex.finish)
   proof second_half_leads(self, vertex, near)
   far = try Size.of((try @fewest_behind.last_below(half + near, limit)) - half)
-  prove is_in_row(shown_from_the_back(@order, @hidden), far, @fewest_behind.keys[half + far])
   @last_shown(far, ~@finishes.below(far, vertex.finish))
 }
 
