@@ -44,7 +44,7 @@ In the costs, n is the number of runners, and k is the number of her overtakes t
 
 | Call | What it gives | Cost |
 |-|-|-|
-| `Race.new(mats)` | The race. It fails with `RepeatedBib` if a mat has a bib twice | n log n for each mat |
+| `Race.new(mats, declined = [])` | The race. It fails with `RepeatedBib` if a mat has a bib twice | n log n for each mat, + bibs declined |
 | `race.bibs()`, `leg_count()`, `byte_count()` | All bibs in rising order, the number of legs, and the memory in use | |
 | `race.runner(bib)` | A `Runner`, or none if no mat recorded her | log n |
 | `runner.split(leg)` | A `Split`, or none if she missed either mat | constant |
@@ -55,7 +55,7 @@ In the costs, n is the number of runners, and k is the number of her overtakes t
 | `runner.passed()`, `passed_by()` | Bibs from all legs, once each, in rising order | legs + k |
 | `runner.places_gained()` | The sum over her splits. It isn't the difference in size of those two lists, which have a person once however often the two traded | legs |
 | `runner.rivals()` | Everyone who traded places with her on more than one leg, by bib, with `times_passed` and `times_passed_by` | legs + k |
-| `runner.shortlist(cameras, max_entries, max_gap)` | Her best `Shot` of each person whom she passed, from best to worst. It fails with `NoSuchMat` | cameras given + mats × (entries returned + 1), with a heap's log of the cameras |
+| `runner.shortlist(cameras, max_entries, max_gap)` | Her best `Shot` of each person whom she passed, from best to worst, unless either declined pictures. It fails with `NoSuchMat` | cameras given + mats × (entries returned + 1), with a heap's log of the cameras |
 
 ## Shortlists
 When she passed someone on a leg, there's a *shot* of the two at each of that leg's mats that has a camera. Its *gap* is the number of runners whom that mat recorded between them, including any whom the leg's other mat missed. The better shot has the smaller gap, then the later mat, then the lower bib.
@@ -64,6 +64,30 @@ The shortlist leaves out shots with a gap above `max_gap`, keeps each person's b
 - A `Shot` has the `bib`, the `leg` of the pass, the `mat`, the `gap` and `stayed_ahead`. That says whether she led that person at the last mat that recorded them both, with or without a camera. It doesn't affect the order.
 - `cameras` lists mats, from 0, in any order. A repeat changes nothing. If the race doesn't have one of them, the call fails with `NoSuchMat`, which names the first such, even if no entries are wanted.
 - The two limits are 0 or more. Pass `Int.max_value()` for no limit, which costs nothing extra.
+
+## Runners who decline pictures
+Give their bibs when you build the race. Someone who declined is on nobody's shortlist, and the next best people move up to fill the room. Her own shortlist is empty, though a camera at a mat that the race doesn't have is still refused.
+
+```stet
+import race/overtakes { Race }
+
+fn main() {
+  race = Race.new([[1, 2, 3, 4, 5], [5, 2, 4, 1, 3]], declined: [2])
+
+  runner = race.runner(5) else return
+  Console.print("passed {runner.passed()}")
+  for shot in runner.shortlist([1], max_entries: 2, max_gap: 9) {
+    Console.print("shot: {shot.bib}, gap {shot.gap}")
+  }
+}
+```
+```text
+passed [1, 2, 3, 4]
+shot: 4, gap 1
+shot: 1, gap 2
+```
+- She still ran, so she counts in other people's gaps, and is in every list of overtakes, count and rivalry as before. **Only shortlists leave her out,** so don't offer pictures from the other lists.
+- The bibs may come in any order, and a repeat changes nothing. One that no mat recorded is ignored.
 
 ## Limits
 - A bib that's read twice at one mat refuses the race, so remove echoes and extra laps first.
@@ -74,16 +98,16 @@ The shortlist leaves out shots with a gap above `max_gap`, keeps each person's b
 
 **Over the whole race.** Each mat keeps up to 64 bit sets of everyone who had crossed it so far. Correcting the nearest gives everyone who was ahead of her, and comparing two mats' sets gives a leg's overtakes, already in the order of bibs. A rival's trades are counted by comparing the two runners' places, 15 legs at a time. A runner with too few overtakes to pay for either has her legs' lists sorted together instead.
 
-**For a shortlist.** At a leg's first mat, a search steps outward from her through one of those trees, to the nearest person whom she passed and then the next. At its second mat, it does the same through a tree over the inverse permutation. A heap merges the cameras' searches, and stops when the list is full.
+**For a shortlist.** At a leg's first mat, a search steps outward from her through one of those trees, to the nearest person whom she passed and then the next. At its second mat, it does the same through a tree over the inverse permutation. A heap merges the cameras' searches, and stops when the list is full. The inverse leaves out those who declined, and the other tree has each block a second time without them, so a search jumps over any number at once.
 
-It's tuned for time first. Of a runner's 24 bytes a mat, 4 are for the permutation and its inverse, 2 for her count, 6 for her bib and id, 4 to get from her to her place and back, and 8 for the bit sets. The trees add under a bit.
+It's tuned for time first. Of a runner's 24 bytes a mat, 4 are for the permutation and its inverse, 2 for her count, 6 for her bib and id, 4 to get from her to her place and back, and 8 for the bit sets. The trees add about a bit.
 
 ## Speed
 bench/job.stet times a photo crew's whole job on one core: it builds a city marathon of 50,000 runners and 10 mats, and reads every answer for every runner. That takes about 1.5 s on a recent AMD server, and a tenth longer without AVX-512. Run it with `stet build bench/job.stet && tmp/job`. bench/main.stet times each call:
 
 | | 50,000 runners | 1,000,000 runners |
 |-|-:|-:|
-| Memory | 11.6 MB | 341 MB |
+| Memory | 11.6 MB | 342 MB |
 | Building the race | 10 ms | 0.4 s |
 | A runner's passes, over all 9 legs | 4,400 | 88,000 |
 | Counting them | 0.05 µs | 0.2 µs |
@@ -102,8 +126,9 @@ bench/job.stet times a photo crew's whole job on one core: it builds a city mara
 - Her lists for the whole race have exactly the people in her legs' lists, once each, in rising order.
 - Her rivals are exactly those who traded places with her on more than one leg, in rising order and with the right counts.
 - Her shortlist has only allowed shots of people whom she passed, one for each, from best to worst and with the right leg, gap and caption. Each is that person's best. It leaves out nobody with an allowed shot unless it's full of better ones. Asking for more entries only adds to its end, and the cameras' order and repeats change nothing.
+- No shortlist has someone who declined, and her own is empty. When more people decline, a shortlist with the same cameras and limits keeps every shot of two people who didn't. The bibs, splits, lists, counts, gains and rivals above depend on the mats alone, and so does whether a race is refused.
 - A shortlist is refused exactly when a camera is at a mat that the race doesn't have, and the failure names the first such.
-- Every call ends, and no index or sum can fail. There are three panics, which are **checked at run time**: asking for a leg that the race doesn't have, giving a shortlist a negative limit, and building a race with 2^32 runners or mats, or with more than 2^47 of the one times the other. `stet add` lists four loops that may not end, since it doesn't count the proof that they do.
+- Every call ends, and no index or sum can fail. There are three panics, which are **checked at run time**: asking for a leg that the race doesn't have, giving a shortlist a negative limit, and building a race with 2^32 runners or mats, or with more than 2^47 of the one times the other. `stet add` lists five loops that may not end, since it doesn't count the proof that they do.
 
 **Time and memory are only partly proved:**
 
@@ -111,9 +136,9 @@ bench/job.stet times a photo crew's whole job on one core: it builds a city mara
 |-|-|-|
 | A leg's list | It compares at most 12 rows of 64 numbers for each overtake, and 12 more | All of its work and memory stay within a fixed amount for each overtake. On the built code, two overtakes among 2,000,000 runners take less than 20 times as long as among 4,000 |
 | Whole-race lists and rivals | The bit sets are only used if the runners times her splits come to less than 1,024 for each overtake. Her rivals' places are only compared if the rivals times the legs come to at most 60 for each overtake | They cost at most a fixed amount for each overtake and each leg, whether they sort or not. That's checked by counting steps and bytes: with 2 legs in fields of 4,096, 100,000 and 1,000,000, with 60 legs in a field of 32,768, and with 600 legs in a field of 1,000. The longest sort there has 17,578 overtakes. Generated races have up to 3,000 mats or 20,000 runners. Longer sorts aren't checked |
-| A shortlist | It compares at most 26 rows of 64 numbers for each mat and entry returned, and 26 more for each mat | All of its work and memory, by counting steps and bytes. Among a million runners it takes the same memory as among 4,000, and at most twice the steps, with a million passes or with two distant ones. Passes that are each alone in their block take up to four times the steps of close ones. Races of up to 200 mats are checked with a camera at every one. On the built code, 20 of 2,000,000 passes take less than 5 times as long as 20 of 1,000 |
-| A race's memory | `byte_count()` is at most 37 × (runners + 100) for each mat, whoever passes whom | `byte_count()` is within 600 bytes a mat of what the race holds, in fields of up to 80,000. Shortlists add less than a third to what it holds, in fields from 0 to 70,000. In fields of 50,000 and 70,000, the built program's memory is at most a quarter above it. Building and holding a race take the same memory whether everyone passes everyone or nobody does |
+| A shortlist | It compares at most 26 rows of 64 numbers for each mat and entry returned, and 26 more for each mat, whoever declined | All of its work and memory, by counting steps and bytes. Among a million runners it takes the same memory as among 4,000, and at most twice the steps, with a million passes or with two distant ones. Passes that are each alone in their block take up to four times the steps of close ones. Races of up to 200 mats are checked with a camera at every one. On the built code, 20 of 2,000,000 passes take less than 5 times as long as 20 of 1,000. Passing a million who declined takes at most twice the steps of passing 20,000, and on the built code, 2,000,000 take less than 5 times as long as 1,000. Those who declined and share a block of 64 with an entry are looked at one by one, which takes at most five times the steps of a race where nobody did |
+| A race's memory | `byte_count()` is at most 37 × (runners + 100) for each mat, whoever passes whom | `byte_count()` is within 600 bytes a mat of what the race holds, in fields of up to 80,000. Shortlists add less than a third to what it holds, in fields from 0 to 70,000. In fields of 50,000 and 70,000, the built program's memory is at most a quarter above it. Building and holding a race take the same memory whether everyone passes everyone or nobody does, and it holds the same whoever declined |
 
 The other costs in the table of calls are only tested, by counting steps in races of up to 100,000 runners or 2,000 legs.
 
-The proofs trust Stet's compiler and its libraries' claims, and don't cover running out of memory. So the answers are tested too: against a slow model (tests/model.tests) on generated races with missed mats, and on the built code against a plain version (test/against_plain.stet), in races of up to 300,000. slow/as_a_user.sh adds the package to a new program and runs the example above. It's too slow for `stet test --scripts`, so run it by hand.
+The proofs trust Stet's compiler and its libraries' claims, and don't cover running out of memory. So the answers are tested too: against a slow model (tests/model.tests) on generated races with missed mats, and on the built code against a plain version (test/against_plain.stet), in races of up to 300,000, with nobody, a few, half or most declining. slow/as_a_user.sh adds the package to a new program and runs the examples above. It's too slow for `stet test --scripts`, so run it by hand.
