@@ -117,28 +117,45 @@ bench/job.stet times a photo crew's whole job on one core: it builds a city mara
 | A shortlist of 20, from four cameras | 2.2 µs | 12 µs |
 
 ## What's proved and what's tested
-**Every answer is proved** to be right for the lists that `Race.new` was given, in a race of any size. The proofs are about the tuned code itself, from the numbering of bibs to the indexes and bit sets. To check what they say, read rules.stet, which defines an overtake and calls none of that code, and then the claims in overtakes.stet and proved.stet. The lemmas in proofs/ and succinct/proofs/ needn't be read.
+**Every answer about the runners is proved** to be right for the lists that `Race.new` was given, in a race of any size. Time and memory are mostly tested.
+
+### Answers
 - A race is refused exactly when a mat has a bib twice, and the failure names such a mat and bib.
 - The runners are exactly the bibs that some mat recorded. Each has a split on exactly the legs whose mats both recorded her.
 - A split's lists have exactly the people whose order with her was reversed, once each, in their order at the first mat. Its counts are the sizes of those lists, and two runners never disagree about who passed whom.
 - On each leg, runners passed minus runners passing equals the places that she gained among those recorded at both mats. Her gain for the race is the sum over her legs.
-- Missing some readings removes those runners' overtakes on the legs beside them. It adds none, and changes no others.
+- When a mat misses a runner, her overtakes on the legs either side of it are lost. No overtake is added, and no other is lost.
 - Her lists for the whole race have exactly the people in her legs' lists, once each, in rising order.
 - Her rivals are exactly those who traded places with her on more than one leg, in rising order and with the right counts.
-- Her shortlist has only allowed shots of people whom she passed, one for each, from best to worst and with the right leg, gap and caption. Each is that person's best. It leaves out nobody with an allowed shot unless it's full of better ones. Asking for more entries only adds to its end, and the cameras' order and repeats change nothing.
-- No shortlist has someone who declined, and her own is empty. When more people decline, a shortlist with the same cameras and limits keeps every shot of two people who didn't. The bibs, splits, lists, counts, gains and rivals above depend on the mats alone, and so does whether a race is refused.
+- Her shortlist has only people whom she passed, once each, with their best shot within `max_gap`. It runs from best to worst, with the right `leg`, `mat`, `gap` and `stayed_ahead`.
+- If neither of the two declined, a person with such a shot is only left out when the list is full of better ones. Asking for more entries only adds to its end, and the cameras' order and repeats change nothing.
+- No shortlist has someone who declined, and her own is empty. Declining never costs two other people their shot, and changes none of the answers above except shortlists.
 - A shortlist is refused exactly when a camera is at a mat that the race doesn't have, and the failure names the first such.
-- Every call ends, and no index or sum can fail. There are three panics, which are **checked at run time**: asking for a leg that the race doesn't have, giving a shortlist a negative limit, and building a race with 2^32 runners or mats, or with more than 2^47 of the one times the other. `stet add` lists five loops that may not end, since it doesn't count the proof that they do.
+- Every call ends, and only three things panic: asking for a leg that the race doesn't have, giving a shortlist a negative limit, and building a race that's too large. That means 2^32 runners or mats, or runners × mats above 2^47. These three are **checked at run time**. `stet add` lists five loops that may not end, since it doesn't count the proof that they do.
 
-**Time and memory are only partly proved:**
+The proofs are about the tuned code itself. To check what they say, read rules.stet, which defines an overtake and calls none of that code, and then the claims in overtakes.stet and proved.stet. The lemmas in proofs/ and succinct/proofs/ needn't be read.
 
-| | Proved | Only tested |
-|-|-|-|
-| A leg's list | It compares at most 12 rows of 64 numbers for each overtake, and 12 more | All of its work and memory stay within a fixed amount for each overtake. On the built code, two overtakes among 2,000,000 runners take less than 20 times as long as among 4,000 |
-| Whole-race lists and rivals | The bit sets are only used if the runners times her splits come to less than 1,024 for each overtake. Her rivals' places are only compared if the rivals times the legs come to at most 60 for each overtake | They cost at most a fixed amount for each overtake and each leg, whether they sort or not. That's checked by counting steps and bytes: with 2 legs in fields of 4,096, 100,000 and 1,000,000, with 60 legs in a field of 32,768, and with 600 legs in a field of 1,000. The longest sort there has 17,578 overtakes. Generated races have up to 3,000 mats or 20,000 runners. Longer sorts aren't checked |
-| A shortlist | It compares at most 26 rows of 64 numbers for each mat and entry returned, and 26 more for each mat, whoever declined | All of its work and memory, by counting steps and bytes. Among a million runners it takes the same memory as among 4,000, and at most twice the steps, with a million passes or with two distant ones. Passes that are each alone in their block take up to four times the steps of close ones. Races of up to 200 mats are checked with a camera at every one. On the built code, 20 of 2,000,000 passes take less than 5 times as long as 20 of 1,000. Passing a million who declined takes at most twice the steps of passing 20,000, and on the built code, 2,000,000 take less than 5 times as long as 1,000. Those who declined and share a block of 64 with an entry are looked at one by one, which takes at most five times the steps of a race where nobody did |
-| A race's memory | `byte_count()` is at most 37 × (runners + 100) for each mat, whoever passes whom | `byte_count()` is within 600 bytes a mat of what the race holds, in fields of up to 80,000. Shortlists add less than a third to what it holds, in fields from 0 to 70,000. In fields of 50,000 and 70,000, the built program's memory is at most a quarter above it. Building and holding a race take the same memory whether everyone passes everyone or nobody does, and it holds the same whoever declined |
+The proofs trust Stet's compiler and its libraries' claims, and don't cover running out of memory. So the answers are tested too, with missed mats and with nobody, a few, half or most declining. tests/model.tests has a slow model, and test/against_plain.stet compares the built code with a plain version in races of up to 300,000 runners. slow/as_a_user.sh adds the package to a new program and runs the examples above. It's too slow for `stet test --scripts`, so run it by hand.
 
-The other costs in the table of calls are only tested, by counting steps in races of up to 100,000 runners or 2,000 legs.
+### Time and memory
+**No call's total time or memory is proved.** The proofs only limit the parts named below. The totals are tested, mostly by counting steps and bytes. A *row* is 64 numbers that a search compares at once.
 
-The proofs trust Stet's compiler and its libraries' claims, and don't cover running out of memory. So the answers are tested too: against a slow model (tests/model.tests) on generated races with missed mats, and on the built code against a plain version (test/against_plain.stet), in races of up to 300,000, with nobody, a few, half or most declining. slow/as_a_user.sh adds the package to a new program and runs the examples above. It's too slow for `stet test --scripts`, so run it by hand.
+**A leg's list** costs a fixed amount for each overtake.
+- Proved: it compares at most 12 rows for each overtake, and 12 more.
+- Tested: the total. On the built code, two overtakes among 2,000,000 runners take less than 20 times as long as among 4,000.
+
+**Whole-race lists and rivals** cost a fixed amount for each overtake and each leg.
+- Proved: work on the whole field is only done if she has more than one overtake for every 1,024 of runners × her splits. Comparing her with each rival on every leg is only done if she has an overtake for every 60 of rivals × legs. Otherwise her legs' lists are sorted together.
+- Tested: the total, sorting included. That's with 2 legs and 4,096, 100,000 or 1,000,000 runners, with 60 legs and 32,768, and with 600 legs and 1,000. Generated races have up to 3,000 mats or 20,000 runners. The longest sort at those fixed sizes has 17,578 overtakes, and longer ones aren't checked.
+
+**A short shortlist** is quick, however many people she passed and whoever declined.
+- Proved: it compares at most 26 × mats × (entries returned + 1) rows.
+- Tested: the total, in races of up to 200 mats. A million runners take the same memory as 4,000, and at most twice the steps. Passing a million who declined takes at most twice the steps of passing 20,000. On the built code, 2,000,000 passes take less than 5 times as long as 1,000, whether or not those people declined.
+- Some layouts cost more. In the tests, 20 entries take up to four times the steps when the passes are far apart, and up to five times when they're surrounded by people who declined.
+
+**A race's memory** doesn't depend on who passed whom, or on who declined.
+- Proved: `byte_count()` is at most 37 × (runners + 100) for each mat. That it matches the real memory is only tested.
+- Tested: a race holds at most 600 bytes a mat more than `byte_count()`, in fields of up to 80,000. The built program uses at most a quarter more, in fields of 50,000 and 70,000.
+- Tested: a race holds the same memory whether everyone passes everyone or nobody does, and whoever declined. Shortlists add less than a third to it, in fields from 0 to 70,000.
+
+The other costs in the table of calls are only tested, in races of up to 100,000 runners or 2,000 legs.
