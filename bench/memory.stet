@@ -5,17 +5,29 @@
 // It starts no tasks or programs, since that would give it another allocator, with fewer gaps.
 
 import overtakes { Bib, Race }
+import random
 import unix { Process }
 
-// A plain race has every mat read bibs 1 to n in order, and nobody declines.
-type Shape = plain | reversing | declining | reversing_and_declining
+type Shape =
+  | plain      // Every mat reads bibs 1 to n in order, and nobody declines.
+  | reversing  // Every second mat reads them backward.
+  | declining  // Every 50th bib declines.
+  | reversing_and_declining
+  | missing    // Each mat misses about one runner in 100.
+  | joining    // Each mat reads more runners than the last.
+  | live       // Half of the mats haven't reported yet.
+  | scattered  // The bibs are as far apart as they can be.
 
 // It edits the list in place, since memory that's freed here would hide some of a race's.
-fn read_mat(shape: Shape, runner_count: Size, mat: Int) -> List<Bib> {
-  var order = List.filled_by(runner_count, n => u32(n + 1))
+fn read_mat(shape: Shape, runner_count: Size, mat: Int, mat_count: Size) -> List<Bib> {
+  var order = List.filled_by(runner_count, n => u32(n + 1)), rng = random.new(mat)
   match shape {
     :plain | :declining => {}
     :reversing | :reversing_and_declining => if mat % 2 == 1 { order.reverse() }
+    :missing => order.retain(_ => not rng.chance(0.01))
+    :joining => order.truncate(runner_count * (mat + 1) / mat_count)
+    :live => if 2 * mat >= mat_count { order.clear() }
+    :scattered => for edit bib in order { bib *= u32.max_value() / u32(runner_count) }
   }
 
   order
@@ -32,7 +44,7 @@ fn peak_bytes() -> Int {
 }
 
 fn measure(shape: Shape, runner_count: Size, mat_count: Size, race_count: Size) -> Int {
-  mats = List.filled_by(mat_count, mat => read_mat(shape, runner_count, mat))
+  mats = List.filled_by(mat_count, mat => read_mat(shape, runner_count, mat, mat_count))
   declined = declined_bibs(shape, runner_count)
   before = peak_bytes()
   var races = List<Race>()

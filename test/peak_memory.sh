@@ -25,4 +25,56 @@ done
 check 56000000 65535 30 1 plain
 check 702000000 100000 30 6 plain
 
+# Gaps in the heap come and go with the size, so most of these were drawn at random. Each line starts
+# with the bytes that bench/memory.stet measured at 718328a, the last commit before shortlists.
+while read -r before runners mats races shape; do
+  check $((before * 4 / 3)) "$runners" "$mats" "$races" "$shape"
+done <<END
+70672384 34 11951 4 scattered
+105791488 35 17741 4 plain
+61181952 37 39407 1 joining
+49823744 128 20000 1 plain
+88649728 210 5434 4 missing
+73818112 368 10642 1 plain
+83841024 432 17121 1 joining
+47046656 493 5715 1 reversing_and_declining
+123314176 609 10664 1 plain
+67674112 692 8426 1 joining
+98201600 1070 4341 1 reversing_and_declining
+139153408 2303 2699 1 plain
+98050048 2356 1863 1 plain
+125562880 2829 1929 1 plain
+135823360 6727 872 1 plain
+61083648 39422 72 1 plain
+122839040 41189 65 2 plain
+84922368 43181 81 2 joining
+105979904 53568 23 4 plain
+169447424 57230 35 4 missing
+122925056 58303 98 1 scattered
+78221312 66834 36 1 plain
+148889600 67366 69 1 plain
+79704064 69259 71 1 joining
+99811328 71230 44 1 missing
+74838016 71406 32 1 plain
+92364800 71877 36 2 live
+67923968 75060 28 1 plain
+99655680 77367 41 1 reversing_and_declining
+55050240 79571 21 2 joining
+129839104 91408 46 1 scattered
+100667392 102964 33 1 missing
+191893504 108749 60 1 plain
+125456384 112125 19 2 plain
+43692032 112845 13 1 plain
+139501568 140387 31 1 plain
+67588096 174193 20 1 joining
+51986432 177231 15 1 joining
+56815616 224130 2 4 scattered
+148389888 238761 21 1 plain
+54116352 259812 6 2 live
+136851456 373505 12 1 missing
+86036480 1217229 2 1 reversing_and_declining
+43548672 1711480 1 1 plain
+140275712 1901667 3 1 live
+END
+
 exit $status

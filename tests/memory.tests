@@ -1,6 +1,7 @@
 // Rule 6 of NOTES.md, measured on the heap and not by the package's own count.
 
 import overtakes { Bib, Race }
+import random
 import sim
 import ./model
 
@@ -13,8 +14,19 @@ fn bytes_held(race: Race) -> Int {
   byte_count
 }
 
-fn bytes_to_build(mats: [List<Bib>]) -> Int {
-  sim.bytes_allocated(() => { _ = Race.new(mats) })
+fn bytes_to_build(mats: [List<Bib>], declined: [Bib] = []) -> Int {
+  sim.bytes_allocated(() => { _ = Race.new(mats, declined) })
+}
+
+// Each mat has its own order, and its own share of missed runners.
+fn drawn_mats(runner_count: Size, mat_count: Size, edit rng: random.Rng) -> List<List<Bib>> {
+  bib_step = [1, 50_000][rng.below(2)]
+  var order = List.filled_by(runner_count, n => u32(n * bib_step))
+  List.filled_by(mat_count, _ => {
+    rng.shuffle(edit order)
+    miss_rate = [0.0, 0.0, 0.01, 0.5, 1.0][rng.below(5)]
+    order.filter(_ => not rng.chance(miss_rate))
+  })
 }
 
 test "byte_count leaves out no more than a few hundred bytes for each mat" {
@@ -34,6 +46,23 @@ test "everyone passing everyone on every leg takes no more memory, to build or t
   busy = List.filled_by(mat_count, mat => if mat % 2 == 0 { order } else { order.reversed() })
   expect bytes_held(Race.new(busy)) == bytes_held(Race.new(quiet))
   expect bytes_to_build(busy) == bytes_to_build(quiet)
+}
+
+fn bytes_freed_in_building(mats: [List<Bib>], declined: [Bib]) -> Int {
+  bytes_to_build(mats, declined) - bytes_held(Race.new(mats, declined))
+}
+
+// A list that's freed between those that a race keeps leaves a gap, which takes real memory.
+// Running the course once more shows what's freed for each mat, apart from what's freed for the
+// whole race.
+test "building frees less than a byte a runner for each mat" (seed: u32) {
+  var rng = random.new(seed)
+  runner_count = rng.below([200, 5000][rng.below(2)])
+  course = drawn_mats(runner_count, 1 + rng.below(4), edit rng)
+  declined = course[0].filter(_ => rng.chance(0.1))
+  extra = bytes_freed_in_building(course + course + course, declined)
+    - bytes_freed_in_building(course + course, declined)
+  expect extra < course.size * (runner_count + 500)
 }
 
 test "a runner takes under 25 bytes a mat, or 37 in a field of more than 65,535" {
