@@ -101,8 +101,9 @@ pub fn Leg.new(
   runners = mark_nonzero(starts)
   places = mark_nonzero(earlier.map(id => starts[id]))
   bibs = ids.map(id => all_bibs[id])
+  var scratch = starts
   Leg {
-    graph: PermutationGraph.new(finishes, ids.map(id => is_marked(declined_ids, id))),
+    graph: PermutationGraph.new(finishes, ids.map(id => is_marked(declined_ids, id)), edit scratch),
     runners,
     places: Ranks.new(places),
     bibs: in_whole_rows(bibs),

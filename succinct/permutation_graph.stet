@@ -22,6 +22,7 @@ import ./marked { copy_marked }
 import ./range_minimum {
   RangeMinimum, are_minimums, is_in_row, last_marked, max_height, row_minimums,
 }
+import ./scratch { refill, refill_from }
 
 // A block is a row of the finishes.
 const block_size = row_size
@@ -88,54 +89,64 @@ pub spec fn neighbors_before(finishes: [u32], start: Int, side: Side, end: Int) 
   rank(other => is_neighbor(finishes, start, side, other), end)
 }
 
-// Takes the finish of each runner, and whether she's hidden, in the order of their starts.
-pub fn PermutationGraph.new(finishes: [u32], hidden: [Bool]) -> PermutationGraph {
+// Takes the finish of each runner, and whether she's hidden, in the order of their starts. It
+// works in `scratch`.
+pub fn PermutationGraph.new(
+  finishes: [u32],
+  hidden: [Bool],
+  edit scratch: List<u32>,
+) -> PermutationGraph {
   proved require finishes.size <= u32.max_value(),
     is_ranking(finishes),
     hidden.size == finishes.size
   claim result.order == finishes and result.hidden == hidden
 
   size = finishes.size
-  passed_counts = count_passed(finishes)
-  prove every start, count in passed_counts {
+  count_passed(finishes, edit scratch)
+  prove every start, count in scratch {
     count == neighbors_before(finishes, start, :passed, size) and count <= start
   }
 
-  behind_counts = finishes.map(finish => u32(size - 1 - finish))
-  prove behind_counts == from_the_back(finishes)
-  fewest_ahead = row_minimums(finishes)
-  fewest_behind = row_minimums(behind_counts) + row_minimums(hide(behind_counts, hidden))
+  passed_counts = Column.new(scratch, size - 1)
 
+  refill_from(edit scratch, finishes, finish => u32(size - 1 - finish))
+  prove scratch == from_the_back(finishes)
+  fewest_behind = row_minimums(scratch)
+  hide(edit scratch, hidden)
+  fewest_shown_behind = row_minimums(scratch)
+
+  invert(finishes, hidden, edit scratch)
   PermutationGraph {
     size,
     finishes: Column.new(finishes, size - 1),
-    passed_counts: Column.new(passed_counts, size - 1),
-    fewest_ahead: RangeMinimum.new(fewest_ahead, size - 1),
-    fewest_behind: RangeMinimum.new(fewest_behind, size - 1),
-    starts: RangeMinimum.new(inverse(finishes, hidden), size - 1),
+    passed_counts,
+    fewest_ahead: RangeMinimum.new(row_minimums(finishes), size - 1),
+    fewest_behind: RangeMinimum.new(fewest_behind + fewest_shown_behind, size - 1),
+    starts: RangeMinimum.new(scratch, size - 1),
     order: proof_only(finishes),
     hidden: proof_only(hidden),
   }
 }
 
 // Gives each hidden runner the largest key, which is below no limit.
-simd fn hide(keys: [u32], hidden: [Bool]) -> List<u32> {
+simd fn hide(edit keys: [u32], hidden: [Bool]) {
   proved require keys.size <= u32.max_value(), hidden.size == keys.size
-  claim result.size == keys.size
-  claim every at, key in result {
-    key == if hidden[at] { keys.size - 1 } else { keys[at] }
+  claim every at, key in keys {
+    key == if hidden[at] { keys.size - 1 } else { (old keys)[at] }
   }
 
-  List.filled_by(keys.size, at => if hidden[at] { u32(keys.size - 1) } else { keys[at] })
+  for at in 0..keys.size {
+    keys[at] = if hidden[at] { u32(keys.size - 1) } else { keys[at] }
+  }
 }
 
-fn inverse(finishes: [u32], hidden: [Bool]) -> List<u32> {
+fn invert(finishes: [u32], hidden: [Bool], edit starts: List<u32>) {
   proved require finishes.size <= u32.max_value(),
     is_ranking(finishes),
     hidden.size == finishes.size
-  claim is_inverse(result, finishes, hidden)
+  claim is_inverse(starts, finishes, hidden)
 
-  var starts = List.filled(finishes.size, u32(0))
+  refill(edit starts, finishes.size, 0)
   for start, finish in finishes {
     starts[finish] = u32(if hidden[start] { finishes.size - 1 } else { start })
   }
@@ -146,15 +157,13 @@ fn inverse(finishes: [u32], hidden: [Bool]) -> List<u32> {
   } by {
     finish_is_taken(finishes, finish)
   }
-
-  starts
 }
 
 // For each runner, counts the earlier starters with a later finish.
-simd fn count_passed(finishes: [u32]) -> List<u32> {
+simd fn count_passed(finishes: [u32], edit counts: List<u32>) {
   proved require finishes.size <= u32.max_value(), is_ranking(finishes)
-  claim result.size == finishes.size
-  claim every start, count in result {
+  claim counts.size == finishes.size
+  claim every start, count in counts {
     count == finishes[..start].count(other => other > finishes[start])
   }
 
@@ -164,7 +173,8 @@ simd fn count_passed(finishes: [u32]) -> List<u32> {
   height = seen.size.bit_width()
   first_leaf = 1 << height
   prove 0 <= height <= 27 and seen.size < first_leaf
-  var totals = List.filled(2 * first_leaf, u32(0)), counts = List.filled(finishes.size, u32(0))
+  var totals = List.filled(2 * first_leaf, u32(0))
+  refill(edit counts, finishes.size, 0)
   for start, finish in finishes {
     spec earlier = finishes[..start]
 
@@ -215,8 +225,6 @@ simd fn count_passed(finishes: [u32]) -> List<u32> {
 
     counts[start] = count
   }
-
-  counts
 }
 
 // Each of the numbers from 0 up to its size comes once.

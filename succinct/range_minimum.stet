@@ -31,25 +31,30 @@ pub type RangeMinimum {
 // A limit on the numbers in all of a tree's levels, which is close if it has many keys.
 pub spec fn room_for(key_count: Int) -> Int { key_count + key_count / 16 + 2 * row_size }
 
-pub fn RangeMinimum.new(take keys: List<u32>, largest: Int) -> RangeMinimum {
+pub fn RangeMinimum.new(keys: [u32], largest: Int) -> RangeMinimum {
   proved require keys.size <= u32.max_value(),
     largest <= u32.max_value(),
     every key in keys { key <= largest }
   claim result.keys == keys and result.largest == max(largest, 0)
 
-  spec all_keys = keys
   spec filling = max(largest, 0)
-  var levels: List<Column> = [Column.new(keys, largest)], level = keys
+  var levels: List<Column> = [Column.new(keys, largest)]
+  if keys.size <= row_size {
+    return RangeMinimum { levels, keys: proof_only(keys), largest: proof_only(filling) }
+  }
+
+  var level = row_minimums(keys)
+  levels.push(Column.new(level, largest))
+  proof columns_have_minimums(levels[1], level, levels[0], keys, filling)
   while level.size > row_size {
     invariant levels[levels.size - 1].holds(level, filling)
       and every key in level { key <= largest }
 
     invariant levels.sum(column => column.size())
         + (if level.size > row_size { level.size } else { 0 })
-      <= 2 * all_keys.size + row_size
+      <= 2 * keys.size + row_size
     invariant levels.sum(column => column.size())
-      <= room_for(all_keys.size)
-        - (if level.size > row_size { level.size / 16 + row_size } else { 0 })
+      <= room_for(keys.size) - (if level.size > row_size { level.size / 16 + row_size } else { 0 })
     invariant levels.size <= max_height and level.size <= 1 << (6 * (max_height + 1 - levels.size))
     decreases level.size
 
@@ -65,7 +70,7 @@ pub fn RangeMinimum.new(take keys: List<u32>, largest: Int) -> RangeMinimum {
     )
   }
 
-  RangeMinimum { levels, keys: proof_only(all_keys), largest: proof_only(filling) }
+  RangeMinimum { levels, keys: proof_only(keys), largest: proof_only(filling) }
 }
 
 pub inline fn RangeMinimum.get(self, at: Size) -> u32 {
