@@ -18,6 +18,7 @@ import ./succinct/permutation_graph {
   End, PermutationGraph, Side, Vertex, is_farther, is_neighbor, is_ranking, max_rows,
 }
 import ./succinct/ranks { Ranks }
+import ./succinct/scratch { refill, refill_from }
 
 pub type Leg {
   graph: PermutationGraph,
@@ -65,6 +66,17 @@ pub spec fn Leg.has_ids(self, all_bibs: [u32]) -> Bool {
   }
 }
 
+// The lists that a leg is worked out in. Nothing is passed from one leg to the next but their room.
+pub type Scratch {
+  ids: List<u32> = [],
+  finishes: List<u32> = [],
+  // These two have several uses in turn.
+  numbers: List<u32> = [],
+  flags: List<Bool> = [],
+}
+
+pub fn Scratch.new() -> Scratch { Scratch {} }
+
 // Takes the order of ids at each mat and a bit set of the ids that declined, and for proofs, the
 // same by bib.
 pub fn Leg.new(
@@ -72,6 +84,7 @@ pub fn Leg.new(
   later: [u32],
   all_bibs: [u32],
   declined_ids: [u64],
+  edit scratch: Scratch,
   take first: ProofOnly<List<u32>>,
   take second: ProofOnly<List<u32>>,
   take declined: ProofOnly<List<u32>>,
@@ -86,11 +99,14 @@ pub fn Leg.new(
   id_count = all_bibs.size
   proof ids_repeat_as_bibs_do(earlier, first, all_bibs)
   proof ids_repeat_as_bibs_do(later, second, all_bibs)
-  ids = recorded_at_both(earlier, later, id_count)
+  list_shared(earlier, later, id_count, edit scratch.flags, edit scratch.ids)
+  ids = scratch.ids[..]
   proof shared_ids(earlier, first, later, second, all_bibs)
 
-  starts = number_from_one(ids, id_count)
-  finishes = list_finishes(proof_only(earlier), later, starts, ids.size)
+  number_from_one(ids, id_count, edit scratch.numbers)
+  starts = scratch.numbers[..]
+  list_finishes(proof_only(earlier), later, starts, ids.size, edit scratch.finishes)
+  finishes = scratch.finishes[..]
   proof finishes_are_ranking(finishes, earlier, later)
   proof finishes_by_bib(finishes, earlier, first, later, second, all_bibs)
 
@@ -98,15 +114,19 @@ pub fn Leg.new(
     (starts[id] != 0) == (first.has(all_bibs[id]) and second.has(all_bibs[id]))
   }
 
-  runners = mark_nonzero(starts)
-  places = mark_nonzero(earlier.map(id => starts[id]))
-  bibs = ids.map(id => all_bibs[id])
-  var scratch = starts
+  runners = mark_where(id_count, id => starts[id] != 0)
+  places = mark_where(earlier.size, place => starts[earlier[place]] != 0)
+
+  refill(edit scratch.flags, ids.size, false)
+  for start, id in ids { scratch.flags[start] = is_marked(declined_ids, id) }
+  graph = PermutationGraph.new(finishes, scratch.flags, edit scratch.numbers)
+
+  refill_from(edit scratch.numbers, ids, id => all_bibs[id])
   Leg {
-    graph: PermutationGraph.new(finishes, ids.map(id => is_marked(declined_ids, id)), edit scratch),
+    graph,
     runners,
     places: Ranks.new(places),
-    bibs: in_whole_rows(bibs),
+    bibs: in_whole_rows(scratch.numbers),
     ids: Column.without_rows(ids, id_count - 1),
     first,
     second,
@@ -115,35 +135,35 @@ pub fn Leg.new(
 }
 
 // For each id, gives 1 more than its place in the list, or 0 if it isn't there.
-fn number_from_one(ids: [u32], id_count: Size) -> List<u32> {
+fn number_from_one(ids: [u32], id_count: Size, edit numbers: List<u32>) {
   proved require ids.size <= id_count <= u32.max_value(),
     has_no_repeats(ids),
     every id in ids { id < id_count }
-  claim result.size == id_count
-  claim every id, number in result { number == place_in(ids, u32(id)) + 1 }
+  claim numbers.size == id_count
+  claim every id, number in numbers { number == place_in(ids, u32(id)) + 1 }
 
-  var numbers = List.filled(id_count, u32(0))
+  refill(edit numbers, id_count, 0)
   for at, id in ids { numbers[id] = u32(at + 1) }
-
-  numbers
 }
 
-// Takes 1 more than each id's start, or 0 if she missed either mat. Returns the finish at each
+// Takes 1 more than each id's start, or 0 if she missed either mat. Lists the finish at each
 // start.
 fn list_finishes(
   earlier: ProofOnly<List<u32>>,
   later: [u32],
   starts: [u32],
   size: Size,
-) -> List<u32> {
+  edit finishes: List<u32>,
+) {
   spec ids = also_in(earlier, later)
   proved require has_no_repeats(earlier), has_no_repeats(later), size == ids.size
   proved require later.size <= starts.size <= u32.max_value(),
     every id in later { id < starts.size }
   proved require every id, start in starts { start == place_in(ids, u32(id)) + 1 }
-  claim are_finishes(result, ids, also_in(later, earlier))
+  claim are_finishes(finishes, ids, also_in(later, earlier))
 
-  var finishes = List.filled(size, u32(0)), finish = 0
+  refill(edit finishes, size, 0)
+  var finish = 0
   for place, id in later {
     invariant finishes.size == size and finish == shared_before(later, earlier, place)
     invariant every start in 0..size {
@@ -156,27 +176,22 @@ fn list_finishes(
     finishes[starts[id] - 1] = u32(finish)
     finish += 1
   }
-
-  finishes
 }
 
-// Returns a bit set of the positions whose numbers aren't 0.
-fn mark_nonzero(numbers: [u32]) -> List<u64> {
-  claim result.size == row_count_for(numbers.size)
-  claim every n in 0..result.size * 64 {
-    has_member(result, n) == (n < numbers.size and numbers[n] != 0)
-  }
+// Returns a bit set of the numbers below `size` that pass a test.
+inline fn mark_where(size: Size, is_member: fn(Size) -> Bool) -> List<u64> {
+  claim result.size == row_count_for(size)
+  claim every n in 0..result.size * 64 { has_member(result, n) == (n < size and is_member(n)) }
 
-  var words = List.filled(numbers.size.ceil_div(64), u64(0))
+  var words = List.filled(size.ceil_div(64), u64(0))
   for at in 0..words.size {
     var word: u64 = 0
-    for bit in 0..min(numbers.size - at * 64, 64) {
+    for bit in 0..min(size - at * 64, 64) {
       invariant every lane in 0..64 {
-        has_bit(word, lane) == (lane < bit and numbers[at * 64 + lane] != 0)
+        has_bit(word, lane) == (lane < bit and is_member(at * 64 + lane))
       }
 
-      is_member = numbers[at * 64 + bit] != 0
-      word |= u64(Int(is_member)) << bit
+      word |= u64(Int(is_member(at * 64 + bit))) << bit
     }
 
     words[at] = word
@@ -185,12 +200,18 @@ fn mark_nonzero(numbers: [u32]) -> List<u64> {
   words
 }
 
-// Returns the ids that both orders have, in the earlier order.
-fn recorded_at_both(earlier: [u32], later: [u32], id_count: Size) -> List<u32> {
+// Lists the ids that both orders have, in the earlier order.
+fn list_shared(
+  earlier: [u32],
+  later: [u32],
+  id_count: Size,
+  edit is_in_later: List<Bool>,
+  edit ids: List<u32>,
+) {
   proved require earlier.all(id => id < id_count), later.all(id => id < id_count)
-  claim result == earlier.filter(id => later.has(id))
+  claim ids == earlier.filter(id => later.has(id))
 
-  var is_in_later = List.filled(id_count, false)
+  refill(edit is_in_later, id_count, false)
   for at, id in later {
     invariant every other in 0..id_count {
       is_in_later[other] == any j in 0..at { later[j] == other }
@@ -199,7 +220,11 @@ fn recorded_at_both(earlier: [u32], later: [u32], id_count: Size) -> List<u32> {
     is_in_later[id] = true
   }
 
-  earlier.filter(id => is_in_later[id])
+  ids.clear()
+  ids.reserve(earlier.size)
+  for id in earlier {
+    if is_in_later[id] { ids.push(id) }
+  }
 }
 
 // Whether this is the vertex of the runner who has this bib.

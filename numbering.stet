@@ -6,6 +6,7 @@ import ./proofs/orders { are_ids }
 import ./rules { is_recorded, is_rising }
 import ./succinct/marked { members_are_listed, set_members }
 import ./succinct/ranks { Ranks }
+import ./succinct/scratch { refill_from }
 
 // A bit set over the bibs' range is used if it has at most this many bits for each reading.
 const max_bits_per_reading = 64
@@ -173,12 +174,13 @@ fn Numbering.id(self, bib: u32) -> Size? {
   }
 }
 
-pub simd fn Numbering.ids(self, order: [u32]) -> List<u32> {
+pub simd fn Numbering.write_ids(self, order: [u32], edit ids: List<u32>) {
   proved require every bib in order { @bibs.has(bib) }
-  claim are_ids(result, order, @bibs)
+  claim are_ids(ids, order, @bibs)
 
   match @lookup {
-    :close(lowest, ranks) => order.map(bib => u32(ranks.of(bib - lowest) else never))
-    :scattered(ids) => order.map(bib => ids[bib])
+    :close(lowest, ranks) =>
+      refill_from(edit ids, order, bib => u32(ranks.of(bib - lowest) else never))
+    :scattered(id_of) => refill_from(edit ids, order, bib => id_of[bib])
   }
 }

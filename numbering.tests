@@ -1,8 +1,10 @@
 fn expect_positions(mats: [List<u32>]) {
   numbering = Numbering.new(mats)
   expect numbering.bibs == Set.of(mats.flatten()).keys().sorted()
+  var ids = List<u32>()
   for order in mats {
-    expect numbering.ids(order).map(id => numbering.bibs[id]) == order
+    numbering.write_ids(order, edit ids)
+    expect ids.map(id => numbering.bibs[id]) == order
   }
 }
 

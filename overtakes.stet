@@ -11,7 +11,7 @@ part whole_race, shortlist, proofs/race, proofs/whole_lists, proofs/rivals, proo
 
 import cpu/simd512
 import sorted/numbers
-import ./leg { Leg, all_met, has_shared_ids, is_met, she_is_at_her_start, vertex_is_right }
+import ./leg { Leg, Scratch, all_met, has_shared_ids, is_met, she_is_at_her_start, vertex_is_right }
 import ./numbering { Numbering, has_ids_of, is_marked }
 import ./places { Places, is_small_enough, legs_per_run }
 import ./proofs/bits { has_member, members_below, members_in_word, ones_below }
@@ -27,6 +27,7 @@ import ./succinct/column { Column, row_count_for, row_size }
 import ./succinct/marked { copy_marked, in_whole_rows, members_are_listed, set_members }
 import ./succinct/permutation_graph { End, Side, Vertex }
 import ./succinct/prefix_sets { PrefixSets, is_prefix }
+import ./succinct/scratch { refill }
 
 // The number that identifies a runner. The numbers in use needn't be consecutive.
 pub type Bib = u32
@@ -81,8 +82,13 @@ pub fn Race.new(mats: [List<Bib>], declined: [Bib] = []) -> Race fails RepeatedB
   }
 
   declined_ids = numbering.mark(declined)
-  var places = Places.new(bibs.size, mats.size), orders = List<PrefixSets>()
-  var legs = List<Leg>(), earlier = List<u32>()
+  var places = Places.new(bibs.size, mats.size), orders = List<PrefixSets>(), legs = List<Leg>()
+  orders.reserve_exact(mats.size)
+  legs.reserve_exact(max(mats.size - 1, 0))
+
+  // These are filled again for each mat, so that building leaves no gaps in the heap.
+  var earlier = List<u32>(), later = List<u32>()
+  var is_seen = List<Bool>(), scratch = Scratch.new()
   for mat, order in mats {
     invariant has_places(places, mats, bibs, mat)
 
@@ -91,9 +97,12 @@ pub fn Race.new(mats: [List<Bib>], declined: [Bib] = []) -> Race fails RepeatedB
     invariant legs.size == max(mat - 1, 0) and are_legs(legs, mats, declined, bibs)
     invariant mat == 0 or (are_ids(earlier, mats[mat - 1], bibs) and has_no_repeats(earlier))
 
-    later = numbering.ids(order)
+    numbering.write_ids(order, edit later)
     proof ids_repeat_as_bibs_do(later, order, bibs)
-    if first_repeat(later, bibs.size) is some(id) { fail RepeatedBib { mat, bib: bibs[id] } }
+    if first_repeat(later, bibs.size, edit is_seen) is some(id) {
+      fail RepeatedBib { mat, bib: bibs[id] }
+    }
+
     prove every id in 0..bibs.size { place_in(later, u32(id)) == place_in(order, bibs[id]) }
 
     places.record(mat, later)
@@ -105,6 +114,7 @@ pub fn Race.new(mats: [List<Bib>], declined: [Bib] = []) -> Race fails RepeatedB
           later,
           bibs,
           declined_ids,
+          edit scratch,
           proof_only(mats[mat - 1]),
           proof_only(order),
           proof_only(declined),
@@ -112,7 +122,7 @@ pub fn Race.new(mats: [List<Bib>], declined: [Bib] = []) -> Race fails RepeatedB
       )
     }
 
-    earlier = later
+    swap(edit earlier, edit later)
   }
 
   Race {
@@ -135,7 +145,7 @@ fn race_is_too_large(mats: ProofOnly<List<List<Bib>>>, bibs: ProofOnly<List<Bib>
   panic("the race has too many runners or mats")
 }
 
-fn first_repeat(ids: [u32], id_count: Size) -> u32? {
+fn first_repeat(ids: [u32], id_count: Size, edit is_seen: List<Bool>) -> u32? {
   proved require every id in ids { id < id_count }
   claim if result is some(id) {
     any i in 0..ids.size { ids[i] == id and ids[..i].has(id) }
@@ -145,7 +155,7 @@ fn first_repeat(ids: [u32], id_count: Size) -> u32? {
     }
   }
 
-  var is_seen = List.filled(id_count, false)
+  refill(edit is_seen, id_count, false)
   for at, id in ids {
     invariant every other in 0..id_count {
       is_seen[other] == any j in 0..at { ids[j] == other }
