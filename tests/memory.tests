@@ -100,6 +100,13 @@ test "shortlists add less than a third to a race's memory" {
   expect 3 * bytes_held(race) < 4 * bytes_before_shortlists
 }
 
+test "shortlists add at most a third to the count of a small field with many mats" {
+  (runner_count, mat_count, limit) =
+    each((127, 100, 251_552), (127, 1000, 2_524_362), (123, 1000, 2_513_781))
+  race = Race.new(List.filled(mat_count, List.filled_by(runner_count, n => u32(n + 1))))
+  expect race.byte_count() <= limit
+}
+
 test "a race holds the same memory whoever declined" {
   order = List.filled_by(each(1, 128, 5000, 70_000), n => u32(n))
   mats = [order, order.reversed(), order]
