@@ -3,6 +3,8 @@
 import overtakes { Bib, Race }
 import random
 import sim
+import /test/plain
+import ./before_shortlists { Memory }
 import ./model
 
 // A copy asks the heap for all the data that the race holds, whatever byte_count knows of.
@@ -96,15 +98,58 @@ test "shortlists add less than a third to a race's memory" {
     (65_536, 10, 14_383_784),
     (70_000, 10, 19_332_576),
   )
-  race = Race.new(List.filled(mat_count, List.filled_by(runner_count, n => u32(n))))
-  expect 3 * bytes_held(race) < 4 * bytes_before_shortlists
+  mats = plain_mats(runner_count, mat_count)
+  expect before_shortlists.memory_of(mats).held == bytes_before_shortlists
+  expect 3 * bytes_held(Race.new(mats)) < 4 * bytes_before_shortlists
+}
+
+fn memory_of(race: Race) -> Memory {
+  Memory { counted: race.byte_count(), held: bytes_held(race) }
+}
+
+fn expect_a_third_more_at_most(now: Memory, before: Memory) {
+  expect 3 * now.counted <= 4 * before.counted
+  expect 3 * now.held <= 4 * before.held
+}
+
+fn Memory.less(self, other: Memory) -> Memory {
+  Memory { counted: @counted - other.counted, held: @held - other.held }
+}
+
+fn plain_mats(runner_count: Size, mat_count: Size) -> List<List<Bib>> {
+  List.filled(mat_count, List.filled_by(runner_count, n => u32(n + 1)))
+}
+
+// Every 64 mats add the same, so if they're within the limit, more of them can't take a race over.
+fn expect_long_races_within_a_third(runner_count: Size) {
+  (short, long) = (plain_mats(runner_count, 1), plain_mats(runner_count, 65))
+  (now, before) = (memory_of(Race.new(short)), before_shortlists.memory_of(short))
+  expect_a_third_more_at_most(now, before)
+  expect_a_third_more_at_most(
+    memory_of(Race.new(long)).less(now),
+    before_shortlists.memory_of(long).less(before),
+  )
+}
+
+test "shortlists add at most a third to the data of every small field, however many mats it has" {
+  expect_long_races_within_a_third(each(0..=520))
+}
+
+test "the limit holds where an index gains a level, or a number needs another bit" {
+  expect_long_races_within_a_third(each(1024, 2048, 4096, 65_535) + each(0, 1, 2))
+}
+
+test "the limit holds with any missed mats, and whoever declined" (seed: u32) {
+  var rng = random.new(seed)
+  mats = drawn_mats(rng.below([5, 300, 5000][rng.below(3)]), rng.below(20), edit rng)
+  race = Race.new(mats, plain.random_declined(seed, mats))
+  expect_a_third_more_at_most(memory_of(race), before_shortlists.memory_of(mats))
 }
 
 test "shortlists add at most a third to the count of a small field with many mats" {
   (runner_count, mat_count, limit) =
     each((127, 100, 251_552), (127, 1000, 2_524_362), (123, 1000, 2_513_781))
-  race = Race.new(List.filled(mat_count, List.filled_by(runner_count, n => u32(n + 1))))
-  expect race.byte_count() <= limit
+  expect Race.new(plain_mats(runner_count, mat_count)).byte_count() <= limit
 }
 
 test "a race holds the same memory whoever declined" {
