@@ -26,6 +26,8 @@ fn Runner.best_shots(self, cameras: [Int], max_entries: Int, max_gap: Int) -> Li
   proved require not @declined().has(@bib())
   claim is_shortlist(result, @mats(), @declined(), @bib(), cameras, max_entries, max_gap)
   claim Column.below.calls.size <= 26 * @mats().size * (result.size + 1)
+  claim never panics
+  claim terminates
 
   var searches = @start_searches(cameras), shots = List<Shot>(), listed = Set<Bib>()
   spec var steps = 0
@@ -50,8 +52,8 @@ fn Runner.best_shots(self, cameras: [Int], max_entries: Int, max_gap: Int) -> Li
     spec (before, shots_before) = (searches.items(), shots)
     proof orders_searches(before)
     proof list_is_complete(self, before, shots, cameras, max_entries, max_gap)
-    best = searches.pop(comes_first) else return shots
-    spec rest = searches.items()
+    best = searches.peek() else return shots
+    spec rest = before[1..]
     proof best_is_taken(self, before, rest, best, shots, cameras)
     if best.gap > max_gap { return shots }
 
@@ -63,10 +65,13 @@ fn Runner.best_shots(self, cameras: [Int], max_entries: Int, max_gap: Int) -> Li
     proof best_is_listed(self, before, best, shots_before, shots, cameras, max_gap)
     next = @search(best.leg, best.mat, best.vertex, best.start)
     if next is some(search) {
-      proof orders_searches(rest + [search])
-      searches.push(search, comes_first)
+      proof orders_searches(before.with_item_at(0, search))
+      searches.replace_first(search, comes_first)
+    } else {
+      searches.pop(comes_first)
     }
 
+    proof first_is_replaced(before, searches.items(), next)
     proof search_moves_on(self, before, rest, searches.items(), best, next, shots, cameras)
     proof step_is_paid_for(self, before, rest, searches.items(), best, next, shots_before, shots)
     spec steps += 1

@@ -183,7 +183,28 @@ spec fn is_replaced(
   next: Search?,
 ) -> Bool {
   is_permutation(rest + [best], before)
-    and if next is some(search) { is_permutation(after, rest + [search]) } else { after == rest }
+    and if next is some(search) {
+      is_permutation(after, rest + [search])
+    } else {
+      is_permutation(after, rest)
+    }
+}
+
+proof fn first_is_replaced(before: [Search], after: [Search], next: Search?) {
+  require before.size > 0
+  require if next is some(search) {
+    is_permutation(after, before.with_item_at(0, search))
+  } else {
+    is_permutation(after + [before[0]], before)
+  }
+
+  claim is_replaced(before, before[1..], after, before[0], next)
+
+  prove before == [before[0]] + before[1..]
+
+  if next is some(search) {
+    prove before.with_item_at(0, search) == [search] + before[1..]
+  }
 }
 
 proof fn search_moves_on(

@@ -8,7 +8,9 @@ const mat_record = 80
 const leg_record = 256
 const level_record = 32
 
-fn column_bytes(size: Int, largest: Int) -> Int { size.round_up(64) * if largest < 65_536 { 2 } else { 4 } }
+fn column_bytes(size: Int, largest: Int) -> Int {
+  size.round_up(64) * if largest < 65_536 { 2 } else { 4 }
+}
 
 // The sizes of the levels in either of a leg's two trees.
 fn tree_levels(runner_count: Int) -> List<Int> {
@@ -20,7 +22,7 @@ fn tree_levels(runner_count: Int) -> List<Int> {
 pub fn memory_of(mats: [List<u32>]) -> Memory {
   var everyone = Set<u32>()
   for order in mats { everyone.extend(order) }
-  
+
   word_count = everyone.size.ceil_div(64)
   var counted = 256 * word_count + column_bytes(everyone.size * mats.size + 16, everyone.size)
   var records = if mats.is_empty() { 0 } else { 8 + mat_record * mats.size }
@@ -33,7 +35,8 @@ pub fn memory_of(mats: [List<u32>]) -> Memory {
     later = Set.of(mats[leg + 1])
     size = mats[leg].count(bib => later.has(bib))
     levels = tree_levels(size)
-    counted += 2 * column_bytes(size, size - 1) + 2 * levels.sum(level => column_bytes(level, size - 1))
+    counted += 2 * column_bytes(size, size - 1)
+      + 2 * levels.sum(level => column_bytes(level, size - 1))
     counted += 4 * size.round_up(64) + 8 * word_count + 12 * mats[leg].size.ceil_div(64)
     records += leg_record + 2 * level_record * levels.size
   }
