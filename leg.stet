@@ -14,6 +14,7 @@ import ./proofs/orders {
 import ./rules { also_in, gain, gap_between, has_no_repeats, overtakes, place_in }
 import ./succinct/column { Column, row_count_for, row_size }
 import ./succinct/marked { in_whole_rows }
+import ./succinct/packed { Packed }
 import ./succinct/permutation_graph {
   End, PermutationGraph, Side, Vertex, is_farther, is_neighbor, is_ranking, max_rows,
 }
@@ -29,7 +30,7 @@ pub type Leg {
   // The bib of the runner at each start, in whole rows, so that lists are copied straight from it.
   bibs: List<u32>,
   // The id of the runner at each start.
-  ids: Column,
+  ids: Packed,
   // The order of bibs at each of its mats.
   pub readonly first: ProofOnly<List<u32>>,
   pub readonly second: ProofOnly<List<u32>>,
@@ -42,7 +43,7 @@ pub type Leg {
   claim are_finishes(@graph.order, also_in(@first, @second), also_in(@second, @first))
   claim @bibs.size == row_count_for(@graph.size) * row_size
     and @bibs[..@graph.size] == also_in(@first, @second)
-  claim @ids.size() == @graph.size
+  claim @ids.numbers.size == @graph.size
   claim every start in 0..@graph.size { @graph.hidden[start] == @declined.has(@bibs[start]) }
   claim every place in 0..@first.size {
     has_member(@places.words, place) == @second.has(@first[place])
@@ -62,7 +63,7 @@ pub spec fn Leg.bib_at(self, start: Int) -> u32 { also_in(@first, @second).get(s
 // Its ids are positions among these bibs.
 pub spec fn Leg.has_ids(self, all_bibs: [u32]) -> Bool {
   every start in 0..@graph.size {
-    @ids.at(start) < all_bibs.size and all_bibs[@ids.at(start)] == @bib_at(start)
+    @id_at(start) < all_bibs.size and all_bibs[@id_at(start)] == @bib_at(start)
   }
 }
 
@@ -127,7 +128,7 @@ pub fn Leg.new(
     runners,
     places: Ranks.new(places),
     bibs: in_whole_rows(scratch.numbers),
-    ids: Column.without_rows(ids, id_count - 1),
+    ids: Packed.new(ids, id_count - 1),
     first,
     second,
     declined,
@@ -282,7 +283,7 @@ pub spec fn Leg.gap(self, end: End, a: u32, b: u32) -> Int {
   if end is :first { gap_between(@first, a, b) } else { gap_between(@second, a, b) }
 }
 
-pub spec fn Leg.id_at(self, start: Int) -> Int { @ids.at(start) }
+pub spec fn Leg.id_at(self, start: Int) -> Int { @ids.numbers.get(start) else 0 }
 
 // Of those whom she passed and who didn't decline, finds who's next farther from her at one of the
 // leg's mats. It takes the start of the last one that was found, or her own to begin with, and

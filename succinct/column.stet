@@ -8,8 +8,8 @@ pub const run_size = 16
 
 const prefetch_distance = 16
 
-// Both kinds hold whole rows, unless they're from `without_rows`. The last is filled up with the
-// largest number that the column may hold, which is below no limit.
+// Both kinds hold whole rows. The last is filled up with the largest number that the column may
+// hold, which is below no limit.
 pub type Column = narrow(List<u16>) | wide(List<u32>)
 
 pub spec fn row_count_for(size: Int) -> Int { (size + row_size - 1) / row_size }
@@ -67,19 +67,6 @@ pub simd fn Column.new(numbers: [u32], largest: Int) -> Column {
   }
 
   column
-}
-
-// For numbers that are only read one at a time. In a small race, filling up a row costs too much.
-pub simd fn Column.without_rows(numbers: [u32], largest: Int) -> Column {
-  proved require every number in numbers { number <= largest }
-  claim result.size() == numbers.size
-    and every at in 0..numbers.size { result.at(at) == numbers[at] }
-
-  if largest <= u16.max_value() {
-    :narrow(numbers.map(number => u16(number)))
-  } else {
-    :wide(copy numbers)
-  }
 }
 
 pub inline fn Column.row_count(self) -> Size {
