@@ -14,6 +14,7 @@ None.
 8. A short shortlist is quick. Its time and memory may grow with the mats, the cameras given and the entries returned. They don't grow with how many people I passed, how many of them declined pictures, how wide the gaps are, or how large the field is, beyond what a leg's list pays for that.
 9. No shortlist offers a picture of someone who declined. She's on nobody's, and her own is empty.
 10. Declining changes nothing but shortlists, and never costs anyone a shot of two people who didn't decline.
+11. Shortlists add at most a third to a race's memory, whoever declined, against 718328a, the last commit without them. At every size, that limits the data that a race holds, both by `byte_count()` and on the heap. For a race that took at least 40 MB then, it also limits the program's peak resident memory, less that of a run that only makes the mats.
 
 ## Other rules
 - There are no ties. The order of a mat's list decides who was ahead.
@@ -22,7 +23,7 @@ None.
 - A change of order across a missed mat is no overtake, and no trade toward being rivals.
 - A bib that's read twice at one mat refuses the whole race, whether or not she declined.
 - Memory may grow with runners × mats, even where most mats miss most runners. Nothing refuses a race that won't fit.
-- Shortlists may add up to a third to a race's memory, and may double the time to build it, whoever declined.
+- Shortlists may double the time to build a race, whoever declined.
 - A pass has a shot at each of its leg's two mats that has a camera. A shot's gap counts everyone whom that mat recorded between the two, even those who declined. It's allowed if that's at most the widest gap, and neither of the two declined.
 - The better shot has the smaller gap, then the later mat, then the lower bib. A shortlist has each person's best, from best to worst.
 - She stayed ahead of someone if she led at the last mat that recorded them both, with or without a camera.

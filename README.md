@@ -91,7 +91,9 @@ shot: 1, gap 2
 
 ## Limits
 - A bib that's read twice at one mat refuses the race, so remove echoes and extra laps first.
-- **Memory grows with runners × mats, and not with readings.** With up to 65,535 runners, each takes about 24 bytes a mat, and in a larger field about 36. A mat that missed her still takes over 2 bytes for her, or 4 in a larger field. So 10,000 mats that each read five new bibs take 1.1 GB, and nothing refuses a race that won't fit.
+- **Memory grows with runners × mats, and not with readings.** With up to 65,535 runners, each takes about 24 bytes a mat, and in a larger field about 35. A mat that missed her still takes over 2 bytes for her, or 4 in a larger field. So 10,000 mats that each read five new bibs take 1.1 GB, and nothing refuses a race that won't fit.
+- **To size a machine, allow 30 bytes of real memory for each runner at each mat, or 40 in a field of more than 65,535.** Count one mat more than the race has, for the room to build it, and add 2 kB a mat and 5 MB. For 100,000 runners and 100 mats, that's 409 MB, and they take 349. It's beside your own lists of bibs, and is for each race that you keep.
+- If the bibs use only a small part of the range from the lowest to the highest, building may briefly take more. Allow another 12 bytes for each reading, or 3 bytes for every 16 numbers in that range if that's less.
 
 ## How it works
 **On one leg.** A leg stores one permutation: each runner's place at the second mat, in the order of the first. It's kept in blocks of 64 runners, which a few vector instructions compare with her. Two range-minimum trees, over each block's best and worst place, lead straight to the blocks that have an overtake. They have 64 keys to a node, so no field needs more than five levels. The leg also keeps its bibs in the same order, to copy lists from, and how many people each runner passed.
@@ -100,21 +102,21 @@ shot: 1, gap 2
 
 **For a shortlist.** At a leg's first mat, a search steps outward from her through one of those trees, to the nearest person whom she passed and then the next. At its second mat, it does the same through a tree over the inverse permutation. A heap merges the cameras' searches, and stops when the list is full. The inverse leaves out those who declined, and the other tree has each block a second time without them, so a search jumps over any number at once.
 
-It's tuned for time first. Of a runner's 24 bytes a mat, 4 are for the permutation and its inverse, 2 for her count, 6 for her bib and id, 4 to get from her to her place and back, and 8 for the bit sets. The trees add about a bit.
+It's tuned for time first. Of a runner's 24 bytes a mat, 4 are for the permutation and its inverse, 2 for her count, 4 for her bib, up to 2 for her id, 4 to get from her to her place and back, and 8 for the bit sets. The trees add about a bit. Every leg is worked out in the same few lists, so building leaves few gaps in the heap.
 
 ## Speed
 bench/job.stet times a photo crew's whole job on one core: it builds a city marathon of 50,000 runners and 10 mats, and reads every answer for every runner. That takes about 1.5 s on a recent AMD server, and a tenth longer without AVX-512. Run it with `stet build bench/job.stet && tmp/job`. bench/main.stet times each call:
 
 | | 50,000 runners | 1,000,000 runners |
 |-|-:|-:|
-| Memory | 11.6 MB | 342 MB |
+| Memory | 11.6 MB | 329 MB |
 | Building the race | 10 ms | 0.4 s |
 | A runner's passes, over all 9 legs | 4,400 | 88,000 |
 | Counting them | 0.05 µs | 0.2 µs |
 | Listing them, leg by leg | 3.7 µs | 180 µs |
 | Listing them for the whole race | 6.7 µs | 180 µs |
 | Finding her rivals | 8.4 µs | 350 µs |
-| A shortlist of 20, from four cameras | 2.2 µs | 12 µs |
+| A shortlist of 20, from four cameras | 1.8 µs | 11 µs |
 
 ## What's proved and what's tested
 **Every answer about the runners is proved** to be right for the lists that `Race.new` was given, in a race of any size. Time and memory are mostly tested.
@@ -156,6 +158,11 @@ The proofs trust Stet's compiler and its libraries' claims, and don't cover runn
 **A race's memory** doesn't depend on who passed whom, or on who declined.
 - Proved: `byte_count()` is at most 37 × (runners + 100) for each mat. That it matches the real memory is only tested.
 - Tested: a race holds at most 600 bytes a mat more than `byte_count()`, in fields of up to 80,000. The built program uses at most a quarter more, in fields of 50,000 and 70,000.
-- Tested: a race holds the same memory whether everyone passes everyone or nobody does, and whoever declined. Shortlists add less than a third to it, in fields from 0 to 70,000.
+- Tested: a race holds the same memory whether everyone passes everyone or nobody does, and whoever declined.
+
+**Shortlists add at most a third** to the memory that a race took without them. That's only tested.
+- The data that a race holds, both by `byte_count()` and on the heap, is checked for every field from 0 to 520, and for those at and just above 1,024, 2,048, 4,096 and 65,535. Those checks cover any number of mats, if each reads everyone. Generated races with missed mats and people who declined have up to 5,000 runners and 19 mats.
+- Real memory is the built program's peak resident memory, less that of making the mats. The limit covers it for races that took at least 40 MB without shortlists, since below that it's too coarse to judge by. test/peak_memory.sh checks 52 such runs, with 34 to 1,901,667 runners, 1 to 39,407 mats and up to six races kept. Their earlier figures are from x86-64 Linux.
+- The allowance under Limits is checked on 45 of those and nine more, with fields from 1 up. To measure your own size, run `stet build bench/memory.stet && tmp/memory RUNNERS MATS 1 plain`.
 
 The other costs in the table of calls are only tested, in races of up to 100,000 runners or 2,000 legs.

@@ -181,7 +181,8 @@ pub fn Race.leg_count(self) -> Size {
   @legs.size
 }
 
-// The memory that the race's data takes, apart from a few hundred bytes for each leg.
+// The memory that the race's data takes, apart from a few hundred bytes for each leg. The program
+// takes more, and README.md says how much to allow.
 pub fn Race.byte_count(self) -> Int {
   // The limit depends on the numbers of runners and mats, and not on who passed whom.
   claim result <= 37 * (@bibs().size + 100) * max(@crossings.size, 1)

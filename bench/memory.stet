@@ -16,6 +16,7 @@ type Shape =
   | missing    // Each mat misses about one runner in 100.
   | joining    // Each mat reads more runners than the last.
   | live       // Half of the mats haven't reported yet.
+  | spread     // The bibs are as far apart as they can be while a bit set still numbers them.
   | scattered  // The bibs are as far apart as they can be.
 
 // It edits the list in place, since memory that's freed here would hide some of a race's.
@@ -27,6 +28,7 @@ fn read_mat(shape: Shape, runner_count: Size, mat: Int, mat_count: Size) -> List
     :missing => order.retain(_ => not rng.chance(0.01))
     :joining => order.truncate(runner_count * (mat + 1) / mat_count)
     :live => if 2 * mat >= mat_count { order.clear() }
+    :spread => for edit bib in order { bib *= u32(64 * mat_count) }
     :scattered => for edit bib in order { bib *= u32.max_value() / u32(runner_count) }
   }
 

@@ -17,6 +17,14 @@ check() {
   fi
 }
 
+# What README.md says to allow. It takes the program's arguments.
+allowance() {
+  per_runner=$(($1 > 65535 ? 40 : 30))
+  extra=0
+  if [ "$4" = spread ]; then extra=$((12 * $1 * $2)); fi
+  echo $(($3 * (per_runner * $1 * ($2 + 1) + 2000 * $2) + extra + 5000000))
+}
+
 # Each limit is a third more than those races took without shortlists.
 check 390000000 100000 100 1 plain
 for shape in plain reversing declining reversing_and_declining; do
@@ -28,7 +36,9 @@ check 702000000 100000 30 6 plain
 # Gaps in the heap come and go with the size, so most of these were drawn at random. Each line starts
 # with the bytes that bench/memory.stet measured at 718328a, the last commit before shortlists.
 while read -r before runners mats races shape; do
-  check $((before * 4 / 3)) "$runners" "$mats" "$races" "$shape"
+  set -- "$runners" "$mats" "$races" "$shape"
+  allowed=$(allowance "$@")
+  check $((before * 4 / 3 < allowed ? before * 4 / 3 : allowed)) "$@"
 done <<END
 70672384 34 11951 4 scattered
 105791488 35 17741 4 plain
@@ -75,6 +85,22 @@ done <<END
 86036480 1217229 2 1 reversing_and_declining
 43548672 1711480 1 1 plain
 140275712 1901667 3 1 live
+END
+
+# These are too small to compare with before, or came closest to the allowance.
+while read -r runners mats races shape; do
+  set -- "$runners" "$mats" "$races" "$shape"
+  check "$(allowance "$@")" "$@"
+done <<END
+1 30000 1 plain
+12 4 1 plain
+500 400 1 missing
+2145 4462 1 scattered
+5199 1351 1 plain
+50000 10 1 missing
+65535 30 1 spread
+1048577 5 1 scattered
+1048577 5 1 spread
 END
 
 exit $status
