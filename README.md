@@ -47,7 +47,7 @@ In the costs, n is the number of runners, and k is the number of her overtakes t
 | `Race.new(mats, declined = [])` | The race. It fails with `RepeatedBib` if a mat has a bib twice | n log n for each mat, + bibs declined |
 | `race.bibs()`, `leg_count()`, `byte_count()` | All bibs in rising order, the number of legs, and the memory in use | |
 | `race.runner(bib)` | A `Runner`, or none if no mat recorded her | log n |
-| `runner.split(leg)` | A `Split`, or none if she missed either mat | constant |
+| `runner.split(leg)` | A `Split`, or none if she missed either mat. It panics if the race has no such leg | constant |
 | `runner.splits()` | All the splits that she has | legs |
 | `split.passed()`, `passed_by()` | Bibs, in their order at the leg's first mat | k |
 | `split.passed_count()`, `passed_by_count()` | The sizes of those lists | constant |
@@ -55,7 +55,11 @@ In the costs, n is the number of runners, and k is the number of her overtakes t
 | `runner.passed()`, `passed_by()` | Bibs from all legs, once each, in rising order | legs + k |
 | `runner.places_gained()` | The sum over her splits. It isn't the difference in size of those two lists, which have a person once however often the two traded | legs |
 | `runner.rivals()` | Everyone who traded places with her on more than one leg, by bib, with `times_passed` and `times_passed_by` | legs + k |
-| `runner.shortlist(cameras, max_entries, max_gap)` | Her best `Shot` of each person whom she passed, from best to worst, unless either declined pictures. It fails with `NoSuchMat` | cameras given + mats × (entries returned + 1), with a heap's log of the cameras |
+| `runner.shortlist(cameras, max_entries, max_gap)` | Her best `Shot` of each person whom she passed, from best to worst, unless either declined pictures. It fails with `NoSuchMat`, and panics on a negative limit | cameras given + mats × (entries returned + 1), with a heap's log of the cameras |
+
+**Every list but a shortlist includes those who declined pictures.** If you offer pictures from another list, check it against the bibs that declined.
+
+A leg that the race doesn't have is the caller's bug. **During a live race, give each mat that hasn't reported yet as an empty one.** `Race.new([[1, 2], []])` has one leg, on which nobody has a split yet, and either mat may have a camera.
 
 ## Shortlists
 When she passed someone on a leg, there's a *shot* of the two at each of that leg's mats that has a camera. Its *gap* is the number of runners whom that mat recorded between them, including any whom the leg's other mat missed. The better shot has the smaller gap, then the later mat, then the lower bib.
@@ -63,7 +67,7 @@ When she passed someone on a leg, there's a *shot* of the two at each of that le
 The shortlist leaves out shots with a gap above `max_gap`, keeps each person's best, and stops at `max_entries`. In the example, 33 passed 11 and 22 on leg 0, so each has two shots. She was next to 11 at mat 1 and next to 22 at mat 0, and the later mat wins the tie.
 - A `Shot` has the `bib`, the `leg` of the pass, the `mat`, the `gap` and `stayed_ahead`. That says whether she led that person at the last mat that recorded them both, with or without a camera. It doesn't affect the order.
 - `cameras` lists mats, from 0, in any order. A repeat changes nothing. If the race doesn't have one of them, the call fails with `NoSuchMat`, which names the first such, even if no entries are wanted.
-- The two limits are 0 or more. Pass `Int.max_value()` for no limit, which costs nothing extra.
+- The two limits are 0 or more, and a negative one is the caller's bug, which panics. Pass `Int.max_value()` for no limit, which costs nothing extra.
 
 ## Runners who decline pictures
 Give their bibs when you build the race. Someone who declined is on nobody's shortlist, and the next best people move up to fill the room. Her own shortlist is empty, though a camera at a mat that the race doesn't have is still refused.
@@ -86,8 +90,9 @@ passed [1, 2, 3, 4]
 shot: 4, gap 1
 shot: 1, gap 2
 ```
-- She still ran, so she counts in other people's gaps, and is in every list of overtakes, count and rivalry as before. **Only shortlists leave her out,** so don't offer pictures from the other lists.
+- She still ran, so she counts in other people's gaps, and is in every list of overtakes, count and rivalry as before. **Only shortlists leave her out.** To offer pictures from another list, keep the bibs that declined, and check it against them.
 - The bibs may come in any order, and a repeat changes nothing. One that no mat recorded is ignored.
+- **A mistyped bib isn't noticed, and the runner who was meant is still offered.** It can't be told from someone who never started, or from another runner. Looking it up with `race.runner` only catches a slip that is nobody's bib.
 
 ## Limits
 - A bib that's read twice at one mat refuses the race, so remove echoes and extra laps first.

@@ -67,6 +67,13 @@ pub type Race {
 // Takes a list for each mat along the course, with the bibs in the order that they crossed it.
 // Those who declined pictures are kept off all shortlists, and count as usual in everything else.
 // Their bibs may come in any order, and one that no mat recorded is ignored.
+//
+// A mistyped bib among them can't be told from someone who never started, or from another runner,
+// so the runner who was meant is still offered. Looking it up with `runner` only catches a slip
+// that is nobody's bib.
+//
+// During a live race, give each mat that hasn't reported yet as an empty one, so that its legs and
+// cameras can be asked about.
 pub fn Race.new(mats: [List<Bib>], declined: [Bib] = []) -> Race fails RepeatedBib {
   // It's refused exactly when a mat has a bib twice, and the failure names such a mat and bib.
   claim succeeds == every order in mats { has_no_repeats(order) }
@@ -168,6 +175,7 @@ fn first_repeat(ids: [u32], id_count: Size, edit is_seen: List<Bool>) -> u32? {
 }
 
 // Everyone who was recorded at any mat, in rising order.
+// It includes anyone who declined pictures, so check it against their bibs before you offer any.
 pub fn Race.bibs(self) -> [Bib] {
   claim is_rising(result)
   claim every bib: Bib { result.has(bib) == is_recorded(@crossings, bib) }
@@ -238,7 +246,9 @@ pub spec fn Runner.owns(self, split: Split) -> Bool {
   split.bib == @bib() and split.mats() == @mats()
 }
 
-// Returns her run over one leg, or none if she missed either of its mats.
+// Returns her run over one leg, or none if she missed either of its mats. A leg that the race
+// doesn't have is the caller's bug, and panics. In a live race, give `Race.new` an empty list for
+// each mat that hasn't reported yet.
 pub fn Runner.split(self, leg: Int) -> Split? {
   require 0 <= leg < @race.leg_count()
   claim (result is not none) == has_split(@mats(), leg, @bib())
@@ -271,6 +281,7 @@ pub spec fn Runner.are_splits(self, splits: [Split], end: Int) -> Bool {
 }
 
 // Everyone whom she passed on any leg, once each, in the order of their bibs.
+// It includes anyone who declined pictures, so check it against their bibs before you offer any.
 pub fn Runner.passed(self) -> List<Bib> {
   claim is_rising(result)
   claim every other: Bib {
@@ -281,6 +292,7 @@ pub fn Runner.passed(self) -> List<Bib> {
 }
 
 // Everyone who passed her on any leg, once each, in the order of their bibs.
+// It includes anyone who declined pictures, so check it against their bibs before you offer any.
 pub fn Runner.passed_by(self) -> List<Bib> {
   claim is_rising(result)
   claim every other: Bib {
@@ -312,7 +324,8 @@ pub fn Runner.places_gained(self) -> Int {
 // that runner passed the rival, and of those on which the rival passed her.
 pub data Rival { bib: Bib, times_passed: Int, times_passed_by: Int }
 
-// Returns her rivals in the order of their bibs.
+// Returns a list of her rivals, in the order of their bibs.
+// It includes anyone who declined pictures, so check it against their bibs before you offer any.
 pub fn Runner.rivals(self) -> List<Rival> {
   spec bibs = result.map(rival => rival.bib)
   claim is_rising(bibs)
@@ -357,7 +370,8 @@ NoSuchMat is Shown {
 
 // Returns the best shot of each person whom she passed, from best to worst. The better shot has the
 // smaller gap, then the later mat, then the lower bib. `cameras` lists the mats that have one, in
-// any order. It has nobody who declined pictures, and is empty if she did.
+// any order. It has nobody who declined pictures, and is empty if she did. No other list leaves
+// them out. A negative limit is the caller's bug, and panics.
 pub fn Runner.shortlist(self, cameras: [Int], max_entries: Int, max_gap: Int) -> List<Shot>
     fails NoSuchMat {
   require max_entries >= 0, max_gap >= 0
@@ -466,6 +480,7 @@ pub spec fn Split.mats(self) -> [List<Bib>] {
 }
 
 // The runners whom she passed, in their order at the leg's first mat.
+// It includes anyone who declined pictures, so check it against their bibs before you offer any.
 pub fn Split.passed(self) -> List<Bib> {
   claim result == passed_on(@mats(), @leg, @bib)
   claim Column.below.calls.size <= 12 * (result.size + 1)
@@ -475,6 +490,7 @@ pub fn Split.passed(self) -> List<Bib> {
 }
 
 // The runners who passed her, in their order at the leg's first mat.
+// It includes anyone who declined pictures, so check it against their bibs before you offer any.
 pub fn Split.passed_by(self) -> List<Bib> {
   claim result == passed_by_on(@mats(), @leg, @bib)
   claim Column.below.calls.size <= 12 * (result.size + 1)

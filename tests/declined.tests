@@ -68,6 +68,17 @@ test "a bib that never started hides nobody, however the others are spread" {
   expect Race.new(List.filled(each(0, 1, 2), List<Bib>()), declined: [0, 7]).bibs().is_empty()
 }
 
+test "a mistyped bib hides the wrong runner or nobody, so the one who was meant is still offered" {
+  race = Race.new([[1, 12], [12, 1]], declined: [21])
+  expect race.runner(21) is none
+  expect entries(race, 12, [0, 1]) == [(1, 0, 1, 0, true)]
+
+  // Looking it up can't catch a slip that's someone else's bib.
+  wider = Race.new([[1, 21, 12], [12, 21, 1]], declined: [21])
+  expect wider.runner(21) is not none
+  expect entries(wider, 12, [0, 1]) == [(1, 0, 1, 1, true)]
+}
+
 test "a program that passes Race.new to another function still works, with nobody declined" {
   courses: List<List<List<Bib>>> = [[[1, 2], [2, 1]]]
   expect entries(courses.map(Race.new)[0], 2, [1]) == [(1, 0, 1, 0, true)]

@@ -31,6 +31,13 @@ test "a race can lack mats or runners" {
   expect race.leg_count() == 0 and (try race.runner(2)).splits().is_empty()
 }
 
+test "in a live race, a mat that hasn't reported yet can be given as an empty one" {
+  race = Race.new([[1, 2], []])
+  runner = try race.runner(1)
+  expect race.leg_count() == 1 and runner.split(0) is none
+  expect runner.shortlist([0, 1], 9, 9).is_empty()
+}
+
 test "a bib that's recorded twice at one mat is refused" {
   expect Race.new([[9, 9]]) fails RepeatedBib { mat: 0, bib: 9 }
   expect Race.new([[4, 7], [7, 4], [4, 7, 8, 7]]) fails RepeatedBib { mat: 2, bib: 7 }
