@@ -34,12 +34,15 @@ fn Runner.best_shots(self, cameras: [Int], max_entries: Int, max_gap: Int) -> Li
   proof nothing_is_pending(self, searches.items(), shots)
   while shots.size < max_entries {
     invariant is_heap(searches.items(), comes_first) and @are_searches(searches.items(), cameras)
+
+    // The list is right as far as it goes.
     invariant shots.size <= max_entries
       and are_ranked_shots(shots, @mats(), @declined(), @bib(), cameras, max_gap)
     invariant every other: Bib {
       listed.has(other) == any shot in shots { shot.bib == other }
     }
 
+    // The searches have only worse shots left, and every shot that's unlisted is still to come.
     invariant @are_behind(searches.items(), shots)
     invariant @miss_nothing(searches.items(), shots, cameras, @mats().size)
 

@@ -88,8 +88,6 @@ pub proof fn sharing_keeps_order(order: [u32], other: [u32], a: u32, b: u32) {
   require has_no_repeats(order)
   claim is_ahead(also_in(order, other), a, b)
     == (is_ahead(order, a, b) and other.has(a) and other.has(b))
-
-  shared_place(order, other, a)
 }
 
 pub proof fn both_share_as_many(first: [u32], second: [u32]) {

@@ -199,12 +199,6 @@ proof fn first_is_replaced(before: [Search], after: [Search], next: Search?) {
   }
 
   claim is_replaced(before, before[1..], after, before[0], next)
-
-  prove before == [before[0]] + before[1..]
-
-  if next is some(search) {
-    prove before.with_item_at(0, search) == [search] + before[1..]
-  }
 }
 
 proof fn search_moves_on(

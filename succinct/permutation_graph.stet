@@ -172,14 +172,12 @@ simd fn count_passed(finishes: [u32], edit counts: List<u32>) {
   var seen = List.filled(finishes.size.ceil_div(64), u64(0))
   height = seen.size.bit_width()
   first_leaf = 1 << height
-  prove 0 <= height <= 27 and seen.size < first_leaf
   var totals = List.filled(2 * first_leaf, u32(0))
   refill(edit counts, finishes.size, 0)
   for start, finish in finishes {
     spec earlier = finishes[..start]
 
-    invariant seen.size == finishes.size.ceil_div(64) and totals.size == 2 * first_leaf
-    invariant counts.size == finishes.size
+    // The bit set and the tree have just the earlier starters, whose counts are right.
     invariant every other in 0..seen.size * 64 {
       has_member(seen, other) == any at in 0..start { finishes[at] == other }
     }

@@ -51,23 +51,12 @@ pub fn RangeMinimum.new(keys: [u32], largest: Int) -> RangeMinimum {
       and every key in level { key <= largest }
 
     invariant levels.sum(column => column.size())
-        + (if level.size > row_size { level.size } else { 0 })
-      <= 2 * keys.size + row_size
-    invariant levels.sum(column => column.size())
       <= room_for(keys.size) - (if level.size > row_size { level.size / 16 + row_size } else { 0 })
     invariant levels.size <= max_height and level.size <= 1 << (6 * (max_height + 1 - levels.size))
     decreases level.size
 
-    spec lower = level
     level = row_minimums(level)
     levels.push(Column.new(level, largest))
-    proof columns_have_minimums(
-      levels[levels.size - 1],
-      level,
-      levels[levels.size - 2],
-      lower,
-      filling,
-    )
   }
 
   RangeMinimum { levels, keys: proof_only(keys), largest: proof_only(filling) }

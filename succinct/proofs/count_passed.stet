@@ -112,7 +112,6 @@ proof fn climb(finishes: [u32], height: Int, own: u32, steps: Int) {
   parent_level(leaf, height, steps)
   sibling_adds(finishes, height, own, steps)
   under_parent(leaf, steps, node)
-  under_parent(leaf, steps, if node % 2 == 0 { node + 1 } else { node - 1 })
 }
 
 proof fn reach_root(finishes: [u32], height: Int, own: u32) {
