@@ -19,7 +19,7 @@ import ./succinct/permutation_graph {
   End, PermutationGraph, Side, Vertex, is_farther, is_neighbor, is_ranking, max_rows,
 }
 import ./succinct/ranks { Ranks }
-import ./succinct/scratch { refill, refill_from }
+import ./succinct/scratch { refill, resize }
 
 pub type Leg {
   graph: PermutationGraph,
@@ -122,7 +122,9 @@ pub fn Leg.new(
   for start, id in ids { scratch.flags[start] = is_marked(declined_ids, id) }
   graph = PermutationGraph.new(finishes, scratch.flags, edit scratch.numbers)
 
-  refill_from(edit scratch.numbers, ids, id => all_bibs[id])
+  resize(edit scratch.numbers, ids.size)
+  for start, id in ids { scratch.numbers[start] = all_bibs[id] }
+
   Leg {
     graph,
     runners,

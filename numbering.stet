@@ -6,7 +6,7 @@ import ./proofs/orders { are_ids }
 import ./rules { is_recorded, is_rising }
 import ./succinct/marked { members_are_listed, set_members }
 import ./succinct/ranks { Ranks }
-import ./succinct/scratch { refill_from }
+import ./succinct/scratch { resize }
 
 // A bit set over the bibs' range is used if it has at most this many bits for each reading.
 const max_bits_per_reading = 64
@@ -178,9 +178,11 @@ pub simd fn Numbering.write_ids(self, order: [u32], edit ids: List<u32>) {
   proved require every bib in order { @bibs.has(bib) }
   claim are_ids(ids, order, @bibs)
 
+  resize(edit ids, order.size)
   match @lookup {
-    :close(lowest, ranks) =>
-      refill_from(edit ids, order, bib => u32(ranks.of(bib - lowest) else never))
-    :scattered(id_of) => refill_from(edit ids, order, bib => id_of[bib])
+    :close(lowest, ranks) => for at, bib in order {
+      ids[at] = u32(ranks.of(bib - lowest) else never)
+    }
+    :scattered(id_of) => for at, bib in order { ids[at] = id_of[bib] }
   }
 }

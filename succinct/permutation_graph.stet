@@ -22,7 +22,7 @@ import ./marked { copy_marked }
 import ./range_minimum {
   RangeMinimum, are_minimums, is_in_row, last_marked, max_height, row_minimums,
 }
-import ./scratch { refill, refill_from }
+import ./scratch { refill }
 
 // A block is a row of the finishes.
 const block_size = row_size
@@ -109,7 +109,7 @@ pub fn PermutationGraph.new(
 
   passed_counts = Column.new(scratch, size - 1)
 
-  refill_from(edit scratch, finishes, finish => u32(size - 1 - finish))
+  for start, finish in finishes { scratch[start] = u32(size - 1 - finish) }
   prove scratch == from_the_back(finishes)
   fewest_behind = row_minimums(scratch)
   hide(edit scratch, hidden)

@@ -11,11 +11,10 @@ pub inline fn refill<T: Plain>(edit list: List<T>, size: Size, item: T) {
   list.grow_to(size, item)
 }
 
-// The same as `list = items.map(f)`.
-pub inline fn refill_from(edit list: List<u32>, items: [u32], f: fn(u32) -> u32) {
-  claim list.size == items.size and every at, item in items { list[at] == f(item) }
+// For a caller who will write every item. Until then, they may be left over from an earlier use.
+pub inline fn resize(edit list: List<u32>, size: Size) {
+  claim list.size == size
 
-  list.truncate(items.size)
-  list.grow_to(items.size, 0)
-  for at, item in items { list[at] = f(item) }
+  list.truncate(size)
+  list.grow_to(size, 0)
 }

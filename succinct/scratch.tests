@@ -1,24 +1,18 @@
 import sim
 
-test "a list that's filled again keeps nothing of what it had" (
-  earlier: List<u32>,
-  items: List<u32>,
-) {
+test "a list that's filled again keeps nothing of what it had" (earlier: List<u32>, size: u8) {
   var list = copy earlier
-  refill_from(edit list, items, item => item / 2)
-  expect list == items.map(item => item / 2)
-
-  refill(edit list, earlier.size, 7)
-  expect list == List.filled(earlier.size, u32(7))
+  refill(edit list, size, 7)
+  expect list == List.filled(size, u32(7))
 }
 
-test "it asks for no memory while the list has room" {
+test "a list shrinks and grows again without asking for memory" {
   var list = List.filled(100, u32(0))
-  items = List.filled(100, u32(1))
   byte_count = sim.bytes_allocated(() => {
-    refill(edit list, 3, 7)
-    refill_from(edit list, items, item => item + 1)
+    resize(edit list, 3)
+    refill(edit list, 50, 7)
+    resize(edit list, 100)
   })
 
-  expect byte_count == 0
+  expect byte_count == 0 and list.size == 100
 }
