@@ -399,7 +399,7 @@ pub fn Runner.shortlist(self, cameras: [Int], max_entries: Int, max_gap: Int) ->
   @best_shots(cameras, max_entries, max_gap)
 }
 
-// Rules 7 and 9 of NOTES.md, with the order and each entry's fields.
+// Rules 6 and 8 of NOTES.md, with the order and each entry's fields.
 pub spec fn is_shortlist(
   shots: [Shot],
   mats: [List<Bib>],

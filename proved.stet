@@ -48,13 +48,13 @@ pub proof fn gain_is_the_balance(split: Split) {
     and split.passed_by_count() == split.passed_by().size
 }
 
-// Rule 3: both of a leg's mats recorded everyone in a list.
+// Rule 1: both of a leg's mats recorded everyone in a list.
 pub proof fn missed_runners_are_not_listed(split: Split, other: Bib) {
   require split.passed().has(other) or split.passed_by().has(other)
   claim split.mats()[split.leg].has(other) and split.mats()[split.leg + 1].has(other)
 }
 
-// Rule 3: `missed` is her split in a race whose mats only read some of those who crossed them. It
+// Rule 1: `missed` is her split in a race whose mats only read some of those who crossed them. It
 // has the overtakes of the full race, less those of the people who weren't read, and no others.
 pub proof fn missed_readings_add_no_overtake(full: Split, missed: Split, other: Bib) {
   spec (first, second) = (missed.mats()[missed.leg], missed.mats()[missed.leg + 1])
@@ -74,7 +74,7 @@ pub proof fn missed_readings_add_no_overtake(full: Split, missed: Split, other: 
   sharing_keeps_order(full_second, second, full.bib, other)
 }
 
-// Rule 4: a rivalry is mutual, and nobody is her own rival.
+// Rule 3: a rivalry is mutual, and nobody is her own rival.
 pub proof fn rivalry_is_mutual(a: Runner, b: Runner) {
   require a.mats() == b.mats()
   claim a.rivals().map(rival => rival.bib).has(b.bib())
@@ -82,7 +82,7 @@ pub proof fn rivalry_is_mutual(a: Runner, b: Runner) {
   claim not a.rivals().map(rival => rival.bib).has(a.bib())
 }
 
-// Rules 3 and 7: nobody is offered a picture of someone whom she didn't pass, or of one person
+// Rules 1 and 6: nobody is offered a picture of someone whom she didn't pass, or of one person
 // twice.
 pub proof fn shortlist_has_only_her_passes(
   split: Split,
@@ -102,7 +102,7 @@ pub proof fn shortlist_has_only_her_passes(
   claim every shot in shots { shot.leg != split.leg or split.passed().has(shot.bib) }
 }
 
-// Rule 7, by positions alone: while there's room, it has whoever she passed near enough to a
+// Rule 6, by positions alone: while there's room, it has whoever she passed near enough to a
 // camera, unless one of the two declined.
 pub proof fn shortlist_with_room_misses_nobody(
   split: Split,
@@ -133,7 +133,7 @@ pub proof fn shortlist_with_room_misses_nobody(
   prove has_passed(runner.mats(), split.leg, runner.bib(), order[theirs])
 }
 
-// Rule 7: asking for more entries only adds to the end. Nor does it matter how the cameras are
+// Rule 6: asking for more entries only adds to the end. Nor does it matter how the cameras are
 // listed.
 pub proof fn more_entries_only_add_to_the_end(
   runner: Runner,
@@ -165,7 +165,7 @@ pub proof fn more_entries_only_add_to_the_end(
   )
 }
 
-// Rule 9: no shortlist offers a picture of someone who declined, as either of its two runners.
+// Rule 8: no shortlist offers a picture of someone who declined, as either of its two runners.
 pub proof fn nobody_who_declined_is_offered(
   runner: Runner,
   cameras: [Int],
@@ -180,7 +180,7 @@ pub proof fn nobody_who_declined_is_offered(
   claim if runner.bib() == refuser { shots.size == 0 }
 }
 
-// Rule 10: `before` and `after` are one runner, in races that differ only in that more people
+// Rule 8: `before` and `after` are one runner, in races that differ only in that more people
 // declined in the second. She keeps every shot of two people who didn't, with the same limits.
 pub proof fn declining_costs_nobody_else_a_shot(
   before: Runner,

@@ -1,4 +1,4 @@
-// Rule 6 of NOTES.md, measured on the heap and not by the package's own count.
+// Rules 5 and 9 of NOTES.md, measured on the heap and not by the package's own count.
 
 import overtakes { Bib, Race }
 import random

@@ -1,4 +1,4 @@
-// Rule 5 of NOTES.md. A test's CPU time is a count of calls and loop passes, at about 100 passes to
+// Rule 4 of NOTES.md. A test's CPU time is a count of calls and loop passes, at about 100 passes to
 // a microsecond, so these limits hold on any machine.
 
 import overtakes { Bib, Race, Runner }
