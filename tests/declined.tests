@@ -61,6 +61,16 @@ test "7. the list may be in any order, and have repeats and bibs that never star
   expect Race.new([[1, 2], [2, 1, 2]], declined: [2]) fails RepeatedBib { mat: 1, bib: 2 }
 }
 
+test "someone who declined widens the gaps at every mat where she's between the two" {
+  race = Race.new([[1, 2, 3, 4], [4, 3, 2, 1], [1, 2, 3, 4], [4, 3, 2, 1]], declined: [3])
+  cameras = [0, 1, 2, 3]
+  expect entries(race, 4, cameras) == [(2, 2, 3, 1, true), (1, 2, 3, 2, true)]
+  expect entries(race, 4, cameras, max_gap: 1) == [(2, 2, 3, 1, true)]
+  expect entries(race, 4, cameras, max_gap: 0).is_empty()
+  expect (try race.runner(4)).rivals()
+    == [u32(1), 2, 3].map(bib => Rival { bib, times_passed: 2, times_passed_by: 1 })
+}
+
 test "a bib that never started hides nobody, however the others are spread" {
   highest = each(u32(30), u32.max_value())
   race = Race.new([[10, highest, 20], [20, highest, 10]], declined: [9, 11, 19, 21, highest - 1])

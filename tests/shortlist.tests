@@ -81,6 +81,37 @@ test "6. a camera at a mat that the race doesn't have is always refused" {
   expect entries(one_mat, 2, [1]) fails NoSuchMat { mat: 1 }
 }
 
+test "a runner who first appears at a later mat has splits and shots from there on" {
+  race = Race.new([[1, 2], [1, 2, 3], [3, 2, 1]])
+  runner = try race.runner(3)
+  split = try runner.split(1)
+  expect runner.split(0) is none and split.passed() == [1, 2] and split.places_gained() == 2
+  expect entries(race, 3, [0, 1, 2]) == [(2, 1, 2, 0, true), (1, 1, 2, 1, true)]
+  expect entries(race, 3, [0]).is_empty()
+}
+
+test "a leg whose mats share nobody has no splits or shots, and the next leg has its own" {
+  race = Race.new([[1, 2], [3, 4], [4, 3]])
+  expect race.bibs().size == 4 and race.leg_count() == 2
+  runner = try race.runner(1)
+  expect runner.splits().is_empty() and runner.places_gained() == 0
+  expect entries(race, 1, [0, 1, 2]).is_empty()
+  expect entries(race, 4, [0, 1, 2]) == [(3, 1, 2, 0, true)]
+}
+
+test "someone whom she passed twice is listed once, and counts twice in her gain" {
+  race = Race.new([[2, 1], [1, 2], [2, 1], [1, 2]])
+  runner = try race.runner(1)
+  expect runner.passed() == [2] and runner.passed_by() == [2] and runner.places_gained() == 1
+  expect entries(race, 1, [0, 1, 2, 3]) == [(2, 2, 3, 0, true)]
+}
+
+test "when the lowest and highest bibs tie at one camera, the lowest comes first" {
+  race = Race.new([[4_294_967_295, 7], [0, 7, 4_294_967_295], [7, 0, 4_294_967_295]])
+  expect entries(race, 7, [1]) == [(0, 1, 1, 0, true), (4_294_967_295, 0, 1, 0, true)]
+  expect entries(race, 7, [1], max_entries: 1) == [(0, 1, 1, 0, true)]
+}
+
 // Some mats come twice and others not at all, in no order.
 pub fn random_cameras(mat_count: Size, edit rng: random.Rng) -> List<Int> {
   List.filled_by(rng.below(2 * mat_count), _ => rng.below(mat_count))

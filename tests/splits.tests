@@ -44,6 +44,10 @@ test "a bib that's recorded twice at one mat is refused" {
   expect "{RepeatedBib { mat: 2, bib: 7 }}" == "mat 2 recorded bib 7 more than once"
 }
 
+test "if several bibs are read twice, the failure names the first that's read again" {
+  expect Race.new([[1, 2], [5, 6, 6, 5], [7, 7]]) fails RepeatedBib { mat: 1, bib: 6 }
+}
+
 test "any lists are accepted unless one repeats a bib" (mats: List<List<Bib>>) {
   if mats.find_where(order => Set.of(order).size < order.size) is some(first_bad) {
     expect Race.new(mats) fails RepeatedBib { .. }
