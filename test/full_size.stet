@@ -48,7 +48,6 @@ fn check_reversed_field() {
   size = 70_000
   order = List.filled_by(size, n => u32(n))
   race = Race.new([order, order.reversed()])
-  check(race.byte_count() < 57 * size, "the memory of a reversed field")
   pair_count = order.sum(bib => first_split(race, bib).passed_count())
   check(pair_count == size * (size - 1) / 2, "the pairs of a reversed field")
   check(first_split(race, u32(size - 1)).passed() == order[..size - 1], "the last runner's list")

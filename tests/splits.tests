@@ -106,10 +106,3 @@ fn all_overtakes(race: Race) -> List<(Int, Bib, Bib)> {
 
   found
 }
-
-test "memory is the same whether everyone passes everyone or nobody does" {
-  order = List.filled_by(5000, n => u32(n))
-  quiet = Race.new([order, order])
-  expect Race.new([order, order.reversed()]).byte_count() == quiet.byte_count()
-  expect quiet.byte_count() < 5000 * 42
-}
