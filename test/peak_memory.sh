@@ -1,20 +1,36 @@
 #!/bin/sh
-# Checks the real memory that races take, as bench/memory.stet measures it.
+# The only check of real memory, which bench/memory.stet measures. It guards three promises:
+# - Shortlists add at most a third to it, which is rule 9 of NOTES.md.
+# - It's within what README.md says to allow.
+# - A race that's kept takes little more than byte_count() says.
+#
+# The figures from 718328a, the last commit before shortlists, are from x86-64 Linux. With another
+# allocator, they may have to be measured again at that commit.
 set -eu
 
 stet build bench/memory.stet -o tmp/memory
 status=0
 
-# Takes a limit in bytes, and then the program's arguments. It goes by the middle of three runs.
+# Takes the program's arguments, and goes by the middle of three runs.
+measure() {
+  runs=$(tmp/memory "$@" && tmp/memory "$@" && tmp/memory "$@") || exit 1
+  echo "$runs" | sort -n | sed -n 2p
+}
+
+# Takes a number of bytes, its limit, and what was measured.
+judge() {
+  if [ "$1" -gt "$2" ]; then
+    echo "$3: took $1 bytes, and may take $2"
+    status=1
+  fi
+}
+
+# Takes a limit in bytes, and then the program's arguments.
 check() {
   limit=$1
   shift
-  runs=$(tmp/memory "$@" && tmp/memory "$@" && tmp/memory "$@")
-  measured=$(echo "$runs" | sort -n | sed -n 2p)
-  if [ "$measured" -gt "$limit" ]; then
-    echo "$*: took $measured bytes, and may take $limit"
-    status=1
-  fi
+  measured=$(measure "$@")
+  judge "$measured" "$limit" "$*"
 }
 
 # What README.md says to allow. It takes the program's arguments.
@@ -25,7 +41,7 @@ allowance() {
   echo $(($3 * (per_runner * $1 * ($2 + 1) + 2000 * $2) + extra + 5000000))
 }
 
-# Each limit is a third more than those races took without shortlists.
+# The third. Each limit is a third more than those races took without shortlists.
 check 390000000 100000 100 1 plain
 for shape in plain reversing declining reversing_and_declining; do
   check 120000000 100000 30 1 $shape
@@ -33,8 +49,8 @@ done
 check 56000000 65535 30 1 plain
 check 702000000 100000 30 6 plain
 
-# Gaps in the heap come and go with the size, so most of these were drawn at random. Each line starts
-# with the bytes that bench/memory.stet measured at 718328a, the last commit before shortlists.
+# The third and the allowance. Gaps in the heap come and go with the size, so most of these were
+# drawn at random. Each line starts with the bytes that bench/memory.stet measured at 718328a.
 while read -r before runners mats races shape; do
   set -- "$runners" "$mats" "$races" "$shape"
   allowed=$(allowance "$@")
@@ -87,7 +103,7 @@ done <<END
 140275712 1901667 3 1 live
 END
 
-# These are too small to compare with before, or came closest to the allowance.
+# The allowance alone. These are too small to compare with before, or came closest to the allowance.
 while read -r runners mats races shape; do
   set -- "$runners" "$mats" "$races" "$shape"
   check "$(allowance "$@")" "$@"
@@ -101,6 +117,23 @@ done <<END
 65535 30 1 spread
 1048577 5 1 scattered
 1048577 5 1 spread
+END
+
+# A race that's kept. This takes what each of 12 more races adds to the first, which leaves out the
+# room to build one. That may be a quarter more than byte_count(), and no more for each reading than
+# the bytes that start the line.
+while read -r per_reading runners mats shape; do
+  counts=$(tmp/memory "$runners" "$mats" 1 "$shape" counts)
+  counted=${counts% *} readings=${counts#* }
+  first=$(measure "$runners" "$mats" 1 "$shape")
+  all=$(measure "$runners" "$mats" 13 "$shape")
+  each=$(((all - first) / 12))
+  judge "$each" $((counted + counted / 4)) "each race of $runners $mats $shape, by its count"
+  judge "$each" $((readings * per_reading)) "each race of $runners $mats $shape, by its readings"
+done <<END
+30 50000 10 city
+30 50000 10 reversing
+44 70000 10 reversing
 END
 
 exit $status
