@@ -4,6 +4,7 @@
 
 import overtakes { Bib, Race, Runner }
 import random
+import /made_up/races { Jostling, jostled_mats, rising }
 import ./city
 
 // The first is the one that the package is tuned for. The others show what that costs elsewhere.
@@ -21,22 +22,17 @@ fn Load.mats(self) -> List<List<Bib>> {
   match self {
     :city => city.simulate_mats(50_000, :by_entry)
     :waves => city.simulate_mats(50_000, :by_wave)
-    :tiny => jostled_mats(12, 4, 12)
+    :tiny => jostled(12, 4, 12)
     :huge => city.simulate_mats(500_000, :by_entry)
-    :quiet => jostled_mats(200_000, 4, 2)
-    :shuffled => jostled_mats(10_000, 10, 10_000)
-    :laps => jostled_mats(500, 400, 10)
+    :quiet => jostled(200_000, 4, 2)
+    :shuffled => jostled(10_000, 10, 10_000)
+    :laps => jostled(500, 400, 10)
   }
 }
 
-// On each leg, each runner in turn swaps with one who's less than `reach` places behind her.
-fn jostled_mats(runner_count: Size, mat_count: Size, reach: Size) -> List<List<Bib>> {
-  var rng = random.new(2027), order = List.filled_by(runner_count, n => u32(n * 7000))
-  rng.shuffle(edit order)
-  List.filled_by(mat_count, _ => {
-    for at in 0..order.size { order.swap(at, at + rng.below(min(reach, order.size - at))) }
-    order
-  })
+fn jostled(runner_count: Size, mat_count: Size, reach: Size) -> List<List<Bib>> {
+  var rng = random.new(2027)
+  jostled_mats(rising(runner_count, step: 7000), mat_count, Jostling { reach }, edit rng)
 }
 
 // Weighs the ends of the list too, so that a change of order shows.

@@ -7,6 +7,7 @@
 import overtakes { Bib, Race }
 import random
 import unix { Process }
+import /made_up/races { rising }
 import ./city
 
 type Shape =
@@ -28,7 +29,7 @@ fn make_mats(shape: Shape, runner_count: Size, mat_count: Size) -> List<List<Bib
 
 // It edits the list in place, since memory that's freed here would hide some of a race's.
 fn read_mat(shape: Shape, runner_count: Size, mat: Int, mat_count: Size) -> List<Bib> {
-  var order = List.filled_by(runner_count, n => u32(n + 1)), rng = random.new(mat)
+  var order = rising(runner_count, first: 1), rng = random.new(mat)
   match shape {
     :plain | :declining | :city => {}
     :reversing | :reversing_and_declining => if mat % 2 == 1 { order.reverse() }
@@ -44,7 +45,7 @@ fn read_mat(shape: Shape, runner_count: Size, mat: Int, mat_count: Size) -> List
 
 fn declined_bibs(shape: Shape, runner_count: Size) -> List<Bib> {
   count = if shape is :declining | :reversing_and_declining { runner_count / 50 } else { 0 }
-  List.filled_by(count, n => u32(50 * (n + 1)))
+  rising(count, step: 50, first: 50)
 }
 
 fn peak_bytes() -> Int {

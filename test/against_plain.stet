@@ -4,13 +4,14 @@
 import overtakes { Bib, Race }
 import random
 import /bench/city
+import /made_up/races { random_declined, random_mats, reversing_mats, rising, uneven_mix }
 import ./plain { PlainRace }
 
 data Mismatch { race: Text, bib: Bib }
 
 fn compare(name: Str, mats: [List<Bib>], sample_size: Size) {
   compare_with(name, mats, [], sample_size)
-  declined = plain.random_declined(mats.sum(order => order.size), mats)
+  declined = random_declined(mats.sum(order => order.size), mats)
   compare_with("{name}, {declined.size} declined", mats, declined, sample_size)
 }
 
@@ -47,25 +48,6 @@ fn shortlists_agree(race: Race, expected: PlainRace, mat_count: Size, bib: Bib) 
     == expected.shortlist(bib, cameras, max_entries, max_gap)
 }
 
-// The seed decides how far apart the bibs are, how many runners move on a leg and how far, and how
-// often each mat misses one.
-fn generated_mats(seed: Int, runner_count: Size, mat_count: Size) -> List<List<Bib>> {
-  var rng = random.new(seed)
-  step = [1, 3, Int(u32.max_value()) / max(runner_count, 1)][rng.below(3)]
-  move_rate = [0.01, 0.2, 1.0][rng.below(3)]
-  reach = [3, 100, 1_000_000][rng.below(3)]
-  var order = List.filled_by(runner_count, n => u32.max_value() - u32(n * step))
-  rng.shuffle(edit order)
-  List.filled_by(mat_count, _ => {
-    for at in 0..order.size {
-      if rng.chance(move_rate) { order.swap(at, at + rng.below(min(reach, order.size - at))) }
-    }
-
-    miss_rate = [0.0, 0.0, 0.0, 0.01, 0.01, 0.01, 0.5, 1.0][rng.below(8)]
-    order.filter(_ => not rng.chance(miss_rate))
-  })
-}
-
 fn main() {
   for numbering in city.Numbering.all {
     compare("city, {numbering}", city.simulate_mats(50_000, numbering), 100)
@@ -74,15 +56,17 @@ fn main() {
   compare("large city", city.simulate_mats(300_000, :by_entry), 8)
   var rng = random.new(1)
   for seed in 0..300 {
-    compare("small {seed}", generated_mats(seed, rng.below(700), rng.below(40)), 20)
+    compare("small {seed}", random_mats(seed, rng.below(700), rng.below(40), uneven_mix), 20)
   }
 
   // These are the sizes at which a block, a row of an index or a 16-bit number fills up.
   for full_size in [64, 512, 4096, 65_536] {
     for size in full_size - 2..=full_size + 1 {
-      for seed in size..size + 4 { compare("{size} {seed}", generated_mats(seed, size, 4), 6) }
-      order = List.filled_by(size, n => u32(n))
-      compare("{size} reversed", [order, order.reversed(), order], 6)
+      for seed in size..size + 4 {
+        compare("{size} {seed}", random_mats(seed, size, 4, uneven_mix), 6)
+      }
+
+      compare("{size} reversed", reversing_mats(rising(size), 3), 6)
     }
   }
 }

@@ -2,6 +2,7 @@
 
 import overtakes { Bib, Race, Split }
 import /demo/marathon
+import /made_up/races { reversing_mats, rising, there_and_back }
 
 data Mismatch { what: Text }
 
@@ -46,8 +47,8 @@ fn check_marathon() {
 // Everyone passes everyone, which makes 2.4 billion pairs.
 fn check_reversed_field() {
   size = 70_000
-  order = List.filled_by(size, n => u32(n))
-  race = Race.new([order, order.reversed()])
+  order = rising(size)
+  race = Race.new(reversing_mats(order, 2))
   pair_count = order.sum(bib => first_split(race, bib).passed_count())
   check(pair_count == size * (size - 1) / 2, "the pairs of a reversed field")
   check(first_split(race, u32(size - 1)).passed() == order[..size - 1], "the last runner's list")
@@ -56,10 +57,10 @@ fn check_reversed_field() {
 // The first and last runners change places and then change back, so everyone else has two overtakes
 // on each leg, and they're as far from her as they can be.
 fn far_swaps(size: Size) -> Race {
-  order = List.filled_by(size, n => u32(n))
+  order = rising(size)
   var swapped = copy order
   swapped.swap(0, size - 1)
-  Race.new([order, swapped, order])
+  Race.new(there_and_back(order, swapped, 2))
 }
 
 type Question = one_leg | passed | passed_by | rivals
@@ -106,8 +107,8 @@ fn check_listing_time() {
 // Returns the best of many times to ask the last 100 starters for 20 shots each, when all of them
 // pass everyone ahead.
 fn time_shortlists(size: Size) -> Duration {
-  order = List.filled_by(size, n => u32(n))
-  race = Race.new([order, order.reversed()])
+  order = rising(size)
+  race = Race.new(reversing_mats(order, 2))
   var best = 1h
   for _ in 0..100 {
     start = Clock.monotonic()
@@ -133,8 +134,8 @@ fn check_shortlist_time() {
 // Returns the best of many times to ask 100 times for the last starter's shortlist. She passes
 // everyone, and all but the first 20 starters declined.
 fn time_shy_shortlists(size: Size) -> Duration {
-  order = List.filled_by(size, n => u32(n))
-  race = Race.new([order, order.reversed()], declined: order[20..size - 1])
+  order = rising(size)
+  race = Race.new(reversing_mats(order, 2), declined: order[20..size - 1])
   runner = race.runner(order[size - 1]) else panic("she was recorded")
   var best = 1h
   for _ in 0..100 {

@@ -2,7 +2,6 @@
 // enough for fields that tests/model.tests can't manage, and calls nothing of the package's.
 
 import overtakes { Bib, Race, Rival, Shot }
-import random
 
 pub type PlainRace {
   mats: [List<Bib>],
@@ -110,17 +109,6 @@ pub fn PlainRace.shortlist(
 fn PlainRace.stayed_ahead(self, bib: Bib, other: Bib) -> Bool {
   last = @places.last_where(mat => mat.has(bib) and mat.has(other)) else panic("she passed them")
   last[bib] < last[other]
-}
-
-// Picks a few, half or most of a race's runners to decline. The list is in no order, and has
-// repeats and bibs that may not have started.
-pub fn random_declined(seed: Int, mats: [List<Bib>]) -> List<Bib> {
-  var rng = random.new(seed)
-  share = [0.02, 0.5, 0.97][rng.below(3)]
-  chosen = Set.of(mats.flatten()).keys().filter(_ => rng.chance(share))
-  var bibs = chosen + chosen.first_items(3) + chosen.first_items(3).map(bib => bib +% 1)
-  rng.shuffle(edit bibs)
-  bibs
 }
 
 // Asks the real package the same questions.

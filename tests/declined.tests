@@ -2,8 +2,8 @@
 
 import overtakes { Bib, NoSuchMat, Race, RepeatedBib, Rival }
 import random
+import /made_up/races { random_declined, random_mats }
 import /test/plain { PlainRace }
-import ./model
 import ./shortlist { Entry, entries, random_cameras }
 
 fn one_leg_race(declined: [Bib]) -> Race { Race.new([[1, 2, 3, 4, 5], [5, 2, 4, 1, 3]], declined) }
@@ -96,8 +96,8 @@ test "a program that passes Race.new to another function still works, with nobod
 
 test "shortlists are those of the plain version, whoever declined" (seed: u32) {
   var rng = random.new(seed)
-  mats = model.random_mats(seed, 1 + rng.below([8, 211][rng.below(2)]), 1 + rng.below(9))
-  declined = plain.random_declined(rng.below(1000), mats)
+  mats = random_mats(seed, 1 + rng.below([8, 211][rng.below(2)]), 1 + rng.below(9))
+  declined = random_declined(rng.below(1000), mats)
   race = Race.new(mats, declined)
   expected = PlainRace.new(mats, declined)
   willing = expected.bibs.filter(bib => not declined.has(bib))
@@ -114,8 +114,8 @@ test "declining only strikes those people from the shortlists, and changes no ot
   seed: u32,
 ) {
   var rng = random.new(seed)
-  mats = model.random_mats(seed, seed % 13, 1 + seed % 7)
-  declined = plain.random_declined(rng.below(1000), mats)
+  mats = random_mats(seed, seed % 13, 1 + seed % 7)
+  declined = random_declined(rng.below(1000), mats)
   (before, after) = (Race.new(mats), Race.new(mats, declined))
   expect after.bibs() == before.bibs() and after.leg_count() == before.leg_count()
   expect after.byte_count() == before.byte_count()

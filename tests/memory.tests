@@ -2,28 +2,16 @@
 
 import overtakes { Bib, Race }
 import random
+import /made_up/races { random_mats, reversing_mats, rising, shuffled_mix }
 import ./heap { bytes_held, bytes_to_build }
-import ./model
-
-// Each mat has its own order, and its own share of missed runners.
-pub fn drawn_mats(runner_count: Size, mat_count: Size, edit rng: random.Rng) -> List<List<Bib>> {
-  bib_step = [1, 50_000][rng.below(2)]
-  var order = List.filled_by(runner_count, n => u32(n * bib_step))
-  List.filled_by(mat_count, _ => {
-    rng.shuffle(edit order)
-    miss_rate = [0.0, 0.0, 0.01, 0.5, 1.0][rng.below(5)]
-    order.filter(_ => not rng.chance(miss_rate))
-  })
-}
 
 // Rule 5 of NOTES.md: pairs are never stored.
 
 test "everyone passing everyone on every leg takes no more memory, to build or to hold" {
   (runner_count, mat_count) = each((300, 40), (5000, 2), (5000, 10), (70_000, 3))
-  bib_step = each(1, 50_000)
-  order = List.filled_by(runner_count, n => u32(n * bib_step))
+  order = rising(runner_count, step: each(1, 50_000))
   quiet = List.filled(mat_count, order)
-  busy = List.filled_by(mat_count, mat => if mat % 2 == 0 { order } else { order.reversed() })
+  busy = reversing_mats(order, mat_count)
   (busy_race, quiet_race) = (Race.new(busy), Race.new(quiet))
   expect busy_race.byte_count() == quiet_race.byte_count()
   expect bytes_held(busy_race) == bytes_held(quiet_race)
@@ -33,8 +21,8 @@ test "everyone passing everyone on every leg takes no more memory, to build or t
 // The sizes that README.md gives under Limits.
 
 test "a race holds the same memory whoever declined" {
-  order = List.filled_by(each(1, 128, 5000, 70_000), n => u32(n))
-  mats = [order, order.reversed(), order]
+  order = rising(each(1, 128, 5000, 70_000))
+  mats = reversing_mats(order, 3)
   declined = each(order.filter(bib => bib % 50 == 0), order + order.map(bib => bib + 1_000_000))
   expect bytes_held(Race.new(mats, declined)) == bytes_held(Race.new(mats))
 }
@@ -42,13 +30,13 @@ test "a race holds the same memory whoever declined" {
 test "a runner takes under 25 bytes a mat, or 37 in a field of more than 65,535" {
   (runner_count, limit) = each((5000, 25), (65_535, 25), (65_536, 37), (70_000, 37))
   mat_count = each(2, 3, 10)
-  race = Race.new(List.filled(mat_count, List.filled_by(runner_count, n => u32(n))))
+  race = Race.new(List.filled(mat_count, rising(runner_count)))
   expect bytes_held(race) < limit * runner_count * mat_count
 }
 
 test "a mat that missed a runner takes under 3 bytes for her, or 5 in a field of more than 65,535" {
   (runner_count, limit) = each((5000, 3), (65_535, 3), (65_536, 5))
-  full = List.filled(2, List.filled_by(runner_count, n => u32(n)))
+  full = List.filled(2, rising(runner_count))
   empty = List.filled(20, List<Bib>())
   extra = bytes_held(Race.new(full + empty)) - bytes_held(Race.new(full))
   expect extra < limit * runner_count * empty.size
@@ -59,14 +47,13 @@ test "a mat that missed a runner takes under 3 bytes for her, or 5 in a field of
 // places, each mat takes 16 and the leg about 19, which makes 55.
 test "a race of one leg counts under 42 bytes a runner, or 57 in a field of more than 65,535" {
   (runner_count, limit) = each((5000, 42), (70_000, 57))
-  order = List.filled_by(runner_count, n => u32(n))
-  expect Race.new([order, order.reversed()]).byte_count() < limit * runner_count
+  expect Race.new(reversing_mats(rising(runner_count), 2)).byte_count() < limit * runner_count
 }
 
 test "byte_count leaves out no more than a few hundred bytes for each mat" {
   (runner_count, mat_count) = each((0, 3), (12, 4), (100, 100), (5000, 2), (5000, 10), (80_000, 3))
-  race = Race.new(model.random_mats(each(0..4), min(runner_count, 200), mat_count).map(order => {
-    order + List.filled_by(max(runner_count - 200, 0), n => u32(4_000_000_000 + n))
+  race = Race.new(random_mats(each(0..4), min(runner_count, 200), mat_count).map(order => {
+    order + rising(max(runner_count - 200, 0), first: 4_000_000_000)
   }))
 
   expect 0 <= bytes_held(race) - race.byte_count() <= 600 * mat_count
@@ -82,7 +69,7 @@ fn bytes_freed_in_building(mats: [List<Bib>], declined: [Bib]) -> Int {
 test "building frees less than a byte a runner for each mat" (seed: u32) {
   var rng = random.new(seed)
   runner_count = rng.below([200, 5000][rng.below(2)])
-  course = drawn_mats(runner_count, 1 + rng.below(4), edit rng)
+  course = random_mats(rng.below(1 << 32), runner_count, 1 + rng.below(4), shuffled_mix)
   declined = course[0].filter(_ => rng.chance(0.1))
   extra = bytes_freed_in_building(course + course + course, declined)
     - bytes_freed_in_building(course + course, declined)

@@ -1,6 +1,4 @@
-// A slow, plain reading of SPEC.md, which calls nothing of the package's, and races to try it on.
-
-import random
+// A slow, plain reading of SPEC.md, which calls nothing of the package's.
 
 // Whether a passed b on a leg: both were recorded at both mats, and a went from behind to ahead.
 pub fn has_passed(mats: [List<u32>], leg: Int, a: u32, b: u32) -> Bool {
@@ -28,22 +26,3 @@ pub fn places_gained(mats: [List<u32>], leg: Int, bib: u32) -> Int? {
 }
 
 pub fn everyone(mats: [List<u32>]) -> List<u32> { Set.of(mats.flatten()).keys().sorted() }
-
-// Makes up a race with scattered bibs. How much its order changes, and how often its mats miss a
-// runner, both depend on the seed.
-pub fn random_mats(seed: Int, runner_count: Size, mat_count: Size) -> List<List<u32>> {
-  var rng = random.new(seed)
-  step = [1, 3, 20_000_000][rng.below(3)]
-  miss_rate = [0.0, 0.05, 0.4][rng.below(3)]
-  reach = [2, 10, 1000][rng.below(3)]
-  var order = List.filled_by(runner_count, n => u32(n * step))
-  rng.shuffle(edit order)
-
-  var mats = List<List<u32>>()
-  for _ in 0..mat_count {
-    for at in 0..order.size { order.swap(at, at + rng.below(min(reach, order.size - at))) }
-    mats.push(order.filter(_ => not rng.chance(miss_rate)))
-  }
-
-  mats
-}

@@ -1,4 +1,5 @@
 import overtakes { Bib, Race, Rival }
+import /made_up/races { random_mats, reversing_mats, rising, there_and_back }
 import /test/plain { PlainRace }
 import ./model
 
@@ -22,8 +23,7 @@ test "passing someone twice makes her a rival, even if no mat saw her pass back"
 }
 
 test "a pair can trade places on every lap of a long race" {
-  race =
-    Race.new(List.filled_by(601, lap => if lap % 2 == 0 { [u32(1), 2].list() } else { [2, 1] }))
+  race = Race.new(reversing_mats([1, 2], 601))
   expect (try race.runner(2)).rivals()
     == [Rival { bib: 1, times_passed: 300, times_passed_by: 300 }]
 }
@@ -45,19 +45,19 @@ fn expect_model_runner(race: Race, mats: [List<Bib>], bib: Bib) {
 }
 
 test "small races agree with the model" (seed: u32) {
-  mats = model.random_mats(seed, seed % 9, seed % 7)
+  mats = random_mats(seed, seed % 9, seed % 7)
   race = Race.new(mats)
   for bib in model.everyone(mats) { expect_model_runner(race, mats, bib) }
 }
 
 test "races of several blocks agree with the model" {
-  mats = model.random_mats(each(0..8), 200, 6)
+  mats = random_mats(each(0..8), 200, 6)
   race = Race.new(mats)
   for at in 0..race.bibs().size by 41 { expect_model_runner(race, mats, race.bibs()[at]) }
 }
 
 test "larger races give every answer that the plain version does" (seed: u32) {
-  mats = model.random_mats(seed, 1 + seed % 211, seed % 23)
+  mats = random_mats(seed, 1 + seed % 211, seed % 23)
   race = Race.new(mats)
   expected = PlainRace.new(mats)
   for part in expected.bibs.chunks(40) {
@@ -73,9 +73,9 @@ test "if no mat is missed, the places gained are her place at the start less tha
 
 test "a runner with few overtakes in a large field gets the plain version's answers" (seed: u32) {
   // These few change places among themselves, with the largest and smallest bibs among them.
-  few = model.random_mats(seed, 5, 6)
+  few = random_mats(seed, 5, 6)
     .map(order => order.map(bib => if bib % 2 == 0 { bib } else { ~bib }))
-  others = List.filled_by(2000, n => u32(1000 + n))
+  others = rising(2000, first: 1000)
   mats = few.map(order => order + others)
   race = Race.new(mats)
   expected = PlainRace.new(mats)
@@ -87,8 +87,7 @@ test "a runner with few overtakes in a large field gets the plain version's answ
 test "rivals who seldom trade are counted the same, however long the race is" {
   // The order is reversed on the first leg and the last. Past 120 legs, her rivals are sorted.
   leg_count = each(2, 16, 120, 121, 400)
-  order = List.filled_by(200, n => u32(n))
-  mats =
-    List.filled_by(leg_count + 1, mat => if 0 < mat < leg_count { order.reversed() } else { order })
+  order = rising(200)
+  mats = there_and_back(order, order.reversed(), leg_count)
   expect plain.real_answers(Race.new(mats), 70) == PlainRace.new(mats).answers(70)
 }

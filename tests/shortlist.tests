@@ -2,6 +2,7 @@
 
 import overtakes { Bib, NoSuchMat, Race }
 import random
+import /made_up/races { random_mats }
 import /test/plain { PlainRace }
 import ./model
 
@@ -119,7 +120,7 @@ pub fn random_cameras(mat_count: Size, edit rng: random.Rng) -> List<Int> {
 
 test "shortlists are those of the plain version" (seed: u32) {
   var rng = random.new(seed)
-  mats = model.random_mats(seed, 1 + rng.below([8, 211][rng.below(2)]), 1 + rng.below(9))
+  mats = random_mats(seed, 1 + rng.below([8, 211][rng.below(2)]), 1 + rng.below(9))
   race = Race.new(mats)
   expected = PlainRace.new(mats)
   for part in expected.bibs.chunks(expected.bibs.size / 8 + 1) {
@@ -134,7 +135,7 @@ test "shortlists are those of the plain version" (seed: u32) {
 test "with no limits she gets just those whom she passed, and a limit only cuts off the end" (
   seed: u32,
 ) {
-  mats = model.random_mats(seed, seed % 13, seed % 7)
+  mats = random_mats(seed, seed % 13, seed % 7)
   race = Race.new(mats)
   cameras = List.filled_by(mats.size, mat => mat)
   for bib in race.bibs() {

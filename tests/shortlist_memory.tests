@@ -6,10 +6,9 @@
 
 import overtakes { Bib, Race }
 import random
-import /test/plain
+import /made_up/races { random_declined, random_mats, rising, shuffled_mix }
 import ./before_shortlists { Memory }
 import ./heap { bytes_held }
-import ./memory { drawn_mats }
 
 // Runners, mats, and the bytes that were measured on the heap at 718328a. The sizes are those at
 // which a row fills up, or a number needs 32 bits.
@@ -36,7 +35,7 @@ const count_limits: List<(Size, Size, Int)> = [
 ]
 
 fn plain_mats(runner_count: Size, mat_count: Size) -> List<List<Bib>> {
-  List.filled(mat_count, List.filled_by(runner_count, n => u32(n + 1)))
+  List.filled(mat_count, rising(runner_count, first: 1))
 }
 
 fn memory_of(race: Race) -> Memory {
@@ -84,7 +83,8 @@ test "the limit holds however many mats there are, if each reads everyone" {
 
 test "the limit holds with any missed mats, and whoever declined" (seed: u32) {
   var rng = random.new(seed)
-  mats = drawn_mats(rng.below([5, 300, 5000][rng.below(3)]), rng.below(20), edit rng)
-  race = Race.new(mats, plain.random_declined(seed, mats))
+  runner_count = rng.below([5, 300, 5000][rng.below(3)])
+  mats = random_mats(rng.below(1 << 32), runner_count, rng.below(20), shuffled_mix)
+  race = Race.new(mats, random_declined(seed, mats))
   expect_a_third_more_at_most(memory_of(race), before_shortlists.memory_of(mats))
 }

@@ -4,6 +4,7 @@
 import overtakes { Bib, Race, Runner, Shot }
 import sim
 import tasks
+import /made_up/races { reversing_mats, rising }
 
 data Request { bib: Bib, cameras: List<Int>, max_entries: Int, max_gap: Int = 1_000_000 }
 data Cost { micros: Int, bytes: Int }
@@ -40,9 +41,7 @@ fn expect_about_the_same(large: Cost, small: Cost) {
   expect large.micros <= 2 * small.micros and large.bytes == small.bytes
 }
 
-fn rising(size: Size) -> List<Bib> { List.filled_by(size, n => u32(n)) }
-
-fn reversing_race(size: Size) -> Race { Race.new([rising(size), rising(size).reversed()]) }
+fn reversing_race(size: Size) -> Race { Race.new(reversing_mats(rising(size), 2)) }
 
 fn shot(bib: Bib, mat: Int, gap: Int) -> Shot { Shot { bib, leg: 0, mat, gap, stayed_ahead: true } }
 
@@ -91,7 +90,7 @@ test "twenty of a million passes cost no more than twenty of a thousand scattere
 
 // Between her and the one whom she passed, each mat has a crowd that the other missed.
 fn crowded_race(crowd: Size) -> Race {
-  others = rising(2 * crowd + 2)[2..]
+  others = rising(2 * crowd, first: 2)
   Race.new([[u32(0)].list() + others[..crowd] + [1], [u32(1)].list() + others[crowd..] + [0]])
 }
 
@@ -104,9 +103,7 @@ test "runners whom one mat missed widen a gap at no cost" {
 // The order is reversed on every leg, so each camera sees the same people, in the same order.
 test "a person whom every camera sees costs a little for each, and a repeated camera less" {
   (mat_count, max_entries) = each((2, 1), (2, 900), (20, 20), (200, 1), (200, 20))
-  order = rising(1000)
-  race =
-    Race.new(List.filled_by(mat_count, mat => if mat % 2 == 0 { order } else { order.reversed() }))
+  race = Race.new(reversing_mats(rising(1000), mat_count))
   repeats = each(1, 50)
   cameras = List.filled_by(repeats * mat_count, n => n % mat_count)
   cost = cost_of(race, Request { bib: 999, cameras, max_entries })
@@ -117,7 +114,7 @@ test "a person whom every camera sees costs a little for each, and a repeated ca
 // Everyone declines but the last starter, who passes them all, and these few.
 fn shy_race(size: Size, willing: [Bib]) -> Race {
   declined = rising(size - 1).filter(bib => not willing.has(bib))
-  Race.new([rising(size), rising(size).reversed()], declined)
+  Race.new(reversing_mats(rising(size), 2), declined)
 }
 
 // These searches climb the whole of an index, so the smaller field has just one level less.
@@ -145,7 +142,8 @@ test "passing a million who declined costs about as much as passing 20,000" {
 test "twenty entries cost at most five times as much, however many between them declined" {
   order = rising(100_000)
   step = each(u32(2), 63, 64, 65, 128, 4096)
-  race = Race.new([order, order.reversed()], order.filter(bib => bib % step != 0 and bib != 99_999))
+  declined = order.filter(bib => bib % step != 0 and bib != 99_999)
+  race = Race.new(reversing_mats(order, 2), declined)
   open_race = reversing_race(100_000)
   for mat in [0, 1] {
     request = Request { bib: 99_999, cameras: [mat], max_entries: 20 }

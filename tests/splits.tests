@@ -1,4 +1,5 @@
 import overtakes { Bib, Race, RepeatedBib }
+import /made_up/races { random_mats }
 import ./model
 
 test "a runner passes those whose order with her is reversed" {
@@ -75,15 +76,15 @@ fn expect_model_splits(mats: [List<Bib>]) {
 }
 
 test "small races agree with the model" (seed: u32) {
-  expect_model_splits(model.random_mats(seed, seed % 9, 4))
+  expect_model_splits(random_mats(seed, seed % 9, 4))
 }
 
 test "races of several blocks agree with the model" {
-  expect_model_splits(model.random_mats(each(0..8), 140, 2))
+  expect_model_splits(random_mats(each(0..8), 140, 2))
 }
 
 test "wiping one reading removes that runner's overtakes at that mat, and adds none" (seed: u32) {
-  mats = model.random_mats(seed, 12, 4)
+  mats = random_mats(seed, 12, 4)
   mat = seed % 4
   missed = mats[mat].get(seed / 4 % 12) else return
   var wiped = copy mats

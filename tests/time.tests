@@ -5,6 +5,7 @@ import overtakes { Bib, Race, Runner }
 import random
 import sim
 import tasks
+import /made_up/races { reversing_mats, rising, shuffled, there_and_back }
 
 // The time that each overtake may take. Those that are close together share the work of opening a
 // block of 64 runners, and one that's alone in its block pays for all of it.
@@ -29,16 +30,15 @@ fn expect_cheap(
 }
 
 fn shuffled_field(size: Size) -> List<Bib> {
-  var rng = random.new(size), order = List.filled_by(size, n => u32(n))
-  rng.shuffle(edit order)
-  order
+  var rng = random.new(size)
+  shuffled(rising(size), edit rng)
 }
 
 // The runner at this place goes to the front on the first leg, and back again on the last.
-fn surge_and_fade(order: [Bib], place: Size, leg_count: Size) -> Race {
+fn surge_and_fade(order: List<Bib>, place: Size, leg_count: Size) -> Race {
   var surged = copy order
   surged[..=place].rotate_right(1)
-  Race.new(List.filled_by(leg_count + 1, mat => if 0 < mat < leg_count { surged } else { order }))
+  Race.new(there_and_back(order, surged, leg_count))
 }
 
 fn expect_cheap_lists(layout: Layout, runner: Runner, leg_count: Int, count: Int) {
@@ -152,7 +152,7 @@ test "building takes a fixed time for each runner at each mat, however the bibs 
   (runner_count, mat_count) = each((100, 1000), (1000, 10), (100_000, 3))
   bib_step = each(u32(1), 32_768)
   order = shuffled_field(runner_count).map(n => n * bib_step)
-  mats = List.filled_by(mat_count, mat => if mat % 2 == 0 { order } else { order.reversed() })
+  mats = reversing_mats(order, mat_count)
 
   limits = tasks.Limits { cpu: :total(1us * runner_count * mat_count) }
   expect tasks.isolated(limits: limits, () => Race.new(mats).leg_count()) == mat_count - 1
