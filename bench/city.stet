@@ -2,42 +2,29 @@
 
 import overtakes { Bib }
 import random
+import /made_up/course { Conditions, Entrant }
 
-const leg_kilometers = [5.0, 5.0, 5.0, 5.0, 5.0, 5.0, 5.0, 5.0, 2.195]
 const wave_count = 3
 
 // Each wave takes ten minutes to cross the line, and then there's a pause.
 const seconds_to_start = 600.0
 const seconds_between_waves = 900.0
 
-// The first is for each reading, and the others are for each runner on each leg.
-const miss_rate = 0.01
-const stop_rate = 0.004
-const drop_out_rate = 0.002
+const conditions = Conditions {
+  pace_spread: 0.046,
+  miss_rate: 0.01,
+  stop_rate: 0.004,
+  drop_out_rate: 0.002,
+}
 
 // Bibs may be handed out with no regard to the start, or each wave may have its own range.
 pub type Numbering = by_entry | by_wave
 
-// The pace is in seconds per kilometer, and the fade is how much of it she loses on each leg.
-data Entrant { bib: Bib, pace: F64, fade: F64, seconds: F64 }
-
 // Returns the crossing order at each of 10 mats. The seed is fixed.
 pub fn simulate_mats(runner_count: Size, numbering: Numbering) -> List<List<Bib>> {
   var rng = random.new(2027)
-  var field = line_up(runner_count, numbering, edit rng)
-  var mats: List<List<Bib>> = [read_mat(edit field, edit rng)]
-  for leg, kilometers in leg_kilometers {
-    field.retain(_ => not rng.chance(drop_out_rate))
-    for edit entrant in field {
-      pace = entrant.pace * (1.0 + entrant.fade * F64(leg) + 0.046 * rng.normal())
-      entrant.seconds += kilometers * pace
-      if rng.chance(stop_rate) { entrant.seconds += 60.0 + 540.0 * rng.float() }
-    }
-
-    mats.push(read_mat(edit field, edit rng))
-  }
-
-  mats
+  field = line_up(runner_count, numbering, edit rng)
+  course.run(field, conditions, edit rng)
 }
 
 // Runners line up by the pace that they expect, which is only roughly the one that they run.
@@ -63,9 +50,4 @@ fn line_up(runner_count: Size, numbering: Numbering, edit rng: random.Rng) -> Li
     seconds: seconds_between_waves * F64(place / wave_size)
       + seconds_to_start * F64(place % wave_size) / F64(wave_size),
   })
-}
-
-fn read_mat(edit field: List<Entrant>, edit rng: random.Rng) -> List<Bib> {
-  field.sort_by(entrant => entrant.seconds)
-  field.filter(_ => not rng.chance(miss_rate)).map(entrant => entrant.bib)
 }
