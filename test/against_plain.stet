@@ -6,6 +6,7 @@ import random
 import /bench/city
 import /made_up/races { random_declined, random_mats, reversing_mats, rising, uneven_mix }
 import ./plain { PlainRace }
+import ./real
 
 data Mismatch { race: Text, bib: Bib }
 
@@ -23,7 +24,7 @@ fn compare_with(name: Str, mats: [List<Bib>], declined: [Bib], sample_size: Size
   if expected.bibs.is_empty() { return }
   for part in expected.bibs.chunks(expected.bibs.size.ceil_div(sample_size)) {
     bib = part[part.size - 1]
-    if plain.real_answers(race, bib) != expected.answers(bib) { fail Mismatch { race: name, bib } }
+    if real.answers(race, bib) != expected.answers(bib) { fail Mismatch { race: name, bib } }
     if not shortlists_agree(race, expected, mats.size, bib) { fail Mismatch { race: name, bib } }
   }
 

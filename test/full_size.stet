@@ -1,6 +1,6 @@
 // Runs the built package on fields that are too large for the tests' model.
 
-import overtakes { Bib, Race, Split }
+import overtakes { Bib, NoSuchMat, Race, Split }
 import /demo/marathon
 import /made_up/races { reversing_mats, rising, there_and_back }
 
@@ -75,21 +75,27 @@ fn ask(question: Question, race: Race, bib: Bib) -> List<Bib> {
   }
 }
 
-// Returns the best of many times to ask 2,000 runners of a race that far_swaps made.
-fn time_far_overtakes(question: Question, race: Race) -> Duration {
-  size = race.bibs().size
+// Noise only ever adds time, so this takes the best of many runs.
+fn best_time(work: fn() fails Mismatch | NoSuchMat) -> Duration {
   var best = 1h
   for _ in 0..100 {
     start = Clock.monotonic()
-    for n in 0..2000 {
-      bibs = ask(question, race, u32(1 + n * (size - 2) / 2000))
-      check(bibs == [0, u32(size - 1)], "two far overtakes")
-    }
-
+    work()
     best = min(best, Clock.monotonic() - start)
   }
 
   best
+}
+
+// Asks 2,000 runners of a race that far_swaps made.
+fn time_far_overtakes(question: Question, race: Race) -> Duration {
+  size = race.bibs().size
+  best_time(() => {
+    for n in 0..2000 {
+      bibs = ask(question, race, u32(1 + n * (size - 2) / 2000))
+      check(bibs == [0, u32(size - 1)], "two far overtakes")
+    }
+  })
 }
 
 // A scan of the field would take 500 times as long. The margin is for cache misses and noise.
@@ -104,24 +110,17 @@ fn check_listing_time() {
   }
 }
 
-// Returns the best of many times to ask the last 100 starters for 20 shots each, when all of them
-// pass everyone ahead.
+// Asks the last 100 starters for 20 shots each, when all of them pass everyone ahead.
 fn time_shortlists(size: Size) -> Duration {
   order = rising(size)
   race = Race.new(reversing_mats(order, 2))
-  var best = 1h
-  for _ in 0..100 {
-    start = Clock.monotonic()
+  best_time(() => {
     for bib in order.last_items(100) {
       runner = race.runner(bib) else panic("bib {bib} was recorded")
       shots = runner.shortlist([0, 1], 20, size)
       check(shots.size == 20 and shots[19].bib == bib - 20, "the shortlist of a reversed field")
     }
-
-    best = min(best, Clock.monotonic() - start)
-  }
-
-  best
+  })
 }
 
 // Looking at all of her passes would take 2,000 times as long. The margin is for noise.
@@ -131,24 +130,18 @@ fn check_shortlist_time() {
   check(large < small * 5, "a shortlist slows down with the number of passes")
 }
 
-// Returns the best of many times to ask 100 times for the last starter's shortlist. She passes
-// everyone, and all but the first 20 starters declined.
+// Asks 100 times for the last starter's shortlist. She passes everyone, and all but the first 20
+// starters declined.
 fn time_shy_shortlists(size: Size) -> Duration {
   order = rising(size)
   race = Race.new(reversing_mats(order, 2), declined: order[20..size - 1])
   runner = race.runner(order[size - 1]) else panic("she was recorded")
-  var best = 1h
-  for _ in 0..100 {
-    start = Clock.monotonic()
+  best_time(() => {
     for _ in 0..100 {
       shots = runner.shortlist([0, 1], 20, size)
       check(shots.size == 20 and shots[0].bib == 19, "the shortlist of a field that declined")
     }
-
-    best = min(best, Clock.monotonic() - start)
-  }
-
-  best
+  })
 }
 
 // Stepping over those who declined would take 2,000 times as long. The margin is for noise.

@@ -1,7 +1,7 @@
 // A plain version of the package, which compares a runner with everyone else in turn. It's quick
 // enough for fields that tests/model.tests can't manage, and calls nothing of the package's.
 
-import overtakes { Bib, Race, Rival, Shot }
+import overtakes { Bib, Rival, Shot }
 
 pub type PlainRace {
   mats: [List<Bib>],
@@ -109,22 +109,4 @@ pub fn PlainRace.shortlist(
 fn PlainRace.stayed_ahead(self, bib: Bib, other: Bib) -> Bool {
   last = @places.last_where(mat => mat.has(bib) and mat.has(other)) else panic("she passed them")
   last[bib] < last[other]
-}
-
-// Asks the real package the same questions.
-pub fn real_answers(race: Race, bib: Bib) -> Answers? {
-  runner = try race.runner(bib)
-  Answers {
-    splits: runner.splits().map(split => SplitAnswers {
-      leg: split.leg,
-      passed: split.passed(),
-      passed_by: split.passed_by(),
-      counts: (split.passed_count(), split.passed_by_count()),
-      places_gained: split.places_gained(),
-    }),
-    passed: runner.passed(),
-    passed_by: runner.passed_by(),
-    places_gained: runner.places_gained(),
-    rivals: runner.rivals(),
-  }
 }

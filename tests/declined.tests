@@ -1,12 +1,10 @@
-// The numbered tests are the cases of the ticket that let runners decline pictures.
+// Rule 8 of NOTES.md: what declining pictures changes, and what it leaves alone.
 
 import overtakes { Bib, NoSuchMat, Race, RepeatedBib, Rival }
 import random
 import /made_up/races { random_declined, random_mats }
-import /test/plain { PlainRace }
-import ./shortlist { Entry, entries, random_cameras }
-
-fn one_leg_race(declined: [Bib]) -> Race { Race.new([[1, 2, 3, 4, 5], [5, 2, 4, 1, 3]], declined) }
+import /test/real
+import ./shortlist { Entry, entries, one_leg_race, random_cameras }
 
 const without_bib_2: List<Entry> = [(4, 0, 1, 1, true), (1, 0, 1, 2, true), (3, 0, 1, 3, true)]
 
@@ -16,23 +14,23 @@ fn expect_the_rest_move_up(race: Race) {
   expect entries(race, 5, [1], max_gap: 0).is_empty()
 }
 
-test "1. the rest move up, and she still counts in their gaps" {
+test "the rest move up past someone who declined, and she still counts in their gaps" {
   expect_the_rest_move_up(one_leg_race([2]))
 }
 
-test "2. neither camera offers her" {
+test "neither camera offers her" {
   expect entries(one_leg_race([4]), 5, [0, 1])
     == [(2, 0, 1, 0, true), (3, 0, 0, 1, true), (1, 0, 1, 2, true)]
 }
 
-test "3. her own shortlist is empty, and a camera at no mat is still refused" {
+test "her own shortlist is empty, and a camera at no mat is still refused" {
   race = one_leg_race([5])
   expect entries(race, 5, [0, 1]).is_empty()
   expect entries(race, 4, [0, 1]) == [(1, 0, 1, 0, true), (3, 0, 0, 0, true)]
   expect entries(race, 5, [7], max_entries: each(9, 0)) fails NoSuchMat { mat: 7 }
 }
 
-test "4. the results stand" {
+test "those who declined are still runners, with all their overtakes" {
   race = one_leg_race([2, 5])
   expect race.bibs() == [1, 2, 3, 4, 5]
   (fast, slow) = (try race.runner(5), try race.runner(1))
@@ -40,18 +38,18 @@ test "4. the results stand" {
   expect slow.passed().is_empty() and slow.passed_by() == [2, 4, 5] and slow.places_gained() == -3
 }
 
-test "5. a rival who declined is off the shortlist, and still a rival" {
+test "a rival who declined is off the shortlist, and still a rival" {
   race = Race.new([[8, 3, 7, 5], [8, 3, 5, 7], [7, 3, 5, 8], [5, 3, 8, 7]], declined: [7])
   expect entries(race, 5, [0, 1, 2, 3]) == [(3, 2, 3, 0, true), (8, 1, 2, 0, true)]
   expect (try race.runner(5)).rivals() == [Rival { bib: 7, times_passed: 2, times_passed_by: 1 }]
 }
 
-test "6. she counts in a gap even if the leg's other mat missed her" {
+test "she counts in a gap even if the leg's other mat missed her" {
   race = Race.new([[1, 2, 8, 3], [3, 9, 7, 2, 1]], declined: [8, 2])
   expect entries(race, 3, [0, 1]) == [(1, 0, 0, 2, true)]
 }
 
-test "7. the list may be in any order, and have repeats and bibs that never started" {
+test "the list may be in any order, and have repeats and bibs that never started" {
   race = one_leg_race([4_294_967_295, 2, 0, 2])
   expect_the_rest_move_up(race)
   expect race.runner(0) is none and race.runner(4_294_967_295) is none
@@ -94,22 +92,6 @@ test "a program that passes Race.new to another function still works, with nobod
   expect entries(courses.map(Race.new)[0], 2, [1]) == [(1, 0, 1, 0, true)]
 }
 
-test "shortlists are those of the plain version, whoever declined" (seed: u32) {
-  var rng = random.new(seed)
-  mats = random_mats(seed, 1 + rng.below([8, 211][rng.below(2)]), 1 + rng.below(9))
-  declined = random_declined(rng.below(1000), mats)
-  race = Race.new(mats, declined)
-  expected = PlainRace.new(mats, declined)
-  willing = expected.bibs.filter(bib => not declined.has(bib))
-  for bib in willing.first_items(6) + expected.bibs.last_items(2) {
-    cameras = random_cameras(mats.size, edit rng)
-    max_entries = [rng.below(10), 1000][rng.below(2)]
-    max_gap = [rng.below(10), 1000][rng.below(2)]
-    expect (try race.runner(bib)).shortlist(cameras, max_entries, max_gap)
-      == expected.shortlist(bib, cameras, max_entries, max_gap)
-  }
-}
-
 test "declining only strikes those people from the shortlists, and changes no other answer" (
   seed: u32,
 ) {
@@ -120,7 +102,7 @@ test "declining only strikes those people from the shortlists, and changes no ot
   expect after.bibs() == before.bibs() and after.leg_count() == before.leg_count()
   expect after.byte_count() == before.byte_count()
   for bib in before.bibs() {
-    expect plain.real_answers(after, bib) == plain.real_answers(before, bib)
+    expect real.answers(after, bib) == real.answers(before, bib)
 
     cameras = random_cameras(mats.size, edit rng)
     (max_entries, max_gap) = (rng.below(13), rng.below(13))

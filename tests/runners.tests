@@ -1,6 +1,9 @@
+// A runner's lists, gain and rivals over the whole race.
+
 import overtakes { Bib, Race, Rival }
 import /made_up/races { random_mats, reversing_mats, rising, there_and_back }
 import /test/plain { PlainRace }
+import /test/real
 import ./model
 
 test "a rival traded places more than once, and one pass makes no rival" {
@@ -61,7 +64,7 @@ test "larger races give every answer that the plain version does" (seed: u32) {
   race = Race.new(mats)
   expected = PlainRace.new(mats)
   for part in expected.bibs.chunks(40) {
-    expect plain.real_answers(race, part[0]) == expected.answers(part[0])
+    expect real.answers(race, part[0]) == expected.answers(part[0])
   }
 }
 
@@ -79,9 +82,7 @@ test "a runner with few overtakes in a large field gets the plain version's answ
   mats = few.map(order => order + others)
   race = Race.new(mats)
   expected = PlainRace.new(mats)
-  for bib in model.everyone(few) {
-    expect plain.real_answers(race, bib) == expected.answers(bib)
-  }
+  for bib in model.everyone(few) { expect real.answers(race, bib) == expected.answers(bib) }
 }
 
 test "rivals who seldom trade are counted the same, however long the race is" {
@@ -89,5 +90,5 @@ test "rivals who seldom trade are counted the same, however long the race is" {
   leg_count = each(2, 16, 120, 121, 400)
   order = rising(200)
   mats = there_and_back(order, order.reversed(), leg_count)
-  expect plain.real_answers(Race.new(mats), 70) == PlainRace.new(mats).answers(70)
+  expect real.answers(Race.new(mats), 70) == PlainRace.new(mats).answers(70)
 }

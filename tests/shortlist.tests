@@ -1,8 +1,8 @@
-// The numbered tests are the cases of the ticket that asked for shortlists.
+// Rule 6 of NOTES.md: who is on a shortlist, with which shot, and in what order.
 
 import overtakes { Bib, NoSuchMat, Race }
 import random
-import /made_up/races { random_mats }
+import /made_up/races { random_declined, random_mats }
 import /test/plain { PlainRace }
 import ./model
 
@@ -21,7 +21,9 @@ pub fn entries(
     .map(shot => (shot.bib, shot.leg, shot.mat, shot.gap, shot.stayed_ahead))
 }
 
-fn one_leg_race() -> Race { Race.new([[1, 2, 3, 4, 5], [5, 2, 4, 1, 3]]) }
+pub fn one_leg_race(declined: [Bib] = []) -> Race {
+  Race.new([[1, 2, 3, 4, 5], [5, 2, 4, 1, 3]], declined)
+}
 
 const from_both_cameras: List<Entry> = [
   (2, 0, 1, 0, true),
@@ -30,7 +32,7 @@ const from_both_cameras: List<Entry> = [
   (1, 0, 1, 2, true),
 ]
 
-test "1. each person has her best shot from the cameras, in whatever order they're given" {
+test "each person has her best shot from the cameras, in whatever order they're given" {
   race = one_leg_race()
   expect entries(race, 5, [1])
     == [(2, 0, 1, 0, true), (4, 0, 1, 1, true), (1, 0, 1, 2, true), (3, 0, 1, 3, true)]
@@ -39,7 +41,7 @@ test "1. each person has her best shot from the cameras, in whatever order they'
   expect entries(race, 5, [1, 0, 1]) == from_both_cameras
 }
 
-test "2. the limits cut the list short, and it has nobody who passed her" {
+test "the limits cut the list short, and it has nobody who passed her" {
   race = one_leg_race()
   expect entries(race, 5, [0, 1], max_entries: 3) == from_both_cameras[..3]
   expect entries(race, 5, [0, 1], max_gap: 0) == from_both_cameras[..2]
@@ -51,26 +53,26 @@ test "2. the limits cut the list short, and it has nobody who passed her" {
   expect entries(race, 2, [0, 1]) == [(1, 0, 0, 0, true)]
 }
 
-test "3. a rival is listed once, and a tie goes to the later mat and then the lower bib" {
+test "a rival is listed once, and a tie goes to the later mat and then the lower bib" {
   race = Race.new([[8, 3, 7, 5], [8, 3, 5, 7], [7, 3, 5, 8], [5, 3, 8, 7]])
   expect entries(race, 5, [0, 1, 2, 3])
     == [(3, 2, 3, 0, true), (8, 1, 2, 0, true), (7, 0, 1, 0, true)]
   expect entries(race, 5, [2]) == [(3, 2, 2, 0, true), (8, 1, 2, 0, true), (7, 2, 2, 1, true)]
 }
 
-test "4. a gap counts those whom the leg's other mat missed" {
+test "a gap counts those whom the leg's other mat missed" {
   race = Race.new([[1, 2, 8, 3], [3, 9, 7, 2, 1]])
   expect entries(race, 3, [0, 1]) == [(2, 0, 0, 1, true), (1, 0, 0, 2, true)]
   expect entries(race, 3, [1], max_gap: 2) == [(2, 0, 1, 2, true)]
 }
 
-test "5. she has no shots beside a mat that she missed, but later mats say who stayed ahead" {
+test "she has no shots beside a mat that she missed, but later mats say who stayed ahead" {
   race = Race.new([[1, 2, 3, 4], [1, 4, 3, 2], [1, 2], [2, 4, 1]])
   expect entries(race, 4, [0, 1, 2, 3]) == [(3, 0, 1, 0, true), (2, 0, 1, 1, false)]
   expect entries(race, 4, [2, 3]).is_empty()
 }
 
-test "6. a camera at a mat that the race doesn't have is always refused" {
+test "a camera at a mat that the race doesn't have is always refused" {
   race = one_leg_race()
   expect entries(race, 5, [1, 7, 2], max_entries: each(9, 0)) fails NoSuchMat { mat: 7 }
   expect entries(race, 5, [2]) fails NoSuchMat { mat: 2 }
@@ -118,17 +120,23 @@ pub fn random_cameras(mat_count: Size, edit rng: random.Rng) -> List<Int> {
   List.filled_by(rng.below(2 * mat_count), _ => rng.below(mat_count))
 }
 
-test "shortlists are those of the plain version" (seed: u32) {
+test "shortlists are those of the plain version, whoever declined" (seed: u32) {
   var rng = random.new(seed)
   mats = random_mats(seed, 1 + rng.below([8, 211][rng.below(2)]), 1 + rng.below(9))
-  race = Race.new(mats)
-  expected = PlainRace.new(mats)
-  for part in expected.bibs.chunks(expected.bibs.size / 8 + 1) {
-    cameras = random_cameras(mats.size, edit rng)
-    max_entries = [rng.below(10), 1000][rng.below(2)]
-    max_gap = [rng.below(10), 1000][rng.below(2)]
-    expect (try race.runner(part[0])).shortlist(cameras, max_entries, max_gap)
-      == expected.shortlist(part[0], cameras, max_entries, max_gap)
+  for declined in [List<Bib>(), random_declined(rng.below(1000), mats)] {
+    race = Race.new(mats, declined)
+    expected = PlainRace.new(mats, declined)
+
+    // If most declined, few of those who are spread over the field have any shots.
+    spread = expected.bibs.chunks(expected.bibs.size / 8 + 1).map(part => part[0])
+    willing = expected.bibs.filter(bib => not declined.has(bib))
+    for bib in spread + willing.first_items(6) + expected.bibs.last_items(2) {
+      cameras = random_cameras(mats.size, edit rng)
+      max_entries = [rng.below(10), 1000][rng.below(2)]
+      max_gap = [rng.below(10), 1000][rng.below(2)]
+      expect (try race.runner(bib)).shortlist(cameras, max_entries, max_gap)
+        == expected.shortlist(bib, cameras, max_entries, max_gap)
+    }
   }
 }
 

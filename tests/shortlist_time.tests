@@ -45,7 +45,7 @@ fn reversing_race(size: Size) -> Race { Race.new(reversing_mats(rising(size), 2)
 
 fn shot(bib: Bib, mat: Int, gap: Int) -> Shot { Shot { bib, leg: 0, mat, gap, stayed_ahead: true } }
 
-test "7. a few of a million passes cost about as much as a few of 4,000" {
+test "a few of a million passes cost about as much as a few of 4,000" {
   set_time_limit(120s)
   (large, small) = (reversing_race(1_000_000), reversing_race(4000))
   request = Request { bib: 999_999, cameras: [0, 1], max_entries: 3 }
@@ -61,7 +61,7 @@ test "7. a few of a million passes cost about as much as a few of 4,000" {
 // The first two starters finish last.
 fn fading_race(size: Size) -> Race { Race.new([rising(size), rising(size)[2..] + [0, 1]]) }
 
-test "8. two distant passes cost about as much among a million as among 4,000" {
+test "two distant passes cost about as much among a million as among 4,000" {
   set_time_limit(120s)
   (large, small) = (fading_race(1_000_000), fading_race(4000))
   request = Request { bib: 500_000, cameras: [0, 1], max_entries: 3 }

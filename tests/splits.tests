@@ -1,3 +1,5 @@
+// Building a race, and a runner's answers on one leg.
+
 import overtakes { Bib, Race, RepeatedBib }
 import /made_up/races { random_mats }
 import ./model
