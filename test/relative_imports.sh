@@ -3,6 +3,6 @@
 # slow/as_a_user.sh tries the real thing.
 set -eu
 
-grep -n '^import /' *.stet proofs/*.stet succinct/*.stet succinct/proofs/*.stet || exit $(($? - 1))
+grep -n '^import /' *.stet proofs/*.stet succinct/*.stet succinct/*/*.stet || exit $(($? - 1))
 echo "the package's own modules have to import each other by relative paths"
 exit 1

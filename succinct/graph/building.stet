@@ -1,0 +1,139 @@
+// Builds a graph from the finish of each runner.
+
+part of permutation_graph
+
+// Takes the finish of each runner, and whether she's hidden, in the order of their starts. It
+// works in `scratch`.
+pub fn PermutationGraph.new(
+  finishes: [u32],
+  hidden: [Bool],
+  edit scratch: List<u32>,
+) -> PermutationGraph {
+  proved require finishes.size <= u32.max_value(),
+    is_ranking(finishes),
+    hidden.size == finishes.size
+  claim result.order == finishes and result.hidden == hidden
+
+  size = finishes.size
+  count_passed(finishes, edit scratch)
+  prove every start, count in scratch {
+    count == neighbors_before(finishes, start, :passed, size) and count <= start
+  }
+
+  passed_counts = Column.new(scratch, size - 1)
+
+  for start, finish in finishes { scratch[start] = u32(size - 1 - finish) }
+  prove scratch == from_the_back(finishes)
+  fewest_behind = row_minimums(scratch)
+  hide(edit scratch, hidden)
+  fewest_shown_behind = row_minimums(scratch)
+
+  invert(finishes, hidden, edit scratch)
+  PermutationGraph {
+    size,
+    finishes: Column.new(finishes, size - 1),
+    passed_counts,
+    fewest_ahead: RangeMinimum.new(row_minimums(finishes), size - 1),
+    fewest_behind: RangeMinimum.new(fewest_behind + fewest_shown_behind, size - 1),
+    starts: RangeMinimum.new(scratch, size - 1),
+    order: proof_only(finishes),
+    hidden: proof_only(hidden),
+  }
+}
+
+// Gives each hidden runner the largest key, which is below no limit.
+simd fn hide(edit keys: [u32], hidden: [Bool]) {
+  proved require keys.size <= u32.max_value(), hidden.size == keys.size
+  claim every at, key in keys {
+    key == if hidden[at] { keys.size - 1 } else { (old keys)[at] }
+  }
+
+  for at in 0..keys.size {
+    keys[at] = if hidden[at] { u32(keys.size - 1) } else { keys[at] }
+  }
+}
+
+fn invert(finishes: [u32], hidden: [Bool], edit starts: List<u32>) {
+  proved require finishes.size <= u32.max_value(),
+    is_ranking(finishes),
+    hidden.size == finishes.size
+  claim is_inverse(starts, finishes, hidden)
+
+  refill(edit starts, finishes.size, 0)
+  for start, finish in finishes {
+    starts[finish] = u32(if hidden[start] { finishes.size - 1 } else { start })
+  }
+
+  prove every finish, start in starts {
+    start == finishes.size - 1
+      or (start < finishes.size and finishes[start] == finish and not hidden[start])
+  } by {
+    finish_is_taken(finishes, finish)
+  }
+}
+
+// For each runner, counts the earlier starters with a later finish.
+simd fn count_passed(finishes: [u32], edit counts: List<u32>) {
+  proved require finishes.size <= u32.max_value(), is_ranking(finishes)
+  claim counts.size == finishes.size
+  claim every start, count in counts {
+    count == finishes[..start].count(other => other > finishes[start])
+  }
+
+  // The finishes so far are a bit set. Its words are the leaves of a binary tree, whose root is
+  // node 1, and each node counts the finishes under it.
+  var seen = List.filled(finishes.size.ceil_div(64), u64(0))
+  height = seen.size.bit_width()
+  first_leaf = 1 << height
+  var totals = List.filled(2 * first_leaf, u32(0))
+  refill(edit counts, finishes.size, 0)
+  for start, finish in finishes {
+    spec earlier = finishes[..start]
+
+    // The bit set and the tree have just the earlier starters, whose counts are right.
+    invariant every other in 0..seen.size * 64 {
+      has_member(seen, other) == any at in 0..start { finishes[at] == other }
+    }
+
+    invariant every node in 2..totals.size {
+      totals[node] == count_under(earlier, first_leaf, node)
+    }
+
+    invariant every done in 0..start {
+      counts[done] == finishes[..done].count(other => other > finishes[done])
+    }
+
+    spec leaf = first_leaf + finish / 64
+    spec seen_before = seen
+    word = seen[finish / 64]
+    proof word_has_later(earlier, seen, first_leaf, finish)
+    var count = u32((word >> (finish % 64)).count_ones()), node = first_leaf + Int(finish / 64)
+    seen[finish / 64] = word | (u64(1) << (finish % 64))
+    proof member_is_added(seen_before, seen, finish)
+    for climbed in 0..height {
+      invariant node == parent(leaf, climbed) and totals.size == 2 * first_leaf
+      invariant count == count_later(earlier, first_leaf, finish, climbed)
+      invariant every other in 2..totals.size {
+        totals[other] + Int(is_under(node, other))
+          == count_under(earlier, first_leaf, other) + Int(is_under(leaf, other))
+      }
+
+      proof climb(earlier, height, finish, climbed)
+
+      // A left child's sibling has later finishes. Multiplying saves a branch that's a toss-up.
+      count += totals[node ^ 1] * u32(~node & 1)
+      totals[node] += 1
+      node /= 2
+    }
+
+    proof reach_root(earlier, height, finish)
+    prove finishes[..start + 1] == earlier + [finish]
+    prove every other in 2..totals.size {
+      totals[other] == count_under(finishes[..start + 1], first_leaf, other)
+    } by {
+      one_more_under(earlier, finish, first_leaf, other)
+    }
+
+    counts[start] = count
+  }
+}
