@@ -17,8 +17,10 @@ import ../proofs/bits {
 import ../proofs/counting { rank }
 import ./column { Column, row_count_for, row_size }
 import ./marked { copy_marked }
+import ./minimum_pair { MinimumPair }
 import ./range_minimum {
-  RangeMinimum, are_minimums, is_in_row, last_marked, max_height, row_minimums,
+  MarkedRow, RangeMinimum, marks_row, are_minimums, is_in_row, last_marked, max_height,
+  row_minimums,
 }
 import ./scratch { refill }
 
@@ -42,10 +44,9 @@ pub type PermutationGraph {
   passed_counts: Column,
   // For each block, how many runners finish ahead of the first of its runners to finish.
   fewest_ahead: RangeMinimum,
-  // For each block, how many runners finish behind the last of its runners to finish. Then it has
-  // each block again, without its hidden runners. A tree of their own would cost a small graph too
-  // much, since the least that one takes is a row.
-  fewest_behind: RangeMinimum,
+  // For each block, how many runners finish behind the last of its runners to finish. The first
+  // index goes by all of its runners, and the second by those who aren't hidden.
+  fewest_behind: MinimumPair,
   // The start of the runner at each finish. A hidden runner has the last start, which is before
   // nobody's.
   starts: RangeMinimum,
@@ -60,13 +61,9 @@ pub type PermutationGraph {
     @passed_counts.at(start) == neighbors_before(@order, start, :passed, @size)
   }
   claim are_minimums(@fewest_ahead.keys, @order) and @fewest_ahead.largest == max(@size - 1, 0)
-  claim @hidden.size == @size and @fewest_behind.keys.size == 2 * row_count_for(@size)
-  claim are_minimums(@fewest_behind.keys[..row_count_for(@size)], from_the_back(@order))
-    and @fewest_behind.largest == max(@size - 1, 0)
-  claim are_minimums(
-    @fewest_behind.keys[row_count_for(@size)..],
-    shown_from_the_back(@order, @hidden),
-  )
+  claim @hidden.size == @size and @fewest_behind.largest() == max(@size - 1, 0)
+  claim are_minimums(@fewest_behind.first(), from_the_back(@order))
+  claim are_minimums(@fewest_behind.second(), shown_from_the_back(@order, @hidden))
   claim is_inverse(@starts.keys, @order, @hidden) and @starts.largest == max(@size - 1, 0)
 
 // Whether the runner at `start` passed the one at `other`, or was passed by her.

@@ -14,14 +14,14 @@ pub const max_height = 6
 // The first level has the keys, and the last has at most one row.
 pub type RangeMinimum {
   levels: List<Column>,
+  pub readonly size: u32,
   pub readonly keys: ProofOnly<List<u32>>,
   // No key or limit is above this, and it fills up each level's last row.
   pub readonly largest: ProofOnly<Int>,
 }
   claim @levels.size > 0 and @levels[0].holds(@keys, @largest)
   claim @levels.size <= max_height and @levels[@levels.size - 1].size() <= row_size
-  claim @keys.size <= u32.max_value()
-    and @levels.sum(level => level.size()) <= 2 * @keys.size + row_size
+  claim @size == @keys.size and @levels.sum(level => level.size()) <= 2 * @keys.size + row_size
   claim @levels.sum(level => level.size()) <= room_for(@keys.size)
   claim every level in @levels { level.size() % row_size == 0 and level.fits(@largest) }
   claim every height in 1..@levels.size {
@@ -38,9 +38,10 @@ pub fn RangeMinimum.new(keys: [u32], largest: Int) -> RangeMinimum {
   claim result.keys == keys and result.largest == max(largest, 0)
 
   spec filling = max(largest, 0)
+  size = u32(keys.size)
   var levels: List<Column> = [Column.new(keys, largest)]
   if keys.size <= row_size {
-    return RangeMinimum { levels, keys: proof_only(keys), largest: proof_only(filling) }
+    return RangeMinimum { levels, size, keys: proof_only(keys), largest: proof_only(filling) }
   }
 
   var level = row_minimums(keys)
@@ -59,7 +60,7 @@ pub fn RangeMinimum.new(keys: [u32], largest: Int) -> RangeMinimum {
     levels.push(Column.new(level, largest))
   }
 
-  RangeMinimum { levels, keys: proof_only(keys), largest: proof_only(filling) }
+  RangeMinimum { levels, size, keys: proof_only(keys), largest: proof_only(filling) }
 }
 
 pub inline fn RangeMinimum.get(self, at: Size) -> u32 {
@@ -92,10 +93,10 @@ pub spec fn are_minimums(minimums: [u32], keys: [u32]) -> Bool {
 }
 
 // The word marks just those of a row's keys that are below the limit, from a position on.
-pub spec fn RangeMinimum.marks_row(self, marks: u64, row: Int, from: Int, limit: Int) -> Bool {
+pub spec fn marks_row(keys: [u32], marks: u64, row: Int, from: Int, limit: Int) -> Bool {
   every lane in 0..row_size {
     at = row * row_size + lane
-    has_bit(marks, lane) == (max(from, 0) <= at < @keys.size and @keys[at] < limit)
+    has_bit(marks, lane) == (max(from, 0) <= at < keys.size and keys[at] < limit)
   }
 }
 
@@ -106,7 +107,7 @@ pub data MarkedRow { row: Size, marks: u64 }
 pub inline fn RangeMinimum.next_below(self, from: Size, limit: u32) -> MarkedRow? {
   proved require limit <= @largest
   claim if result is some(found) {
-    found.marks != 0 and @marks_row(found.marks, found.row, from, limit)
+    found.marks != 0 and marks_row(@keys, found.marks, found.row, from, limit)
   }
 
   claim Column.below.calls.size < 2 * max_height
@@ -153,7 +154,7 @@ pub inline fn RangeMinimum.next_below(self, from: Size, limit: u32) -> MarkedRow
         spec start = row * row_size
       }
 
-      prove @marks_row(marks, row, from, limit)
+      prove marks_row(@keys, marks, row, from, limit)
       return MarkedRow { row, marks }
     }
 

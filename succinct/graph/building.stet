@@ -34,7 +34,7 @@ pub fn PermutationGraph.new(
     finishes: Column.new(finishes, size - 1),
     passed_counts,
     fewest_ahead: RangeMinimum.new(row_minimums(finishes), size - 1),
-    fewest_behind: RangeMinimum.new(fewest_behind + fewest_shown_behind, size - 1),
+    fewest_behind: MinimumPair.new(fewest_behind, fewest_shown_behind, size - 1),
     starts: RangeMinimum.new(scratch, size - 1),
     order: proof_only(finishes),
     hidden: proof_only(hidden),

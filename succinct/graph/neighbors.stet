@@ -65,34 +65,33 @@ inline fn PermutationGraph.each_block<E>(
   proved require @has(vertex)
 
   // Those whom she passed are the first `count` starters to finish behind her. Those who passed her
-  // are the starters after her who finish ahead. The count is reached before an index's second
-  // half.
+  // are the starters after her who finish ahead.
   count = vertex.neighbor_count(side)
-  index = if side is :passed { @fewest_behind } else { @fewest_ahead }
+  spec keys = @block_keys(side)
   (limit, from, flip) = match side {
     :passed => (u32(@size - 1 - vertex.finish), 0, u64.max_value())
     :passed_by => (vertex.finish, Int(vertex.start), u64(0))
   }
 
-  proof search_starts(self, vertex, side, index, limit, from)
+  proof search_starts(self, vertex, side, limit, from)
   var next_block: Size = from / block_size, found: Size = 0
   spec var opened = 0
   while found < count {
     // It opens no block in vain, apart from the one that it starts in.
     invariant 0 <= opened <= min(found, count) + Int(next_block > from / block_size)
     invariant Column.below.calls.size <= max_rows * opened
-    invariant from / block_size <= next_block <= index.keys.size + row_size
+    invariant from / block_size <= next_block <= keys.size + row_size
       and found <= count + block_size
     invariant min(found, count)
       == neighbors_before(@order, vertex.start, side, next_block * block_size)
     decreases 2 * @size + row_size - next_block
 
     // Some neighbors are still to come, and the index leads to every one.
-    blocks = index.next_below(next_block, limit) else never
+    blocks = @next_blocks(side, next_block, limit) else never
 
     first = blocks.row * row_size
     spec var searched = max(next_block, first)
-    proof blocks_are_skipped(@order, vertex.start, side, index.keys, limit, next_block, searched)
+    proof blocks_are_skipped(@order, vertex.start, side, keys, limit, next_block, searched)
     var lanes =
       u64.max_value() <<% max(from - (first + blocks.marks.trailing_zeros()) * block_size, 0)
     var rest = blocks.marks, upcoming = rest
@@ -107,15 +106,15 @@ inline fn PermutationGraph.each_block<E>(
         and found <= count + block_size
 
       // What's left of the marks is just the blocks that still have to be opened.
-      invariant index.marks_row(rest, blocks.row, searched, limit)
+      invariant marks_row(keys, rest, blocks.row, searched, limit)
       invariant min(found, count)
         == neighbors_before(@order, vertex.start, side, searched * block_size)
       invariant rest == 0 or are_lanes_from(lanes, first + rest.trailing_zeros(), from)
 
       @prefetch(first + upcoming.trailing_zeros(), labels)
       block = first + rest.trailing_zeros()
-      proof next_marked(index, rest, blocks.row, searched, limit)
-      proof blocks_are_skipped(@order, vertex.start, side, index.keys, limit, searched, block)
+      proof next_marked(keys, rest, blocks.row, searched, limit)
+      proof blocks_are_skipped(@order, vertex.start, side, keys, limit, searched, block)
       ahead = @finishes.below(block, vertex.finish)
       matches = (ahead ^ flip) & lanes
       proof block_is_marked(self, vertex, side, block, ahead, flip, lanes, from)
@@ -130,8 +129,23 @@ inline fn PermutationGraph.each_block<E>(
       spec searched = block + 1
     }
 
-    proof row_is_finished(@order, vertex.start, side, index, limit, rest, blocks.row, searched)
+    proof row_is_finished(@order, vertex.start, side, keys, limit, rest, blocks.row, searched)
     next_block = first + row_size
+  }
+}
+
+// The keys of the index that leads to the neighbors on one side.
+spec fn PermutationGraph.block_keys(self, side: Side) -> [u32] {
+  if side is :passed { @fewest_behind.first() } else { @fewest_ahead.keys[..] }
+}
+
+// Searches that index from a block on.
+inline fn PermutationGraph.next_blocks(self, side: Side, from: Size, limit: u32) -> MarkedRow? {
+  proved require limit < @size
+
+  match side {
+    :passed => @fewest_behind.next_in_first(from, limit)
+    :passed_by => @fewest_ahead.next_below(from, limit)
   }
 }
 

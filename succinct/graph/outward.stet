@@ -57,12 +57,9 @@ inline fn PermutationGraph.passed_before(self, vertex: Vertex, end: Size) -> Siz
   matches = ~@finishes.below(near, vertex.finish) & ((u64(1) << (end % block_size)) - 1)
   if @last_shown(near, matches) is some(last) { return last }
 
-  // This searches the second half of the index, so a key in the first half means that nobody's
-  // left.
-  half = @finishes.row_count()
   limit = u32(@size - 1 - vertex.finish)
-  proof second_half_leads(self, vertex, near)
-  far = try Size.of((try @fewest_behind.last_below(half + near, limit)) - half)
+  proof shown_index_leads(self, vertex, near)
+  far = try @fewest_behind.last_in_second(near, limit)
   @last_shown(far, ~@finishes.below(far, vertex.finish))
 }
 

@@ -105,24 +105,14 @@ spec fn leads_to_neighbors(
   }
 }
 
-proof fn search_starts(
-  graph: PermutationGraph,
-  vertex: Vertex,
-  side: Side,
-  index: RangeMinimum,
-  limit: Int,
-  from: Int,
-) {
+proof fn search_starts(graph: PermutationGraph, vertex: Vertex, side: Side, limit: Int, from: Int) {
   require graph.has(vertex)
   require match side {
-    :passed => index.keys == graph.fewest_behind.keys
-      and limit == graph.size - 1 - vertex.finish
-      and from == 0
-    :passed_by =>
-      index.keys == graph.fewest_ahead.keys and limit == vertex.finish and from == vertex.start
+    :passed => limit == graph.size - 1 - vertex.finish and from == 0
+    :passed_by => limit == vertex.finish and from == vertex.start
   }
 
-  claim leads_to_neighbors(index.keys, limit, graph.order, vertex.start, side)
+  claim leads_to_neighbors(graph.block_keys(side), limit, graph.order, vertex.start, side)
   claim neighbors_before(graph.order, vertex.start, side, from / block_size * block_size) == 0
 }
 
@@ -141,22 +131,20 @@ proof fn blocks_are_skipped(
     == neighbors_before(finishes, start, side, high * block_size)
 }
 
-proof fn next_marked(index: RangeMinimum, marks: u64, row: Int, from: Int, limit: Int) {
-  require 0 <= row, 0 <= from, index.marks_row(marks, row, from, limit)
+proof fn next_marked(keys: [u32], marks: u64, row: Int, from: Int, limit: Int) {
+  require 0 <= row, 0 <= from, marks_row(keys, marks, row, from, limit)
 
   spec block = row * row_size + marks.trailing_zeros()
   claim if marks != 0 {
-    from <= block < min(index.keys.size, row * row_size + row_size) and index.keys[block] < limit
+    from <= block < min(keys.size, row * row_size + row_size) and keys[block] < limit
   } else {
     block == row * row_size + row_size
   }
 
-  claim every other in max(from, row * row_size)..min(block, index.keys.size) {
-    index.keys[other] >= limit
-  }
+  claim every other in max(from, row * row_size)..min(block, keys.size) { keys[other] >= limit }
 
-  claim index.marks_row(masks.clear_first_set_bit(marks), row, block + 1, limit)
-  claim index.marks_row(marks, row, max(from, row * row_size), limit)
+  claim marks_row(keys, masks.clear_first_set_bit(marks), row, block + 1, limit)
+  claim marks_row(keys, marks, row, max(from, row * row_size), limit)
 
   lowest_bit(marks)
 }
@@ -165,7 +153,7 @@ proof fn row_is_finished(
   finishes: [u32],
   start: Int,
   side: Side,
-  index: RangeMinimum,
+  keys: [u32],
   limit: Int,
   marks: u64,
   row: Int,
@@ -173,8 +161,8 @@ proof fn row_is_finished(
 ) {
   spec end = row * row_size + row_size
 
-  require leads_to_neighbors(index.keys, limit, finishes, start, side)
-  require 0 <= row, row * row_size <= from <= end, index.marks_row(marks, row, from, limit)
+  require leads_to_neighbors(keys, limit, finishes, start, side)
+  require 0 <= row, row * row_size <= from <= end, marks_row(keys, marks, row, from, limit)
   require marks == 0
     or neighbors_before(finishes, start, side, from * block_size)
       == neighbors_before(finishes, start, side, finishes.size)
@@ -304,8 +292,8 @@ proof fn block_has_match(
   }
 
   require match side {
-    :passed =>
-      flip == u64.max_value() and graph.fewest_behind.keys[block] < graph.size - 1 - vertex.finish
+    :passed => flip == u64.max_value()
+      and graph.fewest_behind.first()[block] < graph.size - 1 - vertex.finish
     :passed_by => flip == 0 and graph.fewest_ahead.keys[block] < vertex.finish
   }
 
@@ -313,7 +301,7 @@ proof fn block_has_match(
 
   spec keys = if side is :passed { from_the_back(graph.order) } else { graph.order }
   spec key = if side is :passed {
-    graph.fewest_behind.keys[block]
+    graph.fewest_behind.first()[block]
   } else {
     graph.fewest_ahead.keys[block]
   }
@@ -348,24 +336,25 @@ proof fn finish_is_taken(finishes: [u32], finish: Int) {
   count_ahead(finishes, finish + 1)
 }
 
-// Of the blocks before hers, the index's second half leads to just those with someone to stop at.
-proof fn second_half_leads(graph: PermutationGraph, vertex: Vertex, near: Int) {
-  spec (keys, half) = (graph.fewest_behind.keys, row_count_for(graph.size))
+// Of the blocks before hers, the index of shown runners leads to just those with someone to stop
+// at.
+proof fn shown_index_leads(graph: PermutationGraph, vertex: Vertex, near: Int) {
+  spec keys = graph.fewest_behind.second()
   spec limit = graph.size - 1 - vertex.finish
 
   require graph.has(vertex), 0 <= near * block_size <= vertex.start
 
   claim every other in 0..graph.size {
-    if graph.shows(vertex, other) { keys[half + other / block_size] < limit }
+    if graph.shows(vertex, other) { keys[other / block_size] < limit }
   }
 
   claim every block in 0..near {
-    if keys[half + block] < limit {
+    if keys[block] < limit {
       any other in block * block_size..block * block_size + block_size {
         graph.shows(vertex, other)
       }
     }
   } by {
-    prove is_in_row(shown_from_the_back(graph.order, graph.hidden), block, keys[half + block])
+    prove is_in_row(shown_from_the_back(graph.order, graph.hidden), block, keys[block])
   }
 }
