@@ -16,8 +16,9 @@ import ./succinct/column { Column, row_count_for, row_size }
 import ./succinct/marked { in_whole_rows }
 import ./succinct/packed { Packed }
 import ./succinct/permutation_graph {
-  End, PermutationGraph, Side, Vertex, is_farther, is_neighbor, is_ranking, max_rows,
+  End, PermutationGraph, Side, Vertex, is_farther, is_neighbor, max_rows,
 }
+import ./succinct/proofs/ranking { is_ranking }
 import ./succinct/ranks { Ranks }
 import ./succinct/scratch { refill, resize }
 

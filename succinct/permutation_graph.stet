@@ -18,11 +18,13 @@ import ../proofs/counting { rank }
 import ./column { Column, row_count_for, row_size }
 import ./marked { copy_marked }
 import ./minimum_pair { MinimumPair }
+import ./proofs/ranking { count_ahead, is_ranking }
 import ./range_minimum {
   MarkedRow, RangeMinimum, marks_row, are_minimums, is_in_row, last_marked, max_height,
   row_minimums,
 }
 import ./scratch { refill }
+import ./shown_starts { ShownStarts }
 
 // A block is a row of the finishes.
 const block_size = row_size
@@ -38,7 +40,7 @@ pub type Side = passed | passed_by
 pub type End = first | second
 
 pub type PermutationGraph {
-  pub readonly size: Size,
+  pub readonly size: u32,
   finishes: Column,
   // For each start, how many runners she passed. The number who passed her follows from it.
   passed_counts: Column,
@@ -47,14 +49,13 @@ pub type PermutationGraph {
   // For each block, how many runners finish behind the last of its runners to finish. The first
   // index goes by all of its runners, and the second by those who aren't hidden.
   fewest_behind: MinimumPair,
-  // The start of the runner at each finish. A hidden runner has the last start, which is before
-  // nobody's.
-  starts: RangeMinimum,
+  // The inverse permutation, for searches in the order of finishes.
+  starts: ShownStarts,
   // The finishes that it was made from, and whether the runner at each start is hidden.
   pub readonly order: ProofOnly<List<u32>>,
   pub readonly hidden: ProofOnly<List<Bool>>,
 }
-  claim @size == @order.size and @size <= u32.max_value() and is_ranking(@order)
+  claim @size == @order.size and is_ranking(@order)
   claim @finishes.holds(@order, max(@size - 1, 0))
   claim @passed_counts.size() == @finishes.size()
   claim every start in 0..@size {
@@ -64,7 +65,7 @@ pub type PermutationGraph {
   claim @hidden.size == @size and @fewest_behind.largest() == max(@size - 1, 0)
   claim are_minimums(@fewest_behind.first(), from_the_back(@order))
   claim are_minimums(@fewest_behind.second(), shown_from_the_back(@order, @hidden))
-  claim is_inverse(@starts.keys, @order, @hidden) and @starts.largest == max(@size - 1, 0)
+  claim @starts.finishes == @order and @starts.hidden == @hidden
 
 // Whether the runner at `start` passed the one at `other`, or was passed by her.
 pub spec fn is_neighbor(finishes: [u32], start: Int, side: Side, other: Int) -> Bool {
@@ -79,11 +80,6 @@ pub spec fn neighbors_before(finishes: [u32], start: Int, side: Side, end: Int) 
   claim 0 <= result <= max(end, 0)
 
   rank(other => is_neighbor(finishes, start, side, other), end)
-}
-
-// Each of the numbers from 0 up to its size comes once.
-pub spec fn is_ranking(finishes: [u32]) -> Bool {
-  (every finish in finishes { finish < finishes.size }) and finishes.all_distinct(finish => finish)
 }
 
 // A runner of the graph, with all that's stored about her.

@@ -28,14 +28,13 @@ pub fn PermutationGraph.new(
   hide(edit scratch, hidden)
   fewest_shown_behind = row_minimums(scratch)
 
-  invert(finishes, hidden, edit scratch)
   PermutationGraph {
-    size,
+    size: u32(size),
     finishes: Column.new(finishes, size - 1),
     passed_counts,
     fewest_ahead: RangeMinimum.new(row_minimums(finishes), size - 1),
     fewest_behind: MinimumPair.new(fewest_behind, fewest_shown_behind, size - 1),
-    starts: RangeMinimum.new(scratch, size - 1),
+    starts: ShownStarts.new(finishes, hidden, edit scratch),
     order: proof_only(finishes),
     hidden: proof_only(hidden),
   }
@@ -50,25 +49,6 @@ simd fn hide(edit keys: [u32], hidden: [Bool]) {
 
   for at in 0..keys.size {
     keys[at] = if hidden[at] { u32(keys.size - 1) } else { keys[at] }
-  }
-}
-
-fn invert(finishes: [u32], hidden: [Bool], edit starts: List<u32>) {
-  proved require finishes.size <= u32.max_value(),
-    is_ranking(finishes),
-    hidden.size == finishes.size
-  claim is_inverse(starts, finishes, hidden)
-
-  refill(edit starts, finishes.size, 0)
-  for start, finish in finishes {
-    starts[finish] = u32(if hidden[start] { finishes.size - 1 } else { start })
-  }
-
-  prove every finish, start in starts {
-    start == finishes.size - 1
-      or (start < finishes.size and finishes[start] == finish and not hidden[start])
-  } by {
-    finish_is_taken(finishes, finish)
   }
 }
 

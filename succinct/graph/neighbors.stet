@@ -69,7 +69,7 @@ inline fn PermutationGraph.each_block<E>(
   count = vertex.neighbor_count(side)
   spec keys = @block_keys(side)
   (limit, from, flip) = match side {
-    :passed => (u32(@size - 1 - vertex.finish), 0, u64.max_value())
+    :passed => (@size - 1 - vertex.finish, 0, u64.max_value())
     :passed_by => (vertex.finish, Int(vertex.start), u64(0))
   }
 

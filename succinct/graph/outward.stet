@@ -35,10 +35,7 @@ pub simd fn PermutationGraph.next_passed(self, vertex: Vertex, end: End, last: S
 
   match end {
     :first => @passed_before(vertex, last)
-    :second => {
-      found = try @starts.next_below(Int(@finishes.get(last)) + 1, vertex.start)
-      Int(@starts.get(found.row * row_size + found.marks.trailing_zeros()))
-    }
+    :second => @starts.next_before(Int(@finishes.get(last)) + 1, vertex.start)
   }
 }
 
@@ -55,21 +52,21 @@ inline fn PermutationGraph.passed_before(self, vertex: Vertex, end: Size) -> Siz
 
   near = end / block_size
   matches = ~@finishes.below(near, vertex.finish) & ((u64(1) << (end % block_size)) - 1)
-  if @last_shown(near, matches) is some(last) { return last }
+  if @last_shown(vertex, near, matches) is some(last) { return last }
 
-  limit = u32(@size - 1 - vertex.finish)
+  limit = @size - 1 - vertex.finish
   proof shown_index_leads(self, vertex, near)
   far = try @fewest_behind.last_in_second(near, limit)
-  @last_shown(far, ~@finishes.below(far, vertex.finish))
+  @last_shown(vertex, far, ~@finishes.below(far, vertex.finish))
 }
 
-// Returns the last start that a word marks in a block, leaving out the hidden runners. The inverse
-// permutation tells who they are, except at the graph's last start, which mustn't be marked.
-inline fn PermutationGraph.last_shown(self, block: Size, marks: u64) -> Size? {
+// Takes a word that marks some of a block's starts before hers. Returns the last that isn't hidden.
+inline fn PermutationGraph.last_shown(self, vertex: Vertex, block: Size, marks: u64) -> Size? {
   spec first = block * block_size
-  proved require first < @size,
+  proved require @has(vertex),
+    first < @size,
     every lane in 0..block_size {
-      if has_bit(marks, lane) { first + lane < @size - 1 }
+      if has_bit(marks, lane) { first + lane < vertex.start }
     }
 
   claim if result is some(last) {
@@ -98,7 +95,7 @@ inline fn PermutationGraph.last_shown(self, block: Size, marks: u64) -> Size? {
     proof highest_bit(rest)
     proof highest_bit_is_cleared(rest)
     start = last_marked(block, rest)
-    if @starts.get(@finishes.get(start)) == start { return start }
+    if @starts.shows(start, @finishes.get(start)) { return start }
     rest ^= u64(1) << (rest.bit_width() - 1)
   }
 

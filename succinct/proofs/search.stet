@@ -59,18 +59,6 @@ proof fn none_after_last(finishes: [u32], start: Int, side: Side, end: Int) {
   }
 }
 
-// As many runners finish ahead of a place as its number says.
-proof fn count_ahead(finishes: [u32], place: Int) {
-  require is_ranking(finishes), 0 <= place <= finishes.size
-  decreases finishes.size - place
-  claim finishes.count(finish => place <= finish < finishes.size) == finishes.size - place
-
-  if place < finishes.size {
-    count_ahead(finishes, place + 1)
-    pigeonhole_in_range(finishes, finish => Int(finish), 0, finishes.size)
-  }
-}
-
 proof fn balance_so_far(finishes: [u32], start: Int, end: Int) {
   require is_ranking(finishes), 0 <= start < finishes.size, 0 <= end <= finishes.size
   decreases end
@@ -313,27 +301,6 @@ proof fn block_has_match(
     spec lane = at - block * block_size
     prove has_bit((ahead ^ flip) & lanes, lane)
   }
-}
-
-spec fn is_inverse(starts: [u32], finishes: [u32], hidden: [Bool]) -> Bool {
-  starts.size == finishes.size
-    and hidden.size == finishes.size
-    and (every start, finish in finishes {
-      finish < starts.size
-        and starts[finish] == if hidden[start] { finishes.size - 1 } else { start }
-    })
-    and every finish, start in starts {
-      start == finishes.size - 1
-        or (start < finishes.size and finishes[start] == finish and not hidden[start])
-    }
-}
-
-proof fn finish_is_taken(finishes: [u32], finish: Int) {
-  require is_ranking(finishes), 0 <= finish < finishes.size
-  claim any start in 0..finishes.size { finishes[start] == finish }
-
-  count_ahead(finishes, finish)
-  count_ahead(finishes, finish + 1)
 }
 
 // Of the blocks before hers, the index of shown runners leads to just those with someone to stop
