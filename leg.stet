@@ -4,7 +4,7 @@
 
 part proofs/leg
 
-import ./numbering { has_ids_of, is_marked }
+import ./numbering { has_ids_of }
 import ./proofs/bits { has_member, members_below }
 import ./proofs/counting { rank_same }
 import ./proofs/orders {
@@ -12,8 +12,8 @@ import ./proofs/orders {
   ranks_make_filter, shared_before, shared_ids, shared_place, sharing_keeps_order,
 }
 import ./rules { also_in, gain, gap_between, has_no_repeats, overtakes, place_in }
-import ./succinct/column { Column, row_count_for, row_size }
-import ./succinct/marked { in_whole_rows }
+import ./succinct/bit_set
+import ./succinct/column { Column }
 import ./succinct/packed { Packed }
 import ./succinct/permutation_graph {
   End, PermutationGraph, Side, Vertex, is_farther, is_neighbor, max_rows,
@@ -21,6 +21,7 @@ import ./succinct/permutation_graph {
 import ./succinct/proofs/ranking { is_ranking }
 import ./succinct/ranks { Ranks }
 import ./succinct/scratch { refill, resize }
+import ./succinct/rows { in_whole_rows, row_count_for, row_size }
 
 pub type Leg {
   graph: PermutationGraph,
@@ -116,11 +117,11 @@ pub fn Leg.new(
     (starts[id] != 0) == (first.has(all_bibs[id]) and second.has(all_bibs[id]))
   }
 
-  runners = mark_where(id_count, id => starts[id] != 0)
-  places = mark_where(earlier.size, place => starts[earlier[place]] != 0)
+  runners = bit_set.of_passing(id_count, id => starts[id] != 0)
+  places = bit_set.of_passing(earlier.size, place => starts[earlier[place]] != 0)
 
   refill(edit scratch.flags, ids.size, false)
-  for start, id in ids { scratch.flags[start] = is_marked(declined_ids, id) }
+  for start, id in ids { scratch.flags[start] = bit_set.has(declined_ids, id) }
   graph = PermutationGraph.new(finishes, scratch.flags, edit scratch.numbers)
 
   resize(edit scratch.numbers, ids.size)
@@ -180,28 +181,6 @@ fn list_finishes(
     finishes[starts[id] - 1] = u32(finish)
     finish += 1
   }
-}
-
-// Returns a bit set of the numbers below `size` that pass a test.
-inline fn mark_where(size: Size, is_member: fn(Size) -> Bool) -> List<u64> {
-  claim result.size == row_count_for(size)
-  claim every n in 0..result.size * 64 { has_member(result, n) == (n < size and is_member(n)) }
-
-  var words = List.filled(size.ceil_div(64), u64(0))
-  for at in 0..words.size {
-    var word: u64 = 0
-    for bit in 0..min(size - at * 64, 64) {
-      invariant every lane in 0..64 {
-        has_bit(word, lane) == (lane < bit and is_member(at * 64 + lane))
-      }
-
-      word |= u64(Int(is_member(at * 64 + bit))) << bit
-    }
-
-    words[at] = word
-  }
-
-  words
 }
 
 // Lists the ids that both orders have, in the earlier order.

@@ -1,10 +1,10 @@
 // Gives each bib an id, which is its position among all of the race's bibs in rising order.
 
 import sorted/numbers
-import ./proofs/bits { has_member, member_is_added, members_below }
+import ./proofs/bits { has_member, members_below }
 import ./proofs/orders { are_ids }
 import ./rules { is_recorded, is_rising }
-import ./succinct/marked { members_are_listed, set_members }
+import ./succinct/bit_set { members_are_listed }
 import ./succinct/ranks { Ranks }
 import ./succinct/scratch { resize }
 
@@ -63,7 +63,7 @@ pub simd fn Numbering.new(mats: [List<u32>]) -> Numbering {
   if range.ceil_div(max_bits_per_reading) > reading_count { return number_scattered(mats) }
 
   offsets = mark_offsets(mats, lowest, range)
-  members = set_members(offsets)
+  members = bit_set.members(offsets)
   proof members_are_listed(members, offsets)
   bibs = members.map(offset => offset + lowest)
 
@@ -82,7 +82,7 @@ inline fn mark_offsets(mats: [List<u32>], lowest: u32, range: Size) -> List<u64>
     has_member(result, offset) == is_recorded(mats, lowest + offset)
   }
 
-  var offsets = List.filled(range.ceil_div(64), u64(0))
+  var offsets = bit_set.empty(range)
   for mat, order in mats {
     invariant offsets.size == (range + 63) / 64
     invariant every offset in 0..offsets.size * 64 {
@@ -97,9 +97,7 @@ inline fn mark_offsets(mats: [List<u32>], lowest: u32, range: Size) -> List<u64>
             or any before in 0..at { order[before] == lowest + offset })
       }
 
-      spec earlier = offsets
-      offsets[(bib - lowest) / 64] |= u64(1) << ((bib - lowest) % 64)
-      proof member_is_added(earlier, offsets, bib - lowest)
+      bit_set.add(edit offsets, bib - lowest)
     }
   }
 
@@ -147,22 +145,15 @@ pub fn Numbering.mark(self, chosen: [u32]) -> List<u64> {
   proved require @bibs.size <= u32.max_value()
   claim has_ids_of(result, chosen, @bibs)
 
-  var marks = List.filled(@bibs.size.ceil_div(64), u64(0))
+  var marks = bit_set.empty(@bibs.size)
   for at, bib in chosen {
     invariant has_ids_of(marks, chosen[..at], @bibs)
 
     id = @id(bib) else continue
-    marks[id / 64] |= u64(1) << (id % 64)
+    bit_set.add(edit marks, u32(id))
   }
 
   marks
-}
-
-pub inline fn is_marked(set: [u64], id: u32) -> Bool {
-  proved require id / 64 < set.size
-  claim result == has_member(set, id)
-
-  (set[id / 64] >> (id % 64)) & 1 == 1
 }
 
 fn Numbering.id(self, bib: u32) -> Size? {

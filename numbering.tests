@@ -20,5 +20,5 @@ test "a list marks just its own bibs, whatever else it has" (bibs: List<u8>, cho
   numbering = Numbering.new([bibs.map(bib => step * bib)])
   chosen_bibs = chosen.map(bib => step * bib) + [u32.max_value()]
   marks = numbering.mark(chosen_bibs)
-  for id, bib in numbering.bibs { expect is_marked(marks, u32(id)) == chosen_bibs.has(bib) }
+  for id, bib in numbering.bibs { expect bit_set.has(marks, u32(id)) == chosen_bibs.has(bib) }
 }

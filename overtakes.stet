@@ -12,7 +12,7 @@ part whole_race, shortlist, proofs/race, proofs/whole_lists, proofs/rivals, proo
 import cpu/simd512
 import sorted/numbers
 import ./leg { Leg, Scratch, all_met, has_shared_ids, is_met, she_is_at_her_start, vertex_is_right }
-import ./numbering { Numbering, has_ids_of, is_marked }
+import ./numbering { Numbering, has_ids_of }
 import ./places { Places, is_small_enough, legs_per_run }
 import ./proofs/bits { has_member, members_below, members_in_word, ones_below }
 import ./proofs/counting { rank, rank_stays }
@@ -23,11 +23,13 @@ import ./rules {
   gap_at, has_no_repeats, has_passed, has_split, has_stayed_ahead, is_ahead, is_better, is_recorded,
   is_repeated, is_rising, is_shot, leg_gain, passed_by_on, passed_on, place_in, times_passed,
 }
-import ./succinct/column { Column, row_count_for, row_size }
-import ./succinct/marked { copy_marked, in_whole_rows, members_are_listed, set_members }
+import ./succinct/bit_set { members_are_listed }
+import ./succinct/column { Column }
+import ./succinct/marked { copy_marked }
 import ./succinct/permutation_graph { End, Side, Vertex }
 import ./succinct/prefix_sets { PrefixSets, is_prefix }
 import ./succinct/scratch { refill }
+import ./succinct/rows { in_whole_rows, row_count_for, row_size }
 
 // The number that identifies a runner. The numbers in use needn't be consecutive.
 pub type Bib = u32
@@ -395,7 +397,7 @@ pub fn Runner.shortlist(self, cameras: [Int], max_entries: Int, max_gap: Int) ->
     fail NoSuchMat { mat }
   }
 
-  if is_marked(@race.declined_ids, @id) { return [] }
+  if bit_set.has(@race.declined_ids, @id) { return [] }
   @best_shots(cameras, max_entries, max_gap)
 }
 

@@ -5,7 +5,8 @@ part proofs/places
 import ./proofs/bits { ones_stay, word_counts }
 import ./proofs/counting { rank }
 import ./rules { has_no_repeats, place_in }
-import ./succinct/column { Column, row_size, run_size }
+import ./succinct/column { Column, run_size }
+import ./succinct/rows { row_size }
 
 // A runner's places are side by side in the table. At a mat that missed her, it has `missed`.
 pub type Places { table: Column, pub readonly mat_count: Size, missed: u32 }

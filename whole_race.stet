@@ -201,7 +201,7 @@ simd fn Runner.rivals_by_sets(self, splits: [Split], overtake_count: Size) -> Li
 
   simd512.enable()
   met_again = @met_again(splits)
-  ids = set_members(met_again)
+  ids = bit_set.members(met_again)
   if not @prefers_places(ids.size, overtake_count) { return rivals_by_sorting(splits) }
 
   rivals = @count_rivals(splits, ids)

@@ -94,14 +94,6 @@ pub proof fn lowest_bit(word: u64) {
   }
 }
 
-pub proof fn member_is_added(before: [u64], after: [u64], member: u32) {
-  require member / 64 < before.size
-  require after == before.with_item_at(member / 64, before[member / 64] | (u64(1) << (member % 64)))
-  claim every n in 0..after.size * 64 {
-    has_member(after, n) == (n == member or has_member(before, n))
-  }
-}
-
 pub proof fn ones_from(word: u64, start: Int) {
   require 0 <= start < 64
   claim (word >> start).count_ones() == word.count_ones() - ones_below(word, start) by {

@@ -2,8 +2,8 @@
 // into rows of 64, which a few vector instructions compare with a limit.
 
 import masks
+import ./rows { row_count_for, row_size }
 
-pub const row_size = 64
 pub const run_size = 16
 
 const prefetch_distance = 16
@@ -11,8 +11,6 @@ const prefetch_distance = 16
 // Both kinds hold whole rows. The last is filled up with the largest number that the column may
 // hold, which is below no limit.
 pub type Column = narrow(List<u16>) | wide(List<u32>)
-
-pub spec fn row_count_for(size: Int) -> Int { (size + row_size - 1) / row_size }
 
 // How many numbers it holds, with those that fill up the last row.
 pub spec fn Column.size(self) -> Int {

@@ -4,8 +4,9 @@
 // The tree has the first index's keys and then the second's. Only this file knows that, and a
 // search of one index never gives a position in the other.
 
-import ./column { Column, row_size }
+import ./column { Column }
 import ./range_minimum { MarkedRow, RangeMinimum, marks_row, max_height }
+import ./rows { row_size }
 
 pub type MinimumPair { tree: RangeMinimum }
   claim @tree.size % 2 == 0

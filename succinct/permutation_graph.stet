@@ -11,11 +11,12 @@ part graph/building, graph/neighbors, graph/outward, proofs/count_passed, proofs
 
 import masks
 import ../proofs/bits {
-  has_member, highest_bit, highest_bit_is_cleared, lowest_bit, member_is_added, ones_below,
-  ones_from, ones_rise, ones_step, word_counts,
+  has_member, highest_bit, highest_bit_is_cleared, lowest_bit, ones_below, ones_from, ones_rise,
+  ones_step, word_counts,
 }
 import ../proofs/counting { rank }
-import ./column { Column, row_count_for, row_size }
+import ./bit_set
+import ./column { Column }
 import ./marked { copy_marked }
 import ./minimum_pair { MinimumPair }
 import ./proofs/ranking { count_ahead, is_ranking }
@@ -25,6 +26,7 @@ import ./range_minimum {
 }
 import ./scratch { refill }
 import ./shown_starts { ShownStarts }
+import ./rows { row_count_for, row_size }
 
 // A block is a row of the finishes.
 const block_size = row_size

@@ -1,5 +1,5 @@
 import random
-import ./marked { in_whole_rows }
+import ./rows { in_whole_rows }
 
 type Shape = unchanged | reversed | shuffled | jostled | few_far_swaps | last_to_first
 

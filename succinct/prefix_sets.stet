@@ -3,7 +3,9 @@
 
 import ../proofs/bits { has_member }
 import ../rules { has_no_repeats, place_in }
-import ./column { Column, row_count_for }
+import ./bit_set
+import ./column { Column }
+import ./rows { row_count_for }
 
 // Each stored prefix takes a bit for every id. Half as many make a marathon's job 3% slower, and
 // twice as many make it only 1% faster.
@@ -68,7 +70,7 @@ pub fn PrefixSets.new(order: [u32], id_count: Size) -> PrefixSets {
       invariant is_prefix(set, order, place)
       invariant sets.size == before.size and sets[..at * word_count] == before[..at * word_count]
 
-      toggle(edit set, order[place])
+      bit_set.toggle(edit set, order[place])
     }
   }
 
@@ -102,7 +104,7 @@ pub inline fn PrefixSets.write_prefix(self, end: Size, edit set: [u64]) {
       has_member(set, other) == ((0 <= place < stored_end) != (from <= place < at))
     }
 
-    toggle(edit set, id)
+    bit_set.toggle(edit set, id)
   })
 }
 
@@ -110,11 +112,4 @@ pub fn PrefixSets.byte_count(self) -> Int {
   claim 0 <= result <= 768 * @word_count
 
   @order.byte_count() + @sets.size * 8
-}
-
-inline fn toggle(edit set: [u64], id: u32) {
-  proved require id < set.size * 64
-  claim every n in 0..set.size * 64 { has_member(set, n) == (has_member(old set, n) != (n == id)) }
-
-  set[id / 64] ^= u64(1) << (id % 64)
 }

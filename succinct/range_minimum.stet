@@ -6,7 +6,8 @@
 part proofs/range_minimum
 
 import ../proofs/bits { highest_bit }
-import ./column { Column, row_count_for, row_size }
+import ./column { Column }
+import ./rows { row_count_for, row_size }
 
 // This many levels have room for 2^36 keys.
 pub const max_height = 6

@@ -4,9 +4,10 @@
 // It only answers about those who started before someone, so it never needs the last start. That
 // number stands for a hidden runner, which saves a bit set of them. Only this file knows that.
 
-import ./column { Column, row_size }
+import ./column { Column }
 import ./proofs/ranking { finish_is_taken, is_ranking }
 import ./range_minimum { RangeMinimum, max_height, room_for }
+import ./rows { row_size }
 import ./scratch { refill }
 
 pub type ShownStarts {

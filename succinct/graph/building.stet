@@ -62,7 +62,7 @@ simd fn count_passed(finishes: [u32], edit counts: List<u32>) {
 
   // The finishes so far are a bit set. Its words are the leaves of a binary tree, whose root is
   // node 1, and each node counts the finishes under it.
-  var seen = List.filled(finishes.size.ceil_div(64), u64(0))
+  var seen = bit_set.empty(finishes.size)
   height = seen.size.bit_width()
   first_leaf = 1 << height
   var totals = List.filled(2 * first_leaf, u32(0))
@@ -84,12 +84,10 @@ simd fn count_passed(finishes: [u32], edit counts: List<u32>) {
     }
 
     spec leaf = first_leaf + finish / 64
-    spec seen_before = seen
     word = seen[finish / 64]
     proof word_has_later(earlier, seen, first_leaf, finish)
     var count = u32((word >> (finish % 64)).count_ones()), node = first_leaf + Int(finish / 64)
-    seen[finish / 64] = word | (u64(1) << (finish % 64))
-    proof member_is_added(seen_before, seen, finish)
+    bit_set.add(edit seen, finish)
     for climbed in 0..height {
       invariant node == parent(leaf, climbed) and totals.size == 2 * first_leaf
       invariant count == count_later(earlier, first_leaf, finish, climbed)
