@@ -122,7 +122,7 @@ pub fn Leg.new(
 
   refill(edit scratch.flags, ids.size, false)
   for start, id in ids { scratch.flags[start] = bit_set.has(declined_ids, id) }
-  graph = PermutationGraph.new(finishes, scratch.flags, edit scratch.numbers)
+  graph = PermutationGraph.new(finishes, scratch.flags)
 
   resize(edit scratch.numbers, ids.size)
   for start, id in ids { scratch.numbers[start] = all_bibs[id] }

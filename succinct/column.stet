@@ -30,6 +30,13 @@ pub spec fn Column.at(self, at: Int) -> Int {
   }
 }
 
+// Its first `size` numbers.
+pub spec fn Column.numbers(self, size: Int) -> List<u32> {
+  claim result.size == max(size, 0) and every at, number in result { number == @at(at) }
+
+  range_list(0, size).map(at => u32(@at(at)))
+}
+
 // Whether a number is small enough to be stored, or to be a limit.
 pub spec fn Column.fits(self, number: Int) -> Bool { self is :wide(_) or number <= u16.max_value() }
 

@@ -29,12 +29,6 @@ fn hidden_starts(hiding: Hiding, size: Size) -> List<Bool> {
   })
 }
 
-// What's left in the scratch list mustn't matter.
-fn graph_of(finishes: [u32], hidden: [Bool]) -> PermutationGraph {
-  var scratch = List.filled(100, u32.max_value())
-  PermutationGraph.new(finishes, hidden, edit scratch)
-}
-
 fn plain_neighbors(finishes: [u32], start: Size, side: Side) -> List<Int> {
   var found = List<Int>()
   for other, finish in finishes {
@@ -76,14 +70,14 @@ fn nearest_first(graph: PermutationGraph, vertex: Vertex, end: End) -> List<Int>
 test "every runner's neighbors are those that a plain search finds" {
   finishes = permutation(each(Shape.all), each(0, 1, 2, 3, 63, 64, 65, 127, 128, 129, 256, 257))
   hidden = hidden_starts(each(Hiding.all), finishes.size)
-  graph = graph_of(finishes, hidden)
+  graph = PermutationGraph.new(finishes, hidden)
   for start in 0..finishes.size { expect_plain_answers(graph, finishes, hidden, start) }
 }
 
 test "they are in a field that needs a second level in each index too" {
   finishes = permutation(each(Shape.all), 25_000)
   hidden = hidden_starts(each(Hiding.all), finishes.size)
-  graph = graph_of(finishes, hidden)
+  graph = PermutationGraph.new(finishes, hidden)
   for start in [0, 63, 4095, 4096, 12_345, 20_480, 24_960, 24_999] {
     expect_plain_answers(graph, finishes, hidden, start)
   }
@@ -91,7 +85,7 @@ test "they are in a field that needs a second level in each index too" {
 
 test "a search opens no block in vain, apart from the runner's own" {
   finishes = permutation(each(Shape.all), 5000)
-  graph = graph_of(finishes, hidden_starts(:every_other, finishes.size))
+  graph = PermutationGraph.new(finishes, hidden_starts(:every_other, finishes.size))
   side = each(Side.all)
   for start in 0..finishes.size by 13 {
     graph.each_block(graph.vertex(start), side, [], (block, matches, _) => {
@@ -101,6 +95,9 @@ test "a search opens no block in vain, apart from the runner's own" {
 }
 
 test "65,536 runners take 48 bits each, and about a bit more for the indexes, in any order" {
-  graph = graph_of(permutation(each(Shape.all), 65_536), hidden_starts(each(Hiding.all), 65_536))
+  graph = PermutationGraph.new(
+    permutation(each(Shape.all), 65_536),
+    hidden_starts(each(Hiding.all), 65_536),
+  )
   expect graph.byte_count() == 65_536 * (48 + 1) / 8 + 384
 }

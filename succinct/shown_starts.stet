@@ -8,7 +8,6 @@ import ./column { Column }
 import ./proofs/ranking { finish_is_taken, is_ranking }
 import ./range_minimum { RangeMinimum, max_height, room_for }
 import ./rows { row_size }
-import ./scratch { refill }
 
 pub type ShownStarts {
   tree: RangeMinimum,
@@ -31,19 +30,20 @@ spec fn is_inverse(starts: [u32], finishes: [u32], hidden: [Bool]) -> Bool {
     }
 }
 
-pub fn ShownStarts.new(finishes: [u32], hidden: [Bool], edit starts: List<u32>) -> ShownStarts {
+pub fn ShownStarts.new(finishes: [u32], hidden: [Bool]) -> ShownStarts {
   proved require finishes.size <= u32.max_value(),
     is_ranking(finishes),
     hidden.size == finishes.size
   claim result.finishes == finishes and result.hidden == hidden
 
-  last_start = finishes.size - 1
-  refill(edit starts, finishes.size, 0)
+  last_start = u32(max(finishes.size - 1, 0))
+  var starts = Column.filled(finishes.size, last_start)
   for start, finish in finishes {
-    starts[finish] = u32(if hidden[start] { last_start } else { start })
+    starts.set(finish, if hidden[start] { last_start } else { u32(start) })
   }
 
-  prove every finish, start in starts {
+  spec keys = starts.numbers(finishes.size)
+  prove every finish, start in keys {
     start == last_start
       or (start < finishes.size and finishes[start] == finish and not hidden[start])
   } by {
@@ -51,7 +51,7 @@ pub fn ShownStarts.new(finishes: [u32], hidden: [Bool], edit starts: List<u32>) 
   }
 
   ShownStarts {
-    tree: RangeMinimum.new(starts, last_start),
+    tree: RangeMinimum.over(starts, u32(finishes.size), last_start, proof_only(keys)),
     finishes: proof_only(finishes),
     hidden: proof_only(hidden),
   }

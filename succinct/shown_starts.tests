@@ -6,8 +6,7 @@ test "it shows just those who aren't hidden, and leads to them in the order of t
   rng.shuffle(edit finishes)
   hidden_rate = each(0.0, 0.5, 1.0)
   hidden = List.filled_by(size, _ => rng.chance(hidden_rate))
-  var room = List<u32>()
-  starts = ShownStarts.new(finishes, hidden, edit room)
+  starts = ShownStarts.new(finishes, hidden)
 
   for start in 0..size - 1 {
     expect starts.shows(start, finishes[start]) == not hidden[start]

@@ -2,62 +2,58 @@
 
 part of permutation_graph
 
-// Takes the finish of each runner, and whether she's hidden, in the order of their starts. It
-// works in `scratch`.
-pub fn PermutationGraph.new(
-  finishes: [u32],
-  hidden: [Bool],
-  edit scratch: List<u32>,
-) -> PermutationGraph {
+// Takes the finish of each runner, and whether she's hidden, in the order of their starts. It makes
+// no list as long as those that it doesn't keep, since that would leave a gap in the heap.
+pub fn PermutationGraph.new(finishes: [u32], hidden: [Bool]) -> PermutationGraph {
   proved require finishes.size <= u32.max_value(),
     is_ranking(finishes),
     hidden.size == finishes.size
   claim result.order == finishes and result.hidden == hidden
 
   size = finishes.size
-  count_passed(finishes, edit scratch)
-  prove every start, count in scratch {
-    count == neighbors_before(finishes, start, :passed, size) and count <= start
-  }
-
-  passed_counts = Column.new(scratch, size - 1)
-
-  for start, finish in finishes { scratch[start] = u32(size - 1 - finish) }
-  prove scratch == from_the_back(finishes)
-  fewest_behind = row_minimums(scratch)
-  hide(edit scratch, hidden)
-  fewest_shown_behind = row_minimums(scratch)
-
   PermutationGraph {
     size: u32(size),
     finishes: Column.new(finishes, size - 1),
-    passed_counts,
+    passed_counts: count_passed(finishes),
     fewest_ahead: RangeMinimum.new(row_minimums(finishes), size - 1),
-    fewest_behind: MinimumPair.new(fewest_behind, fewest_shown_behind, size - 1),
-    starts: ShownStarts.new(finishes, hidden, edit scratch),
+    fewest_behind: MinimumPair.new(
+      fewest_behind(finishes),
+      fewest_shown_behind(finishes, hidden),
+      size - 1,
+    ),
+    starts: ShownStarts.new(finishes, hidden),
     order: proof_only(finishes),
     hidden: proof_only(hidden),
   }
 }
 
-// Gives each hidden runner the largest key, which is below no limit.
-simd fn hide(edit keys: [u32], hidden: [Bool]) {
-  proved require keys.size <= u32.max_value(), hidden.size == keys.size
-  claim every at, key in keys {
-    key == if hidden[at] { keys.size - 1 } else { (old keys)[at] }
-  }
+// For each block, counts the runners who finish behind the last of its own to finish.
+simd fn fewest_behind(finishes: [u32]) -> List<u32> {
+  proved require finishes.size <= u32.max_value(), is_ranking(finishes)
+  claim are_minimums(result, from_the_back(finishes))
 
-  for at in 0..keys.size {
-    keys[at] = if hidden[at] { u32(keys.size - 1) } else { keys[at] }
-  }
+  row_minimums_by(finishes.size, start => u32(finishes.size - 1) - finishes[start])
+}
+
+// The same, but a hidden runner has the largest count, which is below no limit.
+simd fn fewest_shown_behind(finishes: [u32], hidden: [Bool]) -> List<u32> {
+  proved require finishes.size <= u32.max_value(),
+    is_ranking(finishes),
+    hidden.size == finishes.size
+  claim are_minimums(result, shown_from_the_back(finishes, hidden))
+
+  row_minimums_by(finishes.size, start => {
+    finish = finishes[start]
+    u32(finishes.size - 1) - if hidden[start] { 0 } else { finish }
+  })
 }
 
 // For each runner, counts the earlier starters with a later finish.
-simd fn count_passed(finishes: [u32], edit counts: List<u32>) {
+simd fn count_passed(finishes: [u32]) -> Column {
   proved require finishes.size <= u32.max_value(), is_ranking(finishes)
-  claim counts.size == finishes.size
-  claim every start, count in counts {
-    count == finishes[..start].count(other => other > finishes[start])
+  claim result.size() == row_count_for(finishes.size) * row_size
+  claim every start in 0..finishes.size {
+    result.at(start) == finishes[..start].count(other => other > finishes[start])
   }
 
   // The finishes so far are a bit set. Its words are the leaves of a binary tree, whose root is
@@ -66,7 +62,7 @@ simd fn count_passed(finishes: [u32], edit counts: List<u32>) {
   height = seen.size.bit_width()
   first_leaf = 1 << height
   var totals = List.filled(2 * first_leaf, u32(0))
-  refill(edit counts, finishes.size, 0)
+  var counts = Column.filled(finishes.size, u32(max(finishes.size - 1, 0)))
   for start, finish in finishes {
     spec earlier = finishes[..start]
 
@@ -79,8 +75,10 @@ simd fn count_passed(finishes: [u32], edit counts: List<u32>) {
       totals[node] == count_under(earlier, first_leaf, node)
     }
 
+    invariant counts.size() == row_count_for(finishes.size) * row_size
+      and counts.fits(finishes.size - 1)
     invariant every done in 0..start {
-      counts[done] == finishes[..done].count(other => other > finishes[done])
+      counts.at(done) == finishes[..done].count(other => other > finishes[done])
     }
 
     spec leaf = first_leaf + finish / 64
@@ -112,6 +110,8 @@ simd fn count_passed(finishes: [u32], edit counts: List<u32>) {
       one_more_under(earlier, finish, first_leaf, other)
     }
 
-    counts[start] = count
+    counts.set(start, count)
   }
+
+  counts
 }
