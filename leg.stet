@@ -4,7 +4,8 @@
 
 part proofs/leg
 
-import ./numbering { has_ids_of }
+import ./mat_order { MatOrder }
+import ./numbering { Selection, has_ids_of }
 import ./proofs/bits { has_member, members_below }
 import ./proofs/counting { rank_same }
 import ./proofs/orders {
@@ -20,8 +21,8 @@ import ./succinct/permutation_graph {
 }
 import ./succinct/proofs/ranking { is_ranking }
 import ./succinct/ranks { Ranks }
-import ./succinct/scratch { refill, resize }
-import ./succinct/rows { in_whole_rows, row_count_for, row_size }
+import ./scratch { LegScratch, refill, resize }
+import ./succinct/rows { row_count_for, row_size }
 
 pub type Leg {
   graph: PermutationGraph,
@@ -69,144 +70,108 @@ pub spec fn Leg.has_ids(self, all_bibs: [u32]) -> Bool {
   }
 }
 
-// The lists that a leg is worked out in. Nothing is passed from one leg to the next but their room.
-pub type Scratch {
-  ids: List<u32> = [],
-  finishes: List<u32> = [],
-  // These two have several uses in turn.
-  numbers: List<u32> = [],
-  flags: List<Bool> = [],
-}
-
-pub fn Scratch.new() -> Scratch { Scratch {} }
-
-// Takes the order of ids at each mat and a bit set of the ids that declined, and for proofs, the
-// same by bib.
 pub fn Leg.new(
-  earlier: [u32],
-  later: [u32],
+  earlier: MatOrder,
+  later: MatOrder,
   all_bibs: [u32],
-  declined_ids: [u64],
-  edit scratch: Scratch,
-  take first: ProofOnly<List<u32>>,
-  take second: ProofOnly<List<u32>>,
-  take declined: ProofOnly<List<u32>>,
+  declined: Selection,
+  edit scratch: LegScratch,
 ) -> Leg {
+  spec first = earlier.bibs
+  spec second = later.bibs
   proved require all_bibs.size <= u32.max_value(), has_no_repeats(all_bibs)
-  proved require are_ids(earlier, first, all_bibs), has_no_repeats(earlier)
-  proved require are_ids(later, second, all_bibs), has_no_repeats(later)
-  proved require has_ids_of(declined_ids, declined, all_bibs)
-  claim result.first == first and result.second == second and result.declined == declined
+  proved require earlier.is_numbered_by(all_bibs), later.is_numbered_by(all_bibs)
+  proved require has_ids_of(declined.id_set, declined.bibs, all_bibs)
+  claim result.first == first and result.second == second and result.declined == declined.bibs
   claim has_shared_ids(result.runners, first, second, all_bibs) and result.has_ids(all_bibs)
 
-  id_count = all_bibs.size
-  proof ids_repeat_as_bibs_do(earlier, first, all_bibs)
-  proof ids_repeat_as_bibs_do(later, second, all_bibs)
-  list_shared(earlier, later, id_count, edit scratch.flags, edit scratch.ids)
-  ids = scratch.ids[..]
-  proof shared_ids(earlier, first, later, second, all_bibs)
+  proof ids_repeat_as_bibs_do(earlier.ids, first, all_bibs)
+  proof ids_repeat_as_bibs_do(later.ids, second, all_bibs)
+  list_shared(earlier, later, edit scratch.id_by_start)
+  ids = scratch.id_by_start[..]
+  proof shared_ids(earlier.ids, first, later.ids, second, all_bibs)
 
-  number_from_one(ids, id_count, edit scratch.numbers)
-  starts = scratch.numbers[..]
-  list_finishes(proof_only(earlier), later, starts, ids.size, edit scratch.finishes)
-  finishes = scratch.finishes[..]
-  proof finishes_are_ranking(finishes, earlier, later)
-  proof finishes_by_bib(finishes, earlier, first, later, second, all_bibs)
+  list_starts(ids, all_bibs.size, edit scratch.start_by_id)
+  list_finishes(earlier, later, scratch.start_by_id, ids.size, edit scratch.finish_by_start)
+  finishes = scratch.finish_by_start[..]
+  proof finishes_are_ranking(finishes, earlier.ids, later.ids)
+  proof finishes_by_bib(finishes, earlier.ids, first, later.ids, second, all_bibs)
 
-  prove every id in 0..id_count {
-    (starts[id] != 0) == (first.has(all_bibs[id]) and second.has(all_bibs[id]))
+  refill(edit scratch.declined_by_start, ids.size, false)
+  for start, id in ids {
+    scratch.declined_by_start[start] = bit_set.has(declined.id_set, id)
   }
 
-  runners = bit_set.of_passing(id_count, id => starts[id] != 0)
-  places = bit_set.of_passing(earlier.size, place => starts[earlier[place]] != 0)
+  var bibs = List.filled(ids.size.round_up(row_size), u32(0))
+  for start, id in ids { bibs[start] = all_bibs[id] }
 
-  refill(edit scratch.flags, ids.size, false)
-  for start, id in ids { scratch.flags[start] = bit_set.has(declined_ids, id) }
-  graph = PermutationGraph.new(finishes, scratch.flags)
-
-  resize(edit scratch.numbers, ids.size)
-  for start, id in ids { scratch.numbers[start] = all_bibs[id] }
-
+  places = bit_set.of_passing(earlier.ids.size, place => later.has(earlier.ids[place]))
   Leg {
-    graph,
-    runners,
+    graph: PermutationGraph.new(finishes, scratch.declined_by_start),
+    runners: bit_set.intersection(earlier.id_set, later.id_set),
     places: Ranks.new(places),
-    bibs: in_whole_rows(scratch.numbers),
-    ids: Packed.new(ids, id_count - 1),
-    first,
-    second,
-    declined,
+    bibs,
+    ids: Packed.new(ids, all_bibs.size - 1),
+    first: earlier.bibs,
+    second: later.bibs,
+    declined: declined.bibs,
   }
 }
 
-// For each id, gives 1 more than its place in the list, or 0 if it isn't there.
-fn number_from_one(ids: [u32], id_count: Size, edit numbers: List<u32>) {
-  proved require ids.size <= id_count <= u32.max_value(),
-    has_no_repeats(ids),
-    every id in ids { id < id_count }
-  claim numbers.size == id_count
-  claim every id, number in numbers { number == place_in(ids, u32(id)) + 1 }
+// Lists the ids that both mats recorded, in the earlier order.
+fn list_shared(earlier: MatOrder, later: MatOrder, edit id_by_start: List<u32>) {
+  proved require later.has_id_set(), every id in earlier.ids { id < later.id_set.size * 64 }
+  claim id_by_start == also_in(earlier.ids, later.ids)
 
-  refill(edit numbers, id_count, 0)
-  for at, id in ids { numbers[id] = u32(at + 1) }
+  id_by_start.clear()
+  id_by_start.reserve(earlier.ids.size)
+  for id in earlier.ids {
+    if later.has(id) { id_by_start.push(id) }
+  }
 }
 
-// Takes 1 more than each id's start, or 0 if she missed either mat. Lists the finish at each
-// start.
+// Only the items of these ids mean anything afterward.
+fn list_starts(id_by_start: [u32], id_count: Size, edit start_by_id: List<u32>) {
+  proved require id_by_start.size <= id_count <= u32.max_value(), has_no_repeats(id_by_start)
+  proved require every id in id_by_start { id < id_count }
+  claim start_by_id.size == id_count and every start, id in id_by_start { start_by_id[id] == start }
+
+  resize(edit start_by_id, id_count)
+  for start, id in id_by_start { start_by_id[id] = u32(start) }
+}
+
+// Takes the starts of the `size` runners whom both mats recorded.
 fn list_finishes(
-  earlier: ProofOnly<List<u32>>,
-  later: [u32],
-  starts: [u32],
+  earlier: MatOrder,
+  later: MatOrder,
+  start_by_id: [u32],
   size: Size,
-  edit finishes: List<u32>,
+  edit finish_by_start: List<u32>,
 ) {
-  spec ids = also_in(earlier, later)
-  proved require has_no_repeats(earlier), has_no_repeats(later), size == ids.size
-  proved require later.size <= starts.size <= u32.max_value(),
-    every id in later { id < starts.size }
-  proved require every id, start in starts { start == place_in(ids, u32(id)) + 1 }
-  claim are_finishes(finishes, ids, also_in(later, earlier))
+  spec ids = also_in(earlier.ids, later.ids)
+  proved require earlier.has_id_set(),
+    has_no_repeats(earlier.ids),
+    has_no_repeats(later.ids),
+    size == ids.size
+  proved require later.ids.size <= start_by_id.size <= u32.max_value(),
+    every id in later.ids { id < start_by_id.size and id < earlier.id_set.size * 64 }
+  proved require every start, id in ids { start_by_id[id] == start }
+  claim are_finishes(finish_by_start, ids, also_in(later.ids, earlier.ids))
 
-  refill(edit finishes, size, 0)
+  resize(edit finish_by_start, size)
   var finish = 0
-  for place, id in later {
-    invariant finishes.size == size and finish == shared_before(later, earlier, place)
+  for place, id in later.ids {
+    invariant finish_by_start.size == size
+      and finish == shared_before(later.ids, earlier.ids, place)
     invariant every start in 0..size {
-      place_in(later, ids[start]) >= place
-        or finishes[start] == place_in(also_in(later, earlier), ids[start])
+      place_in(later.ids, ids[start]) >= place
+        or finish_by_start[start] == place_in(also_in(later.ids, earlier.ids), ids[start])
     }
 
-    proof shared_place(later, earlier, id)
-    if starts[id] == 0 { continue }
-    finishes[starts[id] - 1] = u32(finish)
+    proof shared_place(later.ids, earlier.ids, id)
+    if not earlier.has(id) { continue }
+    finish_by_start[start_by_id[id]] = u32(finish)
     finish += 1
-  }
-}
-
-// Lists the ids that both orders have, in the earlier order.
-fn list_shared(
-  earlier: [u32],
-  later: [u32],
-  id_count: Size,
-  edit is_in_later: List<Bool>,
-  edit ids: List<u32>,
-) {
-  proved require earlier.all(id => id < id_count), later.all(id => id < id_count)
-  claim ids == earlier.filter(id => later.has(id))
-
-  refill(edit is_in_later, id_count, false)
-  for at, id in later {
-    invariant every other in 0..id_count {
-      is_in_later[other] == any j in 0..at { later[j] == other }
-    }
-
-    is_in_later[id] = true
-  }
-
-  ids.clear()
-  ids.reserve(earlier.size)
-  for id in earlier {
-    if is_in_later[id] { ids.push(id) }
   }
 }
 

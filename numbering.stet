@@ -6,7 +6,7 @@ import ./proofs/orders { are_ids }
 import ./rules { is_recorded, is_rising }
 import ./succinct/bit_set { members_are_listed }
 import ./succinct/ranks { Ranks }
-import ./succinct/scratch { resize }
+import ./scratch { resize }
 
 // A bit set over the bibs' range is used if it has at most this many bits for each reading.
 const max_bits_per_reading = 64
@@ -140,20 +140,23 @@ pub spec fn has_ids_of(set: [u64], chosen: [u32], all_bibs: [u32]) -> Bool {
     and every id in 0..all_bibs.size { has_member(set, id) == chosen.has(all_bibs[id]) }
 }
 
-// Returns a bit set of ids. The list may also have bibs that have none.
-pub fn Numbering.mark(self, chosen: [u32]) -> List<u64> {
-  proved require @bibs.size <= u32.max_value()
-  claim has_ids_of(result, chosen, @bibs)
+// Some of a race's runners, as a bit set of their ids, and for proofs as the bibs that were given.
+pub data Selection { id_set: List<u64>, bibs: ProofOnly<List<u32>> }
 
-  var marks = bit_set.empty(@bibs.size)
+// The list may also have bibs that have no id.
+pub fn Numbering.select(self, chosen: [u32]) -> Selection {
+  proved require @bibs.size <= u32.max_value()
+  claim result.bibs == chosen and has_ids_of(result.id_set, chosen, @bibs)
+
+  var id_set = bit_set.empty(@bibs.size)
   for at, bib in chosen {
-    invariant has_ids_of(marks, chosen[..at], @bibs)
+    invariant has_ids_of(id_set, chosen[..at], @bibs)
 
     id = @id(bib) else continue
-    bit_set.add(edit marks, u32(id))
+    bit_set.add(edit id_set, u32(id))
   }
 
-  marks
+  Selection { id_set, bibs: proof_only(chosen) }
 }
 
 fn Numbering.id(self, bib: u32) -> Size? {

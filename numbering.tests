@@ -15,10 +15,10 @@ test "it is for bibs that are close together, at either end of their range" (mat
   expect_positions(mats.map(order => order.map(offset => lowest + offset)))
 }
 
-test "a list marks just its own bibs, whatever else it has" (bibs: List<u8>, chosen: List<u8>) {
+test "a list selects just its own bibs, whatever else it has" (bibs: List<u8>, chosen: List<u8>) {
   step = each(u32(1), 16_000_000)
   numbering = Numbering.new([bibs.map(bib => step * bib)])
   chosen_bibs = chosen.map(bib => step * bib) + [u32.max_value()]
-  marks = numbering.mark(chosen_bibs)
-  for id, bib in numbering.bibs { expect bit_set.has(marks, u32(id)) == chosen_bibs.has(bib) }
+  id_set = numbering.select(chosen_bibs).id_set
+  for id, bib in numbering.bibs { expect bit_set.has(id_set, u32(id)) == chosen_bibs.has(bib) }
 }

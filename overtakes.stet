@@ -11,7 +11,7 @@ part whole_race, shortlist, proofs/race, proofs/whole_lists, proofs/rivals, proo
 
 import cpu/simd512
 import sorted/numbers
-import ./leg { Leg, Scratch, all_met, has_shared_ids, is_met, she_is_at_her_start, vertex_is_right }
+import ./leg { Leg, all_met, has_shared_ids, is_met, she_is_at_her_start, vertex_is_right }
 import ./numbering { Numbering, has_ids_of }
 import ./places { Places, is_small_enough, legs_per_run }
 import ./proofs/bits { has_member, members_below, members_in_word, ones_below }
@@ -28,7 +28,7 @@ import ./succinct/column { Column }
 import ./succinct/marked { copy_marked }
 import ./succinct/permutation_graph { End, Side, Vertex }
 import ./succinct/prefix_sets { PrefixSets, is_prefix }
-import ./succinct/scratch { refill }
+import ./scratch { Scratch }
 import ./succinct/rows { in_whole_rows, row_count_for, row_size }
 
 // The number that identifies a runner. The numbers in use needn't be consecutive.
@@ -90,54 +90,39 @@ pub fn Race.new(mats: [List<Bib>], declined: [Bib] = []) -> Race fails RepeatedB
     race_is_too_large(proof_only(mats), proof_only(bibs))
   }
 
-  declined_ids = numbering.mark(declined)
+  refusers = numbering.select(declined)
   var places = Places.new(bibs.size, mats.size), orders = List<PrefixSets>(), legs = List<Leg>()
   orders.reserve_exact(mats.size)
   legs.reserve_exact(max(mats.size - 1, 0))
 
-  // These are filled again for each mat, so that building leaves no gaps in the heap.
-  var earlier = List<u32>(), later = List<u32>()
-  var is_seen = List<Bool>(), scratch = Scratch.new()
+  var scratch = Scratch {}
   for mat, order in mats {
     invariant has_places(places, mats, bibs, mat)
 
     // Each mat so far has its bit sets, and none of those mats has a repeat.
     invariant orders.size == mat and are_orders(orders, mats, bibs)
     invariant legs.size == max(mat - 1, 0) and are_legs(legs, mats, declined, bibs)
-    invariant mat == 0 or (are_ids(earlier, mats[mat - 1], bibs) and has_no_repeats(earlier))
+    invariant mat == 0
+      or (scratch.earlier.bibs == mats[mat - 1] and scratch.earlier.is_numbered_by(bibs))
 
-    numbering.write_ids(order, edit later)
-    proof ids_repeat_as_bibs_do(later, order, bibs)
-    if first_repeat(later, bibs.size, edit is_seen) is some(id) {
-      fail RepeatedBib { mat, bib: bibs[id] }
-    }
+    if scratch.later.read(order, numbering) is some(bib) { fail RepeatedBib { mat, bib } }
+    ids = scratch.later.ids
+    proof ids_repeat_as_bibs_do(ids, order, bibs)
+    prove every id in 0..bibs.size { place_in(ids, u32(id)) == place_in(order, bibs[id]) }
 
-    prove every id in 0..bibs.size { place_in(later, u32(id)) == place_in(order, bibs[id]) }
-
-    places.record(mat, later)
-    orders.push(PrefixSets.new(later, bibs.size))
+    places.record(mat, ids)
+    orders.push(PrefixSets.new(ids, bibs.size))
     if mat > 0 {
-      legs.push(
-        Leg.new(
-          earlier,
-          later,
-          bibs,
-          declined_ids,
-          edit scratch,
-          proof_only(mats[mat - 1]),
-          proof_only(order),
-          proof_only(declined),
-        )
-      )
+      legs.push(Leg.new(scratch.earlier, scratch.later, bibs, refusers, edit scratch.leg))
     }
 
-    swap(edit earlier, edit later)
+    swap(edit scratch.earlier, edit scratch.later)
   }
 
   Race {
     bibs: in_whole_rows(bibs),
     runner_count: bibs.size,
-    declined_ids,
+    declined_ids: refusers.id_set,
     places,
     mats: orders,
     legs,
@@ -152,28 +137,6 @@ fn race_is_too_large(mats: ProofOnly<List<List<Bib>>>, bibs: ProofOnly<List<Bib>
   proved require bibs.size >= 1 << 32 or mats.size >= 1 << 32 or bibs.size * mats.size > 1 << 47
 
   panic("the race has too many runners or mats")
-}
-
-fn first_repeat(ids: [u32], id_count: Size, edit is_seen: List<Bool>) -> u32? {
-  proved require every id in ids { id < id_count }
-  claim if result is some(id) {
-    any i in 0..ids.size { ids[i] == id and ids[..i].has(id) }
-  } else {
-    every i in 0..ids.size {
-      every j in 0..i { ids[i] != ids[j] }
-    }
-  }
-
-  refill(edit is_seen, id_count, false)
-  for at, id in ids {
-    invariant every other in 0..id_count {
-      is_seen[other] == any j in 0..at { ids[j] == other }
-    }
-
-    if replace(edit is_seen[id], true) { return id }
-  }
-
-  none
 }
 
 // Everyone who was recorded at any mat, in rising order.

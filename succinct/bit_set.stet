@@ -41,6 +41,18 @@ pub inline fn of_passing(size: Size, is_member: fn(Size) -> Bool) -> List<u64> {
   words
 }
 
+pub fn intersection(a: [u64], b: [u64]) -> List<u64> {
+  proved require a.size == b.size
+  claim result.size == a.size
+  claim every n in 0..result.size * 64 {
+    has_member(result, n) == (has_member(a, n) and has_member(b, n))
+  }
+
+  var words = copy a
+  for at in 0..words.size { words[at] &= b[at] }
+  words
+}
+
 pub inline fn has(set: [u64], n: u32) -> Bool {
   proved require n / 64 < set.size
   claim result == has_member(set, n)

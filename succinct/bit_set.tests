@@ -21,3 +21,8 @@ test "a set has just the numbers below its size that pass" {
   expect members(of_passing(size, n => n % 3 == 0))
     == List.filled_by(size.ceil_div(3), n => u32(3 * n))
 }
+
+test "an intersection has just the members of both" {
+  (evens, thirds) = (of_passing(200, n => n % 2 == 0), of_passing(200, n => n % 3 == 0))
+  expect intersection(evens, thirds) == of_passing(200, n => n % 6 == 0)
+}
