@@ -87,25 +87,23 @@ pub fn Leg.new(
 
   proof ids_repeat_as_bibs_do(earlier.ids, first, all_bibs)
   proof ids_repeat_as_bibs_do(later.ids, second, all_bibs)
-  list_shared(earlier, later, edit scratch.id_by_start)
+  places =
+    give_starts(earlier, later, all_bibs.size, edit scratch.id_by_start, edit scratch.start_by_id)
   ids = scratch.id_by_start[..]
   proof shared_ids(earlier.ids, first, later.ids, second, all_bibs)
 
-  list_starts(ids, all_bibs.size, edit scratch.start_by_id)
   list_finishes(earlier, later, scratch.start_by_id, ids.size, edit scratch.finish_by_start)
   finishes = scratch.finish_by_start[..]
   proof finishes_are_ranking(finishes, earlier.ids, later.ids)
   proof finishes_by_bib(finishes, earlier.ids, first, later.ids, second, all_bibs)
 
+  var bibs = List.filled(ids.size.round_up(row_size), u32(0))
   refill(edit scratch.declined_by_start, ids.size, false)
   for start, id in ids {
+    bibs[start] = all_bibs[id]
     scratch.declined_by_start[start] = bit_set.has(declined.id_set, id)
   }
 
-  var bibs = List.filled(ids.size.round_up(row_size), u32(0))
-  for start, id in ids { bibs[start] = all_bibs[id] }
-
-  places = bit_set.of_passing(earlier.ids.size, place => later.has(earlier.ids[place]))
   Leg {
     graph: PermutationGraph.new(finishes, scratch.declined_by_start),
     runners: bit_set.intersection(earlier.id_set, later.id_set),
@@ -118,26 +116,41 @@ pub fn Leg.new(
   }
 }
 
-// Lists the ids that both mats recorded, in the earlier order.
-fn list_shared(earlier: MatOrder, later: MatOrder, edit id_by_start: List<u32>) {
-  proved require later.has_id_set(), every id in earlier.ids { id < later.id_set.size * 64 }
+// Gives a start to each runner whom both mats recorded, in the earlier order, and returns a bit set
+// of their places there. The other items of start_by_id are left over from earlier legs.
+fn give_starts(
+  earlier: MatOrder,
+  later: MatOrder,
+  id_count: Size,
+  edit id_by_start: List<u32>,
+  edit start_by_id: List<u32>,
+) -> List<u64> {
+  proved require later.has_id_set(), later.id_set.size == row_count_for(id_count)
+  proved require earlier.ids.size <= id_count <= u32.max_value(),
+    has_no_repeats(earlier.ids),
+    every id in earlier.ids { id < id_count }
   claim id_by_start == also_in(earlier.ids, later.ids)
+  claim start_by_id.size == id_count and every start, id in id_by_start { start_by_id[id] == start }
+  claim result.size == row_count_for(earlier.ids.size)
+  claim every place, id in earlier.ids { has_member(result, place) == later.ids.has(id) }
 
   id_by_start.clear()
   id_by_start.reserve(earlier.ids.size)
-  for id in earlier.ids {
-    if later.has(id) { id_by_start.push(id) }
-  }
-}
-
-// Only the items of these ids mean anything afterward.
-fn list_starts(id_by_start: [u32], id_count: Size, edit start_by_id: List<u32>) {
-  proved require id_by_start.size <= id_count <= u32.max_value(), has_no_repeats(id_by_start)
-  proved require every id in id_by_start { id < id_count }
-  claim start_by_id.size == id_count and every start, id in id_by_start { start_by_id[id] == start }
-
   resize(edit start_by_id, id_count)
-  for start, id in id_by_start { start_by_id[id] = u32(start) }
+
+  // Few runners miss a mat, so it's quicker to take those out than to add the rest.
+  var places = bit_set.full(earlier.ids.size)
+  for place, id in earlier.ids {
+    if not later.has(id) {
+      bit_set.toggle(edit places, u32(place))
+      continue
+    }
+
+    start_by_id[id] = u32(id_by_start.size)
+    id_by_start.push(id)
+  }
+
+  places
 }
 
 // Takes the starts of the `size` runners whom both mats recorded.

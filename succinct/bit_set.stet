@@ -19,25 +19,13 @@ pub inline fn empty(size: Size) -> List<u64> {
   List.filled(size.ceil_div(64), u64(0))
 }
 
-// Returns the set of the numbers below `size` that pass a test.
-pub inline fn of_passing(size: Size, is_member: fn(Size) -> Bool) -> List<u64> {
-  claim result.size == rows.row_count_for(size)
-  claim every n in 0..result.size * 64 { has_member(result, n) == (n < size and is_member(n)) }
+// Returns the set of all the numbers below `size`.
+pub fn full(size: Size) -> List<u64> {
+  claim result.size == row_count_for(size)
+  claim every n in 0..result.size * 64 { has_member(result, n) == (n < size) }
 
-  var words = empty(size)
-  for at in 0..words.size {
-    var word: u64 = 0
-    for bit in 0..min(size - at * 64, 64) {
-      invariant every lane in 0..64 {
-        has_bit(word, lane) == (lane < bit and is_member(at * 64 + lane))
-      }
-
-      word |= u64(Int(is_member(at * 64 + bit))) << bit
-    }
-
-    words[at] = word
-  }
-
+  var words = List.filled(size.ceil_div(64), u64.max_value())
+  if size % 64 != 0 { words[size / 64] = (u64(1) << (size % 64)) - 1 }
   words
 }
 

@@ -16,13 +16,11 @@ test "adding and toggling agree with a plain set" (steps: List<(Bool, u8)>) {
   expect members(set) == expected.keys().sorted()
 }
 
-test "a set has just the numbers below its size that pass" {
+test "a full set has just the numbers below its size" {
   size = each(0, 1, 63, 64, 65, 200)
-  expect members(of_passing(size, n => n % 3 == 0))
-    == List.filled_by(size.ceil_div(3), n => u32(3 * n))
+  expect members(full(size)) == List.filled_by(size, n => u32(n))
 }
 
-test "an intersection has just the members of both" {
-  (evens, thirds) = (of_passing(200, n => n % 2 == 0), of_passing(200, n => n % 3 == 0))
-  expect intersection(evens, thirds) == of_passing(200, n => n % 6 == 0)
+test "an intersection has just the members of both" (a: [u64; 3], b: [u64; 3]) {
+  expect members(intersection(a, b)) == members(a).filter(n => has(b, n))
 }

@@ -21,10 +21,28 @@ pub simd fn PermutationGraph.neighbors(
   claim never panics
   claim terminates
 
-  count = vertex.neighbor_count(side)
-  if count == 0 { return [] }
+  if vertex.neighbor_count(side) == 0 { return [] }
+
+  // Each side gets its own copy of the search, which then never has to ask which side it's on.
+  match side {
+    :passed => @copy_neighbors(vertex, :passed, labels)
+    :passed_by => @copy_neighbors(vertex, :passed_by, labels)
+  }
+}
+
+inline fn PermutationGraph.copy_neighbors(
+  self,
+  vertex: Vertex,
+  side: Side,
+  labels: [u32],
+) -> List<u32> {
+  proved require @has(vertex), labels.size == row_count_for(@size) * row_size
+  claim result.size == neighbors_before(@order, vertex.start, side, @size)
+  claim lists_neighbors(result, @order, vertex.start, side, labels, result.size)
+  claim Column.below.calls.size <= max_rows * (result.size + 1)
 
   // A block's matches are copied with a block's worth of room after them.
+  count = vertex.neighbor_count(side)
   var found = List.filled(count + block_size, u32(0))
   @each_block(vertex, side, labels, (block, matches, count_before) => {
     invariant found.size == count + block_size
