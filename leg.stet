@@ -28,28 +28,28 @@ pub type Leg {
   graph: PermutationGraph,
   // The ids of the leg's runners, as a bit set.
   pub readonly runners: List<u64>,
-  // Their places at the earlier mat. A place's rank among these is that runner's start.
-  places: Ranks,
+  // The set of their places at the earlier mat, in which a place's rank is that runner's start.
+  start_by_place: Ranks,
   // The bib of the runner at each start, in whole rows, so that lists are copied straight from it.
-  bibs: List<u32>,
+  padded_bibs: List<u32>,
   // The id of the runner at each start.
   ids: Packed,
-  // The order of bibs at each of its mats.
+  // The order of bibs at its earlier mat and at its later one.
   pub readonly first: ProofOnly<List<u32>>,
   pub readonly second: ProofOnly<List<u32>>,
   // The bibs of those who declined pictures, whom the graph hides.
   pub readonly declined: ProofOnly<List<u32>>,
 }
   claim has_no_repeats(@first) and has_no_repeats(@second)
-  claim @places.words.size == row_count_for(@first.size)
-    and @places.words.size <= @runners.size <= 1 << 26
+  claim @start_by_place.words.size == row_count_for(@first.size)
+    and @start_by_place.words.size <= @runners.size <= 1 << 26
   claim are_finishes(@graph.order, also_in(@first, @second), also_in(@second, @first))
-  claim @bibs.size == row_count_for(@graph.size) * row_size
-    and @bibs[..@graph.size] == also_in(@first, @second)
+  claim @padded_bibs.size == row_count_for(@graph.size) * row_size
+    and @padded_bibs[..@graph.size] == also_in(@first, @second)
   claim @ids.numbers.size == @graph.size
-  claim every start in 0..@graph.size { @graph.hidden[start] == @declined.has(@bibs[start]) }
+  claim every start in 0..@graph.size { @graph.hidden[start] == @declined.has(@padded_bibs[start]) }
   claim every place in 0..@first.size {
-    has_member(@places.words, place) == @second.has(@first[place])
+    has_member(@start_by_place.words, place) == @second.has(@first[place])
   }
 
 // The bit set has the ids of just those runners whom both mats recorded.
@@ -97,18 +97,18 @@ pub fn Leg.new(
   proof finishes_are_ranking(finishes, earlier.ids, later.ids)
   proof finishes_by_bib(finishes, earlier.ids, first, later.ids, second, all_bibs)
 
-  var bibs = List.filled(ids.size.round_up(row_size), u32(0))
+  var padded_bibs = List.filled(ids.size.round_up(row_size), u32(0))
   refill(edit scratch.declined_by_start, ids.size, false)
   for start, id in ids {
-    bibs[start] = all_bibs[id]
+    padded_bibs[start] = all_bibs[id]
     scratch.declined_by_start[start] = bit_set.has(declined.id_set, id)
   }
 
   Leg {
     graph: PermutationGraph.new(finishes, scratch.declined_by_start),
     runners: bit_set.intersection(earlier.id_set, later.id_set),
-    places: Ranks.new(places),
-    bibs,
+    start_by_place: Ranks.new(places),
+    padded_bibs,
     ids: Packed.new(ids, all_bibs.size - 1),
     first: earlier.bibs,
     second: later.bibs,
@@ -200,7 +200,7 @@ pub inline fn Leg.vertex(self, place: u32) -> Vertex? {
   claim if result is some(vertex) { @is_hers(vertex, @first[place]) }
 
   proof start_is_rank(self, place)
-  @graph.vertex(try @places.of(place))
+  @graph.vertex(try @start_by_place.of(place))
 }
 
 // Whether she passed the other runner between two mats, or was passed by her.
@@ -222,7 +222,7 @@ pub fn Leg.neighbors(self, vertex: Vertex, side: Side, bib: ProofOnly<u32>) -> L
   claim result == all_met(@first, @second, bib, side)
   claim Column.below.calls.size <= max_rows * (result.size + 1)
 
-  bibs = @graph.neighbors(vertex, side, @bibs)
+  bibs = @graph.neighbors(vertex, side, @padded_bibs)
   proof neighbors_are_met(self, vertex, bib, side)
   proof ranks_make_filter(
     bibs,
@@ -287,8 +287,8 @@ pub fn Leg.byte_count(self) -> Int {
   claim 0 <= result <= 1340 * @runners.size + 1024
 
   @graph.byte_count()
-    + @bibs.size * 4
+    + @padded_bibs.size * 4
     + @ids.byte_count()
     + @runners.size * 8
-    + @places.byte_count()
+    + @start_by_place.byte_count()
 }

@@ -42,29 +42,32 @@ RepeatedBib is Shown {
 }
 
 pub type Race {
-  // The bibs are in rising order, in whole rows. A runner's id is her position among them.
-  bibs: List<Bib>,
+  // The bibs in rising order, and then zeros up to a whole row. A runner's id is her position here.
+  padded_bibs: List<Bib>,
   runner_count: Size,
   // The ids of those who declined pictures, as a bit set.
   declined_ids: List<u64>,
+  // Each runner's place at each mat.
   places: Places,
-  // The order of ids at each mat.
-  mats: List<PrefixSets>,
+  // For each mat, who had crossed it by any point.
+  prefix_sets: List<PrefixSets>,
   legs: List<Leg>,
-  // The lists that it was made from, which every claim about an answer refers to.
+  // The lists that it was made from, which every claim about an answer refers to. The first is the
+  // caller's `mats`, which `Runner.mats()` and `Split.mats()` give too.
   pub readonly crossings: ProofOnly<List<List<Bib>>>,
   pub readonly declined: ProofOnly<List<Bib>>,
 }
-  claim @bibs.size == row_count_for(@runner_count) * row_size and is_rising(@bibs[..@runner_count])
+  claim @padded_bibs.size == row_count_for(@runner_count) * row_size
+    and is_rising(@padded_bibs[..@runner_count])
   claim every bib: Bib {
-    @bibs[..@runner_count].has(bib) == is_recorded(@crossings, bib)
+    @padded_bibs[..@runner_count].has(bib) == is_recorded(@crossings, bib)
   }
-  claim has_ids_of(@declined_ids, @declined, @bibs[..@runner_count])
-  claim is_small_enough(@runner_count, @mats.size) and @mats.size == @crossings.size
-  claim has_places(@places, @crossings, @bibs[..@runner_count], @crossings.size)
-  claim are_orders(@mats, @crossings, @bibs[..@runner_count])
+  claim has_ids_of(@declined_ids, @declined, @padded_bibs[..@runner_count])
+  claim is_small_enough(@runner_count, @prefix_sets.size) and @prefix_sets.size == @crossings.size
+  claim has_places(@places, @crossings, @padded_bibs[..@runner_count], @crossings.size)
+  claim are_prefix_sets(@prefix_sets, @crossings, @padded_bibs[..@runner_count])
   claim @legs.size == max(@crossings.size - 1, 0)
-    and are_legs(@legs, @crossings, @declined, @bibs[..@runner_count])
+    and are_legs(@legs, @crossings, @declined, @padded_bibs[..@runner_count])
 
 // Takes a list for each mat along the course, with the bibs in the order that they crossed it.
 // Those who declined pictures are kept off all shortlists, and count as usual in everything else.
@@ -91,8 +94,9 @@ pub fn Race.new(mats: [List<Bib>], declined: [Bib] = []) -> Race fails RepeatedB
   }
 
   refusers = numbering.select(declined)
-  var places = Places.new(bibs.size, mats.size), orders = List<PrefixSets>(), legs = List<Leg>()
-  orders.reserve_exact(mats.size)
+  var places = Places.new(bibs.size, mats.size)
+  var prefix_sets = List<PrefixSets>(), legs = List<Leg>()
+  prefix_sets.reserve_exact(mats.size)
   legs.reserve_exact(max(mats.size - 1, 0))
 
   var scratch = Scratch {}
@@ -100,7 +104,7 @@ pub fn Race.new(mats: [List<Bib>], declined: [Bib] = []) -> Race fails RepeatedB
     invariant has_places(places, mats, bibs, mat)
 
     // Each mat so far has its bit sets, and none of those mats has a repeat.
-    invariant orders.size == mat and are_orders(orders, mats, bibs)
+    invariant prefix_sets.size == mat and are_prefix_sets(prefix_sets, mats, bibs)
     invariant legs.size == max(mat - 1, 0) and are_legs(legs, mats, declined, bibs)
     invariant mat == 0
       or (scratch.earlier.bibs == mats[mat - 1] and scratch.earlier.is_numbered_by(bibs))
@@ -111,7 +115,7 @@ pub fn Race.new(mats: [List<Bib>], declined: [Bib] = []) -> Race fails RepeatedB
     prove every id in 0..bibs.size { place_in(ids, u32(id)) == place_in(order, bibs[id]) }
 
     places.record(mat, ids)
-    orders.push(PrefixSets.new(ids, bibs.size))
+    prefix_sets.push(PrefixSets.new(ids, bibs.size))
     if mat > 0 {
       legs.push(Leg.new(scratch.earlier, scratch.later, bibs, refusers, edit scratch.leg))
     }
@@ -120,11 +124,11 @@ pub fn Race.new(mats: [List<Bib>], declined: [Bib] = []) -> Race fails RepeatedB
   }
 
   Race {
-    bibs: in_whole_rows(bibs),
+    padded_bibs: in_whole_rows(bibs),
     runner_count: bibs.size,
     declined_ids: refusers.id_set,
     places,
-    mats: orders,
+    prefix_sets,
     legs,
     crossings: proof_only(mats),
     declined: proof_only(declined),
@@ -145,7 +149,7 @@ pub fn Race.bibs(self) -> [Bib] {
   claim is_rising(result)
   claim every bib: Bib { result.has(bib) == is_recorded(@crossings, bib) }
 
-  @bibs[..@runner_count]
+  @padded_bibs[..@runner_count]
 }
 
 pub fn Race.leg_count(self) -> Size {
@@ -161,18 +165,18 @@ pub fn Race.byte_count(self) -> Int {
   claim result <= 37 * (@bibs().size + 100) * max(@crossings.size, 1)
 
   proof rows_are_few(self)
-  var total = @bibs.size * 4 + @declined_ids.size * 8 + @places.byte_count()
+  var total = @padded_bibs.size * 4 + @declined_ids.size * 8 + @places.byte_count()
   spec start = total
-  for at, mat in @mats {
+  for at, sets in @prefix_sets {
     invariant 0 <= total <= start + 768 * at * @word_count()
 
-    total += mat.byte_count()
+    total += sets.byte_count()
   }
 
   for at, leg in @legs {
     invariant 0
       <= total
-      <= start + 768 * @mats.size * @word_count() + 1340 * at * @word_count() + 1024 * at
+      <= start + 768 * @mat_count() * @word_count() + 1340 * at * @word_count() + 1024 * at
 
     total += leg.byte_count()
   }
@@ -180,8 +184,10 @@ pub fn Race.byte_count(self) -> Int {
   total
 }
 
+fn Race.mat_count(self) -> Size { @prefix_sets.size }
+
 // The size of a bit set of ids.
-fn Race.word_count(self) -> Size { @bibs.size / row_size }
+fn Race.word_count(self) -> Size { @padded_bibs.size / row_size }
 
 // Finds a runner by binary search. Returns none if no mat recorded her.
 pub fn Race.runner(self, bib: Bib) -> Runner? {
@@ -198,7 +204,7 @@ pub fn Race.runner(self, bib: Bib) -> Runner? {
 pub type Runner { race: read Race, id: u32 }
   claim @id < @race.runner_count
 
-pub spec fn Runner.bib(self) -> Bib { @race.bibs[@id] }
+pub spec fn Runner.bib(self) -> Bib { @race.padded_bibs[@id] }
 
 // The lists that her race was made from.
 pub spec fn Runner.mats(self) -> [List<Bib>] { @race.crossings }
@@ -356,7 +362,7 @@ pub fn Runner.shortlist(self, cameras: [Int], max_entries: Int, max_gap: Int) ->
     Column.below.calls.size <= 26 * @mats().size * (result.size + 1)
   }
 
-  if cameras.first_where(mat => mat < 0 or mat >= @race.mats.size) is some(mat) {
+  if cameras.first_where(mat => mat < 0 or mat >= @race.mat_count()) is some(mat) {
     fail NoSuchMat { mat }
   }
 

@@ -8,18 +8,19 @@ import ./rules { has_no_repeats, place_in }
 import ./succinct/column { Column, run_size }
 import ./succinct/rows { row_size }
 
-// A runner's places are side by side in the table. At a mat that missed her, it has `missed`.
-pub type Places { table: Column, pub readonly mat_count: Size, missed: u32 }
+// A runner's places are side by side in the table.
+pub type Places { table: Column, pub readonly mat_count: Size, pub readonly id_count: u32 }
   claim @mat_count <= u32.max_value()
-    and 0 <= @table.size() - (@missed * @mat_count + run_size) < row_size
-  claim @table.fits(@missed) and every at in 0..@table.size() { @table.at(at) <= @missed }
+    and 0 <= @table.size() - (@id_count * @mat_count + run_size) < row_size
+  claim @table.fits(@missed()) and every at in 0..@table.size() { @table.at(at) <= @missed() }
 
-pub spec fn Places.id_count(self) -> Int { @missed }
+// What the table has for a runner at a mat that missed her. It's one more than any place can be.
+inline fn Places.missed(self) -> u32 { @id_count }
 
 // A runner's place at a mat, or -1 if she has none.
 pub spec fn Places.at(self, id: Int, mat: Int) -> Int {
   place = @table.at(id * @mat_count + mat)
-  if 0 <= mat < @mat_count and place != @missed { place } else { -1 }
+  if 0 <= mat < @mat_count and place != @missed() { place } else { -1 }
 }
 
 // Whether a table for this many runners and mats could be made at all.
@@ -32,20 +33,20 @@ pub fn is_small_enough(id_count: Size, mat_count: Size) -> Bool {
 // Starts with every mat having missed everyone.
 pub fn Places.new(id_count: Size, mat_count: Size) -> Places {
   proved require is_small_enough(id_count, mat_count)
-  claim result.id_count() == id_count and result.mat_count == mat_count
+  claim result.id_count == id_count and result.mat_count == mat_count
   claim every id in 0..id_count {
     every mat in 0..mat_count { result.at(id, mat) == -1 }
   }
 
-  missed = u32(id_count)
-  Places { table: Column.filled(id_count * mat_count + run_size, missed), mat_count, missed }
+  table = Column.filled(id_count * mat_count + run_size, u32(id_count))
+  Places { table, mat_count, id_count: u32(id_count) }
 }
 
 pub fn Places.record(edit self, mat: Size, order: [u32]) {
-  proved require mat < @mat_count, has_no_repeats(order), order.size <= @id_count()
-  proved require every id in order { id < @id_count() }
-  claim @id_count() == (old self).id_count() and @mat_count == old @mat_count
-  claim every id in 0..@id_count() {
+  proved require mat < @mat_count, has_no_repeats(order), order.size <= @id_count
+  proved require every id in order { id < @id_count }
+  claim @id_count == old @id_count and @mat_count == old @mat_count
+  claim every id in 0..@id_count {
     every other_mat in 0..@mat_count {
       @at(id, other_mat)
         == if other_mat == mat and order.has(u32(id)) {
@@ -57,7 +58,7 @@ pub fn Places.record(edit self, mat: Size, order: [u32]) {
   }
 
   for place, id in order {
-    invariant every other in 0..Int(@missed) {
+    invariant every other in 0..Int(@id_count) {
       every other_mat in 0..@mat_count {
         cell = other * @mat_count + other_mat
         @table.at(cell)
@@ -74,11 +75,11 @@ pub fn Places.record(edit self, mat: Size, order: [u32]) {
 }
 
 pub inline fn Places.get(self, id: u32, mat: Size) -> u32? {
-  proved require id < @id_count(), mat < @mat_count
+  proved require id < @id_count, mat < @mat_count
   claim if result is some(place) { place == @at(id, mat) } else { @at(id, mat) == -1 }
 
   place = @table.get(Int(id) * @mat_count + mat)
-  if place == @missed { none } else { place }
+  if place == @missed() { none } else { place }
 }
 
 // Whether the table has a behind b at a leg's first mat, and ahead of her at its second.
@@ -106,10 +107,10 @@ pub inline fn Places.count_trades<R>(
   first_leg: Size,
   f: fn(u32, Int, Int) -> R,
 ) -> List<R> {
-  proved require id < @id_count(),
+  proved require id < @id_count,
     first_leg < @mat_count,
-    every other in others { other < @id_count() },
-    @id_count() <= bibs.size
+    every other in others { other < @id_count },
+    @id_count <= bibs.size
   claim result.size == others.size
   claim every n, other in others {
     identical(
@@ -128,7 +129,7 @@ pub inline fn Places.count_trades<R>(
 
   prove every other in others {
     ahead = @table.less_mask(@mat_count, first_leg, id, other)
-    behind = @table.greater_mask(@mat_count, first_leg, id, other, @missed)
+    behind = @table.greater_mask(@mat_count, first_leg, id, other, @missed())
     (ahead & (behind >> 1) & her_legs).count_ones() == @passes_in_run(id, other, first_leg)
       and (behind & (ahead >> 1) & her_legs).count_ones() == @passes_in_run(other, id, first_leg)
   } by {
@@ -139,7 +140,7 @@ pub inline fn Places.count_trades<R>(
       first_leg,
       her_mats,
       @table.less_mask(@mat_count, first_leg, id, other),
-      @table.greater_mask(@mat_count, first_leg, id, other, @missed),
+      @table.greater_mask(@mat_count, first_leg, id, other, @missed()),
     )
   }
 
@@ -149,7 +150,7 @@ pub inline fn Places.count_trades<R>(
     id,
     others,
     bibs,
-    @missed,
+    @missed(),
     (bib, ahead, behind) => {
       passed = ahead & (behind >> 1) & her_legs
       passed_by = behind & (ahead >> 1) & her_legs
@@ -159,7 +160,7 @@ pub inline fn Places.count_trades<R>(
 }
 
 pub fn Places.byte_count(self) -> Int {
-  claim 0 <= result <= 4 * @id_count() * @mat_count + 320
+  claim 0 <= result <= 4 * @id_count * @mat_count + 320
 
   @table.byte_count()
 }

@@ -90,7 +90,7 @@ fn Runner.start_searches(self, cameras: [Int]) -> Heap<Search> {
   claim @miss_nothing(result.items(), [], cameras, @mats().size)
   claim result.items().size <= 2 * @mats().size and Column.below.calls.size <= 26 * @mats().size
 
-  var has_camera = List.filled(@race.mats.size, false)
+  var has_camera = List.filled(@race.mat_count(), false)
   for at, mat in cameras {
     invariant has_camera.size == @mats().size
     invariant every other in 0..has_camera.size { has_camera[other] == cameras[..at].has(other) }
@@ -137,16 +137,16 @@ fn Runner.search(self, leg: Size, mat: Size, vertex: Vertex, last: Size) -> Sear
   her_place = @race.places.get(@id, mat) else never
   their_place = @race.places.get(id, mat) else never
   gap = (Int(her_place) - their_place).abs() - 1
-  Search { leg, mat, vertex, start, id, bib: @race.bibs[id], gap }
+  Search { leg, mat, vertex, start, id, bib: @race.padded_bibs[id], gap }
 }
 
 fn Runner.stayed_ahead_of(self, id: u32) -> Bool {
   proved require id < @race.runner_count
-  claim result == has_stayed_ahead(@mats(), @bib(), @race.bibs[id])
+  claim result == has_stayed_ahead(@mats(), @bib(), @race.padded_bibs[id])
 
-  for mat in reverse 0..@race.mats.size {
+  for mat in reverse 0..@race.mat_count() {
     invariant every later in mat..@mats().size {
-      not (@mats()[later].has(@bib()) and @mats()[later].has(@race.bibs[id]))
+      not (@mats()[later].has(@bib()) and @mats()[later].has(@race.padded_bibs[id]))
     }
 
     her_place = @race.places.get(@id, mat) else continue

@@ -115,7 +115,7 @@ simd fn Runner.neighbors_by_sets(
   })
 
   proof met_is_listed(self, splits, side, met)
-  bibs = @race.bibs_of(met, min(overtake_count, @race.bibs.size))
+  bibs = @race.bibs_of(met, min(overtake_count, @race.padded_bibs.size))
   proof listed_bibs_are_met(self, splits, side, met, bibs)
   bibs
 }
@@ -123,20 +123,20 @@ simd fn Runner.neighbors_by_sets(
 // Returns the bibs of a set of ids, in order. It needs a bound on their number.
 inline fn Race.bibs_of(self, ids: [u64], max_count: Size) -> List<Bib> {
   proved require ids.size == @word_count(),
-    members_below(ids, ids.size * 64) <= max_count <= @bibs.size
-  claim are_members_bibs(result, ids, @bibs, ids.size * 64)
+    members_below(ids, ids.size * 64) <= max_count <= @padded_bibs.size
+  claim are_members_bibs(result, ids, @padded_bibs, ids.size * 64)
     and result.size == members_below(ids, ids.size * 64)
 
   var bibs = List.filled(max_count + row_size, Bib(0)), count = 0
   for at, word in ids {
     invariant bibs.size == max_count + row_size and count == members_below(ids, at * 64)
-    invariant are_members_bibs(bibs, ids, @bibs, at * 64)
+    invariant are_members_bibs(bibs, ids, @padded_bibs, at * 64)
 
     proof members_in_word(ids, at, 64)
     if word == 0 { continue }
     spec before = bibs
-    copy_marked(@bibs.chunk(at, row_size), word, edit bibs[count..][..row_size])
-    proof word_is_copied(before, bibs, ids, @bibs, at)
+    copy_marked(@padded_bibs.chunk(at, row_size), word, edit bibs[count..][..row_size])
+    proof word_is_copied(before, bibs, ids, @padded_bibs, at)
     count += word.count_ones()
   }
 
@@ -285,7 +285,7 @@ inline fn Runner.count_rivals(self, splits: [Split], ids: [u32]) -> List<Rival> 
   var rivals = @race.places.count_trades(
     @id,
     ids,
-    @race.bibs,
+    @race.padded_bibs,
     first_leg,
     (bib, times_passed, times_passed_by) => Rival { bib, times_passed, times_passed_by },
   )
@@ -304,7 +304,7 @@ inline fn Runner.count_rivals(self, splits: [Split], ids: [u32]) -> List<Rival> 
     counts = @race.places.count_trades(
       @id,
       ids,
-      @race.bibs,
+      @race.padded_bibs,
       first_leg,
       (_, passed, passed_by) => (passed, passed_by),
     )
@@ -352,6 +352,6 @@ inline fn Runner.write_ahead(self, mat: Size, edit set: [u64]) {
   claim @are_ahead(set, mat)
 
   place = @race.places.get(@id, mat) else never
-  @race.mats[mat].write_prefix(place, edit set)
+  @race.prefix_sets[mat].write_prefix(place, edit set)
   proof prefix_is_ahead(self, mat, set)
 }

@@ -34,12 +34,16 @@ proof fn finishes_by_bib(
 proof fn start_is_rank(leg: Leg, place: Int) {
   require 0 <= place < leg.first.size
   claim if leg.second.has(leg.first[place]) {
-    members_below(leg.places.words, place)
+    members_below(leg.start_by_place.words, place)
       == place_in(also_in(leg.first, leg.second), leg.first[place])
   }
 
   shared_place(leg.first, leg.second, leg.first[place])
-  rank_same(n => has_member(leg.places.words, n), at => is_shared(leg.first, leg.second, at), place)
+  rank_same(
+    n => has_member(leg.start_by_place.words, n),
+    at => is_shared(leg.first, leg.second, at),
+    place,
+  )
 }
 
 proof fn neighbors_are_met(leg: Leg, vertex: Vertex, bib: u32, side: Side) {

@@ -35,7 +35,8 @@ proof fn masks_count_passes(
   }
 
   require ahead == places.table.less_mask(places.mat_count, first_leg, id, other)
-  require behind == places.table.greater_mask(places.mat_count, first_leg, id, other, places.missed)
+  require behind
+    == places.table.greater_mask(places.mat_count, first_leg, id, other, places.missed())
 
   spec her_legs = her_mats & (her_mats >> 1)
   claim (ahead & (behind >> 1) & her_legs).count_ones()

@@ -4,18 +4,18 @@ part of overtakes
 
 // The table has each runner's place at the mats before `end`, and none at the others.
 spec fn has_places(places: Places, mats: [List<Bib>], bibs: [Bib], end: Int) -> Bool {
-  places.id_count() == bibs.size and places.mat_count == mats.size and every id in 0..bibs.size {
+  places.id_count == bibs.size and places.mat_count == mats.size and every id in 0..bibs.size {
     every mat in 0..mats.size {
       places.at(id, mat) == if mat < end { place_in(mats[mat], bibs[id]) } else { -1 }
     }
   }
 }
 
-spec fn are_orders(orders: [PrefixSets], mats: [List<Bib>], bibs: [Bib]) -> Bool {
-  orders.size <= mats.size and every mat in 0..orders.size {
+spec fn are_prefix_sets(sets: [PrefixSets], mats: [List<Bib>], bibs: [Bib]) -> Bool {
+  sets.size <= mats.size and every mat in 0..sets.size {
     has_no_repeats(mats[mat])
-      and are_ids(orders[mat].ids, mats[mat], bibs)
-      and orders[mat].word_count == row_count_for(bibs.size)
+      and are_ids(sets[mat].ids, mats[mat], bibs)
+      and sets[mat].word_count == row_count_for(bibs.size)
   }
 }
 
@@ -56,6 +56,6 @@ proof fn split_is_right(split: Split) {
 }
 
 proof fn rows_are_few(race: Race) {
-  claim 64 * race.mats.size * race.word_count()
-    <= race.mats.size * race.runner_count + 63 * race.mats.size
+  claim 64 * race.mat_count() * race.word_count()
+    <= race.mat_count() * race.runner_count + 63 * race.mat_count()
 }

@@ -85,7 +85,7 @@ spec fn Race.passes_before(self, a: Int, b: Int, end: Int) -> Int {
 
 spec fn Runner.is_counted(self, rival: Rival, id: Int, end: Int) -> Bool {
   0 <= id < @race.runner_count
-    and rival.bib == @race.bibs[id]
+    and rival.bib == @race.padded_bibs[id]
     and rival.times_passed == @race.passes_before(@id, id, end)
     and rival.times_passed_by == @race.passes_before(id, @id, end)
 }
@@ -157,8 +157,8 @@ proof fn gap_has_no_passes(runner: Runner, splits: [Split], at: Int, low: Int, h
 proof fn table_counts_passes(race: Race, a: Int, b: Int, end: Int) {
   require 0 <= a < race.runner_count, 0 <= b < race.runner_count
   decreases end
-  claim race.passes_before(a, b, end)
-    == range_list(0, end).count(leg => has_passed(race.crossings, leg, race.bibs[a], race.bibs[b]))
+  claim race.passes_before(a, b, end) == range_list(0, end)
+    .count(leg => has_passed(race.crossings, leg, race.padded_bibs[a], race.padded_bibs[b]))
 
   if end > 0 { table_counts_passes(race, a, b, end - 1) }
 }
@@ -200,7 +200,7 @@ proof fn rivals_are_listed(
 
   claim lists_rivals(rivals, splits, 1 << 32)
 
-  spec (bibs, all_bibs) = (rivals.map(rival => rival.bib), race.bibs[..race.runner_count])
+  spec (bibs, all_bibs) = (rivals.map(rival => rival.bib), race.padded_bibs[..race.runner_count])
   members_are_listed(ids, set)
   prove every at in 0..ids.size {
     ids[at] < all_bibs.size and bibs[at] == all_bibs[ids[at]] and trades_in(splits, bibs[at]) > 1

@@ -9,7 +9,7 @@ spec fn Runner.is_search(self, search: Search) -> Bool {
     and search.leg <= search.mat <= search.leg + 1
     and search.gap == gap_at(@mats(), search.mat, @bib(), search.bib)
     and search.id < @race.runner_count
-    and @race.bibs[search.id] == search.bib
+    and @race.padded_bibs[search.id] == search.bib
     and @race.legs[search.leg].is_hers(search.vertex, @bib())
     and @race.legs[search.leg].can_step_from(@bib(), search.start)
     and @race.legs[search.leg].bib_at(search.start) == search.bib

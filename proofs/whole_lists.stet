@@ -32,7 +32,7 @@ spec fn times_in(splits: [Split], side: Side, other: Bib) -> Int {
 spec fn Runner.times_by_id(self, splits: [Split], side: Side, id: Int) -> Int {
   claim result >= 0
 
-  if 0 <= id < @race.runner_count { times_in(splits, side, @race.bibs[id]) } else { 0 }
+  if 0 <= id < @race.runner_count { times_in(splits, side, @race.padded_bibs[id]) } else { 0 }
 }
 
 proof fn one_more_split(splits: [Split], at: Int, side: Side, other: Bib) {
@@ -103,9 +103,9 @@ proof fn split_is_small(runner: Runner, split: Split) {
     <= runner.race.runner_count
 
   ids_repeat_as_bibs_do(
-    runner.race.mats[split.leg].ids,
+    runner.race.prefix_sets[split.leg].ids,
     split.mats()[split.leg],
-    runner.race.bibs[..runner.race.runner_count],
+    runner.race.padded_bibs[..runner.race.runner_count],
   )
 }
 
@@ -129,25 +129,26 @@ proof fn met_once(split: Split, side: Side, other: Bib) {
 // The bit set has the ids of just those who were ahead of her at a mat.
 spec fn Runner.are_ahead(self, set: [u64], mat: Int) -> Bool {
   0 <= mat < @mats().size and set.size == @race.word_count() and every id in 0..@race.runner_count {
-    has_member(set, id) == is_ahead(@mats()[mat], @race.bibs[id], @bib())
+    has_member(set, id) == is_ahead(@mats()[mat], @race.padded_bibs[id], @bib())
   }
 }
 
 proof fn prefix_is_ahead(runner: Runner, mat: Int, set: [u64]) {
   spec race = runner.race
 
-  require 0 <= mat < race.mats.size, set.size == race.word_count()
-  require is_prefix(set, race.mats[mat].ids, place_in(race.crossings[mat], runner.bib()))
+  require 0 <= mat < race.mat_count(), set.size == race.word_count()
+  require is_prefix(set, race.prefix_sets[mat].ids, place_in(race.crossings[mat], runner.bib()))
 
   claim runner.are_ahead(set, mat)
 
   prove every id in 0..race.runner_count {
-    place_in(race.mats[mat].ids, u32(id)) == place_in(race.crossings[mat], race.bibs[id])
+    place_in(race.prefix_sets[mat].ids, u32(id))
+      == place_in(race.crossings[mat], race.padded_bibs[id])
   } by {
     id_has_her_place(
-      race.mats[mat].ids,
+      race.prefix_sets[mat].ids,
       race.crossings[mat],
-      race.bibs[..race.runner_count],
+      race.padded_bibs[..race.runner_count],
       u32(id),
     )
   }
@@ -169,7 +170,7 @@ spec fn Runner.are_sets_of(
       runners,
       @mats()[split.leg],
       @mats()[split.leg + 1],
-      @race.bibs[..@race.runner_count],
+      @race.padded_bibs[..@race.runner_count],
     )
 }
 
@@ -191,8 +192,8 @@ proof fn sets_show_passes(
       + Int(has_member(runners, id) and has_member(after, id) and not has_member(before, id))
 
   if 0 <= id < runner.race.runner_count {
-    one_more_split(splits, at, :passed, runner.race.bibs[id])
-    one_more_split(splits, at, :passed_by, runner.race.bibs[id])
+    one_more_split(splits, at, :passed, runner.race.padded_bibs[id])
+    one_more_split(splits, at, :passed_by, runner.race.padded_bibs[id])
   }
 }
 
@@ -233,7 +234,7 @@ proof fn word_is_copied(before: [Bib], after: [Bib], ids: [u64], bibs: [Bib], at
 
 // Everyone whom she met on these splits, in the order of their bibs.
 spec fn Runner.met_in(self, splits: [Split], side: Side) -> List<Bib> {
-  @race.bibs[..@race.runner_count].filter(other => times_in(splits, side, other) > 0)
+  @race.padded_bibs[..@race.runner_count].filter(other => times_in(splits, side, other) > 0)
 }
 
 spec fn Runner.are_met(self, met: [u64], splits: [Split], side: Side) -> Bool {
@@ -244,7 +245,7 @@ spec fn Runner.are_met(self, met: [u64], splits: [Split], side: Side) -> Bool {
 proof fn met_is_recorded(runner: Runner, splits: [Split], side: Side, other: Bib) {
   require every split in splits { runner.owns(split) }
   claim if times_in(splits, side, other) > 0 {
-    runner.race.bibs[..runner.race.runner_count].has(other)
+    runner.race.padded_bibs[..runner.race.runner_count].has(other)
   }
 
   if splits.first_where(split => split.has_met(side, other)) is some(split) {
@@ -275,7 +276,7 @@ proof fn lists_have_all_met(splits: [Split], side: Side) {
 }
 
 proof fn met_is_listed(runner: Runner, splits: [Split], side: Side, met: [u64]) {
-  spec bibs = runner.race.bibs[..runner.race.runner_count]
+  spec bibs = runner.race.padded_bibs[..runner.race.runner_count]
 
   require runner.are_met(met, splits, side)
 
@@ -289,10 +290,10 @@ proof fn met_is_listed(runner: Runner, splits: [Split], side: Side, met: [u64]) 
 }
 
 proof fn listed_bibs_are_met(runner: Runner, splits: [Split], side: Side, met: [u64], list: [Bib]) {
-  spec bibs = runner.race.bibs[..runner.race.runner_count]
+  spec bibs = runner.race.padded_bibs[..runner.race.runner_count]
 
   require runner.are_met(met, splits, side), every split in splits { runner.owns(split) }
-  require are_members_bibs(list, met, runner.race.bibs, met.size * 64),
+  require are_members_bibs(list, met, runner.race.padded_bibs, met.size * 64),
     list.size == members_below(met, bibs.size)
 
   claim is_rising(list)
