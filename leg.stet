@@ -13,6 +13,7 @@ import ./proofs/orders {
   ranks_make_filter, shared_before, shared_ids, shared_place, sharing_keeps_order,
 }
 import ./rules { also_in, gain, gap_between, has_no_repeats, overtakes, place_in }
+import ./scratch { LegScratch, refill, resize }
 import ./succinct/bit_set
 import ./succinct/column { Column }
 import ./succinct/packed { Packed }
@@ -21,7 +22,6 @@ import ./succinct/permutation_graph {
 }
 import ./succinct/proofs/ranking { is_ranking }
 import ./succinct/ranks { Ranks }
-import ./scratch { LegScratch, refill, resize }
 import ./succinct/rows { row_count_for, row_size }
 
 pub type Leg {

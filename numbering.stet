@@ -4,9 +4,9 @@ import sorted/numbers
 import ./proofs/bits { has_member, members_below }
 import ./proofs/orders { are_ids }
 import ./rules { is_recorded, is_rising }
+import ./scratch { resize }
 import ./succinct/bit_set { members_are_listed }
 import ./succinct/ranks { Ranks }
-import ./scratch { resize }
 
 // A bit set over the bibs' range is used if it has at most this many bits for each reading.
 const max_bits_per_reading = 64

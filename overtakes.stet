@@ -7,7 +7,8 @@ pub module
 
 must only panic explicitly
 
-part whole_race, shortlist, proofs/race, proofs/whole_lists, proofs/rivals, proofs/shortlist
+part whole_race, shortlist, shortlist_rules
+part proofs/race, proofs/whole_lists, proofs/rivals, proofs/shortlist
 
 import cpu/simd512
 import sorted/numbers
@@ -20,15 +21,15 @@ import ./proofs/orders {
   are_ids, filter_has_ranks, id_has_her_place, ids_repeat_as_bibs_do, ranks_make_filter,
 }
 import ./rules {
-  gap_at, has_no_repeats, has_passed, has_split, has_stayed_ahead, is_ahead, is_better, is_recorded,
-  is_repeated, is_rising, is_shot, leg_gain, passed_by_on, passed_on, place_in, times_passed,
+  gap_between, has_no_repeats, has_passed, has_split, is_ahead, is_recorded, is_repeated, is_rising,
+  leg_gain, passed_by_on, passed_on, place_in, times_passed,
 }
+import ./scratch { Scratch }
 import ./succinct/bit_set { members_are_listed }
 import ./succinct/column { Column }
 import ./succinct/marked { copy_marked }
 import ./succinct/permutation_graph { End, Side, Vertex }
 import ./succinct/prefix_sets { PrefixSets, is_prefix }
-import ./scratch { Scratch }
 import ./succinct/rows { in_whole_rows, row_count_for, row_size }
 
 // The number that identifies a runner. The numbers in use needn't be consecutive.
@@ -368,69 +369,6 @@ pub fn Runner.shortlist(self, cameras: [Int], max_entries: Int, max_gap: Int) ->
 
   if bit_set.has(@race.declined_ids, @id) { return [] }
   @best_shots(cameras, max_entries, max_gap)
-}
-
-// Rules 6 and 8 of NOTES.md, with the order and each entry's fields.
-pub spec fn is_shortlist(
-  shots: [Shot],
-  mats: [List<Bib>],
-  declined: [Bib],
-  bib: Bib,
-  cameras: [Int],
-  max_entries: Int,
-  max_gap: Int,
-) -> Bool {
-  shots.size <= max_entries
-    and are_ranked_shots(shots, mats, declined, bib, cameras, max_gap)
-    and every other: Bib {
-      every leg in 0..mats.size {
-        every mat in 0..mats.size {
-          if is_shot(mats, declined, cameras, bib, other, leg, mat)
-              and gap_at(mats, mat, bib, other) <= max_gap {
-            has_as_good(shots, mats, bib, other, mat)
-              or (shots.size == max_entries
-                and every shot in shots { is_better(mats, bib, shot.bib, shot.mat, other, mat) })
-          }
-        }
-      }
-    }
-}
-
-// They're allowed shots of different people, from best to worst, and their fields are right.
-pub spec fn are_ranked_shots(
-  shots: [Shot],
-  mats: [List<Bib>],
-  declined: [Bib],
-  bib: Bib,
-  cameras: [Int],
-  max_gap: Int,
-) -> Bool {
-  (every shot in shots {
-    is_shot(mats, declined, cameras, bib, shot.bib, shot.leg, shot.mat)
-      and shot.gap == gap_at(mats, shot.mat, bib, shot.bib)
-      and shot.gap <= max_gap
-      and shot.stayed_ahead == has_stayed_ahead(mats, bib, shot.bib)
-  })
-    and every at in 0..shots.size {
-      every before in 0..at {
-        shots[before].bib != shots[at].bib
-          and is_better(
-            mats,
-            bib,
-            shots[before].bib,
-            shots[before].mat,
-            shots[at].bib,
-            shots[at].mat,
-          )
-      }
-    }
-}
-
-// The list has the other runner, with her shot at this mat or a better one.
-pub spec fn has_as_good(shots: [Shot], mats: [List<Bib>], bib: Bib, other: Bib, mat: Int) -> Bool {
-  any shot in shots {
-    shot.bib == other and not is_better(mats, bib, other, mat, other, shot.mat)
-  }
 }
 
 // One runner's run over one leg. It only knows of the runners who were recorded at both mats.

@@ -1,5 +1,6 @@
 // What SPEC.md and NOTES.md mean, in words for claims. Nothing here is built, and none of it calls
 // the package's code. An order is a mat's list of runners, and `mats` has one for each mat.
+// shortlist_rules.stet goes on to say what a shortlist is.
 
 // A runner's place in an order, counted from 0, or -1 if she isn't in it.
 pub spec fn place_in(order: [u32], runner: u32) -> Int {
@@ -31,6 +32,11 @@ pub spec fn is_rising(bibs: [u32]) -> Bool {
 // Whether a mat recorded both runners, and a before b.
 pub spec fn is_ahead(order: [u32], a: u32, b: u32) -> Bool {
   0 <= place_in(order, a) < place_in(order, b)
+}
+
+// How many runners an order has between two of its own.
+pub spec fn gap_between(order: [u32], a: u32, b: u32) -> Int {
+  (place_in(order, a) - place_in(order, b)).abs() - 1
 }
 
 // Whether a went from behind b at one mat to ahead of her at another.
@@ -89,45 +95,4 @@ pub spec fn times_passed(mats: [List<u32>], a: u32, b: u32) -> Int {
   claim result >= 0
 
   range_list(0, mats.size - 1).count(leg => has_passed(mats, leg, a, b))
-}
-
-// Whether a passed b on a leg, this is one of that leg's mats and has a camera, and neither of the
-// two declined pictures.
-pub spec fn is_shot(
-  mats: [List<u32>],
-  declined: [u32],
-  cameras: [Int],
-  a: u32,
-  b: u32,
-  leg: Int,
-  mat: Int,
-) -> Bool {
-  has_passed(mats, leg, a, b)
-    and leg <= mat <= leg + 1
-    and cameras.has(mat)
-    and not declined.has(a)
-    and not declined.has(b)
-}
-
-// How many runners an order has between two of its own.
-pub spec fn gap_between(order: [u32], a: u32, b: u32) -> Int {
-  (place_in(order, a) - place_in(order, b)).abs() - 1
-}
-
-pub spec fn gap_at(mats: [List<u32>], mat: Int, a: u32, b: u32) -> Int {
-  if 0 <= mat < mats.size { gap_between(mats[mat], a, b) } else { 0 }
-}
-
-// Whether her shot of a at one mat is better than her shot of b at another.
-pub spec fn is_better(mats: [List<u32>], bib: u32, a: u32, a_mat: Int, b: u32, b_mat: Int) -> Bool {
-  (a_gap, b_gap) = (gap_at(mats, a_mat, bib, a), gap_at(mats, b_mat, bib, b))
-  if a_gap != b_gap { a_gap < b_gap } else if a_mat != b_mat { a_mat > b_mat } else { a < b }
-}
-
-// Whether a led b at the last mat that recorded them both.
-pub spec fn has_stayed_ahead(mats: [List<u32>], a: u32, b: u32) -> Bool {
-  any mat in 0..mats.size {
-    is_ahead(mats[mat], a, b)
-      and every later in mat + 1..mats.size { not (mats[later].has(a) and mats[later].has(b)) }
-  }
 }

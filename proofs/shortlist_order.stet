@@ -1,8 +1,8 @@
 // Why the rule for a shortlist leaves no choice of what comes next, and why a shot keeps its place
 // when others decline.
 
-import ../overtakes { Bib, Shot, has_as_good, is_shortlist }
-import ../rules { is_better, is_shot, place_in }
+import ../overtakes { Bib, Shot, has_as_good, is_better, is_shortlist, is_shot }
+import ../rules { place_in }
 
 // If two shortlists start alike and one goes on, the other goes on with a shot that's as good,
 // unless it's full.
