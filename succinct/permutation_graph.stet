@@ -41,7 +41,6 @@ pub type Side = passed | passed_by
 pub type End = first | second
 
 pub type PermutationGraph {
-  pub readonly size: u32,
   finishes: Column,
   // For each start, how many runners she passed. The number who passed her follows from it.
   passed_counts: Column,
@@ -52,18 +51,19 @@ pub type PermutationGraph {
   fewest_behind: MinimumPair,
   // The inverse permutation, for searches in the order of finishes.
   starts: ShownStarts,
-  // The finishes that it was made from, and whether the runner at each start is hidden.
+  // How many runners it has, and for each start, her finish and whether she's hidden.
+  pub readonly size: ProofOnly<Size>,
   pub readonly order: ProofOnly<List<u32>>,
   pub readonly hidden: ProofOnly<List<Bool>>,
 }
-  claim @size == @order.size and is_ranking(@order)
+  claim @size == @order.size and @size <= u32.max_value() and is_ranking(@order)
   claim @finishes.holds(@order, max(@size - 1, 0))
   claim @passed_counts.size() == @finishes.size()
   claim every start in 0..@size {
     @passed_counts.at(start) == neighbors_before(@order, start, :passed, @size)
   }
   claim are_minimums(@fewest_ahead.keys, @order) and @fewest_ahead.largest == max(@size - 1, 0)
-  claim @hidden.size == @size and @fewest_behind.largest() == max(@size - 1, 0)
+  claim @hidden.size == @size and @fewest_behind.largest == max(@size - 1, 0)
   claim are_minimums(@fewest_behind.first(), from_the_back(@order))
   claim are_minimums(@fewest_behind.second(), shown_from_the_back(@order, @hidden))
   claim @starts.finishes == @order and @starts.hidden == @hidden
@@ -106,6 +106,14 @@ pub inline fn PermutationGraph.vertex(self, start: Size) -> Vertex {
     finish: @finishes.get(start),
     passed_count: @passed_counts.get(start),
   }
+}
+
+// How many runners finish behind her. It's the most for the one who finishes first.
+inline fn PermutationGraph.count_behind(self, vertex: Vertex) -> u32 {
+  proved require @has(vertex)
+  claim result == @size - 1 - vertex.finish
+
+  @fewest_behind.largest - vertex.finish
 }
 
 pub fn Vertex.places_gained(self) -> Int { Int(@start) - @finish }

@@ -15,14 +15,14 @@ pub const max_height = 6
 // The first level has the keys, and the last has at most one row.
 pub type RangeMinimum {
   levels: List<Column>,
-  pub readonly size: u32,
   pub readonly keys: ProofOnly<List<u32>>,
   // No key or limit is above this, and it fills up each level's last row.
   pub readonly largest: ProofOnly<Int>,
 }
   claim @levels.size > 0 and @levels[0].holds(@keys, @largest)
   claim @levels.size <= max_height and @levels[@levels.size - 1].size() <= row_size
-  claim @size == @keys.size and @levels.sum(level => level.size()) <= 2 * @keys.size + row_size
+  claim @keys.size <= u32.max_value()
+    and @levels.sum(level => level.size()) <= 2 * @keys.size + row_size
   claim @levels.sum(level => level.size()) <= room_for(@keys.size)
   claim every level in @levels { level.size() % row_size == 0 and level.fits(@largest) }
   claim every height in 1..@levels.size {
@@ -38,24 +38,24 @@ pub fn RangeMinimum.new(keys: [u32], largest: Int) -> RangeMinimum {
     every key in keys { key <= largest }
   claim result.keys == keys and result.largest == max(largest, 0)
 
-  RangeMinimum.over(Column.new(keys, largest), u32(keys.size), largest, proof_only(keys))
+  RangeMinimum.over(Column.new(keys, largest), keys.size, largest, proof_only(keys))
 }
 
 // Builds the tree over keys that are already in a column.
 pub simd fn RangeMinimum.over(
   take first_level: Column,
-  size: u32,
+  size: Size,
   largest: Int,
   take keys: ProofOnly<List<u32>>,
 ) -> RangeMinimum {
   spec filling = max(largest, 0)
-  proved require size == keys.size, first_level.holds(keys, filling)
+  proved require size == keys.size, size <= u32.max_value(), first_level.holds(keys, filling)
   proved require largest <= u32.max_value(), every key in keys { key <= largest }
   claim result.keys == keys and result.largest == filling
 
   var levels: List<Column> = [first_level]
   if size <= row_size {
-    return RangeMinimum { levels, size, keys, largest: proof_only(filling) }
+    return RangeMinimum { levels, keys, largest: proof_only(filling) }
   }
 
   bottom = levels[0]
@@ -76,7 +76,7 @@ pub simd fn RangeMinimum.over(
     levels.push(Column.new(level, largest))
   }
 
-  RangeMinimum { levels, size, keys, largest: proof_only(filling) }
+  RangeMinimum { levels, keys, largest: proof_only(filling) }
 }
 
 pub inline fn RangeMinimum.get(self, at: Size) -> u32 {

@@ -12,7 +12,6 @@ pub fn PermutationGraph.new(finishes: [u32], hidden: [Bool]) -> PermutationGraph
 
   size = finishes.size
   PermutationGraph {
-    size: u32(size),
     finishes: Column.new(finishes, size - 1),
     passed_counts: count_passed(finishes),
     fewest_ahead: RangeMinimum.new(row_minimums(finishes), size - 1),
@@ -22,6 +21,7 @@ pub fn PermutationGraph.new(finishes: [u32], hidden: [Bool]) -> PermutationGraph
       size - 1,
     ),
     starts: ShownStarts.new(finishes, hidden),
+    size: proof_only(size),
     order: proof_only(finishes),
     hidden: proof_only(hidden),
   }
@@ -56,13 +56,15 @@ simd fn count_passed(finishes: [u32]) -> Column {
     result.at(start) == finishes[..start].count(other => other > finishes[start])
   }
 
+  // This is made first, so that the two lists below leave no gap under it when they're freed.
+  var counts = Column.filled(finishes.size, u32(max(finishes.size - 1, 0)))
+
   // The finishes so far are a bit set. Its words are the leaves of a binary tree, whose root is
   // node 1, and each node counts the finishes under it.
   var seen = bit_set.empty(finishes.size)
   height = seen.size.bit_width()
   first_leaf = 1 << height
   var totals = List.filled(2 * first_leaf, u32(0))
-  var counts = Column.filled(finishes.size, u32(max(finishes.size - 1, 0)))
   for start, finish in finishes {
     spec earlier = finishes[..start]
 

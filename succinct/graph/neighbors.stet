@@ -87,7 +87,7 @@ inline fn PermutationGraph.each_block<E>(
   count = vertex.neighbor_count(side)
   spec keys = @block_keys(side)
   (limit, from, flip) = match side {
-    :passed => (@size - 1 - vertex.finish, 0, u64.max_value())
+    :passed => (@count_behind(vertex), 0, u64.max_value())
     :passed_by => (vertex.finish, Int(vertex.start), u64(0))
   }
 
@@ -102,7 +102,7 @@ inline fn PermutationGraph.each_block<E>(
       and found <= count + block_size
     invariant min(found, count)
       == neighbors_before(@order, vertex.start, side, next_block * block_size)
-    decreases 2 * @size + row_size - next_block
+    decreases keys.size + row_size - next_block
 
     // Some neighbors are still to come, and the index leads to every one.
     blocks = @next_blocks(side, next_block, limit) else never

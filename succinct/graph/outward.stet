@@ -54,7 +54,7 @@ inline fn PermutationGraph.passed_before(self, vertex: Vertex, end: Size) -> Siz
   matches = ~@finishes.below(near, vertex.finish) & ((u64(1) << (end % block_size)) - 1)
   if @last_shown(vertex, near, matches) is some(last) { return last }
 
-  limit = @size - 1 - vertex.finish
+  limit = @count_behind(vertex)
   proof shown_index_leads(self, vertex, near)
   far = try @fewest_behind.last_in_second(near, limit)
   @last_shown(vertex, far, ~@finishes.below(far, vertex.finish))
