@@ -141,6 +141,14 @@ fn give_starts(
   // Few runners miss a mat, so it's quicker to take those out than to add the rest.
   var places = bit_set.full(earlier.ids.size)
   for place, id in earlier.ids {
+    invariant id_by_start == also_in(earlier.ids[..place], later.ids) and id_by_start.size <= place
+    invariant start_by_id.size == id_count
+      and every start, other in id_by_start { other < id_count and start_by_id[other] == start }
+
+    invariant places.size == row_count_for(earlier.ids.size) and every at, other in earlier.ids {
+      has_member(places, at) == (at >= place or later.ids.has(other))
+    }
+
     if not later.has(id) {
       bit_set.toggle(edit places, u32(place))
       continue

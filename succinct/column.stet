@@ -135,6 +135,29 @@ pub inline fn Column.below(self, row: Size, limit: u32) -> u64 {
   }
 }
 
+// Returns the smallest number of each row.
+pub fn Column.row_minimums(self) -> List<u32> {
+  claim @has_row_minimums(result)
+
+  var minimums = List.filled(@row_count(), u32(0))
+  for row in 0..minimums.size {
+    minimums[row] = match self {
+      :narrow(items) => u32(items.chunk(row, row_size).min() else never)
+      :wide(items) => items.chunk(row, row_size).min() else never
+    }
+  }
+
+  minimums
+}
+
+pub spec fn Column.has_row_minimums(self, minimums: [u32]) -> Bool {
+  minimums.size == @size() / row_size
+    and (every at in 0..minimums.size * row_size { minimums[at / row_size] <= @at(at) })
+    and every row in 0..minimums.size {
+      any at in row * row_size..row * row_size + row_size { @at(at) == minimums[row] }
+    }
+}
+
 // Sees the column as a table with `stride` numbers to a line, and compares a run of 16 from one
 // line with the same run from each of some others, pair by pair. It maps each other line's label, a
 // mask of its numbers that are less, and a mask of those that are greater but below the limit.

@@ -32,6 +32,13 @@ test "below marks the smaller numbers, and never the filling of the last row" {
   }
 }
 
+test "each row has its minimum, at either width" {
+  largest = each(65_535, 65_536)
+  numbers = numbers_up_to(largest, each(0, 1, 64, 65, 200))
+  expect Column.new(numbers, largest).row_minimums()
+    == numbers.chunks(64).filter_map(row => row.min())
+}
+
 test "a number takes 16 bits if the largest fits in them" {
   expect Column.new(numbers_up_to(65_535, 640), 65_535).byte_count() == 640 * 2
   expect Column.new(numbers_up_to(65_536, 640), 65_536).byte_count() == 640 * 4

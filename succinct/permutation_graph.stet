@@ -22,7 +22,7 @@ import ./minimum_pair { MinimumPair }
 import ./proofs/ranking { count_ahead, is_ranking }
 import ./range_minimum {
   MarkedRow, RangeMinimum, marks_row, are_minimums, is_in_row, last_marked, max_height,
-  row_minimums, row_minimums_by,
+  row_minimums,
 }
 import ./shown_starts { ShownStarts }
 import ./rows { row_count_for, row_size }

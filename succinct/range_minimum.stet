@@ -38,29 +38,27 @@ pub fn RangeMinimum.new(keys: [u32], largest: Int) -> RangeMinimum {
     every key in keys { key <= largest }
   claim result.keys == keys and result.largest == max(largest, 0)
 
-  RangeMinimum.over(Column.new(keys, largest), keys.size, largest, proof_only(keys))
+  RangeMinimum.over(Column.new(keys, largest), largest, proof_only(keys))
 }
 
 // Builds the tree over keys that are already in a column.
-pub simd fn RangeMinimum.over(
+pub fn RangeMinimum.over(
   take first_level: Column,
-  size: Size,
   largest: Int,
   take keys: ProofOnly<List<u32>>,
 ) -> RangeMinimum {
   spec filling = max(largest, 0)
-  proved require size == keys.size, size <= u32.max_value(), first_level.holds(keys, filling)
+  proved require keys.size <= u32.max_value(), first_level.holds(keys, filling)
   proved require largest <= u32.max_value(), every key in keys { key <= largest }
   claim result.keys == keys and result.largest == filling
 
   var levels: List<Column> = [first_level]
-  if size <= row_size {
+  if levels[0].row_count() <= 1 {
     return RangeMinimum { levels, keys, largest: proof_only(filling) }
   }
 
-  bottom = levels[0]
-  var level = row_minimums_by(size, at => bottom.get(at))
-  prove are_minimums(level, keys)
+  var level = levels[0].row_minimums()
+  proof filling_is_no_minimum(level, levels[0], keys, filling)
   levels.push(Column.new(level, largest))
   proof columns_have_minimums(levels[1], level, levels[0], keys, filling)
   while level.size > row_size {
@@ -90,25 +88,9 @@ pub inline fn RangeMinimum.get(self, at: Size) -> u32 {
 pub fn row_minimums(keys: [u32]) -> List<u32> {
   claim are_minimums(result, keys)
 
-  row_minimums_by(keys.size, at => keys[at])
-}
-
-// The same, for keys that aren't in a list.
-pub inline fn row_minimums_by(size: Size, key_at: fn(Size) -> u32) -> List<u32> {
-  claim result.size == row_count_for(size)
-  claim every at in 0..size { result[at / row_size] <= key_at(at) }
-  claim every row in 0..result.size {
-    any at in row * row_size..min(row * row_size + row_size, size) { key_at(at) == result[row] }
-  }
-
-  var minimums = List.filled(size.ceil_div(row_size), u32(0))
+  var minimums = List.filled(keys.size.ceil_div(row_size), u32(0))
   for row in 0..minimums.size {
-    var minimum = u32.max_value()
-    for at in row * row_size..min(row * row_size + row_size, size) {
-      minimum = min(minimum, key_at(at))
-    }
-
-    minimums[row] = minimum
+    minimums[row] = keys.chunk_up_to(row, row_size).min() else never
   }
 
   minimums

@@ -51,7 +51,7 @@ pub fn ShownStarts.new(finishes: [u32], hidden: [Bool]) -> ShownStarts {
   }
 
   ShownStarts {
-    tree: RangeMinimum.over(starts, finishes.size, last_start, proof_only(keys)),
+    tree: RangeMinimum.over(starts, last_start, proof_only(keys)),
     finishes: proof_only(finishes),
     hidden: proof_only(hidden),
   }

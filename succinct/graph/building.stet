@@ -28,24 +28,51 @@ pub fn PermutationGraph.new(finishes: [u32], hidden: [Bool]) -> PermutationGraph
 }
 
 // For each block, counts the runners who finish behind the last of its own to finish.
-simd fn fewest_behind(finishes: [u32]) -> List<u32> {
+fn fewest_behind(finishes: [u32]) -> List<u32> {
   proved require finishes.size <= u32.max_value(), is_ranking(finishes)
   claim are_minimums(result, from_the_back(finishes))
 
-  row_minimums_by(finishes.size, start => u32(finishes.size - 1) - finishes[start])
+  var counts = List.filled(finishes.size.ceil_div(block_size), u32(0))
+  for block in 0..counts.size {
+    latest = finishes.chunk_up_to(block, block_size).max() else never
+    counts[block] = u32(finishes.size - 1 - latest)
+  }
+
+  counts
 }
 
-// The same, but a hidden runner has the largest count, which is below no limit.
+// The same, but a hidden runner counts as finishing first, so that no search is led to her.
 simd fn fewest_shown_behind(finishes: [u32], hidden: [Bool]) -> List<u32> {
   proved require finishes.size <= u32.max_value(),
     is_ranking(finishes),
     hidden.size == finishes.size
   claim are_minimums(result, shown_from_the_back(finishes, hidden))
 
-  row_minimums_by(finishes.size, start => {
-    finish = finishes[start]
-    u32(finishes.size - 1) - if hidden[start] { 0 } else { finish }
-  })
+  spec keys = shown_from_the_back(finishes, hidden)
+  var counts = List.filled(finishes.size.ceil_div(block_size), u32(0))
+  for block in 0..counts.size {
+    invariant every start in 0..min(block * block_size, keys.size) {
+      counts[start / block_size] <= keys[start]
+    }
+
+    invariant every done in 0..block { is_in_row(keys, done, counts[done]) }
+
+    first = block * block_size
+    var latest: u32 = 0
+    for start in first..min(first + block_size, finishes.size) {
+      spec count = finishes.size - 1 - latest
+
+      invariant latest < finishes.size and every other in first..start { count <= keys[other] }
+      invariant (start == first and latest == 0) or is_in_row(keys, block, count)
+
+      finish = finishes[start]
+      latest = max(latest, if hidden[start] { 0 } else { finish })
+    }
+
+    counts[block] = u32(finishes.size - 1 - latest)
+  }
+
+  counts
 }
 
 // For each runner, counts the earlier starters with a later finish.
