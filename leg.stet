@@ -141,10 +141,7 @@ fn give_starts(
   // Few runners miss a mat, so it's quicker to take those out than to add the rest.
   var places = bit_set.full(earlier.ids.size)
   for place, id in earlier.ids {
-    invariant id_by_start == also_in(earlier.ids[..place], later.ids) and id_by_start.size <= place
-    invariant start_by_id.size == id_count
-      and every start, other in id_by_start { other < id_count and start_by_id[other] == start }
-
+    // Of the places so far, just those of runners whom the later mat missed have been taken out.
     invariant places.size == row_count_for(earlier.ids.size) and every at, other in earlier.ids {
       has_member(places, at) == (at >= place or later.ids.has(other))
     }

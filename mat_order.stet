@@ -2,7 +2,7 @@
 
 import ./numbering { Numbering }
 import ./proofs/bits { has_member }
-import ./proofs/orders { are_ids, ids_repeat_as_bibs_do }
+import ./proofs/orders { are_ids }
 import ./rules { has_no_repeats, is_repeated }
 import ./scratch { refill }
 import ./succinct/bit_set
@@ -44,7 +44,6 @@ pub fn MatOrder.read(edit self, bibs: [u32], numbering: Numbering) -> u32? {
 
   @bibs = proof_only(bibs)
   numbering.write_ids(bibs, edit @ids)
-  proof ids_repeat_as_bibs_do(@ids, bibs, numbering.bibs)
   refill(edit @id_set, numbering.bibs.size.ceil_div(64), 0)
   numbering.bibs[try add_until_repeat(@ids, edit @id_set)]
 }

@@ -149,9 +149,7 @@ pub fn Numbering.select(self, chosen: [u32]) -> Selection {
   claim result.bibs == chosen and has_ids_of(result.id_set, chosen, @bibs)
 
   var id_set = bit_set.empty(@bibs.size)
-  for at, bib in chosen {
-    invariant has_ids_of(id_set, chosen[..at], @bibs)
-
+  for bib in chosen {
     id = @id(bib) else continue
     bit_set.add(edit id_set, u32(id))
   }

@@ -17,9 +17,7 @@ import ./numbering { Numbering, has_ids_of }
 import ./places { Places, is_small_enough, legs_per_run }
 import ./proofs/bits { has_member, members_below, members_in_word, ones_below }
 import ./proofs/counting { rank, rank_stays }
-import ./proofs/orders {
-  are_ids, filter_has_ranks, id_has_her_place, ids_repeat_as_bibs_do, ranks_make_filter,
-}
+import ./proofs/orders { are_ids, filter_has_ranks, ids_repeat_as_bibs_do, ranks_make_filter }
 import ./rules {
   gap_between, has_no_repeats, has_passed, has_split, is_ahead, is_recorded, is_repeated, is_rising,
   leg_gain, passed_by_on, passed_on, place_in, times_passed,
@@ -29,7 +27,7 @@ import ./succinct/bit_set { members_are_listed }
 import ./succinct/column { Column }
 import ./succinct/marked { copy_marked }
 import ./succinct/permutation_graph { End, Side, Vertex }
-import ./succinct/prefix_sets { PrefixSets, is_prefix }
+import ./succinct/prefix_sets { PrefixSets }
 import ./succinct/rows { in_whole_rows, row_count_for, row_size }
 
 // The number that identifies a runner. The numbers in use needn't be consecutive.

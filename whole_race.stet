@@ -353,5 +353,4 @@ inline fn Runner.write_ahead(self, mat: Size, edit set: [u64]) {
 
   place = @race.places.get(@id, mat) else never
   @race.prefix_sets[mat].write_prefix(place, edit set)
-  proof prefix_is_ahead(self, mat, set)
 }

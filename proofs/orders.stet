@@ -9,11 +9,6 @@ pub spec fn are_ids(ids: [u32], order: [u32], bibs: [u32]) -> Bool {
     and every at in 0..ids.size { ids[at] < bibs.size and bibs[ids[at]] == order[at] }
 }
 
-pub proof fn id_has_her_place(ids: [u32], order: [u32], bibs: [u32], id: u32) {
-  require are_ids(ids, order, bibs), has_no_repeats(bibs), id < bibs.size
-  claim place_in(ids, id) == place_in(order, bibs[id])
-}
-
 pub proof fn ids_repeat_as_bibs_do(ids: [u32], order: [u32], bibs: [u32]) {
   require are_ids(ids, order, bibs), has_no_repeats(bibs)
   claim has_no_repeats(ids) == has_no_repeats(order)

@@ -133,27 +133,6 @@ spec fn Runner.are_ahead(self, set: [u64], mat: Int) -> Bool {
   }
 }
 
-proof fn prefix_is_ahead(runner: Runner, mat: Int, set: [u64]) {
-  spec race = runner.race
-
-  require 0 <= mat < race.mat_count(), set.size == race.word_count()
-  require is_prefix(set, race.prefix_sets[mat].ids, place_in(race.crossings[mat], runner.bib()))
-
-  claim runner.are_ahead(set, mat)
-
-  prove every id in 0..race.runner_count {
-    place_in(race.prefix_sets[mat].ids, u32(id))
-      == place_in(race.crossings[mat], race.padded_bibs[id])
-  } by {
-    id_has_her_place(
-      race.prefix_sets[mat].ids,
-      race.crossings[mat],
-      race.padded_bibs[..race.runner_count],
-      u32(id),
-    )
-  }
-}
-
 // These are the three sets that each_leg gives for a split.
 spec fn Runner.are_sets_of(
   self,

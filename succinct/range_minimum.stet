@@ -58,7 +58,6 @@ pub fn RangeMinimum.over(
   }
 
   var level = levels[0].row_minimums()
-  proof filling_is_no_minimum(level, levels[0], keys, filling)
   levels.push(Column.new(level, largest))
   proof columns_have_minimums(levels[1], level, levels[0], keys, filling)
   while level.size > row_size {

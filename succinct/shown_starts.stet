@@ -42,6 +42,7 @@ pub fn ShownStarts.new(finishes: [u32], hidden: [Bool]) -> ShownStarts {
     starts.set(finish, if hidden[start] { last_start } else { u32(start) })
   }
 
+  // Someone has each finish, so every key is now a runner's start or stands for a hidden one.
   spec keys = starts.numbers(finishes.size)
   prove every finish, start in keys {
     start == last_start

@@ -1,7 +1,7 @@
 // Rule 7 of NOTES.md. A test's CPU time is a count of calls and loop passes, at about 100 passes to
 // a microsecond, so these limits hold on any machine.
 
-import overtakes { Bib, Race, Runner, Shot }
+import overtakes { Bib, Race, Shot }
 import sim
 import tasks
 import /made_up/races { reversing_mats, rising }

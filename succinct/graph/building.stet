@@ -51,12 +51,6 @@ simd fn fewest_shown_behind(finishes: [u32], hidden: [Bool]) -> List<u32> {
   spec keys = shown_from_the_back(finishes, hidden)
   var counts = List.filled(finishes.size.ceil_div(block_size), u32(0))
   for block in 0..counts.size {
-    invariant every start in 0..min(block * block_size, keys.size) {
-      counts[start / block_size] <= keys[start]
-    }
-
-    invariant every done in 0..block { is_in_row(keys, done, counts[done]) }
-
     first = block * block_size
     var latest: u32 = 0
     for start in first..min(first + block_size, finishes.size) {
@@ -132,12 +126,6 @@ simd fn count_passed(finishes: [u32]) -> Column {
     }
 
     proof reach_root(earlier, height, finish)
-    prove finishes[..start + 1] == earlier + [finish]
-    prove every other in 2..totals.size {
-      totals[other] == count_under(finishes[..start + 1], first_leaf, other)
-    } by {
-      one_more_under(earlier, finish, first_leaf, other)
-    }
 
     counts.set(start, count)
   }

@@ -34,11 +34,6 @@ spec fn count_later(finishes: [u32], first_leaf: Int, own: u32, steps: Int) -> I
   )
 }
 
-proof fn one_more_under(finishes: [u32], finish: u32, first_leaf: Int, node: Int) {
-  claim count_under(finishes + [finish], first_leaf, node)
-    == count_under(finishes, first_leaf, node) + Int(is_under(first_leaf + finish / 64, node))
-}
-
 proof fn parents_rise(low: Int, high: Int, steps: Int) {
   require 0 <= low <= high
   decreases steps

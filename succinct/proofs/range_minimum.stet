@@ -28,17 +28,6 @@ proof fn columns_have_minimums(
   claim has_minimums(upper, lower, filling)
 }
 
-// A row's filling is no smaller than its first key, so the column's minimums are those of its keys.
-proof fn filling_is_no_minimum(minimums: [u32], column: Column, keys: [u32], filling: Int) {
-  require column.holds(keys, filling), column.has_row_minimums(minimums)
-  require every key in keys { key <= filling }
-  claim are_minimums(minimums, keys)
-
-  prove every row in 0..minimums.size { is_in_row(keys, row, minimums[row]) } by {
-    prove minimums[row] <= keys[row * row_size]
-  }
-}
-
 // The position, at some height, of the key that stands for the one at `at`.
 spec fn above(at: Int, height: Int) -> Int {
   decreases height
