@@ -18,7 +18,7 @@ readme_block() {
 
 stet new . tool empty
 stet add "$package" race/overtakes
-for example in 1 2; do
+for example in 1 2 3; do
   readme_block stet $example > src/main.stet
   stet run src/main.stet > printed
   readme_block text $example | diff - printed

@@ -18,7 +18,7 @@ test "everyone passing everyone on every leg takes no more memory, to build or t
   expect bytes_to_build(busy) == bytes_to_build(quiet)
 }
 
-// The sizes that README.md gives under Limits.
+// The sizes that README.md gives for memory.
 
 test "a race holds the same memory whoever declined" {
   order = rising(each(1, 128, 5000, 70_000))
