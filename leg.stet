@@ -106,7 +106,7 @@ pub fn Leg.new(
 
   Leg {
     graph: PermutationGraph.new(finishes, scratch.declined_by_start),
-    runners: bit_set.intersection(earlier.id_set, later.id_set),
+    runners: bit_set.where_both(earlier.is_recorded, later.is_recorded),
     start_by_place: Ranks.new(places),
     padded_bibs,
     ids: Packed.new(ids, all_bibs.size - 1),
@@ -125,10 +125,9 @@ fn give_starts(
   edit id_by_start: List<u32>,
   edit start_by_id: List<u32>,
 ) -> List<u64> {
-  proved require later.has_id_set(), later.id_set.size == row_count_for(id_count)
-  proved require earlier.ids.size <= id_count <= u32.max_value(),
-    has_no_repeats(earlier.ids),
-    every id in earlier.ids { id < id_count }
+  proved require earlier.has_ids_below(id_count),
+    later.has_ids_below(id_count),
+    earlier.ids.size <= id_count
   claim id_by_start == also_in(earlier.ids, later.ids)
   claim start_by_id.size == id_count and every start, id in id_by_start { start_by_id[id] == start }
   claim result.size == row_count_for(earlier.ids.size)
@@ -146,7 +145,7 @@ fn give_starts(
       has_member(places, at) == (at >= place or later.ids.has(other))
     }
 
-    if not later.has(id) {
+    if not later.is_recorded[id] {
       bit_set.toggle(edit places, u32(place))
       continue
     }
@@ -167,12 +166,8 @@ fn list_finishes(
   edit finish_by_start: List<u32>,
 ) {
   spec ids = also_in(earlier.ids, later.ids)
-  proved require earlier.has_id_set(),
-    has_no_repeats(earlier.ids),
-    has_no_repeats(later.ids),
-    size == ids.size
-  proved require later.ids.size <= start_by_id.size <= u32.max_value(),
-    every id in later.ids { id < start_by_id.size and id < earlier.id_set.size * 64 }
+  proved require earlier.has_ids_below(start_by_id.size), later.has_ids_below(start_by_id.size)
+  proved require later.ids.size <= start_by_id.size, size == ids.size
   proved require every start, id in ids { start_by_id[id] == start }
   claim are_finishes(finish_by_start, ids, also_in(later.ids, earlier.ids))
 
@@ -187,7 +182,7 @@ fn list_finishes(
     }
 
     proof shared_place(later.ids, earlier.ids, id)
-    if not earlier.has(id) { continue }
+    if not earlier.is_recorded[id] { continue }
     finish_by_start[start_by_id[id]] = u32(finish)
     finish += 1
   }

@@ -10,6 +10,6 @@ test "an order keeps nothing of the mat before, and finds the first bib that's r
     expect order.read(bibs, numbering) == repeat
     if repeat is not none { continue }
     expect order.ids.map(id => numbering.bibs[id]) == bibs
-    expect bit_set.members(order.id_set) == order.ids.sorted()
+    expect order.is_recorded == numbering.bibs.map(bib => bibs.has(bib))
   }
 }

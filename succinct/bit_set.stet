@@ -29,15 +29,26 @@ pub fn full(size: Size) -> List<u64> {
   words
 }
 
-pub fn intersection(a: [u64], b: [u64]) -> List<u64> {
+// Returns the set of the positions at which both lists are true.
+pub simd fn where_both(a: [Bool], b: [Bool]) -> List<u64> {
   proved require a.size == b.size
-  claim result.size == a.size
-  claim every n in 0..result.size * 64 {
-    has_member(result, n) == (has_member(a, n) and has_member(b, n))
+  claim result.size == row_count_for(a.size)
+  claim every n in 0..result.size * 64 { has_member(result, n) == (n < a.size and a[n] and b[n]) }
+
+  var words = empty(a.size)
+  for at in 0..words.size {
+    var word: u64 = 0
+    for bit in 0..min(a.size - at * 64, 64) {
+      invariant every lane in 0..64 {
+        has_bit(word, lane) == (lane < bit and a[at * 64 + lane] and b[at * 64 + lane])
+      }
+
+      word |= u64(Int(a[at * 64 + bit] & b[at * 64 + bit])) << bit
+    }
+
+    words[at] = word
   }
 
-  var words = copy a
-  for at in 0..words.size { words[at] &= b[at] }
   words
 }
 

@@ -21,6 +21,8 @@ test "a full set has just the numbers below its size" {
   expect members(full(size)) == List.filled_by(size, n => u32(n))
 }
 
-test "an intersection has just the members of both" (a: [u64; 3], b: [u64; 3]) {
-  expect members(intersection(a, b)) == members(a).filter(n => has(b, n))
+test "two lists make a set of just the positions at which both are true" {
+  size = each(0, 1, 63, 64, 65, 200)
+  both = where_both(List.filled_by(size, n => n % 2 == 0), List.filled_by(size, n => n % 3 == 0))
+  expect members(both) == List.filled_by(size.ceil_div(6), n => u32(6 * n))
 }

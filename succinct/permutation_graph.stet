@@ -21,11 +21,11 @@ import ./marked { copy_marked }
 import ./minimum_pair { MinimumPair }
 import ./proofs/ranking { count_ahead, is_ranking }
 import ./range_minimum {
-  MarkedRow, RangeMinimum, marks_row, are_minimums, is_in_row, last_marked, max_height,
+  MarkedRow, RangeMinimum, are_minimums, is_in_row, last_marked, marks_row, max_height,
   row_minimums,
 }
-import ./shown_starts { ShownStarts }
 import ./rows { row_count_for, row_size }
+import ./shown_starts { ShownStarts }
 
 // A block is a row of the finishes.
 const block_size = row_size

@@ -2,8 +2,9 @@
 
 part of permutation_graph
 
-// Takes the finish of each runner, and whether she's hidden, in the order of their starts. It makes
-// no list as long as those that it doesn't keep, since that would leave a gap in the heap.
+// Takes the finish of each runner, and whether she's hidden, in the order of their starts. Every
+// list with an item for each runner is built where it's kept, since freeing one would leave a gap
+// in the heap.
 pub fn PermutationGraph.new(finishes: [u32], hidden: [Bool]) -> PermutationGraph {
   proved require finishes.size <= u32.max_value(),
     is_ranking(finishes),
