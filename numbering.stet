@@ -90,7 +90,6 @@ inline fn mark_offsets(mats: [List<u32>], lowest: u32, range: Size) -> List<u64>
     }
 
     for at, bib in order {
-      invariant offsets.size == (range + 63) / 64
       invariant every offset in 0..offsets.size * 64 {
         has_member(offsets, offset)
           == (is_recorded(mats[..mat], lowest + offset)

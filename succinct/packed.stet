@@ -27,8 +27,10 @@ pub fn Packed.new(numbers: [u32], largest: Int) -> Packed {
   width = u32(max(largest, 1)).bit_width()
   var words = List.filled((numbers.size * width).ceil_div(64), u64(0))
   for at, number in numbers {
-    // The numbers so far are stored, and every bit after them is still clear.
+    // The numbers so far are stored.
     invariant every done in 0..at { is_stored(words, done * width, width, numbers[done]) }
+
+    // Every bit after them is still clear.
     invariant every bit in at * width..words.size * 64 { not has_member(words, bit) }
 
     first = at * width

@@ -42,8 +42,9 @@ pub fn ShownStarts.new(finishes: [u32], hidden: [Bool]) -> ShownStarts {
     starts.set(finish, if hidden[start] { last_start } else { u32(start) })
   }
 
-  // Someone has each finish, so every key is now a runner's start or stands for a hidden one.
   spec keys = starts.numbers(finishes.size)
+
+  // Someone has each finish, so every key is now a runner's start or stands for a hidden one.
   prove every finish, start in keys {
     start == last_start
       or (start < finishes.size and finishes[start] == finish and not hidden[start])
